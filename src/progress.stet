@@ -1,0 +1,104 @@
+// Reconstructs how far one deal has got from its stage changes.
+import ./deals { Cents, Change }
+
+// How a deal first came into a stage.
+pub type Door =
+  | entered       // Its history begins here.
+  | stepped       // It came from the stage before.
+  | jumped(Size)  // It came from this earlier stage, and skipped those between.
+  | slipped       // It fell back here from further on.
+
+pub type Standing = open | won | lost
+pub type Outcome = advanced | lost | waiting
+
+pub type Progress {
+  // There's one slot for each stage, so a deal that returns has nowhere to count again.
+  pub readonly doors: List<Door?>,
+  pub readonly furthest: Size? = none,
+  pub readonly standing: Standing = :open,
+  pub readonly amount: Cents? = none,
+  pub readonly has_slipped: Bool = false,
+  pub readonly was_reopened: Bool = false,
+}
+  // `furthest` is the last of the stages that the deal has been in.
+  claim if @furthest is some(last) { last < @doors.size and @doors[last] is not none }
+  claim every stage, door in @doors {
+    if door is not none { @furthest is some(last) and stage <= last }
+  }
+
+pub spec fn has_been_in(changes: [Change], stage: Int) -> Bool {
+  any change in changes { change.place is :stage(named) and named == stage }
+}
+
+// `changes` are oldest first.
+pub fn replay(changes: [Change], stage_count: Size) -> Progress {
+  // The deal is in the stages that its history names, and in no others.
+  claim result.doors.size == stage_count
+  claim every stage in 0..stage_count {
+    (result.doors[stage] is not none) == has_been_in(changes, stage)
+  }
+
+  // Only the latest change can close it, however long it has been quiet.
+  claim (result.standing is :lost) == (changes.last() is some(last) and last.place is :lost)
+  claim (result.standing is :won) == (changes.last() is some(last) and last.place is :won)
+
+  var progress = Progress { doors: List.filled_by(stage_count, _ => none) }
+  for at, change in changes {
+    invariant progress.doors.size == stage_count
+    invariant every stage in 0..stage_count {
+      (progress.doors[stage] is not none) == has_been_in(changes[..at], stage)
+    }
+
+    invariant (progress.standing is :lost) == (at > 0 and changes[at - 1].place is :lost)
+    invariant (progress.standing is :won) == (at > 0 and changes[at - 1].place is :won)
+
+    progress.apply(change)
+  }
+
+  progress
+}
+
+fn Progress.apply(edit self, change: Change) {
+  // Teams often zero the amount as they give a deal up, which would hide what was lost.
+  if change.amount is not none and (change.place is not :lost or @amount is none) {
+    @amount = change.amount
+  }
+
+  match change.place {
+    :won => @standing = :won
+    :lost => @standing = :lost
+    :stage(stage) => @move_to(stage)
+  }
+}
+
+fn Progress.move_to(edit self, stage: Size) {
+  if @standing is not :open { @was_reopened = true }
+  @standing = :open
+
+  if @doors[stage] is none { @doors[stage] = door_into(stage, @furthest) }
+  if @furthest is some(furthest) and stage < furthest {
+    @has_slipped = true
+  } else {
+    @furthest = stage
+  }
+}
+
+fn door_into(stage: Size, furthest: Size?) -> Door {
+  from = furthest else return :entered
+  if stage < from { :slipped } else if stage == from + 1 { :stepped } else { :jumped(from) }
+}
+
+// A win isn't kept among the doors, since reopening the deal takes it back.
+pub fn Progress.winning_door(self) -> Door? {
+  if @standing is :won { door_into(@doors.size, @furthest) } else { none }
+}
+
+// What became of the deal at a stage that it has been in.
+pub fn Progress.outcome(self, stage: Size) -> Outcome {
+  if @furthest != stage { return :advanced }
+  match @standing {
+    :won => :advanced
+    :lost => :lost
+    :open => :waiting
+  }
+}
