@@ -1,4 +1,6 @@
 import ./deals { Change, Place }
+import ./funnel
+import ./progress
 
 // Turns "02L" into the first stage, the third stage and lost, on days 0, 1 and 2. W is won.
 pub fn changes_of(path: Str) -> List<Change> {
@@ -14,4 +16,9 @@ pub fn changes_of(path: Str) -> List<Change> {
   }
 
   changes
+}
+
+// A funnel of four stages, with a deal for each of the paths, which are separated by spaces.
+pub fn funnel_of(paths: Str) -> funnel.Funnel {
+  funnel.tally(paths.words().map(path => progress.replay(changes_of(path), 4)), 4)
 }

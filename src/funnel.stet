@@ -1,0 +1,123 @@
+// Adds up deals into a bar for each stage.
+import ./progress { Door, Progress }
+
+// The deals that came into a stage, by door.
+pub data Arrivals { entered: Int = 0, stepped: Int = 0, jumped: Int = 0, slipped: Int = 0 }
+
+pub fn Arrivals.total(self) -> Int { @entered + @stepped + @jumped + @slipped }
+
+fn Arrivals.add(edit self, door: Door) {
+  match door {
+    :entered => @entered += 1
+    :stepped => @stepped += 1
+    :jumped(_) => @jumped += 1
+    :slipped => @slipped += 1
+  }
+}
+
+pub type Bar {
+  pub readonly arrivals: Arrivals = Arrivals {},
+  pub readonly advanced: Size = 0,
+  pub readonly lost: Size = 0,
+  pub readonly waiting: Size = 0,
+  pub readonly lost_cents: i128 = 0,
+}
+  // The deals coming in equal those advanced, lost and waiting.
+  claim @arrivals.entered + @arrivals.stepped + @arrivals.jumped + @arrivals.slipped
+    == @advanced + @lost + @waiting
+
+// The share of deals that advanced, to the nearest percent, out of those that have advanced or
+// been lost. It's none until one has.
+pub fn Bar.conversion(self) -> Int? {
+  claim (result is none) == (@advanced == 0 and @lost == 0)
+  claim if result is some(percent) {
+    (2 * percent * (@advanced + @lost) - 200 * @advanced).abs() <= @advanced + @lost
+  }
+
+  // Deals that are waiting can't pull the rate down.
+  claim if @lost == 0 and result is some(percent) { percent == 100 }
+
+  decided = @advanced + @lost
+  if decided == 0 { none } else { (200 * @advanced + decided) / (2 * decided) }
+}
+
+fn bar_at(stage: Size, deals: [Progress]) -> Bar {
+  claim result.advanced + result.lost + result.waiting
+    == deals.count(deal => deal.doors.get(stage) is some(some(_)))
+  claim result.lost == deals.count(deal => deal.furthest == stage and deal.standing is :lost)
+  claim result.waiting == deals.count(deal => deal.furthest == stage and deal.standing is :open)
+
+  var bar = Bar {}
+  for deal in deals {
+    door = deal.doors[stage] else continue
+    bar.arrivals.add(door)
+    match deal.outcome(stage) {
+      :advanced => bar.advanced += 1
+      :waiting => bar.waiting += 1
+      :lost => {
+        bar.lost += 1
+        if deal.amount is some(cents) { bar.lost_cents += cents }
+      }
+    }
+  }
+
+  bar
+}
+
+// Stage numbers, where the one after the last stage stands for a win.
+pub data Jump { from: Size, to: Size }
+
+pub data Funnel {
+  bars: List<Bar>,
+  won: Arrivals,
+  jumps: Map<Jump, Int>,
+  deal_count: Size,
+  slipped_back: Size,
+  reopened: Size,
+  lost_without_stage: Size,
+  lost_without_amount: Size,
+}
+
+pub fn tally(deals: [Progress], stage_count: Size) -> Funnel {
+  var won = Arrivals {}, jumps = Map<Jump, Int>()
+  for deal in deals {
+    for to, door in deal.doors {
+      if door is some(:jumped(from)) { jumps.increment(Jump { from, to }) }
+    }
+
+    door = deal.winning_door() else continue
+    won.add(door)
+    if door is :jumped(from) { jumps.increment(Jump { from, to: stage_count }) }
+  }
+
+  Funnel {
+    bars: List.filled_by(stage_count, stage => bar_at(stage, deals)),
+    won,
+    jumps,
+    deal_count: deals.size,
+    slipped_back: deals.count(deal => deal.has_slipped),
+    reopened: deals.count(deal => deal.was_reopened),
+    lost_without_stage: deals.count(deal => deal.standing is :lost and deal.furthest is none),
+    lost_without_amount: deals.count(deal => deal.standing is :lost and deal.amount is none),
+  }
+}
+
+// Takes the number after the last stage too, for the wins.
+pub fn Funnel.arrivals(self, stage: Size) -> Arrivals {
+  if stage == @bars.size { @won } else { @bars[stage].arrivals }
+}
+
+pub fn Funnel.jumped_from(self, stage: Size) -> Int { @count_jumps(jump => jump.from == stage) }
+
+pub fn Funnel.jumped_over(self, stage: Size) -> Int {
+  @count_jumps(jump => jump.from < stage < jump.to)
+}
+
+fn Funnel.count_jumps(self, is_counted: fn(Jump) -> Bool) -> Int {
+  var total = 0
+  for jump, count in @jumps {
+    if is_counted(jump) { total += count }
+  }
+
+  total
+}
