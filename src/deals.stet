@@ -8,3 +8,8 @@ pub type Cents = Int where it >= 0
 pub type Place = stage(Size) | won | lost
 
 pub data Change { day: Day, place: Place, amount: Cents? = none }
+
+// The changes are oldest first.
+pub data Deal { changes: List<Change> } where changes.size > 0
+
+pub data Pipeline { stages: List<Text>, deals: List<Deal> }

@@ -1,0 +1,55 @@
+import ./deals { Place }
+
+fn read_text(text: Str) -> Pipeline { read(text, Vocabulary(["Lead", "Demo"], [], [])) }
+fn read_rows(rows: Str) -> Pipeline { read_text("deal,date,stage,amount\n{rows}") }
+
+fn places(pipeline: Pipeline) -> List<List<Place>> {
+  pipeline.deals.map(deal => deal.changes.map(change => change.place))
+}
+
+fn problem_with(rows: Str) -> Text {
+  _ = read_rows(rows) catch e { return "{e}" }
+  "no problem"
+}
+
+test "columns are found by name, in a spreadsheet's export" {
+  pipeline =
+    read_text("\u{feff}Amount;Owner; Stage ;Date;Deal\r\n12.50;Ann;lead;1970-01-03;a\r\n;;;;\r\n")
+  expect pipeline.deals == [Deal { changes: [Change { day: 2, place: :stage(0), amount: 1250 }] }]
+}
+
+test "each deal's rows are put in order of time" {
+  pipeline = read_rows("""
+    a,2026-01-02 10:00,Won,
+    b,2026-01-01,Lead,
+    a,2026-01-02T10:30:00+02:00,Lead,
+    a,2026-01-02 09:15:00,Demo,
+    b,2026-01-01,Lost,
+    """)
+  expect places(pipeline) == [[:stage(0), :stage(1), :won], [:stage(0), :lost]]
+}
+
+test "in a log that runs newest first, so do the rows of one day" {
+  pipeline = read_rows("a,2026-01-09,Won,\na,2026-01-09,Demo,\na,2026-01-01,Lead,")
+  expect places(pipeline) == [[:stage(0), :stage(1), :won]]
+}
+
+test "a row that can't be read is named" {
+  expect problem_with("a,2026-01-01,Lead,\n,2026-01-01,Lead,") == "line 3: the deal is blank"
+  expect problem_with("a,2026-02-30,Lead,")
+    == `line 2: the date "2026-02-30" isn't like 2026-03-31 or 2026-03-31 14:05`
+  expect problem_with("a,2026-01-01,Trial,")
+    == `line 2: the stage "Trial" isn't named by --stages, --won or --lost`
+  expect problem_with("a,2026-01-01").starts_with("line 2: ")
+  expect problem_with("") == "the log has no rows"
+  expect read_text("deal,date,stage\n") fails BadLog {
+    line: none,
+    problem: "the header has no column named amount",
+  }
+}
+
+test "an amount is never guessed at" {
+  amount = each("-5", "$5", "1.500", "0.0001", "1e30", "n/a")
+  expect problem_with("a,2026-01-01,Lead,{amount}")
+    == "line 2: the amount \"{amount}\" isn't a plain number like 1200 or 1200.50"
+}

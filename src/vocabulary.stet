@@ -1,0 +1,62 @@
+// What the words in a log's stage column mean.
+import unicode
+import ./deals { Place }
+
+const usual_wins: List<Text> = ["won", "closed won", "closed-won", "closed_won", "closedwon"]
+const usual_losses: List<Text> = ["lost", "closed lost", "closed-lost", "closed_lost", "closedlost"]
+
+pub type Vocabulary { pub readonly stages: List<Text> = [], places: Map<Text, Place> = Map() }
+
+pub type BadName = blank | repeated(Text)
+
+BadName is Shown {
+  fn text(self) -> Text {
+    match self {
+      :blank => "a stage's name is blank"
+      :repeated(name) => "\"{name}\" is given two places in the funnel"
+    }
+  }
+}
+
+// `wins` and `losses` add to the usual words for a closed deal.
+pub fn Vocabulary.new(stages: [Text], wins: [Text], losses: [Text]) -> Vocabulary {
+  var vocabulary = Vocabulary {}
+  for name in usual_wins + wins { vocabulary.define(name, :won) }
+  for name in usual_losses + losses { vocabulary.define(name, :lost) }
+  for name in stages {
+    // People list Won as their last stage, but it's drawn anyway.
+    if vocabulary.find(name) is not some(:won | :lost) { _ = vocabulary.add_stage(name) }
+  }
+
+  vocabulary
+}
+
+pub fn Vocabulary.find(self, name: Str) -> Place? { @places.get(unicode.name_key(name)) }
+
+fn Vocabulary.add_stage(edit self, name: Str) -> Place {
+  place = Place.stage(@stages.size)
+  @define(name, place)
+  @stages.push(unicode.trim(name))
+  place
+}
+
+fn Vocabulary.define(edit self, name: Str, place: Place) {
+  key = unicode.name_key(name)
+  if key.is_empty() { fail BadName.blank }
+  if @places.get_or_insert(key, place) != place { fail BadName.repeated(unicode.trim(name)) }
+}
+
+test "names match whatever their case and padding" {
+  words = Vocabulary(["Lead", " Démo", "Won"], ["Signed"], ["No fit"])
+  expect words.stages == ["Lead", "Démo"]
+  expect words.find("DÉMO ") == :stage(1)
+  expect words.find(each("signed", "Closed Won")) == :won
+  expect words.find(each("No Fit", "LOST")) == :lost
+  expect words.find("Trial") is none
+}
+
+test "a name has one meaning" {
+  expect Vocabulary(["Lead", "lead"], [], []) fails BadName.repeated("lead")
+  expect Vocabulary(["Lead"], ["Done"], ["Done"]) fails BadName.repeated("Done")
+  expect Vocabulary(["Lead", " "], [], []) fails BadName.blank
+}
