@@ -1,4 +1,4 @@
-import ./deals { Change, Place }
+import ./deals { Cents, Change, Day, Deal, Pipeline, Place }
 import ./funnel
 import ./progress
 
@@ -21,4 +21,17 @@ pub fn changes_of(path: Str) -> List<Change> {
 // A funnel of four stages, with a deal for each of the paths, which are separated by spaces.
 pub fn funnel_of(paths: Str) -> funnel.Funnel {
   funnel.tally(paths.words().map(path => progress.replay(changes_of(path), 4)), 4)
+}
+
+// A deal that's opened on this day, and takes a day for each step of its path.
+pub fn deal_of(opened: Day, path: Str, cents: Cents? = none) -> Deal {
+  changes = changes_of(path).map(change => {
+    Change { day: opened + change.day, place: change.place, amount: cents }
+  })
+
+  Deal { changes }
+}
+
+pub fn pipeline_of(deals: [Deal]) -> Pipeline {
+  Pipeline { stages: ["Lead", "Qualified", "Demo", "Proposal"], deals }
 }
