@@ -1,0 +1,52 @@
+// The chart's figures as plain text.
+import unicode
+import ./cohort { Cohort }
+import ./comparison { Comparison }
+import ./wording
+
+const headings: List<Text> = [
+  "Stage", "In", "Late", "Jumped", "Fell back", "Advanced", "Lost", "Waiting", "Skipped",
+  "Conversion",
+]
+
+pub fn write(comparison: Comparison) -> Text {
+  sections = [
+    "{wording.basis(comparison)}\n",
+    cohort_section(comparison, comparison.earlier),
+    cohort_section(comparison, comparison.later),
+    wording.footnotes(comparison).map(note => "{note}\n").join(""),
+  ]
+
+  sections.join("\n")
+}
+
+fn cohort_section(comparison: Comparison, cohort: Cohort) -> Text {
+  var heading = "{cohort.period.label()}: {wording.cohort_summary(cohort)}"
+  if wording.cohort_omissions(cohort) is some(omissions) { heading += " ({omissions})" }
+
+  var rows: List<List<Text>> = [headings]
+  for stage in 0..=comparison.stages.size {
+    arrivals = cohort.funnel.arrivals(stage)
+    late = if stage == 0 { 0 } else { arrivals.entered }
+    var row: List<Text> = [comparison.stage_name(stage)]
+    row += [arrivals.total(), late, arrivals.jumped, arrivals.slipped].map(count => "{count}")
+    if cohort.funnel.bars.get(stage) is some(bar) {
+      skipped = cohort.funnel.jumped_over(stage)
+      row += [bar.advanced, bar.lost, bar.waiting, skipped].map(count => "{count}")
+      row.push(wording.percent(bar.conversion()))
+    }
+
+    rows.push(row)
+  }
+
+  "{heading}\n{aligned(rows)}"
+}
+
+// The first column is for names, and the rest are for numbers.
+fn aligned(rows: [List<Text>]) -> Text {
+  alignments = List.filled_by(rows[0].size, column => {
+    if column == 0 { unicode.Align.left } else { unicode.Align.right }
+  })
+
+  unicode.format_table(rows, alignments)
+}

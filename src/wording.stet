@@ -1,0 +1,50 @@
+// The sentences and figures that the chart and the table share.
+import ./cohort { Cohort }
+import ./comparison { Comparison }
+import ./period { day_label }
+
+pub fn counted(count: Int, noun: Str) -> Text {
+  if count == 1 { "1 {noun}" } else { "{count.with_commas()} {noun}s" }
+}
+
+pub fn percent(share: Int?) -> Text {
+  if share is some(number) { "{number}%" } else { "–" }
+}
+
+pub fn basis(comparison: Comparison) -> Text {
+  age = counted(comparison.terms.age, "day")
+  as_of = day_label(comparison.terms.as_of)
+  "Each deal is shown as it stood {age} after it was opened. The log runs to {as_of}."
+}
+
+pub fn cohort_summary(cohort: Cohort) -> Text {
+  var parts: List<Text> = [counted(cohort.funnel.deal_count, "deal")]
+  add_count(edit parts, cohort.funnel.slipped_back, "slipped back")
+  add_count(edit parts, cohort.funnel.reopened, "reopened")
+  parts.join(", ")
+}
+
+// Names whatever the bars and the amounts don't include.
+pub fn cohort_omissions(cohort: Cohort) -> Text? {
+  var parts = List<Text>()
+  add_count(edit parts, cohort.too_young, "more too young to compare")
+  add_count(edit parts, cohort.funnel.lost_without_stage, "lost with no stage")
+  add_count(edit parts, cohort.funnel.lost_without_amount, "lost with no amount")
+  if parts.is_empty() { none } else { parts.join(", ") }
+}
+
+fn add_count(edit parts: List<Text>, count: Int, what: Str) {
+  if count > 0 { parts.push("{count.with_commas()} {what}") }
+}
+
+pub fn footnotes(comparison: Comparison) -> List<Text> {
+  var notes: List<Text> = [
+    "Conversion is advanced ÷ (advanced + lost), so deals that are waiting don't count against it.",
+    "A deal counts once at each stage it has been in. One that slips back waits, or is lost, at the furthest stage it reached.",
+  ]
+  if comparison.outside > 0 {
+    notes.push("Not shown: {counted(comparison.outside, "deal")} opened at other times.")
+  }
+
+  notes
+}
