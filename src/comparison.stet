@@ -1,7 +1,10 @@
 // Two periods of one pipeline, side by side at the same deal age.
 import ./cohort { Cohort }
 import ./deals { Age, Day, Pipeline }
+import ./funnel { Funnel }
 import ./period { Period }
+import ./progress
+import ./revenue { Chance }
 
 pub data Terms { earlier: Period, later: Period, age: Age, as_of: Day }
   where earlier.last < later.first
@@ -12,9 +15,18 @@ pub data Comparison {
   earlier: Cohort,
   later: Cohort,
   outside: Size,  // Deals that weren't opened in either period, by the last day.
+  chances: List<Chance?>,
 }
 
 pub fn compare(pipeline: Pipeline, terms: Terms) -> Comparison {
+  // Every deal is in one period's funnel, or is counted as left out.
+  claim pipeline.deals.size
+    == result.outside
+      + result.earlier.funnel.deal_count
+      + result.earlier.too_young
+      + result.later.funnel.deal_count
+      + result.later.too_young
+
   outside = pipeline.deals.count(deal => {
     day = deal.opened()
     day > terms.as_of or not (terms.earlier.has(day) or terms.later.has(day))
@@ -26,8 +38,25 @@ pub fn compare(pipeline: Pipeline, terms: Terms) -> Comparison {
     earlier: cohort.gather(pipeline, terms.earlier, terms.age, terms.as_of),
     later: cohort.gather(pipeline, terms.later, terms.age, terms.as_of),
     outside,
+    chances: revenue.win_chances(whole_funnel(pipeline, terms.as_of)),
   }
 }
+
+// Every deal, as it stood on one day. Both periods are valued by the chances that this gives, so
+// that a period that wins less doesn't seem to have less to lose.
+fn whole_funnel(pipeline: Pipeline, as_of: Day) -> Funnel {
+  stage_count = pipeline.stages.size
+  deals =
+    pipeline.deals.map(deal => progress.replay(deal.at_age(as_of - deal.opened()), stage_count))
+  funnel.tally(deals, stage_count)
+}
+
+pub fn Comparison.expected_losses(self, cohort: Cohort) -> List<i128?> {
+  revenue.expected_losses(cohort.funnel, @chances)
+}
+
+// The stage at which the later period lost the most expected revenue.
+pub fn Comparison.worst_stage(self) -> Size? { revenue.worst_stage(@expected_losses(@later)) }
 
 // Takes the number after the last stage too, for the wins.
 pub fn Comparison.stage_name(self, stage: Size) -> Str {

@@ -46,6 +46,9 @@ fn bar_at(stage: Size, deals: [Progress]) -> Bar {
     == deals.count(deal => deal.doors.get(stage) is some(some(_)))
   claim result.lost == deals.count(deal => deal.furthest == stage and deal.standing is :lost)
   claim result.waiting == deals.count(deal => deal.furthest == stage and deal.standing is :open)
+  claim result.lost_cents == deals.sum(deal => {
+    if deal.furthest == stage and deal.standing is :lost { deal.amount else 0 } else { 0 }
+  })
 
   var bar = Bar {}
   for deal in deals {

@@ -15,14 +15,15 @@ import ./vocabulary { Vocabulary }
 // deal, date, stage and amount, or - for standard input.
 data Options {
   log: cli.FileOrDash,
-  out: cli.File?,    // where to save it, in place of standard output
-  stages: Text,      // the stages in order, such as Lead,Demo,Proposal
-  won: List<Text>,   // another word in the log that means won
-  lost: List<Text>,  // another word in the log that means lost
-  earlier: Period,   // such as 2026, 2026-Q1, 2026-03 or 2026-01-15..2026-02-14
-  later: Period,     // the period to compare with it
-  age: Age,          // show each deal as it stood at this age
-  as_of: time.Date,  // the last day that the log covers
+  out: cli.File?,        // where to save it, in place of standard output
+  stages: Text,          // the stages in order, such as Lead,Demo,Proposal
+  won: List<Text>,       // another word in the log that means won
+  lost: List<Text>,      // another word in the log that means lost
+  earlier: Period,       // such as 2026, 2026-Q1, 2026-03 or 2026-01-15..2026-02-14
+  later: Period,         // the period to compare with it
+  age: Age,              // show each deal as it stood at this age
+  as_of: time.Date,      // the last day that the log covers
+  currency: Text = "$",  // what to write before an amount
 } where earlier.last < later.first, "--earlier has to end before --later begins"
 
 Options is cli.Cli {
@@ -34,7 +35,8 @@ Options is cli.Cli {
   earlier as "--earlier PERIOD",
   later as "--later PERIOD",
   age as "--age DAYS",
-  as_of as "--as-of DATE"
+  as_of as "--as-of DATE",
+  currency as "--currency SIGN"
 }
 
 table Trouble | exit_code: u8 {
@@ -84,7 +86,7 @@ fn run(options: Options) {
     as_of: options.as_of.day_number(),
   }
 
-  output = text_report.write(comparison.compare(pipeline, terms))
+  output = text_report.write(comparison.compare(pipeline, terms), options.currency)
   io.save_or_print(options.out?.path(), add => add(output)) catch e {
     fail Failure { trouble: :lost_output, message: "{e}" }
   }

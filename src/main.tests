@@ -39,6 +39,7 @@ fn refusal(exit_code: Int, message: Str) -> CommandResult {
 
 test "a log that was worked through by hand" with scenarios {
   expected = """
+    Most expected revenue was lost at Proposal → Won.
     Each deal is shown as it stood 30 days after it was opened. The log runs to 20 Mar 2026.
 
     Jan 2026: 3 deals
@@ -55,8 +56,15 @@ test "a log that was worked through by hand" with scenarios {
     Proposal   2     0       1          0         1     1        0        0         50%
     Won        1     0       0          0
 
+    Expected revenue lost
+    Step             Chance of winning  Jan 2026  Feb 2026
+    Lead → Demo                  38.9%      $194        $0
+    Demo → Proposal              44.4%        $0        $0
+    Proposal → Won               66.7%        $0    $6,000
+
     Conversion is advanced ÷ (advanced + lost), so deals that are waiting don't count against it.
     A deal counts once at each stage it has been in. One that slips back waits, or is lost, at the furthest stage it reached.
+    Expected revenue lost is the lost deals' amounts × the chance of winning from that stage, which comes from the whole log.
     Not shown: 1 deal opened at other times.
 
     """

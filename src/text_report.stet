@@ -1,4 +1,5 @@
 // The chart's figures as plain text.
+import printf
 import unicode
 import ./cohort { Cohort }
 import ./comparison { Comparison }
@@ -9,11 +10,12 @@ const headings: List<Text> = [
   "Conversion",
 ]
 
-pub fn write(comparison: Comparison) -> Text {
+pub fn write(comparison: Comparison, currency: Str) -> Text {
   sections = [
-    "{wording.basis(comparison)}\n",
+    "{printf.replace_control_chars(wording.finding(comparison))}.\n{wording.basis(comparison)}\n",
     cohort_section(comparison, comparison.earlier),
     cohort_section(comparison, comparison.later),
+    revenue_section(comparison, currency),
     wording.footnotes(comparison).map(note => "{note}\n").join(""),
   ]
 
@@ -40,6 +42,24 @@ fn cohort_section(comparison: Comparison, cohort: Cohort) -> Text {
   }
 
   "{heading}\n{aligned(rows)}"
+}
+
+fn revenue_section(comparison: Comparison, currency: Str) -> Text {
+  earlier = comparison.expected_losses(comparison.earlier)
+  later = comparison.expected_losses(comparison.later)
+  var rows: List<List<Text>> = [
+    ["Step", "Chance of winning", comparison.terms.earlier.label(), comparison.terms.later.label()],
+  ]
+  for stage, chance in comparison.chances {
+    rows.push([
+      wording.step_name(comparison, stage),
+      wording.chance(chance),
+      wording.money(earlier[stage], currency),
+      wording.money(later[stage], currency),
+    ])
+  }
+
+  "Expected revenue lost\n{aligned(rows)}"
 }
 
 // The first column is for names, and the rest are for numbers.

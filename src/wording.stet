@@ -2,6 +2,7 @@
 import ./cohort { Cohort }
 import ./comparison { Comparison }
 import ./period { day_label }
+import ./revenue { Chance }
 
 pub fn counted(count: Int, noun: Str) -> Text {
   if count == 1 { "1 {noun}" } else { "{count.with_commas()} {noun}s" }
@@ -9,6 +10,35 @@ pub fn counted(count: Int, noun: Str) -> Text {
 
 pub fn percent(share: Int?) -> Text {
   if share is some(number) { "{number}%" } else { "–" }
+}
+
+pub fn chance(chance: Chance?) -> Text {
+  billionths = chance else return "–"
+  tenths = (billionths + 500_000) / 1_000_000
+  "{tenths / 10}.{tenths % 10}%"
+}
+
+// Rounds to whole dollars, or whatever the currency's unit is.
+pub fn money(cents: i128?, currency: Str) -> Text {
+  known = cents else return "–"
+  "{currency}{((known + 50) / 100).text().with_commas()}"
+}
+
+pub fn step_name(comparison: Comparison, stage: Size) -> Text {
+  "{comparison.stage_name(stage)} → {comparison.stage_name(stage + 1)}"
+}
+
+pub fn finding(comparison: Comparison) -> Text {
+  later = comparison.later
+  if comparison.worst_stage() is some(stage) {
+    "Most expected revenue was lost at {step_name(comparison, stage)}"
+  } else if later.funnel.deal_count == 0 {
+    "{later.period.label()} has no deals to compare"
+  } else if later.funnel.bars.all(bar => bar.lost == 0) {
+    "No stage lost a deal in {later.period.label()}"
+  } else {
+    "Too few wins or amounts to put a value on the losses"
+  }
 }
 
 pub fn basis(comparison: Comparison) -> Text {
@@ -41,6 +71,7 @@ pub fn footnotes(comparison: Comparison) -> List<Text> {
   var notes: List<Text> = [
     "Conversion is advanced ÷ (advanced + lost), so deals that are waiting don't count against it.",
     "A deal counts once at each stage it has been in. One that slips back waits, or is lost, at the furthest stage it reached.",
+    "Expected revenue lost is the lost deals' amounts × the chance of winning from that stage, which comes from the whole log.",
   ]
   if comparison.outside > 0 {
     notes.push("Not shown: {counted(comparison.outside, "deal")} opened at other times.")

@@ -1,0 +1,94 @@
+// Puts a value on the deals that were lost at each stage.
+import ./funnel { Funnel }
+
+// Chances are in billionths, so that the arithmetic is exact and ties are real.
+pub const certain = 1_000_000_000
+pub type Chance = Int where 0 <= it <= certain
+
+// The chance that a deal at each stage goes on to be won, or none where too little is decided yet.
+//
+// It's built up a step at a time from the last stage. Dividing wins by closed deals would be too
+// low, since recent deals have had time to be lost but not to be won.
+pub fn win_chances(history: Funnel) -> List<Chance?> {
+  stage_count = history.bars.size
+  var chances: List<Chance?> = List.filled_by(stage_count, _ => none)
+  chances.push(certain)
+  for stage in reverse 0..stage_count {
+    var routes: List<Route> = [
+      Route { deals: history.arrivals(stage + 1).stepped, chance: chances[stage + 1] },
+    ]
+    for jump, deals in history.jumps {
+      if jump.from == stage { routes.push(Route { deals, chance: chances[jump.to] }) }
+    }
+
+    chances[stage] = chance_by(routes, history.bars[stage].lost)
+  }
+
+  chances.truncate(stage_count)
+  chances
+}
+
+// Some deals that moved on to the same stage, and the chance of winning from there.
+data Route { deals: Int, chance: Chance? }
+
+fn chance_by(routes: [Route], lost: Size) -> Chance? {
+  var moved: i128 = 0, known: i128 = 0, weighted: i128 = 0
+  for route in routes {
+    moved += route.deals
+    chance = route.chance else continue
+    known += route.deals
+    weighted += i128(route.deals) * chance
+  }
+
+  if moved == 0 and lost > 0 { return 0 }
+  if known == 0 { return none }
+
+  // Deals at a stage with no record yet are taken to do as well as the others that moved on.
+  Int(weighted * moved / (known * (moved + lost)))
+}
+
+// The cents that each stage's lost deals could have been expected to bring in.
+pub fn expected_losses(funnel: Funnel, chances: [Chance?]) -> List<i128?> {
+  require chances.size == funnel.bars.size
+  claim result.size == funnel.bars.size
+  claim every stage, bar in funnel.bars {
+    match chances[stage] {
+      some(chance) => result[stage] is some(cents) and cents == bar.lost_cents * chance / certain
+      none => result[stage] is none
+    }
+  }
+
+  List.filled_by(chances.size, stage => {
+    chances[stage].map(chance => funnel.bars[stage].lost_cents * chance / certain)
+  })
+}
+
+// The first of the stages with the greatest loss, or none if nothing was lost.
+pub fn worst_stage(losses: [i128?]) -> Size? {
+  claim (result is none) == every loss in losses { (loss else 0) <= 0 }
+  claim if result is some(worst) {
+    worst < losses.size and losses[worst] is some(most) and every stage, loss in losses {
+      (loss else 0) <= most and (stage >= worst or (loss else 0) < most)
+    }
+  }
+
+  var worst: Size? = none, most: i128 = 0
+  for stage, loss in losses {
+    invariant if worst is some(at) {
+      at < stage and losses[at] == most and most > 0
+    } else {
+      most == 0
+    }
+
+    invariant every seen, other in losses[..stage] {
+      (other else 0) <= most and if worst is some(at) and seen < at { (other else 0) < most }
+    }
+
+    if loss is some(cents) and cents > most {
+      worst = stage
+      most = cents
+    }
+  }
+
+  worst
+}

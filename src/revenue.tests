@@ -1,0 +1,30 @@
+import ./funnel
+import ./helpers { deal_of, funnel_of }
+import ./progress
+
+fn percents(paths: Str) -> List<Int?> {
+  win_chances(funnel_of(paths)).map(chance => chance.map(known => known / 10_000_000))
+}
+
+test "the chance of a win is the product of the steps ahead" {
+  expect percents("0123W 0123L 01L 01L 0L 0L 0L 0L") == [12, 25, 50, 50]
+}
+
+test "a deal that jumps isn't charged for the steps that it skipped" {
+  expect percents("0W 0123W 0123L 0L") == [50, 50, 50, 50]
+  expect percents("0W 0L") == [50, none, none, none]
+}
+
+test "open deals don't lower a chance" {
+  expect percents("0123W 0123L 0 01 012 0123") == [50, 50, 50, 50]
+  expect percents("0L 01 012") == [none, none, none, none]
+  expect percents("0W 01") == [100, none, none, none]
+}
+
+test "a large loss early can matter less than a small one late" {
+  deals = [deal_of(0, "0L", 1000), deal_of(0, "0123L", 400), deal_of(0, "0123", 9000)]
+  lost = funnel.tally(deals.map(deal => progress.replay(deal.changes, 4)), 4)
+  losses = expected_losses(lost, [100_000_000, none, 300_000_000, 500_000_000])
+  expect losses == [100, none, 0, 200]
+  expect worst_stage(losses) == 3
+}
