@@ -1,13 +1,10 @@
 // Two periods of one pipeline, side by side at the same deal age.
 import ./cohort { Cohort }
-import ./deals { Age, Day, Pipeline }
+import ./deals { Day, Pipeline }
 import ./funnel { Funnel }
-import ./period { Period }
 import ./progress
 import ./revenue { Chance }
-
-pub data Terms { earlier: Period, later: Period, age: Age, as_of: Day }
-  where earlier.last < later.first
+import ./terms { Terms }
 
 pub data Comparison {
   stages: List<Text>,

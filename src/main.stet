@@ -4,10 +4,11 @@ import csv
 import io
 import system
 import time
-import ./comparison { Terms }
+import ./comparison
 import ./deals { Age }
 import ./period { Period }
 import ./stage_log
+import ./terms { Wishes, choose }
 import ./text_report
 import ./vocabulary { Vocabulary }
 
@@ -19,12 +20,18 @@ data Options {
   stages: Text,          // the stages in order, such as Lead,Demo,Proposal
   won: List<Text>,       // another word in the log that means won
   lost: List<Text>,      // another word in the log that means lost
-  earlier: Period,       // such as 2026, 2026-Q1, 2026-03 or 2026-01-15..2026-02-14
-  later: Period,         // the period to compare with it
-  age: Age,              // show each deal as it stood at this age
-  as_of: time.Date,      // the last day that the log covers
+  earlier: Period?,      // such as 2026, 2026-Q1, 2026-03 or 2026-01-15..2026-02-14
+  later: Period?,        // the period to compare with it (default: the two halves of the log)
+  age: Age?,             // show each deal as it stood at this age (default: about one sales cycle)
+  as_of: time.Date?,     // the last day that the log covers (default: that of its last row)
   currency: Text = "$",  // what to write before an amount
-} where earlier.last < later.first, "--earlier has to end before --later begins"
+}
+  where (earlier is none) == (later is none), "--earlier and --later go together",
+    are_in_order(earlier, later), "--earlier has to end before --later begins"
+
+fn are_in_order(earlier: Period?, later: Period?) -> Bool {
+  if earlier is some(first) and later is some(second) { first.last < second.first } else { true }
+}
 
 Options is cli.Cli {
   log as "LOG",
@@ -57,6 +64,15 @@ fn vocabulary_of(options: Options) -> Vocabulary {
   }
 }
 
+fn wishes_of(options: Options) -> Wishes {
+  var wishes = Wishes { age: options.age, as_of: options.as_of?.day_number() }
+  if options.earlier is some(earlier) and options.later is some(later) {
+    wishes.periods = (earlier, later)
+  }
+
+  wishes
+}
+
 fn read_log(options: Options) -> Text {
   contents = {
     if options.log.path() is some(log)
@@ -79,11 +95,11 @@ fn run(options: Options) {
     fail Failure { trouble: :bad_log, message: "{e}" }
   }
 
-  terms = Terms {
-    earlier: options.earlier,
-    later: options.later,
-    age: options.age,
-    as_of: options.as_of.day_number(),
+  terms = choose(pipeline, wishes_of(options)) catch _ {
+    fail Failure {
+      trouble: :bad_request,
+      message: "no deal in the log fits those dates and that age",
+    }
   }
 
   output = text_report.write(comparison.compare(pipeline, terms), options.currency)

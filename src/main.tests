@@ -26,7 +26,7 @@ const log = """
   march,2026-03-02,Lead,
   """
 
-const terms =
+const flags =
   "--stages Lead,Demo,Proposal --earlier 2026-01 --later 2026-02 --age 30 --as-of 2026-03-20"
 
 fn with_tool(scene: fn()) {
@@ -69,8 +69,8 @@ test "a log that was worked through by hand" with scenarios {
 
     """
   with_tool(() => {
-    expect run_command("log.csv {terms}") == CommandResult { stdout: expected }
-    expect run_command("- {terms} -o out", input: log) == CommandResult {}
+    expect run_command("log.csv {flags}") == CommandResult { stdout: expected }
+    expect run_command("- {flags} -o out", input: log) == CommandResult {}
     expect read_file("out") == expected
   })
 }
@@ -78,16 +78,19 @@ test "a log that was worked through by hand" with scenarios {
 test "each kind of trouble has its exit code, and leaves the files alone" with scenarios {
   with_tool(() => {
     write_file("out", "old")
-    expect run_command("- {terms} -o out", input: "{log}\n,2026-01-01,Lead,")
+    expect run_command("- {flags} -o out", input: "{log}\n,2026-01-01,Lead,")
       == refusal(1, "line 23: the deal is blank")
-    expect run_command("- {terms}", input: [0xff]) == refusal(1, "the log isn't UTF-8")
-    expect run_command("x {terms}") == refusal(2, `"x": no such file or folder`)
-    expect run_command("log.csv {terms} --won lost")
+    expect run_command("- {flags}", input: [0xff]) == refusal(1, "the log isn't UTF-8")
+    expect run_command("x {flags}") == refusal(2, `"x": no such file or folder`)
+    expect run_command("log.csv {flags} --won lost")
       == refusal(2, `"lost" is given two places in the funnel`)
-    expect run_command("log.csv {terms} -o ./log.csv")
+    expect run_command("log.csv {flags} -o ./log.csv")
       == refusal(2, "--out would overwrite the log")
-    expect run_command("log.csv {terms} --later 2026-Q1").stderr.contains("has to end before")
-    expect run_command("log.csv {terms} -o nowhere/out").exit_code == 3
+    expect run_command("log.csv {flags} --later 2026-Q1").stderr.contains("has to end before")
+    expect run_command("log.csv --stages Lead --later 2026").stderr.contains("go together")
+    expect run_command("log.csv {flags} --as-of 2025-12-31")
+      == refusal(2, "no deal in the log fits those dates and that age")
+    expect run_command("log.csv {flags} -o nowhere/out").exit_code == 3
     expect read_file("out") == "old" and read_file("log.csv") == log
   })
 }

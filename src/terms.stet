@@ -1,0 +1,66 @@
+// Which periods to compare and at what age, worked out from the log where the user doesn't say.
+import ./deals { Age, Day, Pipeline }
+import ./period { Period }
+
+pub data Terms { earlier: Period, later: Period, age: Age, as_of: Day }
+  where earlier.last < later.first
+
+pub data Wishes { periods: (Period, Period)? = none, age: Age? = none, as_of: Day? = none }
+
+pub data NothingToCompare {}
+
+pub fn choose(pipeline: Pipeline, wishes: Wishes) -> Terms {
+  as_of = wishes.as_of else last_day(pipeline)
+  openings = pipeline.deals.map(deal => deal.opened()).filter(day => day <= as_of).sorted()
+  if openings.is_empty() { fail NothingToCompare {} }
+
+  cycle = sales_cycle(pipeline, as_of)
+  if wishes.periods is some((earlier, later)) {
+    groups = [earlier, later].map(period => openings.filter(day => period.has(day)))
+    if groups.all(group => group.is_empty()) { fail NothingToCompare {} }
+    return Terms { earlier, later, age: wishes.age else fair_age(groups, cycle, as_of), as_of }
+  }
+
+  age = wishes.age else fair_age([openings], cycle, as_of)
+  split = middle_day(openings.filter(day => as_of - day >= age)) else fail NothingToCompare {}
+  eve = Day.of(split - 1) else fail NothingToCompare {}
+  Terms {
+    earlier: Period { first: min(openings[0], eve), last: eve },
+    later: Period { first: split, last: openings[openings.size - 1] },
+    age,
+    as_of,
+  }
+}
+
+fn last_day(pipeline: Pipeline) -> Day {
+  pipeline.deals.map(deal => deal.changes[deal.changes.size - 1].day).max()
+    else fail NothingToCompare {}
+}
+
+// The days within which nine out of ten wins came, if there were any.
+fn sales_cycle(pipeline: Pipeline, as_of: Day) -> Int? {
+  lengths = pipeline.deals.filter_map(deal => {
+    last = try deal.changes.last_where(change => change.day <= as_of)
+    if last.place is :won { some(last.day - deal.opened()) } else { none }
+  })
+
+  if lengths.is_empty() { none } else { lengths.sorted()[(9 * lengths.size).ceil_div(10) - 1] }
+}
+
+// A whole sales cycle, unless that would leave out half of a group's deals, and longer if it leaves
+// out none. Each group is a sorted list of opening days.
+fn fair_age(groups: [List<Day>], cycle: Int?, as_of: Day) -> Age {
+  filled = groups.filter(group => not group.is_empty())
+  reached_by_all = as_of - latest(filled.map(group => group[group.size - 1]))
+  reached_by_most = as_of - latest(filled.map(group => group[group.size / 2]))
+  max(reached_by_all, min(cycle else reached_by_most, reached_by_most))
+}
+
+fn latest(days: [Day]) -> Day { days.max() else panic("some group has deals") }
+
+// The day on which the later half of these sorted days begins. It leaves something for the earlier
+// half unless they're all the same day.
+fn middle_day(days: [Day]) -> Day? {
+  middle = try days.get(days.size / 2)
+  days.first_where(day => day >= middle and day > days[0]) else middle
+}
