@@ -16,8 +16,9 @@ import ./vocabulary { Vocabulary }
 // deal, date, stage and amount, or - for standard input.
 data Options {
   log: cli.FileOrDash,
-  out: cli.File?,        // where to save it, in place of standard output
-  stages: Text,          // the stages in order, such as Lead,Demo,Proposal
+  out: cli.File?,  // where to save it, in place of standard output
+  // the stages in order, such as Lead,Demo,Proposal (default: the order that deals take)
+  stages: Text = "",
   won: List<Text>,       // another word in the log that means won
   lost: List<Text>,      // another word in the log that means lost
   earlier: Period?,      // such as 2026, 2026-Q1, 2026-03 or 2026-01-15..2026-02-14

@@ -75,6 +75,13 @@ test "a log that was worked through by hand" with scenarios {
   })
 }
 
+test "the stages needn't be named" with scenarios {
+  with_tool(() => {
+    unnamed = flags.replace("--stages Lead,Demo,Proposal", "")
+    expect run_command("log.csv {unnamed}") == run_command("log.csv {flags}")
+  })
+}
+
 test "each kind of trouble has its exit code, and leaves the files alone" with scenarios {
   with_tool(() => {
     write_file("out", "old")

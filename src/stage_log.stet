@@ -3,6 +3,7 @@ import csv
 import time
 import unicode
 import ./deals { Cents, Change, Deal, Pipeline }
+import ./stage_order
 import ./vocabulary { Vocabulary }
 
 pub data BadLog { line: Int?, problem: Text }
@@ -16,8 +17,8 @@ BadLog is Shown {
 type Money = Decimal(2)
 data Row { moment: Moment, change: Change }
 
-pub fn read(text: Str, vocabulary: Vocabulary) -> Pipeline {
-  var histories = read_histories(text, vocabulary) catch csv.ParseError(e) {
+pub fn read(text: Str, take vocabulary: Vocabulary) -> Pipeline {
+  var histories = read_histories(text, edit vocabulary) catch csv.ParseError(e) {
     fail BadLog { line: e.line, problem: "{e.kind.message()}" }
   }
 
@@ -31,11 +32,12 @@ pub fn read(text: Str, vocabulary: Vocabulary) -> Pipeline {
   }
 
   deals = histories.map(rows => Deal { changes: rows.map(row => row.change) })
-  Pipeline { stages: vocabulary.stages, deals }
+  pipeline = Pipeline { stages: vocabulary.stages, deals }
+  if vocabulary.is_learning { stage_order.arrange(pipeline) } else { pipeline }
 }
 
 // Returns each deal's rows, in the file's order.
-fn read_histories(text: Str, vocabulary: Vocabulary) -> List<List<Row>> {
+fn read_histories(text: Str, edit vocabulary: Vocabulary) -> List<List<Row>> {
   var reader = csv.named_reader(text, csv.guess_separator(text))
   reader.rename_columns(name => unicode.name_key(name))
   for column in ["deal", "date", "stage", "amount"] {
@@ -47,12 +49,13 @@ fn read_histories(text: Str, vocabulary: Vocabulary) -> List<List<Row>> {
   var by_deal = Map<Text, List<Row>>()
   while reader.next() {
     if reader.row.all(value => value.is_blank()) { continue }
-    deal = cell(reader, "deal")
-    if deal.is_empty() {
-      fail BadLog { line: reader.line, problem: "the deal is blank" }
+    for column in ["deal", "date", "stage"] {
+      if cell(reader, column).is_empty() {
+        fail BadLog { line: reader.line, problem: "the {column} is blank" }
+      }
     }
 
-    by_deal.get_or_insert(deal, []).push(read_row(reader, vocabulary))
+    by_deal.get_or_insert(cell(reader, "deal"), []).push(read_row(reader, edit vocabulary))
   }
 
   by_deal.values()
@@ -62,10 +65,10 @@ fn cell(reader: csv.Reader, column: Str) -> Str {
   unicode.trim(reader.get(column) else panic("the header was checked"))
 }
 
-fn read_row(reader: csv.Reader, vocabulary: Vocabulary) -> Row {
+fn read_row(reader: csv.Reader, edit vocabulary: Vocabulary) -> Row {
   moment = parse_moment(cell(reader, "date"))
     else fail bad_cell(reader, "date", "like 2026-03-31 or 2026-03-31 14:05")
-  place = vocabulary.find(cell(reader, "stage"))
+  place = vocabulary.find_or_learn(cell(reader, "stage"))
     else fail bad_cell(reader, "stage", "named by --stages, --won or --lost")
 
   var amount: Cents? = none

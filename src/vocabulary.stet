@@ -5,7 +5,11 @@ import ./deals { Place }
 const usual_wins: List<Text> = ["won", "closed won", "closed-won", "closed_won", "closedwon"]
 const usual_losses: List<Text> = ["lost", "closed lost", "closed-lost", "closed_lost", "closedlost"]
 
-pub type Vocabulary { pub readonly stages: List<Text> = [], places: Map<Text, Place> = Map() }
+pub type Vocabulary {
+  pub readonly stages: List<Text> = [],
+  pub readonly is_learning: Bool,  // No stages were named, so it takes them as they come.
+  places: Map<Text, Place> = Map(),
+}
 
 pub type BadName = blank | repeated(Text)
 
@@ -20,7 +24,7 @@ BadName is Shown {
 
 // `wins` and `losses` add to the usual words for a closed deal.
 pub fn Vocabulary.new(stages: [Text], wins: [Text], losses: [Text]) -> Vocabulary {
-  var vocabulary = Vocabulary {}
+  var vocabulary = Vocabulary { is_learning: stages.is_empty() }
   for name in usual_wins + wins { vocabulary.define(name, :won) }
   for name in usual_losses + losses { vocabulary.define(name, :lost) }
   for name in stages {
@@ -31,7 +35,13 @@ pub fn Vocabulary.new(stages: [Text], wins: [Text], losses: [Text]) -> Vocabular
   vocabulary
 }
 
-pub fn Vocabulary.find(self, name: Str) -> Place? { @places.get(unicode.name_key(name)) }
+fn Vocabulary.find(self, name: Str) -> Place? { @places.get(unicode.name_key(name)) }
+
+pub fn Vocabulary.find_or_learn(edit self, name: Str) -> Place? {
+  if @find(name) is some(place) { return place }
+  if not @is_learning { return none }
+  @add_stage(name) catch _ { return none }  // The name is new, so it can only be blank.
+}
 
 fn Vocabulary.add_stage(edit self, name: Str) -> Place {
   place = Place.stage(@stages.size)
@@ -53,6 +63,14 @@ test "names match whatever their case and padding" {
   expect words.find(each("signed", "Closed Won")) == :won
   expect words.find(each("No Fit", "LOST")) == :lost
   expect words.find("Trial") is none
+}
+
+test "new stages are learned only if none were named" {
+  var learner = Vocabulary([], [], []), strict = Vocabulary(["Lead"], [], [])
+  for name in ["Demo", "Won", "Lead", "demo"] { _ = learner.find_or_learn(name) }
+  expect learner.stages == ["Demo", "Lead"]
+  expect strict.find_or_learn("Demo") is none
+  expect learner.find_or_learn(" ") is none
 }
 
 test "a name has one meaning" {

@@ -1,0 +1,46 @@
+import ./helpers { deal_of }
+
+// The stages are named for the numbers that they have in the paths.
+fn arranged(paths: Str) -> Pipeline {
+  arrange(Pipeline {
+    stages: ["0", "1", "2", "3"],
+    deals: paths.words().map(path => deal_of(0, path)),
+  })
+}
+
+fn order_of(paths: Str) -> Text { arranged(paths).stages.join("") }
+
+test "the order follows the deals, and their rows follow the order" {
+  expect arranged("2031W 20L")
+    == Pipeline { stages: ["2", "0", "3", "1"], deals: [deal_of(0, "0123W"), deal_of(0, "01L")] }
+}
+
+test "late entries, jumps and slips don't upset it" {
+  expect order_of("32 210 210 210 210") == "3210"
+  expect order_of("30 30 30 3210") == "3210"
+  expect order_of("3210 3210 3120 32323") == "3210"
+  expect order_of("3210 3210 3210 03") == "3210"
+}
+
+test "a rare last stage isn't put first because a few deals fell back to the first" {
+  expect order_of("{"321 ".repeat(9)} 3210 13 13") == "3210"
+}
+
+test "with no moves to go by, busier stages come first" { expect order_of("3 3 1 0 2L") == "3012" }
+
+type Stage = Int where 0 <= it <= 3
+
+test "every row keeps the name of its stage" (paths: List<(Stage, Stage, Stage)>) {
+  texts = paths.map(((first, second, third)) => "{first}{second}{third}")
+  pipeline = arranged(texts.join(" "))
+  expect pipeline.stages.sorted() == ["0", "1", "2", "3"]
+  for at, deal in pipeline.deals {
+    names = deal.changes.map(change => if change.place is :stage(stage) {
+      pipeline.stages[stage]
+    } else {
+      "?"
+    })
+
+    expect names.join("") == texts[at]
+  }
+}
