@@ -8,6 +8,7 @@ pub data Cohort {
   period: Period,
   funnel: Funnel,
   too_young: Size,  // Deals of the period that are left out.
+  young_and_open: Size,
 }
 
 // `as_of` is the last day that the log covers.
@@ -22,17 +23,18 @@ pub fn gather(pipeline: Pipeline, period: Period, age: Age, as_of: Day) -> Cohor
   })
 
   stage_count = pipeline.stages.size
-  var compared = List<progress.Progress>(), too_young = 0
+  var compared = List<progress.Progress>(), too_young = 0, young_and_open = 0
   for deal in pipeline.deals {
     if not period.has(deal.opened()) or deal.opened() > as_of { continue }
     if has_reached(deal, age, as_of) {
       compared.push(progress.replay(deal.at_age(age), stage_count))
     } else {
       too_young += 1
+      if progress.replay(deal.until(as_of), stage_count).standing is :open { young_and_open += 1 }
     }
   }
 
-  Cohort { period, funnel: funnel.tally(compared, stage_count), too_young }
+  Cohort { period, funnel: funnel.tally(compared, stage_count), too_young, young_and_open }
 }
 
 fn has_reached(deal: Deal, age: Age, as_of: Day) -> Bool { as_of - deal.opened() >= age }

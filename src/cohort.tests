@@ -15,6 +15,7 @@ test "a deal that's too young is set aside, even if it has closed" {
   cohort = gather(pipeline, first_ten_days, 3, 7)
   expect cohort.funnel.deal_count == 1
   expect cohort.too_young == 2
+  expect cohort.young_and_open == 1
   expect cohort.funnel.bars[0].lost == 0
 }
 

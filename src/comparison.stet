@@ -43,8 +43,7 @@ pub fn compare(pipeline: Pipeline, terms: Terms) -> Comparison {
 // that a period that wins less doesn't seem to have less to lose.
 fn whole_funnel(pipeline: Pipeline, as_of: Day) -> Funnel {
   stage_count = pipeline.stages.size
-  deals =
-    pipeline.deals.map(deal => progress.replay(deal.at_age(as_of - deal.opened()), stage_count))
+  deals = pipeline.deals.map(deal => progress.replay(deal.until(as_of), stage_count))
   funnel.tally(deals, stage_count)
 }
 

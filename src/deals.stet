@@ -25,6 +25,8 @@ pub fn Deal.at_age(self, age: Int) -> List<Change> {
   @changes.filter(change => change.day - @opened() <= age)
 }
 
+pub fn Deal.until(self, day: Day) -> List<Change> { @at_age(day - @opened()) }
+
 pub data Pipeline { stages: List<Text>, deals: List<Deal> }
 
 pub fn date_of(day: Day) -> time.Date { time.Date.from_day_number(day) }

@@ -49,7 +49,8 @@ test "a log that was worked through by hand" with scenarios {
     Proposal   1     0       0          0         1     0        0        0        100%
     Won        1     0       0          0
 
-    Feb 2026: 3 deals, 1 slipped back, 1 reopened (1 more too young to compare)
+    Feb 2026: 3 deals, 1 slipped back, 1 reopened
+    Too young to compare: 1 more opened after 18 Feb 2026, 1 still open
     Stage     In  Late  Jumped  Fell back  Advanced  Lost  Waiting  Skipped  Conversion
     Lead       2     0       0          0         1     0        1        0        100%
     Demo       1     1       0          0         1     0        0        1        100%

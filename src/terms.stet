@@ -5,6 +5,9 @@ import ./period { Period }
 pub data Terms { earlier: Period, later: Period, age: Age, as_of: Day }
   where earlier.last < later.first
 
+// Deals opened after this day haven't reached the age compared.
+pub fn Terms.last_opening(self) -> Day { @as_of - @age }
+
 pub data Wishes { periods: (Period, Period)? = none, age: Age? = none, as_of: Day? = none }
 
 pub data NothingToCompare {}
@@ -18,7 +21,9 @@ pub fn choose(pipeline: Pipeline, wishes: Wishes) -> Terms {
   if wishes.periods is some((earlier, later)) {
     groups = [earlier, later].map(period => openings.filter(day => period.has(day)))
     if groups.all(group => group.is_empty()) { fail NothingToCompare {} }
-    return Terms { earlier, later, age: wishes.age else fair_age(groups, cycle, as_of), as_of }
+    age = wishes.age else fair_age(groups, cycle, as_of)
+    if not groups.any(group => group.any(day => as_of - day >= age)) { fail NothingToCompare {} }
+    return Terms { earlier, later, age, as_of }
   }
 
   age = wishes.age else fair_age([openings], cycle, as_of)

@@ -37,6 +37,7 @@ test "wishes that no deal fits are refused" {
   wishes = each(
     Wishes { as_of: -1 },
     Wishes { age: Int.max_value() },
+    Wishes { periods: (days(0, 9), days(10, 19)), age: 104 },
     Wishes { periods: (days(200, 209), days(210, 219)) },
   )
   expect choose(steady_sales(), wishes) fails NothingToCompare {}

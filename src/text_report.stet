@@ -24,7 +24,7 @@ pub fn write(comparison: Comparison, currency: Str) -> Text {
 
 fn cohort_section(comparison: Comparison, cohort: Cohort) -> Text {
   var heading = "{cohort.period.label()}: {wording.cohort_summary(cohort)}"
-  if wording.cohort_omissions(cohort) is some(omissions) { heading += " ({omissions})" }
+  if wording.too_young(comparison, cohort) is some(line) { heading += "\n{line}" }
 
   var rows: List<List<Text>> = [headings]
   for stage in 0..=comparison.stages.size {

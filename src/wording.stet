@@ -51,16 +51,16 @@ pub fn cohort_summary(cohort: Cohort) -> Text {
   var parts: List<Text> = [counted(cohort.funnel.deal_count, "deal")]
   add_count(edit parts, cohort.funnel.slipped_back, "slipped back")
   add_count(edit parts, cohort.funnel.reopened, "reopened")
+  add_count(edit parts, cohort.funnel.lost_without_stage, "lost with no stage")
+  add_count(edit parts, cohort.funnel.lost_without_amount, "lost with no amount")
   parts.join(", ")
 }
 
-// Names whatever the bars and the amounts don't include.
-pub fn cohort_omissions(cohort: Cohort) -> Text? {
-  var parts = List<Text>()
-  add_count(edit parts, cohort.too_young, "more too young to compare")
-  add_count(edit parts, cohort.funnel.lost_without_stage, "lost with no stage")
-  add_count(edit parts, cohort.funnel.lost_without_amount, "lost with no amount")
-  if parts.is_empty() { none } else { parts.join(", ") }
+pub fn too_young(comparison: Comparison, cohort: Cohort) -> Text? {
+  if cohort.too_young == 0 { return none }
+  count = cohort.too_young.with_commas()
+  day = day_label(comparison.terms.last_opening())
+  "Too young to compare: {count} more opened after {day}, {cohort.young_and_open.with_commas()} still open"
 }
 
 fn add_count(edit parts: List<Text>, count: Int, what: Str) {
