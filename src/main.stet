@@ -4,6 +4,7 @@ import csv
 import io
 import system
 import time
+import ./chart
 import ./comparison
 import ./deals { Age }
 import ./period { Period }
@@ -12,11 +13,12 @@ import ./terms { Wishes, choose }
 import ./text_report
 import ./vocabulary { Vocabulary }
 
-// Compares a sales funnel in two periods, at equal deal age. LOG is a CSV file with the columns
-// deal, date, stage and amount, or - for standard input.
+// Draws a sales funnel in two periods, at equal deal age, as SVG. LOG is a CSV file with the
+// columns deal, date, stage and amount, or - for standard input.
 data Options {
   log: cli.FileOrDash,
   out: cli.File?,  // where to save it, in place of standard output
+  table: Bool,     // write the figures as text, and not the picture
   // the stages in order, such as Lead,Demo,Proposal (default: the order that deals take)
   stages: Text = "",
   won: List<Text>,       // another word in the log that means won
@@ -103,7 +105,13 @@ fn run(options: Options) {
     }
   }
 
-  output = text_report.write(comparison.compare(pipeline, terms), options.currency)
+  compared = comparison.compare(pipeline, terms)
+  output = if options.table {
+    text_report.write(compared, options.currency)
+  } else {
+    chart.draw(compared)
+  }
+
   io.save_or_print(options.out?.path(), add => add(output)) catch e {
     fail Failure { trouble: :lost_output, message: "{e}" }
   }

@@ -70,8 +70,8 @@ test "a log that was worked through by hand" with scenarios {
 
     """
   with_tool(() => {
-    expect run_command("log.csv {flags}") == CommandResult { stdout: expected }
-    expect run_command("- {flags} -o out", input: log) == CommandResult {}
+    expect run_command("log.csv {flags} --table") == CommandResult { stdout: expected }
+    expect run_command("- {flags} --table -o out", input: log) == CommandResult {}
     expect read_file("out") == expected
   })
 }

@@ -27,8 +27,11 @@ b,2026-02-12,Lost,
 END
 terms='--stages Lead --earlier 2026-01 --later 2026-02 --age 7 --as-of 2026-02-12'
 
-expect_exit 0 "$PROGRAM" log.csv $terms -o report
+expect_exit 0 "$PROGRAM" log.csv $terms --table -o report
 expect_text report 'Feb 2026: 1 deal'
+
+expect_exit 0 "$PROGRAM" log.csv $terms
+expect_text out '<svg xmlns="http://www.w3.org/2000/svg"'
 
 expect_exit 2 "$PROGRAM" missing $terms
 expect_text err 'no such file or folder'

@@ -1,0 +1,113 @@
+// Draws a comparison as an SVG picture.
+import unicode/wrapping
+import ./cohort { Cohort }
+import ./comparison { Comparison }
+import ./funnel { Bar }
+import ./layout { Panel, bar_height, bar_middle, bar_top, margin, page_width }
+import ./svg { Canvas, Color, Font, Span }
+import ./wording
+
+const legend: [(Color, Str); 3] = [
+  (:advanced, "Advanced"),
+  (:waiting, "Still waiting"),
+  (:lost, "Lost"),
+]
+
+pub fn draw(comparison: Comparison) -> Text {
+  deal_width = layout.deal_width([comparison.earlier.funnel, comparison.later.funnel])
+  earlier = Panel { funnel: comparison.earlier.funnel, left: layout.earlier_left, deal_width }
+  later = Panel { funnel: comparison.later.funnel, left: layout.later_left, deal_width }
+
+  var canvas = Canvas()
+  draw_header(edit canvas, comparison)
+  draw_stage_names(edit canvas, comparison)
+  draw_panel(edit canvas, comparison, comparison.earlier, earlier)
+  draw_panel(edit canvas, comparison, comparison.later, later)
+  draw_rate_changes(edit canvas, earlier, later)
+
+  var baseline = layout.bar_bottom(comparison.stages.size) + 44.0
+  for note in wording.footnotes(comparison) {
+    canvas.text(margin, baseline, note, :small, :muted)
+    baseline += 19.0
+  }
+
+  canvas.document(page_width, baseline + 12.0, wording.finding(comparison))
+}
+
+fn draw_header(edit canvas: Canvas, comparison: Comparison) {
+  finding = Font.title.fit(wording.finding(comparison), page_width - 2.0 * margin)
+  canvas.text(margin, 54.0, finding, :title)
+  canvas.text(margin, 105.0, wording.basis(comparison), :body, :muted)
+
+  var x = margin
+  for (color, label) in legend {
+    canvas.box(Span { left: x, width: 14.0 }, 124.0, 14.0, color)
+    canvas.text(x + 20.0, 135.5, label, :small)
+    x += Font.small.width_of(label) + 40.0
+  }
+}
+
+fn draw_stage_names(edit canvas: Canvas, comparison: Comparison) {
+  width = layout.name_width - 10.0
+  for stage in 0..=comparison.stages.size {
+    name = Font.name.fit(comparison.stage_name(stage).replace("\n", " "), 2.5 * width)
+    lines = wrapping.at_spaces(name, width, word => Font.name.width_of(word))
+    var baseline = bar_middle(stage) + 5.0 - 9.0 * F64(lines.size - 1)
+    for line in lines {
+      canvas.text(margin, baseline, Font.name.fit(line, width), :name)
+      baseline += 18.0
+    }
+  }
+}
+
+fn draw_panel(edit canvas: Canvas, comparison: Comparison, cohort: Cohort, panel: Panel) {
+  baseline = layout.heading_baseline
+  rule = Span { left: panel.left, width: layout.panel_width - 24.0 }
+  canvas.text(panel.left, baseline, "Opened {cohort.period.label()}", :heading)
+  canvas.box(rule, baseline + 8.0, 1.0, :faint)
+  canvas.text(panel.left, baseline + 26.0, wording.cohort_summary(cohort), :small, :muted)
+  if wording.too_young(comparison, cohort) is some(line) {
+    canvas.text(panel.left, baseline + 43.0, line, :small, :muted)
+  }
+
+  for stage, bar in panel.funnel.bars {
+    draw_bar(edit canvas, panel, stage, bar, comparison.stage_name(stage))
+  }
+
+  last = comparison.stages.size
+  wins = panel.funnel.won.total().with_commas()
+  canvas.box(panel.bar(last), bar_top(last), bar_height, :won, "{wins} won")
+  canvas.text(panel.left, bar_middle(last) + 8.0, "{wins} won", :figure)
+}
+
+fn draw_bar(edit canvas: Canvas, panel: Panel, stage: Size, bar: Bar, name: Str) {
+  top = bar_top(stage)
+  canvas.text(panel.left, top + 9.0, wording.counted(bar.arrivals.total(), "deal"), :small, :muted)
+  canvas.text(panel.left, top + 32.0, wording.percent(bar.conversion()), :figure)
+
+  segments = panel.segments(stage)
+  parts: [(Span, Color, Int); 3] = [
+    (segments.advanced, :advanced, bar.advanced),
+    (segments.waiting, :waiting, bar.waiting),
+    (segments.lost, :lost, bar.lost),
+  ]
+  for line, (span, color, count) in parts {
+    label = "{count.with_commas()} {color.name}"
+    canvas.box(span, top, bar_height, color, "{name}: {label}")
+
+    baseline = top + 11.0 + 16.5 * F64(line)
+    canvas.box(Span { left: panel.left + 72.0, width: 4.0 }, baseline - 10.0, 11.0, color)
+    canvas.text(panel.left + 81.0, baseline, label, :small)
+  }
+}
+
+fn draw_rate_changes(edit canvas: Canvas, earlier: Panel, later: Panel) {
+  for stage, bar in later.funnel.bars {
+    before = earlier.funnel.bars[stage].conversion() else continue
+    change = (bar.conversion() else continue) - before
+    if change == 0 { continue }
+    (sign, color) = if change > 0 { ("▲", Color.advanced) } else { ("▼", Color.lost) }
+    label = "{sign} {wording.counted(change.abs(), "pt")}"
+    canvas.text(later.left, bar_top(stage) + 48.0, label, :small_bold, color)
+  }
+}

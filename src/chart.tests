@@ -1,0 +1,61 @@
+import ./comparison
+import ./deals { Deal, Pipeline }
+import ./helpers { deal_of, pipeline_of }
+import ./period { Period }
+import ./terms { Terms }
+
+// The deals of the earlier period open on day 0, and those of the later on day 1. Each is for
+// $1,000.
+fn deals_of(earlier: Str, later: Str) -> List<Deal> {
+  earlier.words().map(path => deal_of(0, path, 100_000))
+    + later.words().map(path => deal_of(1, path, 100_000))
+}
+
+fn picture_of(pipeline: Pipeline) -> Text {
+  earlier = Period { first: 0, last: 0 }
+  later = Period { first: 1, last: 1 }
+  draw(comparison.compare(pipeline, Terms { earlier, later, age: 30, as_of: 40 }))
+}
+
+fn picture(earlier: Str, later: Str) -> Text { picture_of(pipeline_of(deals_of(earlier, later))) }
+
+// The one shape that has this tooltip or text. Each shape has a line of the file to itself.
+fn shape(image: Str, words: Str) -> Text {
+  [line] = image.lines()
+      .filter(line => line.contains(">{words}<") and not line.starts_with("<desc"))
+    else panic("not exactly one shape says {words}")
+  line
+}
+
+fn attribute(line: Str, name: Str) -> F64 {
+  (_, some(rest)) = line.cut_text(" {name}=\"") else panic("there's no {name}")
+  rest.cut('"').0.to_float() else panic("{name} isn't a number")
+}
+
+test "segments abut, and one scale serves both periods" {
+  image = picture("01 01 01 01 0 0 0 0L", "01 0L 0L")
+  advanced = shape(image, "Lead: 4 advanced")
+  waiting = shape(image, "Lead: 3 waiting")
+  lost = shape(image, "Lead: 1 lost")
+  expect [advanced, waiting, lost].map(line => attribute(line, "width")) == [140.0, 105.0, 35.0]
+  expect attribute(waiting, "x") == attribute(advanced, "x") + 140.0
+  expect attribute(lost, "x") == attribute(waiting, "x") + 105.0
+  expect attribute(shape(image, "Lead: 2 lost"), "width") == 70.0
+}
+
+test "the rates are shown, with their change" {
+  image = picture("01 01 01 01 0 0 0 0L", "01 0L 0L")
+  expect attribute(shape(image, "80%"), "x") == layout.earlier_left
+  expect attribute(shape(image, "33%"), "x") == layout.later_left
+  expect image.contains(">▼ 47 pts<")
+}
+
+test "a stage's name can't add markup" {
+  image = picture_of(Pipeline { stages: ["<b>R&D\u{1}"], deals: deals_of("0", "0L") })
+  expect image.contains("&lt;b&gt;R&amp;D\u{fffd}") and not image.contains("<b>")
+}
+
+test "a period with no deals is drawn empty" {
+  image = each(picture("", "01W"), picture("01W", ""))
+  expect not image.contains("NaN") and not image.contains("inf")
+}

@@ -1,0 +1,93 @@
+// The few SVG shapes that the chart is made of.
+import markup
+import printf
+import unicode
+
+pub table Color | hex: Literal {
+  paper         | "#ffffff"
+  ink           | "#1d2733"
+  muted         | "#5d6b7a"
+  faint         | "#a9b4c0"
+  advanced      | "#2f6690"
+  waiting       | "#f0b840"
+  lost          | "#cf4453"
+  won           | "#1b3a57"
+}
+
+pub table Font | size: F64 | weight: Int {
+  title        | 26.0      | 700
+  figure       | 22.0      | 700
+  heading      | 18.0      | 700
+  name         | 15.0      | 700
+  body         | 15.0      | 400
+  small        | 12.5      | 400
+  small_bold   | 12.5      | 700
+}
+
+pub type Anchor = start | middle | end
+
+// A stretch of the horizontal axis.
+pub data Span { left: F64, width: F64 }
+
+pub fn Span.right(self) -> F64 { @left + @width }
+
+// The span of this width that begins where this one ends.
+pub fn Span.followed_by(self, width: F64) -> Span { Span { left: @right(), width } }
+
+// Shapes are painted in the order that they're added.
+pub type Canvas { shapes: List<Html> = [] }
+
+pub fn Canvas.new() -> Canvas { Canvas {} }
+
+pub fn Canvas.box(edit self, span: Span, top: F64, height: F64, color: Color, tooltip: Str = "") {
+  if span.width <= 0.0 { return }
+  @shapes.push("""
+    <rect x="{number(span.left)}" y="{number(top)}" width="{number(span.width)}" height="{number(height)}" fill="{color.hex}">{title(tooltip)}</rect>
+    """)
+}
+
+pub fn Canvas.text(
+  edit self,
+  x: F64,
+  baseline: F64,
+  words: Str,
+  font: Font,
+  color: Color = :ink,
+  anchor: Anchor = :start,
+) {
+  @shapes.push("""
+    <text x="{number(x)}" y="{number(baseline)}" font-size="{number(font.size)}" font-weight="{font.weight}" fill="{color.hex}" text-anchor="{anchor.name}">{printf.replace_control_chars(words)}</text>
+    """)
+}
+
+// An estimate on the wide side, since the viewer chooses the typeface.
+pub fn Font.width_of(self, words: Str) -> F64 {
+  F64(unicode.display_width(words)) * @column_width()
+}
+
+// Shortens the words, if they'd be wider than this.
+pub fn Font.fit(self, words: Str, width: F64) -> Text {
+  unicode.truncate(words, (width / @column_width()).to_int_clamped(1, Int.max_value()))
+}
+
+fn Font.column_width(self) -> F64 {
+  @size * if @weight > 400 { 0.58 } else { 0.52 }
+}
+
+pub fn Canvas.document(self, width: F64, height: F64, description: Str) -> Text {
+  lines: List<Html> = @shapes.map(shape => "{shape}\n")
+  page: Html = """
+    <svg xmlns="http://www.w3.org/2000/svg" width="{number(width)}" height="{number(height)}" viewBox="0 0 {number(width)} {number(height)}" font-family="Helvetica, Arial, sans-serif">
+    <desc>{printf.replace_control_chars(description)}</desc>
+    <rect width="100%" height="100%" fill="{Color.paper.hex}"></rect>
+    {lines}</svg>
+
+    """
+  page.xml()
+}
+
+fn title(tooltip: Str) -> Html {
+  if tooltip.is_empty() { "" } else { "<title>{printf.replace_control_chars(tooltip)}</title>" }
+}
+
+fn number(value: F64) -> Text { value.to_fixed(2).without_trailing_zeros() }
