@@ -4,13 +4,17 @@ import ./cohort { Cohort }
 import ./comparison { Comparison }
 import ./funnel { Bar }
 import ./layout { Panel, bar_height, bar_middle, bar_top, margin, page_width }
+import ./side_doors
 import ./svg { Canvas, Color, Font, Span }
 import ./wording
 
-const legend: [(Color, Str); 3] = [
+const legend: [(Color, Str); 6] = [
   (:advanced, "Advanced"),
   (:waiting, "Still waiting"),
   (:lost, "Lost"),
+  (:late, "Entered late"),
+  (:skipped, "Skipped the stage"),
+  (:jumped, "Jumped in from above"),
 ]
 
 pub fn draw(comparison: Comparison) -> Text {
@@ -70,6 +74,7 @@ fn draw_panel(edit canvas: Canvas, comparison: Comparison, cohort: Cohort, panel
     canvas.text(panel.left, baseline + 43.0, line, :small, :muted)
   }
 
+  side_doors.draw(edit canvas, panel)
   for stage, bar in panel.funnel.bars {
     draw_bar(edit canvas, panel, stage, bar, comparison.stage_name(stage))
   }

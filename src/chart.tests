@@ -50,6 +50,32 @@ test "the rates are shown, with their change" {
   expect image.contains(">▼ 47 pts<")
 }
 
+// The x of each point in a path, control points included.
+fn xs(line: Str) -> List<F64> {
+  (_, some(rest)) = line.cut_text(` d="`) else panic("it isn't a path")
+  rest.cut('"').0.words().filter_map(point => point.trim_chars(path_letters).cut(',').0.to_float())
+}
+
+const path_letters = ascii_set("MCLQZ")
+
+test "late entries and jumps land on the ends of their bar, at the bars' scale" {
+  image = picture("", "02 02 2 2 2 012 012")
+  bar = shape(image, "Demo: 7 waiting")
+  left = attribute(bar, "x")
+  expect attribute(bar, "width") == 280.0
+  expect attribute(shape(image, "2 deals skipped this stage"), "width") == 80.0
+
+  wedge = xs(shape(image, "3 deals entered late"))
+  expect (wedge[0], wedge[4]) == (left + 160.0, left + 280.0)
+  band = xs(shape(image, "2 deals jumped in"))
+  expect (band[3], band[4]) == (left, left + 80.0)
+  expect image.contains(">+3 entered late<") and image.contains(">+2 jumped in<")
+}
+
+test "a deal that starts at the first stage isn't late" {
+  expect not picture("0123W", "0L").contains("entered late")
+}
+
 test "a stage's name can't add markup" {
   image = picture_of(Pipeline { stages: ["<b>R&D\u{1}"], deals: deals_of("0", "0L") })
   expect image.contains("&lt;b&gt;R&amp;D\u{fffd}") and not image.contains("<b>")

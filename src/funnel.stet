@@ -110,6 +110,10 @@ pub fn Funnel.arrivals(self, stage: Size) -> Arrivals {
   if stage == @bars.size { @won } else { @bars[stage].arrivals }
 }
 
+pub fn Funnel.entered_late(self, stage: Size) -> Int {
+  if stage == 0 { 0 } else { @arrivals(stage).entered }
+}
+
 pub fn Funnel.jumped_from(self, stage: Size) -> Int { @count_jumps(jump => jump.from == stage) }
 
 pub fn Funnel.jumped_over(self, stage: Size) -> Int {

@@ -12,6 +12,10 @@ pub table Color | hex: Literal {
   waiting       | "#f0b840"
   lost          | "#cf4453"
   won           | "#1b3a57"
+  flow          | "#d9e5f0"
+  skipped       | "#c9b6e8"
+  jumped        | "#7a4fbf"
+  late          | "#12877a"
 }
 
 pub table Font | size: F64 | weight: Int {
@@ -29,6 +33,8 @@ pub type Anchor = start | middle | end
 // A stretch of the horizontal axis.
 pub data Span { left: F64, width: F64 }
 
+pub fn Span.ending_at(right: F64, width: F64) -> Span { Span { left: right - width, width } }
+
 pub fn Span.right(self) -> F64 { @left + @width }
 
 // The span of this width that begins where this one ends.
@@ -43,6 +49,52 @@ pub fn Canvas.box(edit self, span: Span, top: F64, height: F64, color: Color, to
   if span.width <= 0.0 { return }
   @shapes.push("""
     <rect x="{number(span.left)}" y="{number(top)}" width="{number(span.width)}" height="{number(height)}" fill="{color.hex}">{title(tooltip)}</rect>
+    """)
+}
+
+// An S-shaped ribbon from one span down to another.
+pub fn Canvas.band(
+  edit self,
+  from: Span,
+  top: F64,
+  to: Span,
+  bottom: F64,
+  color: Color,
+  tooltip: Str,
+) {
+  if from.width <= 0.0 { return }
+  middle = (top + bottom) / 2.0
+  outline = [
+    "M{point(from.left, top)}",
+    "C{point(from.left, middle)} {point(to.left, middle)} {point(to.left, bottom)}",
+    "L{point(to.right(), bottom)}",
+    "C{point(to.right(), middle)} {point(from.right(), middle)} {point(from.right(), top)}",
+  ]
+  @fill(outline, color, tooltip)
+}
+
+// Curves up from its base, and narrows to a tip.
+pub fn Canvas.wedge(
+  edit self,
+  base: Span,
+  bottom: F64,
+  tip_x: F64,
+  tip_y: F64,
+  color: Color,
+  tooltip: Str,
+) {
+  outline = [
+    "M{point(base.left, bottom)}",
+    "Q{point(base.left, tip_y)} {point(tip_x, tip_y)}",
+    "Q{point(base.right(), tip_y)} {point(base.right(), bottom)}",
+  ]
+  @fill(outline, color, tooltip)
+}
+
+// The stroke keeps a shape for very few deals from vanishing.
+fn Canvas.fill(edit self, outline: [Text], color: Color, tooltip: Str) {
+  @shapes.push("""
+    <path d="{outline.join(" ")} Z" fill="{color.hex}" stroke="{color.hex}" stroke-width="0.4">{title(tooltip)}</path>
     """)
 }
 
@@ -89,5 +141,7 @@ pub fn Canvas.document(self, width: F64, height: F64, description: Str) -> Text 
 fn title(tooltip: Str) -> Html {
   if tooltip.is_empty() { "" } else { "<title>{printf.replace_control_chars(tooltip)}</title>" }
 }
+
+fn point(x: F64, y: F64) -> Text { "{number(x)},{number(y)}" }
 
 fn number(value: F64) -> Text { value.to_fixed(2).without_trailing_zeros() }

@@ -29,7 +29,7 @@ fn cohort_section(comparison: Comparison, cohort: Cohort) -> Text {
   var rows: List<List<Text>> = [headings]
   for stage in 0..=comparison.stages.size {
     arrivals = cohort.funnel.arrivals(stage)
-    late = if stage == 0 { 0 } else { arrivals.entered }
+    late = cohort.funnel.entered_late(stage)
     var row: List<Text> = [comparison.stage_name(stage)]
     row += [arrivals.total(), late, arrivals.jumped, arrivals.slipped].map(count => "{count}")
     if cohort.funnel.bars.get(stage) is some(bar) {
