@@ -4,6 +4,7 @@ import ./cohort { Cohort }
 import ./comparison { Comparison }
 import ./funnel { Bar }
 import ./layout { Panel, bar_height, bar_middle, bar_top, margin, page_width }
+import ./loss_column
 import ./side_doors
 import ./svg { Canvas, Color, Font, Span }
 import ./wording
@@ -17,17 +18,19 @@ const legend: [(Color, Str); 6] = [
   (:jumped, "Jumped in from above"),
 ]
 
-pub fn draw(comparison: Comparison) -> Text {
+pub fn draw(comparison: Comparison, currency: Str) -> Text {
   deal_width = layout.deal_width([comparison.earlier.funnel, comparison.later.funnel])
   earlier = Panel { funnel: comparison.earlier.funnel, left: layout.earlier_left, deal_width }
   later = Panel { funnel: comparison.later.funnel, left: layout.later_left, deal_width }
 
   var canvas = Canvas()
-  draw_header(edit canvas, comparison)
+  loss_column.highlight(edit canvas, comparison)
+  draw_header(edit canvas, comparison, currency)
   draw_stage_names(edit canvas, comparison)
   draw_panel(edit canvas, comparison, comparison.earlier, earlier)
   draw_panel(edit canvas, comparison, comparison.later, later)
   draw_rate_changes(edit canvas, earlier, later)
+  loss_column.draw(edit canvas, comparison, later, currency)
 
   var baseline = layout.bar_bottom(comparison.stages.size) + 44.0
   for note in wording.footnotes(comparison) {
@@ -38,9 +41,10 @@ pub fn draw(comparison: Comparison) -> Text {
   canvas.document(page_width, baseline + 12.0, wording.finding(comparison))
 }
 
-fn draw_header(edit canvas: Canvas, comparison: Comparison) {
+fn draw_header(edit canvas: Canvas, comparison: Comparison, currency: Str) {
   finding = Font.title.fit(wording.finding(comparison), page_width - 2.0 * margin)
   canvas.text(margin, 54.0, finding, :title)
+  canvas.text(margin, 83.0, wording.evidence(comparison, currency), :body)
   canvas.text(margin, 105.0, wording.basis(comparison), :body, :muted)
 
   var x = margin
@@ -49,6 +53,8 @@ fn draw_header(edit canvas: Canvas, comparison: Comparison) {
     canvas.text(x + 20.0, 135.5, label, :small)
     x += Font.small.width_of(label) + 40.0
   }
+
+  canvas.text(x, 135.5, "The large percentages are conversion rates.", :small, :muted)
 }
 
 fn draw_stage_names(edit canvas: Canvas, comparison: Comparison) {

@@ -14,7 +14,7 @@ fn deals_of(earlier: Str, later: Str) -> List<Deal> {
 fn picture_of(pipeline: Pipeline) -> Text {
   earlier = Period { first: 0, last: 0 }
   later = Period { first: 1, last: 1 }
-  draw(comparison.compare(pipeline, Terms { earlier, later, age: 30, as_of: 40 }))
+  draw(comparison.compare(pipeline, Terms { earlier, later, age: 30, as_of: 40 }), "$")
 }
 
 fn picture(earlier: Str, later: Str) -> Text { picture_of(pipeline_of(deals_of(earlier, later))) }
@@ -74,6 +74,30 @@ test "late entries and jumps land on the ends of their bar, at the bars' scale" 
 
 test "a deal that starts at the first stage isn't late" {
   expect not picture("0123W", "0L").contains("entered late")
+}
+
+test "the pointer touches the later period's costliest loss, and not its most common one" {
+  image = picture("0123W 01L 01L 01L 01L 01L", "0123W 0L 0L 0123L")
+  expect image.contains(">Most expected revenue was lost at Proposal → Won<")
+  expect image.contains("lost 1 deal worth $1,000 there")
+  expect image.contains("at 66.7%, that&#39;s $667, against $0 in the earlier period")
+
+  lost = shape(image, "Proposal: 1 lost")
+  tip = attribute(lost, "x") + attribute(lost, "width") + 6.0
+  middle = attribute(lost, "y") + attribute(lost, "height") / 2.0
+  expect shape(image, "Most expected revenue lost")
+    .contains("M{tip.to_fixed(2).without_trailing_zeros()},{middle} ")
+}
+
+test "nothing is pointed to when no expected revenue was lost" {
+  (later, finding) = each(
+    ("0 01 012", "No stage lost a deal in 2 Jan 1970"),
+    ("", "2 Jan 1970 has no deals to compare"),
+    ("0L", "Too few wins or amounts to put a value on the losses"),
+  )
+  image = picture("01L", later)
+  expect shape(image, finding).starts_with("<text")
+  expect not image.contains("Most ")
 }
 
 test "a stage's name can't add markup" {

@@ -8,6 +8,8 @@ pub const name_width = 140.0
 pub const panel_width = 616.0
 pub const earlier_left = margin + name_width
 pub const later_left = earlier_left + panel_width
+pub const loss_left = later_left + panel_width
+pub const loss_width = page_width - margin - loss_left
 
 pub const heading_baseline = 182.0
 pub const bar_height = 46.0

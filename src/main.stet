@@ -109,7 +109,7 @@ fn run(options: Options) {
   output = if options.table {
     text_report.write(compared, options.currency)
   } else {
-    chart.draw(compared)
+    chart.draw(compared, options.currency)
   }
 
   io.save_or_print(options.out?.path(), add => add(output)) catch e {

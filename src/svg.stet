@@ -16,6 +16,8 @@ pub table Color | hex: Literal {
   skipped       | "#c9b6e8"
   jumped        | "#7a4fbf"
   late          | "#12877a"
+  highlight     | "#fdeff0"
+  alarm         | "#8f1d2c"
 }
 
 pub table Font | size: F64 | weight: Int {
@@ -87,6 +89,16 @@ pub fn Canvas.wedge(
     "M{point(base.left, bottom)}",
     "Q{point(base.left, tip_y)} {point(tip_x, tip_y)}",
     "Q{point(base.right(), tip_y)} {point(base.right(), bottom)}",
+  ]
+  @fill(outline, color, tooltip)
+}
+
+pub fn Canvas.left_arrow(edit self, span: Span, middle: F64, color: Color, tooltip: Str) {
+  neck = span.left + 16.0
+  outline = [
+    "M{point(span.left, middle)}",
+    "L{point(neck, middle - 8.0)} {point(neck, middle - 1.5)} {point(span.right(), middle - 1.5)}",
+    "L{point(span.right(), middle + 1.5)} {point(neck, middle + 1.5)} {point(neck, middle + 8.0)}",
   ]
   @fill(outline, color, tooltip)
 }

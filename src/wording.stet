@@ -41,6 +41,17 @@ pub fn finding(comparison: Comparison) -> Text {
   }
 }
 
+// The figures behind the finding.
+pub fn evidence(comparison: Comparison, currency: Str) -> Text {
+  stage = comparison.worst_stage() else return "There's no step to point to."
+  bar = comparison.later.funnel.bars[stage]
+  lost = "{counted(bar.lost, "deal")} worth {money(bar.lost_cents, currency)}"
+  odds = chance(comparison.chances[stage])
+  later = money(comparison.expected_losses(comparison.later)[stage], currency)
+  earlier = money(comparison.expected_losses(comparison.earlier)[stage], currency)
+  "The later period lost {lost} there. With the chance of winning at {odds}, that's {later}, against {earlier} in the earlier period."
+}
+
 pub fn basis(comparison: Comparison) -> Text {
   age = counted(comparison.terms.age, "day")
   as_of = day_label(comparison.terms.as_of)
