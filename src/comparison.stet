@@ -8,6 +8,7 @@ import ./terms { Terms }
 
 pub data Comparison {
   stages: List<Text>,
+  is_order_guessed: Bool,
   terms: Terms,
   earlier: Cohort,
   later: Cohort,
@@ -31,6 +32,7 @@ pub fn compare(pipeline: Pipeline, terms: Terms) -> Comparison {
 
   Comparison {
     stages: pipeline.stages,
+    is_order_guessed: pipeline.is_order_guessed,
     terms,
     earlier: cohort.gather(pipeline, terms.earlier, terms.age, terms.as_of),
     later: cohort.gather(pipeline, terms.later, terms.age, terms.as_of),

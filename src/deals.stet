@@ -27,6 +27,6 @@ pub fn Deal.at_age(self, age: Int) -> List<Change> {
 
 pub fn Deal.until(self, day: Day) -> List<Change> { @at_age(day - @opened()) }
 
-pub data Pipeline { stages: List<Text>, deals: List<Deal> }
+pub data Pipeline { stages: List<Text>, deals: List<Deal>, is_order_guessed: Bool = false }
 
 pub fn date_of(day: Day) -> time.Date { time.Date.from_day_number(day) }

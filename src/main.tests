@@ -79,7 +79,10 @@ test "a log that was worked through by hand" with scenarios {
 test "the stages needn't be named" with scenarios {
   with_tool(() => {
     unnamed = flags.replace("--stages Lead,Demo,Proposal", "")
-    expect run_command("log.csv {unnamed}") == run_command("log.csv {flags}")
+    note = "The stages and their order were worked out from the log. To set them, use --stages.\n"
+    expect run_command("log.csv {unnamed} --table").stdout
+      == run_command("log.csv {flags} --table").stdout + note
+    expect run_command("log.csv {unnamed}").stdout.contains(note.trim())
   })
 }
 

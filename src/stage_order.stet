@@ -11,7 +11,11 @@ pub fn arrange(take pipeline: Pipeline) -> Pipeline {
     deal = Deal { changes: deal.changes.map(change => renumbered(change, positions)) }
   }
 
-  Pipeline { stages: order.map(stage => pipeline.stages[stage]), deals: pipeline.deals }
+  Pipeline {
+    stages: order.map(stage => pipeline.stages[stage]),
+    deals: pipeline.deals,
+    is_order_guessed: true,
+  }
 }
 
 fn renumbered(change: Change, positions: [Int]) -> Change {

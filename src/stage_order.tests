@@ -11,8 +11,11 @@ fn arranged(paths: Str) -> Pipeline {
 fn order_of(paths: Str) -> Text { arranged(paths).stages.join("") }
 
 test "the order follows the deals, and their rows follow the order" {
-  expect arranged("2031W 20L")
-    == Pipeline { stages: ["2", "0", "3", "1"], deals: [deal_of(0, "0123W"), deal_of(0, "01L")] }
+  expect arranged("2031W 20L") == Pipeline {
+    stages: ["2", "0", "3", "1"],
+    deals: [deal_of(0, "0123W"), deal_of(0, "01L")],
+    is_order_guessed: true,
+  }
 }
 
 test "late entries, jumps and slips don't upset it" {

@@ -88,5 +88,11 @@ pub fn footnotes(comparison: Comparison) -> List<Text> {
     notes.push("Not shown: {counted(comparison.outside, "deal")} opened at other times.")
   }
 
+  if comparison.is_order_guessed {
+    notes.push(
+      "The stages and their order were worked out from the log. To set them, use --stages."
+    )
+  }
+
   notes
 }
