@@ -93,7 +93,9 @@ fn draw_panel(edit canvas: Canvas, comparison: Comparison, cohort: Cohort, panel
 
 fn draw_bar(edit canvas: Canvas, panel: Panel, stage: Size, bar: Bar, name: Str) {
   top = bar_top(stage)
-  canvas.text(panel.left, top + 9.0, wording.counted(bar.arrivals.total(), "deal"), :small, :muted)
+  total = bar.arrivals.total()
+  size = if total < 10_000 { wording.counted(total, "deal") } else { total.with_commas() }
+  canvas.text(panel.left, top + 9.0, size, :small, :muted)
   canvas.text(panel.left, top + 32.0, wording.percent(bar.conversion()), :figure)
 
   segments = panel.segments(stage)
