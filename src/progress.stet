@@ -60,9 +60,7 @@ pub fn replay(changes: [Change], stage_count: Size) -> Progress {
 
 fn Progress.apply(edit self, change: Change) {
   // Teams often zero the amount as they give a deal up, which would hide what was lost.
-  if change.amount is not none and (change.place is not :lost or @amount is none) {
-    @amount = change.amount
-  }
+  if change.amount is some(cents) and (cents > 0 or change.place is not :lost) { @amount = cents }
 
   match change.place {
     :won => @standing = :won

@@ -49,4 +49,5 @@ test "the amount is the latest one given, but a loss doesn't wipe it" {
 
   expect replay(changes, 3).amount == 250
   expect replay([Change { day: 0, place: :lost, amount: 70 }], 3).amount == 70
+  expect replay(changes + [Change { day: 4, place: :lost, amount: 90 }], 3).amount == 90
 }
