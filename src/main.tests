@@ -1,4 +1,5 @@
 // These tests run the real main on a simulated machine.
+import tasks
 import server/scenarios { CommandResult, read_file, run_command, write_file }
 
 const log = """
@@ -103,5 +104,40 @@ test "each kind of trouble has its exit code, and leaves the files alone" with s
       == refusal(2, "no deal in the log fits those dates and that age")
     expect run_command("log.csv {flags} -o nowhere/out").exit_code == 3
     expect read_file("out") == "old" and read_file("log.csv") == log
+  })
+}
+
+// Returns the length of what the command would write, or none if it would refuse the log.
+fn output_size(text: Str) -> Int? {
+  pipeline = stage_log.read(text, Vocabulary([], [], [])) catch _ { return none }
+  compared = comparison.compare(pipeline, choose(pipeline, Wishes {}) catch _ { return none })
+  chart.draw(compared, "$").size + text_report.write(compared, "$").size
+}
+
+// Changes one byte of the log, or cuts it off there.
+test "a damaged log is drawn or refused, with no crash or hang" (position: u16, new_byte: u8?) {
+  var damaged = copy log.bytes
+  at = Int(position) % damaged.size
+  if new_byte is some(byte) { damaged[at] = byte } else { damaged.truncate(at) }
+  limits = tasks.Limits { cpu: :total(5s), memory: 1 << 28 }
+  _ = tasks.isolated(limits: limits, () => output_size(damaged.utf8_lossy()))
+}
+
+test "the largest amounts and the furthest dates" with scenarios {
+  extremes = """
+    deal,date,stage,amount
+    a,0000-01-01,Lead,
+    a,9999-12-31,Won,
+    b,9999-12-31,Lead,92233720368547758.07
+    b,9999-12-31,Lost,
+    c,9999-12-31,Lead,92233720368547758.07
+    c,9999-12-31,Lost,
+    d,9999-12-31,Lead,
+    d,9999-12-31,Won,
+    """
+  with_tool(() => {
+    expect run_command("-", input: extremes).stdout.contains("that&#39;s $92,233,720,368,547,758,")
+    expect run_command("-", input: "deal,date,stage,amount\na,0000-01-01,Lead,")
+      == refusal(2, "no deal in the log fits those dates and that age")
   })
 }
