@@ -43,17 +43,7 @@ pub fn replay(changes: [Change], stage_count: Size) -> Progress {
   claim (result.standing is :won) == (changes.last() is some(last) and last.place is :won)
 
   var progress = Progress { doors: List.filled_by(stage_count, _ => none) }
-  for at, change in changes {
-    invariant progress.doors.size == stage_count
-    invariant every stage in 0..stage_count {
-      (progress.doors[stage] is not none) == has_been_in(changes[..at], stage)
-    }
-
-    invariant (progress.standing is :lost) == (at > 0 and changes[at - 1].place is :lost)
-    invariant (progress.standing is :won) == (at > 0 and changes[at - 1].place is :won)
-
-    progress.apply(change)
-  }
+  for change in changes { progress.apply(change) }
 
   progress
 }

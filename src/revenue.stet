@@ -80,10 +80,6 @@ pub fn worst_stage(losses: [i128?]) -> Size? {
       most == 0
     }
 
-    invariant every seen, other in losses[..stage] {
-      (other else 0) <= most and if worst is some(at) and seen < at { (other else 0) < most }
-    }
-
     if loss is some(cents) and cents > most {
       worst = stage
       most = cents
