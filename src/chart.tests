@@ -72,6 +72,10 @@ test "late entries and jumps land on the ends of their bar, at the bars' scale" 
   expect image.contains(">+3 entered late<") and image.contains(">+2 jumped in<")
 }
 
+test "nothing says that a deal skipped a stage that it fell back into" {
+  expect not picture("", each("021", "0312")).contains("skipped")
+}
+
 test "a deal that starts at the first stage isn't late" {
   expect not picture("0123W", "0L").contains("entered late")
 }
