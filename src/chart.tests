@@ -1,8 +1,9 @@
 import ./comparison
 import ./deals { Deal, Pipeline }
-import ./helpers { deal_of, pipeline_of }
+import ./helpers { Letters, deal_of, paths_of, pipeline_of }
 import ./period { Period }
 import ./terms { Terms }
+import ./text_report
 
 // The deals of the earlier period open on day 0, and those of the later on day 1. Each is for
 // $1,000.
@@ -11,11 +12,13 @@ fn deals_of(earlier: Str, later: Str) -> List<Deal> {
     + later.words().map(path => deal_of(1, path, 100_000))
 }
 
-fn picture_of(pipeline: Pipeline) -> Text {
+fn comparison_of(pipeline: Pipeline) -> Comparison {
   earlier = Period { first: 0, last: 0 }
   later = Period { first: 1, last: 1 }
-  draw(comparison.compare(pipeline, Terms { earlier, later, age: 30, as_of: 40 }), "$")
+  comparison.compare(pipeline, Terms { earlier, later, age: 30, as_of: 40 })
 }
+
+fn picture_of(pipeline: Pipeline) -> Text { draw(comparison_of(pipeline), "$") }
 
 fn picture(earlier: Str, later: Str) -> Text { picture_of(pipeline_of(deals_of(earlier, later))) }
 
@@ -74,6 +77,56 @@ test "late entries and jumps land on the ends of their bar, at the bars' scale" 
 
 test "nothing says that a deal skipped a stage that it fell back into" {
   expect not picture("", each("021", "0312")).contains("skipped")
+}
+
+// A shape's text or tooltip.
+fn words_of(line: Str) -> Str { line.cut_text("</").0.cut_last('>').1 else "" }
+
+// The labels of one stage in one panel, run together.
+fn labels_at(image: Str, left: F64, stage: Size) -> Text {
+  labels = image.lines().filter(line => {
+    line.starts_with("<text")
+      and left <= attribute(line, "x") < left + layout.panel_width
+      and -50.0 < attribute(line, "y") - bar_top(stage) < 60.0
+  })
+
+  labels.map(line => words_of(line)).join(" ")
+}
+
+// The number that comes before these words. A count of 0 may have no label.
+fn count_before(labels: Str, words: Str) -> Text {
+  (before, some(_)) = labels.cut_text(" {words}") else return "0"
+  (before.words().last() else "").trim_prefix("+")
+}
+
+// What the picture calls the table's columns, from In to Skipped.
+const column_labels: [Str; 8] = [
+  "deal", "entered late", "jumped in", "fell back in", "advanced", "lost", "waiting", "skipped",
+]
+
+test "the picture gives the table's counts" (earlier: List<Letters>, later: List<Letters>) {
+  compared = comparison_of(pipeline_of(deals_of(paths_of(earlier), paths_of(later))))
+  image = draw(compared, "$")
+  report = text_report.write(compared, "$")
+  sections = report.split_text("\n\n").list()
+
+  var skips = List<Text>()
+  for period, left in [layout.earlier_left, layout.later_left] {
+    for stage, row in sections[period + 1].lines()[2..6] {
+      cells = row.words().list()
+      labels = labels_at(image, left, stage)
+      for column, words in column_labels { expect count_before(labels, words) == cells[column + 1] }
+
+      skipped = cells[8].to_int() else panic("Skipped isn't a number")
+      if skipped > 0 {
+        skips.push("{wording.counted(skipped, "deal")} skipped this stage")
+      }
+    }
+  }
+
+  // No other tooltip speaks of skipping.
+  tooltips = image.lines().filter(line => line.contains("<title>")).map(line => words_of(line))
+  expect tooltips.filter(words => words.contains("skipped")).join("\n") == skips.join("\n")
 }
 
 test "a deal that starts at the first stage isn't late" {

@@ -49,6 +49,10 @@ fn Seen.came_from(self, stage: Int) -> Int? {
   path[..try path.find(stage)].max() else -1
 }
 
+fn Seen.jumped_over(self, stage: Int) -> Bool {
+  @path().any(to => to > stage and @came_from(to) is some(from) and 0 <= from < stage)
+}
+
 fn model_chance(deals: [Seen], stage: Int) -> F64? {
   if stage == win { return 1.0 }
   var moved = 0, onward = List<F64>()
@@ -85,6 +89,10 @@ fn expect_funnel(drawn: Funnel, deals: [Seen]) {
     expect bar.lost == lost.size
     expect bar.waiting == stopped.size - lost.size
     expect bar.lost_cents == lost.sum(deal => deal.cents)
+
+    jumpers = deals.filter(deal => deal.jumped_over(stage))
+    expect drawn.jumped_over(stage) == jumpers.size
+    expect drawn.skipped(stage) == jumpers.count(deal => not deal.places.has(stage))
   }
 }
 

@@ -82,6 +82,11 @@ pub data Funnel {
 }
 
 pub fn tally(deals: [Progress], stage_count: Size) -> Funnel {
+  // A deal that's in a stage's bar is never counted as having skipped it too.
+  claim every stage in 0..stage_count {
+    result.skipped(stage) <= deals.count(deal => deal.doors.get(stage) is some(none))
+  }
+
   var won = Arrivals {}, jumps = Map<Jump, Int>()
   for deal in deals {
     for to, door in deal.doors {
@@ -119,6 +124,8 @@ pub fn Funnel.jumped_from(self, stage: Size) -> Int { @count_jumps(jump => jump.
 pub fn Funnel.jumped_over(self, stage: Size) -> Int {
   @count_jumps(jump => jump.from < stage < jump.to)
 }
+
+pub fn Funnel.skipped(self, stage: Size) -> Int { @jumped_over(stage) }
 
 fn Funnel.count_jumps(self, is_counted: fn(Jump) -> Bool) -> Int {
   var total = 0

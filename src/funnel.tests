@@ -1,4 +1,4 @@
-import ./helpers { funnel_of }
+import ./helpers { Letters, funnel_of, paths_of }
 
 test "each bar is divided into advanced, lost and waiting" {
   funnel = funnel_of("0 0L 01 01L 012121 0123W 0123L")
@@ -23,12 +23,8 @@ test "deals that are waiting don't change a conversion rate" {
   expect funnel_of("0 0").bars[0].conversion() is none
 }
 
-type Letter = Int where 0 <= it <= 5
-type Letters = List<Letter> where it.size > 0
-
 test "deals flow from bar to bar, and each ends in one place" (deals: List<Letters>) {
-  paths = deals.map(letters => letters.map(at => "0123WL"[at..at + 1]).join(""))
-  funnel = funnel_of(paths.join(" "))
+  funnel = funnel_of(paths_of(deals))
   for stage, bar in funnel.bars {
     // A deal that fell back into a stage had already moved on from an earlier one.
     next = funnel.arrivals(stage + 1)

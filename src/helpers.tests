@@ -18,6 +18,14 @@ pub fn changes_of(path: Str) -> List<Change> {
   changes
 }
 
+pub type Letter = Int where 0 <= it <= 5
+pub type Letters = List<Letter> where it.size > 0
+
+// Spells generated deals as paths, separated by spaces.
+pub fn paths_of(deals: [Letters]) -> Text {
+  deals.map(letters => letters.map(at => "0123WL"[at..at + 1]).join("")).join(" ")
+}
+
 // A funnel of four stages, with a deal for each of the paths, which are separated by spaces.
 pub fn funnel_of(paths: Str) -> funnel.Funnel {
   funnel.tally(paths.words().map(path => progress.replay(changes_of(path), 4)), 4)

@@ -56,7 +56,7 @@ fn draw_flows(edit canvas: Canvas, panel: Panel, stage: Size) {
 }
 
 fn draw_lane(edit canvas: Canvas, panel: Panel, stage: Size) {
-  skippers = panel.funnel.jumped_over(stage)
+  skippers = panel.funnel.skipped(stage)
   if skippers == 0 { return }
   lane = panel.lane(stage)
   canvas.box(lane, bar_top(stage), bar_height, :skipped, tooltip(skippers, "skipped this stage"))
