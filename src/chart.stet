@@ -9,12 +9,13 @@ import ./side_doors
 import ./svg { Canvas, Color, Font, Span }
 import ./wording
 
-const legend: [(Color, Str); 6] = [
+const legend: [(Color, Str); 7] = [
   (:advanced, "Advanced"),
   (:waiting, "Still waiting"),
   (:lost, "Lost"),
   (:late, "Entered late"),
   (:skipped, "Skipped the stage"),
+  (:came_back, "Jumped over it, came back later"),
   (:jumped, "Jumped in from above"),
 ]
 

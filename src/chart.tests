@@ -79,6 +79,34 @@ test "nothing says that a deal skipped a stage that it fell back into" {
   expect not picture("", each("021", "0312")).contains("skipped")
 }
 
+test "a ribbon runs unbroken past a stage that some of its deals fell back into" {
+  image = picture("", "02 02 02 021")
+  skipped = shape(image, "3 deals skipped this stage")
+  came_back = shape(image, "1 deal jumped over this stage, and later fell back into it")
+  left = attribute(skipped, "x")
+  expect attribute(shape(image, "Lead: 4 advanced"), "width") == 124.44
+  expect [skipped, came_back].map(line => attribute(line, "width")) == [93.33, 31.11]
+  expect (attribute(came_back, "x") - left - 93.33).abs() < 0.02
+
+  // The two shares join the whole width of the band above to that of the band below.
+  above = xs(shape(image, "4 deals jumped ahead"))
+  below = xs(shape(image, "4 deals jumped in"))
+  expect (above[3], above[4]) == (below[0], below[7])
+  expect above[3] == left and (above[4] - left - 124.44).abs() < 0.02
+  for line in [skipped, came_back] {
+    expect (attribute(line, "y"), attribute(line, "height")) == (bar_top(1), bar_height)
+  }
+
+  expect skipped.contains(Color.skipped.hex) and came_back.contains(Color.came_back.hex)
+  expect image.contains(">1 came back<") and image.contains(">Jumped over it, came back later<")
+}
+
+test "a late entry that falls back has no share in a ribbon" {
+  image = picture("", "02 21")
+  expect image.contains(">1 deal skipped this stage<") and image.contains(">+1 fell back in<")
+  expect not image.contains("later fell back") and not image.contains("came back<")
+}
+
 // A shape's text or tooltip.
 fn words_of(line: Str) -> Str { line.cut_text("</").0.cut_last('>').1 else "" }
 

@@ -92,7 +92,7 @@ fn expect_funnel(drawn: Funnel, deals: [Seen]) {
 
     jumpers = deals.filter(deal => deal.jumped_over(stage))
     expect drawn.jumped_over(stage) == jumpers.size
-    expect drawn.skipped(stage) == jumpers.count(deal => not deal.places.has(stage))
+    expect bar.skipped == jumpers.count(deal => not deal.places.has(stage))
   }
 }
 

@@ -21,6 +21,7 @@ pub type Bar {
   pub readonly lost: Size = 0,
   pub readonly waiting: Size = 0,
   pub readonly lost_cents: i128 = 0,
+  pub readonly skipped: Size = 0,  // These deals aren't in the bar.
 }
   // The deals coming in equal those advanced, lost and waiting.
   claim @arrivals.entered + @arrivals.stepped + @arrivals.jumped + @arrivals.slipped
@@ -46,12 +47,14 @@ fn bar_at(stage: Size, deals: [Progress]) -> Bar {
     == deals.count(deal => deal.doors.get(stage) is some(some(_)))
   claim result.lost == deals.count(deal => deal.furthest == stage and deal.standing is :lost)
   claim result.waiting == deals.count(deal => deal.furthest == stage and deal.standing is :open)
+  claim result.skipped == deals.count(deal => deal.has_skipped(stage))
   claim result.lost_cents == deals.sum(deal => {
     if deal.furthest == stage and deal.standing is :lost { deal.amount else 0 } else { 0 }
   })
 
   var bar = Bar {}
   for deal in deals {
+    if deal.has_skipped(stage) { bar.skipped += 1 }
     door = deal.doors[stage] else continue
     bar.arrivals.add(door)
     match deal.outcome(stage) {
@@ -83,8 +86,8 @@ pub data Funnel {
 
 pub fn tally(deals: [Progress], stage_count: Size) -> Funnel {
   // A deal that's in a stage's bar is never counted as having skipped it too.
-  claim every stage in 0..stage_count {
-    result.skipped(stage) <= deals.count(deal => deal.doors.get(stage) is some(none))
+  claim every stage, bar in result.bars {
+    bar.skipped <= deals.count(deal => deal.doors.get(stage) is some(none))
   }
 
   var won = Arrivals {}, jumps = Map<Jump, Int>()
@@ -121,11 +124,10 @@ pub fn Funnel.entered_late(self, stage: Size) -> Int {
 
 pub fn Funnel.jumped_from(self, stage: Size) -> Int { @count_jumps(jump => jump.from == stage) }
 
+// Includes the deals that later fell back into the stage, so it can be more than skipped it.
 pub fn Funnel.jumped_over(self, stage: Size) -> Int {
   @count_jumps(jump => jump.from < stage < jump.to)
 }
-
-pub fn Funnel.skipped(self, stage: Size) -> Int { @jumped_over(stage) }
 
 fn Funnel.count_jumps(self, is_counted: fn(Jump) -> Bool) -> Int {
   var total = 0

@@ -69,7 +69,7 @@ pub fn Panel.doors(self, stage: Size) -> Doors {
   Doors { jumped, stepped, slipped: Span.ending_at(late.left, @width_of(arrivals.slipped)), late }
 }
 
-// The deals that skip a stage pass to the left of its bar.
+// The deals that jump over a stage pass to the left of its bar.
 pub fn Panel.lane(self, stage: Size) -> Span {
   Span.ending_at(@bar(stage).left - lane_gap, @width_of(@funnel.jumped_over(stage)))
 }

@@ -14,6 +14,7 @@ pub type Outcome = advanced | lost | waiting
 pub type Progress {
   // There's one slot for each stage, so a deal that returns has nowhere to count again.
   pub readonly doors: List<Door?>,
+  pub readonly first: Size? = none,  // The stage where it began.
   pub readonly furthest: Size? = none,
   pub readonly standing: Standing = :open,
   pub readonly amount: Cents? = none,
@@ -63,6 +64,7 @@ fn Progress.move_to(edit self, stage: Size) {
   if @standing is not :open { @was_reopened = true }
   @standing = :open
 
+  if @first is none { @first = stage }
   if @doors[stage] is none { @doors[stage] = door_into(stage, @furthest) }
   if @furthest is some(furthest) and stage < furthest {
     @has_slipped = true
@@ -79,6 +81,12 @@ fn door_into(stage: Size, furthest: Size?) -> Door {
 // A win isn't kept among the doors, since reopening the deal takes it back.
 pub fn Progress.winning_door(self) -> Door? {
   if @standing is :won { door_into(@doors.size, @furthest) } else { none }
+}
+
+// Whether the deal has jumped over this stage, and has never been in it.
+pub fn Progress.has_skipped(self, stage: Size) -> Bool {
+  (some(first), some(furthest)) = (@first, @furthest) else return false
+  first < stage and (stage < furthest or @standing is :won) and @doors.get(stage) is some(none)
 }
 
 // What became of the deal at a stage that it has been in.

@@ -32,6 +32,25 @@ test "a deal can fall back into a stage that it had skipped" {
   expect follow("0213").doors == [:entered, :slipped, :jumped(0), :stepped]
 }
 
+test "a deal has skipped the stages that it jumped over and was never in" {
+  (path, skipped) = each(
+    ("03", "12"),
+    ("032", "1"),
+    ("03232", "1"),
+    ("02L", "1"),
+    ("2", ""),
+    ("203", ""),
+    ("130", "2"),
+    ("1W", "23"),
+    ("0W1", ""),
+    ("0W2W", "13"),
+    ("W", ""),
+  )
+  deal = follow(path)
+  expect [0, 1, 2, 3].filter(stage => deal.has_skipped(stage)).map(stage => "{stage}").join("")
+    == skipped
+}
+
 test "reopening takes back a loss or a win" {
   deal = follow(each("01L1", "01W1", "01L0"))
   expect deal.outcome(1) == :waiting

@@ -33,11 +33,11 @@ fn draw_flows(edit canvas: Canvas, panel: Panel, stage: Size) {
     tooltip(arrivals.stepped, "took the next step"),
   )
 
-  // In the lane, deals that skip both rows keep to the outside.
+  // In the lane, deals that jump over both rows keep to the outside.
   passing = Span { left: panel.lane(stage).left, width: panel.width_of(passers) }
   passed = Span { left: panel.lane(stage + 1).left, width: passing.width }
   landing = passing.followed_by(doors.jumped.width)
-  canvas.band(passing, top, passed, bottom, :skipped, tooltip(passers, "skipped both stages"))
+  canvas.band(passing, top, passed, bottom, :skipped, tooltip(passers, "jumped over both stages"))
   canvas.band(
     leaving,
     top,
@@ -55,20 +55,31 @@ fn draw_flows(edit canvas: Canvas, panel: Panel, stage: Size) {
   }
 }
 
+// Every deal that jumped over the stage is in its lane, so that the ribbons stay whole. Those that
+// later fell back into it are on the side nearest the bar.
 fn draw_lane(edit canvas: Canvas, panel: Panel, stage: Size) {
-  skippers = panel.funnel.skipped(stage)
-  if skippers == 0 { return }
+  top = bar_top(stage)
   lane = panel.lane(stage)
-  canvas.box(lane, bar_top(stage), bar_height, :skipped, tooltip(skippers, "skipped this stage"))
-  canvas.text(
-    lane.left - 6.0,
-    bar_middle(stage) - 3.0,
-    skippers.with_commas(),
-    :small,
-    :jumped,
-    :end,
-  )
-  canvas.text(lane.left - 6.0, bar_middle(stage) + 11.0, "skipped", :small, :jumped, :end)
+  skippers = panel.funnel.bars[stage].skipped
+  returners = panel.funnel.jumped_over(stage) - skippers
+  skipped = Span { left: lane.left, width: panel.width_of(skippers) }
+  came_back = skipped.followed_by(panel.width_of(returners))
+  label_x = lane.left - 6.0
+
+  if skippers > 0 {
+    canvas.box(skipped, top, bar_height, :skipped, tooltip(skippers, "skipped this stage"))
+    canvas.text(label_x, bar_middle(stage) - 3.0, skippers.with_commas(), :small, :jumped, :end)
+    canvas.text(label_x, bar_middle(stage) + 11.0, "skipped", :small, :jumped, :end)
+  }
+
+  if returners > 0 {
+    what = "jumped over this stage, and later fell back into it"
+    canvas.box(came_back, top, bar_height, :came_back, tooltip(returners, what))
+
+    // This label is too long to fit beside the stage's figures, so it goes just below them.
+    label = "{returners.with_commas()} came back"
+    canvas.text(label_x, bar_bottom(stage) + 11.0, label, :small, :came_back, :end)
+  }
 }
 
 // The wedges on the right, for deals that didn't come from a stage above.

@@ -33,8 +33,7 @@ fn cohort_section(comparison: Comparison, cohort: Cohort) -> Text {
     var row: List<Text> = [comparison.stage_name(stage)]
     row += [arrivals.total(), late, arrivals.jumped, arrivals.slipped].map(count => "{count}")
     if cohort.funnel.bars.get(stage) is some(bar) {
-      skipped = cohort.funnel.skipped(stage)
-      row += [bar.advanced, bar.lost, bar.waiting, skipped].map(count => "{count}")
+      row += [bar.advanced, bar.lost, bar.waiting, bar.skipped].map(count => "{count}")
       row.push(wording.percent(bar.conversion()))
     }
 
