@@ -31,6 +31,16 @@ pub spec fn has_been_in(changes: [Change], stage: Int) -> Bool {
   any change in changes { change.place is :stage(named) and named == stage }
 }
 
+spec fn first_stage(changes: [Change]) -> Size? {
+  last = changes.last() else return none
+  if first_stage(changes[..changes.size - 1]) is some(first) { return first }
+  if last.place is :stage(named) { named } else { none }
+}
+
+spec fn has_been_beyond(changes: [Change], stage: Int) -> Bool {
+  any change in changes { change.place is :stage(named) and named > stage }
+}
+
 // `changes` are oldest first.
 pub fn replay(changes: [Change], stage_count: Size) -> Progress {
   // The deal is in the stages that its history names, and in no others.
@@ -43,8 +53,25 @@ pub fn replay(changes: [Change], stage_count: Size) -> Progress {
   claim (result.standing is :lost) == (changes.last() is some(last) and last.place is :lost)
   claim (result.standing is :won) == (changes.last() is some(last) and last.place is :won)
 
+  // It has skipped the stages that it began before and has got past, without ever being in them.
+  claim every stage in 0..stage_count {
+    result.has_skipped(stage)
+      == (first_stage(changes) is some(first)
+        and first < stage
+        and (has_been_beyond(changes, stage) or result.standing is :won)
+        and not has_been_in(changes, stage))
+  }
+
   var progress = Progress { doors: List.filled_by(stage_count, _ => none) }
-  for change in changes { progress.apply(change) }
+  for at, change in changes {
+    invariant progress.first == first_stage(changes[..at])
+    invariant (progress.first is none) == (progress.furthest is none)
+    invariant every done in changes[..at] {
+      if done.place is :stage(named) { progress.furthest is some(last) and named <= last }
+    }
+
+    progress.apply(change)
+  }
 
   progress
 }
