@@ -14,6 +14,8 @@ The spec is a short brief. These are the readings that the program takes.
 4. Both periods show their deals at the same age. Nothing that happened to a deal after that age changes a bar.
 5. The chart points to a step only if no other step lost more expected revenue.
 6. No deal goes missing. Each is in the bars or in a count of those left out, and a row that can't be read stops the run.
+7. At any stage, a deal is in the bar or counted as having skipped it, never both.
+8. The picture and the table give the same counts.
 
 ## Other rules
 - Stage and column names match whatever their case and padding. Deal ids have to match in case too.
@@ -23,8 +25,10 @@ The spec is a short brief. These are the readings that the program takes.
 - An amount is a plain number that isn't negative, in whole cents. One with three digits after the point is refused, since 1.500 may mean 1500.
 - A deal's amount is the latest one given by the age compared, but a zero on a Lost row is ignored. A lost deal with no amount adds nothing to the loss, and is counted under the period's heading.
 - A deal that's lost without ever being in a stage is in no bar, and is counted under the period's heading.
-- Reopening takes back a win as well as a loss. Winning before the last stage is a jump.
-- A deal that falls back into a stage it had skipped counts there as advanced, and no longer as having skipped it.
+- Reopening takes back a win as well as a loss. Winning before the last stage is a jump, which is taken back with the win, along with its skips.
+- A deal that falls back into a stage it had skipped counts there as advanced, and no longer as having skipped it. That clears the skip at that stage alone, and the deal still counts as Jumped where it landed and as Fell back where it returned.
+- A late entry hasn't skipped the stages before the one where it began, even if it falls back past them.
+- A jump's ribbon runs unbroken from where it left to where it landed. Only the part beside a bar is divided into deals that skipped that stage and deals that came back to it. Every label and tooltip that says "skipped" gives the table's figure.
 - The chance of winning from a stage is the share of its decided deals that moved on, times their average chance where they landed. Deals that fell back into the stage are left out of that share. If there's nothing to go by, the chance is unknown and the stage can't be pointed to.
 - If two steps lost the same expected revenue, the arrow points to the earlier one. If none lost any, there's no arrow.
 - The default age is the time within which nine in ten wins came. It's shortened so that most of each period's deals have reached it, or most of the log's if no periods are given, and lengthened to the age of the youngest of those deals.

@@ -33,6 +33,8 @@ It exits with 1 for a mistake in the log, 2 for a wrong option or a file that ca
 - **Conversion** is advanced ÷ (advanced + lost). Deals that are waiting don't count against it.
 - **Expected revenue lost** is the amounts of the deals lost at a stage, times the chance of winning from there. The chances come from the whole log, and are the same for both periods. The figures are totals, so a busier period has more to lose.
 - **Fell back in** marks deals that first came to a stage by slipping backward into it.
+- **Skipped** counts the deals that, by the age compared, had jumped over a stage and had never been in it.
+- **Came back** is the pink share of a ribbon: deals that jumped over the stage and later fell back into it. They're in its bar, among those that fell back in.
 - A deal's age counts from its first row, so export whole histories. One that's cut off looks like a late entry.
 
 NOTES.md has the finer rules.
@@ -41,6 +43,7 @@ NOTES.md has the finer rules.
 Each of these is proved of the function that does the job, for every input.
 - In every bar, the deals coming in equal those advanced, lost and waiting.
 - A deal is recorded at the stages that its history names and no others, and a bar counts it once.
+- A stage's Skipped counts just the deals that began before it, have got past it or been won, and have never been in it. So no deal is both in a bar and counted as having skipped it.
 - A deal stands as lost only if its latest change says so. A bar's lost count and amount take in only such deals, and open ones are counted as waiting.
 - A conversion rate is the nearest percent to advanced ÷ (advanced + lost).
 - Cutting a history at an age keeps all of its changes up to that age, and none after it.
@@ -48,6 +51,6 @@ Each of these is proved of the function that does the job, for every input.
 - Each stage's expected loss is its lost amount times its chance, and the stage that's picked as worst has the largest.
 
 ## What's only tested
-- That those functions are put together correctly, and the side doors and chances of winning. Generated logs are compared with a slow model.
+- That those functions are put together correctly, and the counts of late entries, jumps and deals that fell back or came back, and the chances of winning. Generated logs are compared with a slow model.
 - Reading the log, guessing the order of the stages, and choosing the periods and the age.
-- The drawing and the table, including that widths match counts and that the arrow is at the right bar.
+- The drawing and the table, including that they give the same counts, that widths match counts and that the arrow is at the right bar.
