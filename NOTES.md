@@ -1,11 +1,7 @@
 # Notes
 
 ## Open questions
-The spec is a short brief. These are the readings that the program takes.
-
-- **What is "the most expected revenue lost"?** Here it's the amounts of the later period's deals that were lost at a stage, times the chance of winning from that stage. It could also mean the shortfall against the earlier period, so the chart shows both periods' figures at every stage.
-- **Where does a deal that slipped backward wait, or get lost?** At the furthest stage that it reached, since that's the step it hasn't cleared. It counts as advanced at the stages before that, even the one where it now sits.
-- **What happens to a deal that's younger than the age compared?** It's left out of the bars and counted in a line beside them. Drawing it would make the ages unequal.
+None.
 
 ## Rules that must always hold
 1. At every stage, the deals coming in equal those advanced, lost and waiting.
@@ -29,7 +25,10 @@ The spec is a short brief. These are the readings that the program takes.
 - A deal that falls back into a stage it had skipped counts there as advanced, and no longer as having skipped it. That clears the skip at that stage alone, and the deal still counts as Jumped where it landed and as Fell back where it returned.
 - A late entry hasn't skipped the stages before the one where it began, even if it falls back past them.
 - A jump's ribbon runs unbroken from where it left to where it landed. Only the part beside a bar is divided into deals that skipped that stage and deals that came back to it. Every label and tooltip that says "skipped" gives the table's figure.
+- A deal that slips back waits, or is lost, at the furthest stage that it reached. It counts as advanced at the earlier stages that it has been in, even the one where it now sits.
+- A deal that's younger than the age compared stays out of the bars, and is counted in a line beside them.
 - The chance of winning from a stage is the share of its decided deals that moved on, times their average chance where they landed. Deals that fell back into the stage are left out of that share. If there's nothing to go by, the chance is unknown and the stage can't be pointed to.
+- The arrow goes by the later period's own losses, and not by the shortfall against the earlier period. The chart shows both periods' figures at every stage.
 - If two steps lost the same expected revenue, the arrow points to the earlier one. If none lost any, there's no arrow.
 - The default age is the time within which nine in ten wins came. It's shortened so that most of each period's deals have reached it, or most of the log's if no periods are given, and lengthened to the age of the youngest of those deals.
 - The periods can't overlap. One with no deals is drawn empty, and the run is refused if both have none to compare.
