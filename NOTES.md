@@ -29,7 +29,7 @@ None.
 - A deal that's younger than the age compared stays out of the bars, and is counted in a line beside them.
 - The chance of winning from a stage is the share of its decided deals that moved on, times their average chance where they landed. Deals that fell back into the stage are left out of that share. If there's nothing to go by, the chance is unknown and the stage can't be pointed to.
 - The arrow goes by the later period's own losses, and not by the shortfall against the earlier period. The chart shows both periods' figures at every stage.
-- If two steps lost the same expected revenue, the arrow points to the earlier one. If none lost any, there's no arrow.
+- Expected losses are compared in whole cents, rounded down. If two steps lost the same, the arrow points to the earlier one. If none lost any, there's no arrow.
 - The default age is the time within which nine in ten wins came. It's shortened so that most of each period's deals have reached it, or most of the log's if no periods are given, and lengthened to the age of the youngest of those deals.
 - The periods can't overlap. One with no deals is drawn empty, and the run is refused if both have none to compare.
 - A guessed order of stages draws on the whole log, whatever `--age` and `--as-of` say. The chart says when the order was guessed.

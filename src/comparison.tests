@@ -122,7 +122,7 @@ test "the figures match the model's" (given: List<Row>, age: Small, as_of: Small
   for stage, chance in compared.chances {
     expected = model_chance(seen_deals(rows, _ => as_of), stage)
     expect (chance is none) == (expected is none)
-    expect (F64(chance else 0) / 1e9 - (expected else 0.0)).abs() < 1e-8
+    expect (F64(chance else 0) / 1e18 - (expected else 0.0)).abs() < 1e-8
     cents = later_deals.filter(deal => deal.is_lost_at(stage)).sum(deal => deal.cents)
     losses.push(F64(cents) * (expected else 0.0))
   }

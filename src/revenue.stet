@@ -1,8 +1,9 @@
 // Puts a value on the deals that were lost at each stage.
 import ./funnel { Funnel }
 
-// Chances are in billionths, so that the arithmetic is exact and ties are real.
-pub const certain = 1_000_000_000
+// Chances have 18 places and are rounded up, while losses are rounded down to a cent. So a third of
+// $300 comes to $100 and not to $99.99, and two steps that lost the same are tied.
+pub const certain = 1_000_000_000_000_000_000
 pub type Chance = Int where 0 <= it <= certain
 
 // The chance that a deal at each stage goes on to be won, or none where too little is decided yet.
@@ -44,7 +45,7 @@ fn chance_by(routes: [Route], lost: Size) -> Chance? {
   if known == 0 { return none }
 
   // Deals at a stage with no record yet are taken to do as well as the others that moved on.
-  Int(weighted * moved / (known * (moved + lost)))
+  Int(weighted.mul_div(moved, known * (moved + lost), :up) else panic("a chance is at most 1"))
 }
 
 // The cents that each stage's lost deals could have been expected to bring in.
@@ -59,8 +60,12 @@ pub fn expected_losses(funnel: Funnel, chances: [Chance?]) -> List<i128?> {
   }
 
   List.filled_by(chances.size, stage => {
-    chances[stage].map(chance => funnel.bars[stage].lost_cents * chance / certain)
+    chances[stage].map(chance => share_of(funnel.bars[stage].lost_cents, chance))
   })
+}
+
+fn share_of(cents: i128, chance: Chance) -> i128 {
+  cents.mul_div(chance, certain, :down) else panic("a share is no more than the whole")
 }
 
 // The first of the stages with the greatest loss, or none if nothing was lost.

@@ -2,7 +2,7 @@
 import ./cohort { Cohort }
 import ./comparison { Comparison }
 import ./period { day_label }
-import ./revenue { Chance }
+import ./revenue { Chance, certain }
 
 pub fn counted(count: Int, noun: Str) -> Text {
   if count == 1 { "1 {noun}" } else { "{count.with_commas()} {noun}s" }
@@ -13,8 +13,9 @@ pub fn percent(share: Int?) -> Text {
 }
 
 pub fn chance(chance: Chance?) -> Text {
-  billionths = chance else return "–"
-  tenths = (billionths + 500_000) / 1_000_000
+  known = chance else return "–"
+  tenth = certain / 1000
+  tenths = (known + tenth / 2) / tenth
   "{tenths / 10}.{tenths % 10}%"
 }
 
