@@ -1,77 +1,18 @@
-// Checks the whole calculation, from the log's text on, against a slow model of NOTES.md's rules.
+// Checks the whole calculation, from the log's text on, against the slow model.
+import ./model { Row, Seen, Small, seen_deals }
 import ./period { Period }
 import ./stage_log
 import ./vocabulary { Vocabulary }
-
-// The stages are numbered 0 to 3.
-const win = 4
-const loss = 5
-const names: [Str; 6] = ["A", "B", "C", "D", "Won", "Lost"]
-
-type Small = Int where 0 <= it <= 5
-data Row { deal: Small, day: Small, place: Small, dollars: Small? }
-
-data Seen { opened: Int, places: List<Int>, cents: Int }
-
-// Each deal, as seen on the day that `cutoff` gives for the day it was opened.
-fn seen_deals(rows: [Row], cutoff: fn(Int) -> Int) -> List<Seen> {
-  var deals = List<Seen>()
-  for deal in 0..=5 {
-    opened = rows.filter(row => row.deal == deal).map(row => row.day).min() else continue
-    var seen = Seen { opened, places: [], cents: 0 }
-    for day in 0..=cutoff(opened) {
-      for row in rows.filter(row => row.deal == deal and row.day == day) {
-        seen.places.push(row.place)
-        if row.dollars is some(dollars) and (dollars, row.place) != (0, loss) {
-          seen.cents = 100 * dollars
-        }
-      }
-    }
-
-    deals.push(seen)
-  }
-
-  deals
-}
-
-// The stages that the deal was in, and then its win if that still stands.
-fn Seen.path(self) -> List<Int> {
-  var path = @places.filter(place => place < win)
-  if @places.last() == win { path.push(win) }
-  path
-}
-
-fn Seen.is_lost_at(self, stage: Int) -> Bool { @places.last() == loss and @path().max() == stage }
-
-// The furthest that the deal had got before it first came to this stage, or -1 if it began there.
-fn Seen.came_from(self, stage: Int) -> Int? {
-  path = @path()
-  path[..try path.find(stage)].max() else -1
-}
-
-fn Seen.jumped_over(self, stage: Int) -> Bool {
-  @path().any(to => to > stage and @came_from(to) is some(from) and 0 <= from < stage)
-}
-
-fn model_chance(deals: [Seen], stage: Int) -> F64? {
-  if stage == win { return 1.0 }
-  var moved = 0, onward = List<F64>()
-  for to in stage + 1..=win {
-    for _ in deals.filter(deal => deal.came_from(to) == stage) {
-      moved += 1
-      if model_chance(deals, to) is some(chance) { onward.push(chance) }
-    }
-  }
-
-  lost = deals.count(deal => deal.is_lost_at(stage))
-  if moved == 0 and lost > 0 { return 0.0 }
-  if onward.is_empty() { return none }
-  F64(moved) / F64(moved + lost) * onward.sum() / F64(onward.size)
-}
+import ./wording
 
 fn expect_funnel(drawn: Funnel, deals: [Seen]) {
   expect drawn.deal_count == deals.size
-  for stage in 0..=win {
+  expect drawn.slipped_back == deals.count(deal => not deal.path().is_sorted())
+  expect drawn.reopened == deals.count(deal => deal.was_reopened())
+  expect drawn.lost_without_stage == deals.count(deal => deal.is_lost() and deal.path().is_empty())
+  expect drawn.lost_without_amount == deals.count(deal => deal.is_lost() and deal.cents is none)
+
+  for stage in 0..=drawn.bars.size {
     origins = deals.filter_map(deal => deal.came_from(stage))
     expect drawn.arrivals(stage) == funnel.Arrivals {
       entered: origins.count(from => from == -1),
@@ -84,11 +25,11 @@ fn expect_funnel(drawn: Funnel, deals: [Seen]) {
   for stage, bar in drawn.bars {
     visitors = deals.filter(deal => deal.places.has(stage))
     stopped = visitors.filter(deal => deal.path().max() == stage)
-    lost = stopped.filter(deal => deal.places.last() == loss)
+    lost = stopped.filter(deal => deal.is_lost())
     expect bar.advanced == visitors.size - stopped.size
     expect bar.lost == lost.size
     expect bar.waiting == stopped.size - lost.size
-    expect bar.lost_cents == lost.sum(deal => deal.cents)
+    expect bar.lost_cents == lost.sum(deal => deal.cents else 0)
 
     jumpers = deals.filter(deal => deal.jumped_over(stage))
     expect drawn.jumped_over(stage) == jumpers.size
@@ -96,38 +37,85 @@ fn expect_funnel(drawn: Funnel, deals: [Seen]) {
   }
 }
 
-test "the figures match the model's" (given: List<Row>, age: Small, as_of: Small) {
-  // The first two rows show that the log doesn't run newest first.
-  rows: List<Row> = [
-    Row { deal: 0, day: 0, place: 0, dollars: 1 },
-    Row { deal: 0, day: 1, place: 1, dollars: none },
-  ] + given
-  var text = "deal,date,stage,amount\n"
-  for row in rows {
-    amount = if row.dollars is some(dollars) { "{dollars}" } else { "" }
-    text.add("{row.deal},1970-01-0{row.day + 1},{names[row.place]},{amount}\n")
+// Returns the period's expected loss at each stage.
+fn expect_cohort(compared: Comparison, cohort: Cohort, rows: [Row]) -> List<Int> {
+  Terms { age, as_of, .. } = compared.terms
+  Period { first, last } = cohort.period
+  old_enough = seen_deals(rows, compared.stages, opened => opened + age)
+    .filter(deal => { first <= deal.opened <= last and deal.opened + age <= as_of })
+
+  expect cohort.funnel.bars.size == compared.stages.size
+  expect_funnel(cohort.funnel, old_enough)
+
+  today = seen_deals(rows, compared.stages, _ => as_of)
+  young = today.filter(deal => first <= deal.opened <= last and as_of - age < deal.opened <= as_of)
+  expect cohort.too_young == young.size
+  expect cohort.young_and_open == young.count(deal => deal.is_open())
+
+  var losses = List<Int>()
+  for stage, loss in compared.expected_losses(cohort) {
+    chance = model.chance_at(today, stage, compared.stages.size)
+    cents = old_enough.filter(deal => deal.is_lost_at(stage)).sum(deal => deal.cents else 0)
+    expected = chance.map(known => cents * known.above / known.below)
+    expect loss == expected.map(known => i128(known))
+    expect compared.chances[stage].map(known => wording.chance(known))
+      == chance.map(known => percent_of(known))
+    if chance is some(exact) and compared.chances[stage] is some(close) {
+      expect (F64(close) / 1e18 - F64(exact.above) / F64(exact.below)).abs() < 1e-14
+    }
+
+    losses.push(expected else 0)
   }
 
+  losses
+}
+
+fn percent_of(chance: model.Fraction) -> Text {
+  tenths = (2000 * chance.above + chance.below) / (2 * chance.below)
+  "{tenths / 10}.{tenths % 10}%"
+}
+
+fn expect_comparison(compared: Comparison, rows: [Row]) {
+  Terms { earlier, later, as_of, .. } = compared.terms
+  expect (compared.earlier.period, compared.later.period) == (earlier, later)
+  expect compared.outside == seen_deals(rows, compared.stages, _ => as_of).count(deal => {
+    deal.places.is_empty() or [earlier, later].all(it => not (it.first <= deal.opened <= it.last))
+  })
+
+  _ = expect_cohort(compared, compared.earlier, rows)
+  losses = expect_cohort(compared, compared.later, rows)
+  expect compared.worst_stage() == losses.find_where(loss => loss > 0 and loss == losses.max())
+}
+
+type Rows = List<Row> where it.size > 0
+type Order = shuffled | oldest_first | newest_first
+
+fn in_order(rows: Rows, order: Order) -> List<Row> {
+  match order {
+    :shuffled => rows
+    :oldest_first => rows.sorted_by(row => row.hour())
+    :newest_first => rows.sorted_by(row => -row.hour())
+  }
+}
+
+// The model takes a guessed order as it's given, as long as it has each of the log's stages once.
+fn read_log(rows: [Row], is_named: Bool) -> Pipeline {
+  named: List<Text> = if is_named { model.stage_names } else { [] }
+  pipeline = stage_log.read(model.log_of(rows), Vocabulary(named, [], []))
+  used = model.stage_names.filter(name => rows.any(row => row.name() == name))
+  expect if is_named { pipeline.stages == named } else { pipeline.stages.sorted() == used }
+  expect pipeline.is_order_guessed == not is_named
+  pipeline
+}
+
+data Request { order: Order, is_named: Bool, age: Small, as_of: Small }
+
+test "the figures match the model's" (given: Rows, request: Request) {
+  rows = in_order(given, request.order)
   earlier = Period { first: 0, last: 0 }
   later = Period { first: 1, last: 3 }
-  pipeline = stage_log.read(text, Vocabulary(["A", "B", "C", "D"], [], []))
-  compared = compare(pipeline, Terms { earlier, later, age, as_of })
-
-  old_enough = seen_deals(rows, opened => opened + age).filter(deal => deal.opened + age <= as_of)
-  later_deals = old_enough.filter(deal => 1 <= deal.opened <= 3)
-  expect_funnel(compared.earlier.funnel, old_enough.filter(deal => deal.opened == 0))
-  expect_funnel(compared.later.funnel, later_deals)
-
-  var losses = List<F64>()
-  for stage, chance in compared.chances {
-    expected = model_chance(seen_deals(rows, _ => as_of), stage)
-    expect (chance is none) == (expected is none)
-    expect (F64(chance else 0) / 1e18 - (expected else 0.0)).abs() < 1e-8
-    cents = later_deals.filter(deal => deal.is_lost_at(stage)).sum(deal => deal.cents)
-    losses.push(F64(cents) * (expected else 0.0))
-  }
-
-  // The program rounds each loss down to a whole cent.
-  pointed_to = compared.worst_stage().map(stage => losses[stage]) else 0.0
-  expect losses.all(other => other < pointed_to + 1.001)
+  wanted = Terms { earlier, later, age: request.age, as_of: request.as_of }
+  compared = compare(read_log(rows, request.is_named), wanted)
+  expect compared.terms == wanted
+  expect_comparison(compared, rows)
 }

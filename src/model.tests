@@ -1,0 +1,122 @@
+// A slow model of NOTES.md's rules, which shares no code with the program.
+
+pub type Small = Int where 0 <= it <= 5
+
+pub const stage_names: List<Text> = ["A", "B", "C", "D"]
+const place_names: List<Text> = stage_names + ["Won", "Lost"]
+
+// Days count from 1 January 1970.
+pub data Row { deal: Small, day: Small, is_evening: Bool, place: Small, dollars: Small? }
+
+pub fn Row.name(self) -> Text { place_names[@place] }
+
+pub fn Row.hour(self) -> Int {
+  24 * @day + if @is_evening { 23 } else { 0 }
+}
+
+pub fn log_of(rows: [Row]) -> Text {
+  var text = "deal,date,stage,amount\n"
+  for row in rows {
+    time = if row.is_evening { " 23:00" } else { "" }
+    amount = if row.dollars is some(dollars) { "{dollars}" } else { "" }
+    text.add("{row.deal},1970-01-0{row.day + 1}{time},{row.name()},{amount}\n")
+  }
+
+  text
+}
+
+// Whether some deal has a row that's further down the file than an older one.
+fn runs_forward(rows: [Row]) -> Bool {
+  for at, row in rows {
+    if rows[..at].any(above => above.deal == row.deal and above.hour() < row.hour()) { return true }
+  }
+
+  false
+}
+
+// A deal as it stood on some day. Its places are stage numbers, `win` or `loss`.
+pub data Seen { opened: Int, places: List<Int>, cents: Int?, win: Int }
+
+const loss = -1
+
+// Each deal, as seen on the day that `cutoff` gives for the day it was opened.
+pub fn seen_deals(file: [Row], stages: [Text], cutoff: fn(Int) -> Int) -> List<Seen> {
+  is_newest_first = runs_forward(file.reversed()) and not runs_forward(file)
+  rows = if is_newest_first { file.reversed() } else { copy file }
+
+  var deals = List<Seen>()
+  for deal in 0..=5 {
+    opened = rows.filter(row => row.deal == deal).map(row => row.day).min() else continue
+    var seen = Seen { opened, places: [], cents: none, win: stages.size }
+    for hour in 0..24 * (cutoff(opened) + 1) {
+      for row in rows {
+        if row.deal != deal or row.hour() != hour { continue }
+        place = stages.find(row.name()) else if row.name() == "Won" { seen.win } else { loss }
+        seen.places.push(place)
+        if row.dollars is some(dollars) and (dollars, place) != (0, loss) {
+          seen.cents = 100 * dollars
+        }
+      }
+    }
+
+    deals.push(seen)
+  }
+
+  deals
+}
+
+fn Seen.is_stage(self, place: Int) -> Bool { 0 <= place < @win }
+
+pub fn Seen.is_lost(self) -> Bool { @places.last() == loss }
+pub fn Seen.is_open(self) -> Bool { @places.last() is some(place) and @is_stage(place) }
+
+// The stages that the deal was in, and then its win if that still stands.
+pub fn Seen.path(self) -> List<Int> {
+  var path = @places.filter(place => @is_stage(place))
+  if @places.last() == @win { path.push(@win) }
+  path
+}
+
+pub fn Seen.is_lost_at(self, stage: Int) -> Bool { @is_lost() and @path().max() == stage }
+
+pub fn Seen.was_reopened(self) -> Bool {
+  closed_at = @places.find_where(place => not @is_stage(place)) else return false
+  @places[closed_at..].any(place => @is_stage(place))
+}
+
+// The furthest that the deal had got before it first came to this stage, or -1 if it began there.
+pub fn Seen.came_from(self, stage: Int) -> Int? {
+  path = @path()
+  path[..try path.find(stage)].max() else -1
+}
+
+pub fn Seen.jumped_over(self, stage: Int) -> Bool {
+  @path().any(to => to > stage and @came_from(to) is some(from) and 0 <= from < stage)
+}
+
+pub data Fraction { above: Int, below: Int }
+
+fn fraction(above: Int, below: Int) -> Fraction {
+  common = above.gcd(below)
+  Fraction { above: above / common, below: below / common }
+}
+
+// The exact chance of winning from a stage.
+pub fn chance_at(deals: [Seen], stage: Int, win: Int) -> Fraction? {
+  if stage == win { return fraction(1, 1) }
+  var moved = 0, known = 0, total = fraction(0, 1)
+  for to in stage + 1..=win {
+    for _ in deals.filter(deal => deal.came_from(to) == stage) {
+      moved += 1
+      onward = chance_at(deals, to, win) else continue
+      known += 1
+      above = total.above * onward.below + onward.above * total.below
+      total = fraction(above, total.below * onward.below)
+    }
+  }
+
+  lost = deals.count(deal => deal.is_lost_at(stage))
+  if moved == 0 and lost > 0 { return fraction(0, 1) }
+  if known == 0 { return none }
+  fraction(moved * total.above, (moved + lost) * known * total.below)
+}
