@@ -1,7 +1,8 @@
 // Checks the whole calculation, from the log's text on, against the slow model.
-import ./model { Row, Seen, Small, seen_deals }
+import ./model { Days, Row, Seen, Small, seen_deals }
 import ./period { Period }
 import ./stage_log
+import ./terms { Wishes }
 import ./vocabulary { Vocabulary }
 import ./wording
 
@@ -118,4 +119,38 @@ test "the figures match the model's" (given: Rows, request: Request) {
   compared = compare(read_log(rows, request.is_named), wanted)
   expect compared.terms == wanted
   expect_comparison(compared, rows)
+}
+
+fn days_of(period: Period) -> Days { Days { first: period.first, last: period.last } }
+
+fn expect_run(rows: [Row], is_named: Bool, wishes: Wishes) {
+  pipeline = read_log(rows, is_named)
+  as_of = wishes.as_of else rows.map(row => row.day).max() else panic("the log has rows")
+  periods = wishes.periods.map(((earlier, later)) => (days_of(earlier), days_of(later)))
+  expected = model.terms_for(model.openings(rows, as_of), periods, wishes.age, as_of)
+  chosen = terms.choose(pipeline, wishes) catch _ {
+    expect expected is none
+    return
+  }
+
+  expect expected == (days_of(chosen.earlier), days_of(chosen.later), chosen.age)
+  expect chosen.as_of == as_of
+  expect_comparison(compare(pipeline, chosen), rows)
+}
+
+test "a run with no options matches the model's" (given: Rows, order: Order) {
+  expect_run(in_order(given, order), false, Wishes {})
+}
+
+data Options { is_named: Bool, has_periods: Bool, age: Small?, as_of: Small? }
+
+test "a run with some options matches the model's" (rows: Rows, options: Options) {
+  var wishes = Wishes {}
+  if options.has_periods {
+    wishes.periods = (Period { first: 0, last: 1 }, Period { first: 3, last: 4 })
+  }
+
+  if options.age is some(age) { wishes.age = age }
+  if options.as_of is some(day) { wishes.as_of = day }
+  expect_run(rows, options.is_named, wishes)
 }

@@ -120,3 +120,72 @@ pub fn chance_at(deals: [Seen], stage: Int, win: Int) -> Fraction? {
   if known == 0 { return none }
   fraction(moved * total.above, (moved + lost) * known * total.below)
 }
+
+// The days from a deal's first row to its win, if that still stands.
+pub data Opening { day: Int, days_to_win: Int? }
+
+// Each deal that had been opened by this day.
+pub fn openings(rows: [Row], as_of: Int) -> List<Opening> {
+  var known = List<Opening>()
+  deals = Set.of(rows.map(row => row.deal)).keys().sorted()
+  for at, seen in seen_deals(rows, stage_names, _ => as_of) {
+    days = rows.filter(row => row.deal == deals[at] and row.day <= as_of).map(row => row.day)
+    last = days.max() else continue
+    days_to_win = if seen.places.last() == seen.win { some(last - seen.opened) } else { none }
+    known.push(Opening { day: seen.opened, days_to_win })
+  }
+
+  known
+}
+
+// A period's first and last days.
+pub data Days { first: Int, last: Int }
+
+fn default_age(deals: [Opening], groups: [List<Opening>], as_of: Int) -> Int {
+  wins = deals.filter_map(deal => deal.days_to_win)
+  var age = 0
+  loop {
+    is_a_cycle = wins.size > 0 and 10 * wins.count(days => days <= age) >= 9 * wins.size
+    most_are_older = groups.all(group => {
+      group.is_empty() or 2 * group.count(deal => as_of - deal.day > age) > group.size
+    })
+
+    all_are_older = groups.all(group => group.all(deal => as_of - deal.day > age))
+    if not all_are_older and (is_a_cycle or not most_are_older) { return age }
+    age += 1
+  }
+}
+
+// The day that splits the deals most evenly, without giving the earlier half more unless it would
+// be empty.
+fn default_split(days: [Int]) -> Int? {
+  splits = days.filter(split => days.any(day => day < split))
+  splits.filter(split => 2 * days.count(day => day < split) <= days.size).max()
+    else splits.min()
+    else days.min()
+}
+
+// The periods and the age, or none if the run is refused.
+pub fn terms_for(
+  deals: [Opening],
+  wished_periods: (Days, Days)?,
+  wished_age: Int?,
+  as_of: Int,
+) -> (Days, Days, Int)? {
+  groups: List<List<Opening>> = if wished_periods is some((earlier, later)) {
+    [earlier, later].map(days => deals.filter(deal => days.first <= deal.day <= days.last))
+  } else {
+    [deals]
+  }
+
+  if groups.all(group => group.is_empty()) { return none }
+  age = wished_age else default_age(deals, groups, as_of)
+  old_enough =
+    groups.flat_map(group => group).map(deal => deal.day).filter(day => day + age <= as_of)
+  split = try default_split(old_enough)
+  if wished_periods is some((earlier, later)) { return (earlier, later, age) }
+
+  days = deals.map(deal => deal.day)
+  earlier = Days { first: min(try days.min(), split - 1), last: split - 1 }
+  (earlier, Days { first: split, last: try days.max() }, age)
+}

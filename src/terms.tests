@@ -1,4 +1,7 @@
+import random
+import ./deals { Change, Deal }
 import ./helpers { deal_of, pipeline_of }
+import ./model { Days, Opening }
 
 // A deal is opened on each of the days 0 to 99, and is won four days later.
 fn steady_sales() -> Pipeline {
@@ -41,4 +44,42 @@ test "wishes that no deal fits are refused" {
     Wishes { periods: (days(200, 209), days(210, 219)) },
   )
   expect choose(steady_sales(), wishes) fails NothingToCompare {}
+}
+
+// Generated lists are seldom long enough for nine in ten wins to differ from all of them.
+test "the defaults match the model's, with up to 60 deals" (seed: u32, has_periods: Bool) {
+  var rng = random.new(seed)
+  openings = List.filled_by(1 + rng.below(60), _ => {
+    day = rng.below(40)
+    length = rng.below(25)
+    Opening { day, days_to_win: if day + length <= 40 { length } else { none } }
+  })
+
+  pipeline = pipeline_of(openings.map(opening => {
+    var changes: List<Change> = [Change { day: opening.day, place: :stage(0) }]
+    if opening.days_to_win is some(length) {
+      changes.push(Change { day: opening.day + length, place: :won })
+    }
+
+    Deal { changes }
+  }))
+
+  var wishes = Wishes { as_of: 40 }, periods: (Days, Days)? = none
+  if has_periods {
+    last = 10 + rng.below(30)
+    wishes.periods = (days(0, 9), days(10, last))
+    periods = (Days { first: 0, last: 9 }, Days { first: 10, last })
+  }
+
+  (earlier, later, age) = model.terms_for(openings, periods, none, 40) else {
+    expect choose(pipeline, wishes) fails NothingToCompare {}
+    return
+  }
+
+  expect choose(pipeline, wishes) == Terms {
+    earlier: days(earlier.first, earlier.last),
+    later: days(later.first, later.last),
+    age,
+    as_of: 40,
+  }
 }
