@@ -38,51 +38,100 @@ pub fn read(text: Str, take vocabulary: Vocabulary) -> Pipeline {
 
 // Returns each deal's rows, in the file's order.
 fn read_histories(text: Str, edit vocabulary: Vocabulary) -> List<List<Row>> {
-  var reader = csv.named_reader(text, csv.guess_separator(text))
-  reader.rename_columns(name => unicode.name_key(name))
-  for column in ["deal", "date", "stage", "amount"] {
-    if not reader.names.has(column) {
-      fail BadLog { line: none, problem: "the header has no column named {column}" }
-    }
-  }
+  var reader = csv.reader(text, separator_of(text))
+  if not next_filled_row(edit reader) { fail no_column("deal") }
+  header = Header.of(reader)
 
   var by_deal = Map<Text, List<Row>>()
-  while reader.next() {
-    if reader.row.all(value => value.is_blank()) { continue }
-    for column in ["deal", "date", "stage"] {
-      if cell(reader, column).is_empty() {
-        fail BadLog { line: reader.line, problem: "the {column} is blank" }
-      }
-    }
-
-    by_deal.get_or_insert(cell(reader, "deal"), []).push(read_row(reader, edit vocabulary))
+  while next_filled_row(edit reader) {
+    row = read_row(reader, header, edit vocabulary)
+    by_deal.get_or_insert(cell(reader, header.deal), []).push(row)
   }
 
   by_deal.values()
 }
 
-fn cell(reader: csv.Reader, column: Str) -> Str {
-  unicode.trim(reader.get(column) else panic("the header was checked"))
+const spaces_and_breaks = ascii_set(" \r\n")
+
+// A line of spaces above the header would be taken for a title, which upsets the guess.
+fn separator_of(text: Str) -> csv.Separator {
+  csv.guess_separator(text.trim_chars(spaces_and_breaks))
 }
 
-fn read_row(reader: csv.Reader, edit vocabulary: Vocabulary) -> Row {
-  moment = parse_moment(cell(reader, "date"))
-    else fail bad_cell(reader, "date", "like 2026-03-31 or 2026-03-31 14:05")
-  place = vocabulary.find_or_learn(cell(reader, "stage"))
-    else fail bad_cell(reader, "stage", "named by --stages, --won or --lost")
+// Returns false at the end of the text.
+fn next_filled_row(edit reader: csv.Reader) -> Bool {
+  while reader.next() {
+    if not reader.row.all(value => value.is_blank()) { return true }
+  }
+
+  false
+}
+
+data Column { name: Text, position: Size }
+data Header { width: Size, deal: Column, date: Column, stage: Column, amount: Column }
+
+fn Header.of(reader: csv.Reader) -> Header {
+  Header {
+    width: reader.row.size,
+    deal: find_column(reader, "deal"),
+    date: find_column(reader, "date"),
+    stage: find_column(reader, "stage"),
+    amount: find_column(reader, "amount"),
+  }
+}
+
+fn find_column(reader: csv.Reader, name: Str) -> Column {
+  names = reader.row.map(heading => unicode.name_key(heading))
+  if names.count(other => other == name) > 1 {
+    fail csv.ParseError { line: reader.line, kind: :duplicate_column }
+  }
+
+  position = names.find(name) else fail no_column(name)
+  Column { name, position }
+}
+
+fn no_column(name: Str) -> BadLog {
+  BadLog { line: none, problem: "the header has no column named {name}" }
+}
+
+fn cell(reader: csv.Reader, column: Column) -> Str {
+  from reader
+
+  unicode.trim(reader.row[column.position])
+}
+
+fn read_row(reader: csv.Reader, header: Header, edit vocabulary: Vocabulary) -> Row {
+  if reader.row.size != header.width {
+    fail csv.ParseError { line: reader.line, kind: :wrong_cell_count }
+  }
+
+  refuse_if_blank(reader, header.deal)
+  refuse_if_blank(reader, header.date)
+  refuse_if_blank(reader, header.stage)
+
+  moment = parse_moment(cell(reader, header.date))
+    else fail bad_cell(reader, header.date, "like 2026-03-31 or 2026-03-31 14:05")
+  place = vocabulary.find_or_learn(cell(reader, header.stage))
+    else fail bad_cell(reader, header.stage, "named by --stages, --won or --lost")
 
   var amount: Cents? = none
-  if not cell(reader, "amount").is_empty() {
-    amount = parse_cents(cell(reader, "amount"))
-      else fail bad_cell(reader, "amount", "a plain number like 1200 or 1200.50")
+  if not cell(reader, header.amount).is_empty() {
+    amount = parse_cents(cell(reader, header.amount))
+      else fail bad_cell(reader, header.amount, "a plain number like 1200 or 1200.50")
   }
 
   Row { moment, change: Change { day: time.date(moment).day_number(), place, amount } }
 }
 
-fn bad_cell(reader: csv.Reader, column: Str, expected: Str) -> BadLog {
+fn refuse_if_blank(reader: csv.Reader, column: Column) {
+  if cell(reader, column).is_empty() {
+    fail BadLog { line: reader.line, problem: "the {column.name} is blank" }
+  }
+}
+
+fn bad_cell(reader: csv.Reader, column: Column, expected: Str) -> BadLog {
   shown = unicode.truncate(cell(reader, column), 60)
-  BadLog { line: reader.line, problem: "the {column} \"{shown}\" isn't {expected}" }
+  BadLog { line: reader.line, problem: "the {column.name} \"{shown}\" isn't {expected}" }
 }
 
 // Takes a date, with or without a time. A time that has no offset is in UTC.

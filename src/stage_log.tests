@@ -53,3 +53,23 @@ test "an amount is never guessed at" {
   expect problem_with("a,2026-01-01,Lead,{amount}")
     == "line 2: the amount \"{amount}\" isn't a plain number like 1200 or 1200.50"
 }
+
+test "a row with nothing in it is skipped, however many cells it has" {
+  blank = each("", "  ", ",,", ",,,", " , ,,,,")
+  text = "{blank}\ndeal,date,stage,amount\n{blank}\na,2026-01-01,Lead,\n{blank}\n"
+  expect places(read_text(text.replace(",", each(",", ";", "\t", "|")))) == [[:stage(0)]]
+}
+
+test "a row with too few or too many cells is refused" {
+  expect problem_with(each("a,2026-01-01,Lead", "a,2026-01-01,Lead,1,200"))
+    == "line 2: a row has a different number of cells than the header"
+}
+
+test "only the columns that are used need names of their own" {
+  expect places(read_text("Note,deal,date,stage,amount,note\n,a,2026-01-01,Lead,,"))
+    == [[:stage(0)]]
+  expect read_text("deal,date,stage,amount,Date\n") fails BadLog {
+    line: 1,
+    problem: "two columns have the same name",
+  }
+}
