@@ -10,22 +10,53 @@ pub type Place = stage(Size) | won | lost
 
 pub data Change { day: Day, place: Place, amount: Cents? = none }
 
-// The changes are oldest first.
-pub data Deal { changes: List<Change> } where changes.size > 0
+pub spec fn is_oldest_first(changes: [Change]) -> Bool {
+  every later in 0..changes.size {
+    every earlier in 0..later { changes[earlier].day <= changes[later].day }
+  }
+}
 
-pub fn Deal.opened(self) -> Day { @changes[0].day }
+pub type Deal { pub readonly changes: List<Change> } where changes.size > 0
+  claim is_oldest_first(@changes)
+
+pub fn Deal.new(take changes: List<Change>) -> Deal {
+  require changes.size > 0
+  proved require is_oldest_first(changes)
+
+  Deal { changes }
+}
+
+pub fn Deal.opened(self) -> Day {
+  claim any change in @changes { change.day == result }
+  claim every change in @changes { result <= change.day }
+
+  @changes[0].day
+}
+
+// What the log says of the deal up to the end of this day.
+pub spec fn Deal.known_on(self, day: Int) -> [Change] {
+  @changes.filter(change => change.day <= day)
+}
 
 // The history that the deal had at the end of the day on which it was `age` days old.
 pub fn Deal.at_age(self, age: Int) -> List<Change> {
+  claim result == @known_on(@changes[0].day + age)
   claim every change in result { change.day <= @changes[0].day + age }
   claim every change in @changes {
     if change.day <= @changes[0].day + age { result.has(change) }
   }
 
+  // It's the start of the whole history, so nothing is reordered, repeated or made up.
+  claim result.is_prefix_of(@changes)
+
   @changes.filter(change => change.day - @opened() <= age)
 }
 
-pub fn Deal.until(self, day: Day) -> List<Change> { @at_age(day - @opened()) }
+pub fn Deal.until(self, day: Day) -> List<Change> {
+  claim result == @known_on(day)
+
+  @at_age(day - @opened())
+}
 
 pub data Pipeline { stages: List<Text>, deals: List<Deal>, is_order_guessed: Bool = false }
 

@@ -2,7 +2,7 @@
 import csv
 import time
 import unicode
-import ./deals { Cents, Change, Deal, Pipeline }
+import ./deals { Cents, Change, Day, Deal, Pipeline, Place }
 import ./stage_order
 import ./vocabulary { Vocabulary }
 
@@ -15,10 +15,16 @@ BadLog is Shown {
 }
 
 type Money = Decimal(2)
-data Row { moment: Moment, change: Change }
+data Row { moment: Moment, place: Place, amount: Cents? }
+
+fn Row.change(self) -> Change {
+  Change { day: day_of(@moment), place: @place, amount: @amount }
+}
+
+fn day_of(moment: Moment) -> Day { time.date(moment).day_number() }
 
 pub fn read(text: Str, take vocabulary: Vocabulary) -> Pipeline {
-  var histories = read_histories(text, edit vocabulary) catch csv.ParseError(e) {
+  histories = read_histories(text, edit vocabulary) catch csv.ParseError(e) {
     fail BadLog { line: e.line, problem: "{e.kind.message()}" }
   }
 
@@ -26,14 +32,15 @@ pub fn read(text: Str, take vocabulary: Vocabulary) -> Pipeline {
 
   // Rows with the same time keep the file's order, so its direction matters.
   is_reversed = is_newest_first(histories)
-  for edit rows in histories {
-    if is_reversed { rows.reverse() }
-    rows.sort_by(row => row.moment)
-  }
-
-  deals = histories.map(rows => Deal { changes: rows.map(row => row.change) })
+  deals = histories.map(rows => deal_of(rows, is_reversed))
   pipeline = Pipeline { stages: vocabulary.stages, deals }
   if vocabulary.is_learning { stage_order.arrange(pipeline) } else { pipeline }
+}
+
+fn deal_of(take rows: List<Row>, is_reversed: Bool) -> Deal {
+  if is_reversed { rows.reverse() }
+  rows.sort_by(row => row.moment)
+  Deal(rows.map(row => row.change()))
 }
 
 // Returns each deal's rows, in the file's order.
@@ -120,7 +127,7 @@ fn read_row(reader: csv.Reader, header: Header, edit vocabulary: Vocabulary) -> 
       else fail bad_cell(reader, header.amount, "a plain number like 1200 or 1200.50")
   }
 
-  Row { moment, change: Change { day: time.date(moment).day_number(), place, amount } }
+  Row { moment, place, amount }
 }
 
 fn refuse_if_blank(reader: csv.Reader, column: Column) {

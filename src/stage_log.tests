@@ -15,7 +15,7 @@ fn problem_with(rows: Str) -> Text {
 test "columns are found by name, in a spreadsheet's export" {
   pipeline =
     read_text("\u{feff}Amount;Owner; Stage ;Date;Deal\r\n12.50;Ann;lead;1970-01-03;a\r\n;;;;\r\n")
-  expect pipeline.deals == [Deal { changes: [Change { day: 2, place: :stage(0), amount: 1250 }] }]
+  expect pipeline.deals == [Deal([Change { day: 2, place: :stage(0), amount: 1250 }])]
 }
 
 test "each deal's rows are put in order of time" {

@@ -8,7 +8,7 @@ pub fn arrange(take pipeline: Pipeline) -> Pipeline {
   for position, stage in order { positions[stage] = position }
 
   for edit deal in pipeline.deals {
-    deal = Deal { changes: deal.changes.map(change => renumbered(change, positions)) }
+    deal = Deal(deal.changes.map(change => renumbered(change, positions)))
   }
 
   Pipeline {

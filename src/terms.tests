@@ -61,7 +61,7 @@ test "the defaults match the model's, with up to 60 deals" (seed: u32, has_perio
       changes.push(Change { day: opening.day + length, place: :won })
     }
 
-    Deal { changes }
+    Deal(changes)
   }))
 
   var wishes = Wishes { as_of: 40 }, periods: (Days, Days)? = none
