@@ -48,12 +48,14 @@ pub fn Deal.at_age(self, age: Int) -> List<Change> {
 
   // It's the start of the whole history, so nothing is reordered, repeated or made up.
   claim result.is_prefix_of(@changes)
+  claim is_oldest_first(result)
 
   @changes.filter(change => change.day - @opened() <= age)
 }
 
 pub fn Deal.until(self, day: Day) -> List<Change> {
   claim result == @known_on(day)
+  claim is_oldest_first(result)
 
   @at_age(day - @opened())
 }

@@ -1,5 +1,6 @@
 // Reconstructs how far one deal has got from its stage changes.
-import ./deals { Cents, Change }
+import ./deals { Cents, Change, is_oldest_first }
+import ./history
 
 // How a deal first came into a stage.
 pub type Door =
@@ -27,44 +28,36 @@ pub type Progress {
     if door is not none { @furthest is some(last) and stage <= last }
   }
 
-pub spec fn has_been_in(changes: [Change], stage: Int) -> Bool {
-  any change in changes { change.place is :stage(named) and named == stage }
+pub spec fn Progress.follows(self, changes: [Change]) -> Bool {
+  // Only the latest change can close the deal, however long it has been quiet.
+  (@standing is :lost) == history.is_lost(changes)
+    and (@standing is :won) == history.is_won(changes)
+    and @amount == history.amount(changes)
+    and (@furthest is none) == history.has_no_stage(changes)
+    and every stage in 0..@doors.size {
+      // It's in the stages that its history names, and in no others.
+      (@doors[stage] is not none) == history.has_been_in(changes, stage)
+        and (@furthest == stage) == history.is_furthest(changes, stage)
+        and @has_skipped(stage) == history.has_skipped(changes, stage)
+    }
 }
 
-spec fn first_stage(changes: [Change]) -> Size? {
-  last = changes.last() else return none
-  if first_stage(changes[..changes.size - 1]) is some(first) { return first }
-  if last.place is :stage(named) { named } else { none }
-}
-
-spec fn has_been_beyond(changes: [Change], stage: Int) -> Bool {
-  any change in changes { change.place is :stage(named) and named > stage }
-}
-
-// `changes` are oldest first.
 pub fn replay(changes: [Change], stage_count: Size) -> Progress {
-  // The deal is in the stages that its history names, and in no others.
+  proved require is_oldest_first(changes)
   claim result.doors.size == stage_count
-  claim every stage in 0..stage_count {
-    (result.doors[stage] is not none) == has_been_in(changes, stage)
-  }
+  claim result.follows(changes)
 
-  // Only the latest change can close it, however long it has been quiet.
-  claim (result.standing is :lost) == (changes.last() is some(last) and last.place is :lost)
-  claim (result.standing is :won) == (changes.last() is some(last) and last.place is :won)
-
-  // It has skipped the stages that it began before and has got past, without ever being in them.
-  claim every stage in 0..stage_count {
-    result.has_skipped(stage)
-      == (first_stage(changes) is some(first)
-        and first < stage
-        and (has_been_beyond(changes, stage) or result.standing is :won)
-        and not has_been_in(changes, stage))
+  // A deal that the log shows in a stage on a later day than any loss isn't lost.
+  claim if result.standing is :lost {
+    any loss in changes {
+      loss.place is :lost and every other in changes { other.day <= loss.day }
+    }
   }
 
   var progress = Progress { doors: List.filled_by(stage_count, _ => none) }
   for at, change in changes {
-    invariant progress.first == first_stage(changes[..at])
+    invariant progress.first == history.first_stage(changes[..at])
+    invariant progress.amount == history.amount(changes[..at])
     invariant (progress.first is none) == (progress.furthest is none)
     invariant every done in changes[..at] {
       if done.place is :stage(named) { progress.furthest is some(last) and named <= last }
