@@ -1,6 +1,7 @@
 // The deals of one period, each seen at the same age.
-import ./deals { Age, Day, Deal, Pipeline }
+import ./deals { Age, Change, Day, Deal, Pipeline }
 import ./funnel { Funnel }
+import ./history
 import ./period { Period }
 import ./progress
 
@@ -11,8 +12,18 @@ pub data Cohort {
   young_and_open: Size,
 }
 
+// The history of each of the period's deals that's old enough, up to that age.
+pub spec fn histories_at(deals: [Deal], period: Period, age: Int, as_of: Int) -> [List<Change>] {
+  deals
+    .filter(deal => period.first <= deal.opened() <= period.last and deal.opened() + age <= as_of)
+    .map(deal => deal.known_on(deal.opened() + age))
+}
+
 // `as_of` is the last day that the log covers.
 pub fn gather(pipeline: Pipeline, period: Period, age: Age, as_of: Day) -> Cohort {
+  claim result.period == period and result.funnel.bars.size == pipeline.stages.size
+  claim result.funnel.shows(histories_at(pipeline.deals, period, age, as_of))
+
   // A deal is drawn if, and only if, the log covers all of its first `age` days.
   claim result.funnel.deal_count == pipeline.deals.count(deal => {
     period.first <= deal.opened() <= period.last and deal.opened() + age <= as_of
@@ -22,9 +33,21 @@ pub fn gather(pipeline: Pipeline, period: Period, age: Age, as_of: Day) -> Cohor
     period.first <= deal.opened() <= period.last and deal.opened() <= as_of < deal.opened() + age
   })
 
+  claim result.young_and_open == pipeline.deals.count(deal => {
+    period.first <= deal.opened() <= period.last
+      and deal.opened() <= as_of < deal.opened() + age
+      and history.is_open(deal.known_on(as_of))
+  })
+
   stage_count = pipeline.stages.size
   var compared = List<progress.Progress>(), too_young = 0, young_and_open = 0
-  for deal in pipeline.deals {
+  for at, deal in pipeline.deals {
+    invariant funnel.all_follow(
+      compared,
+      histories_at(pipeline.deals[..at], period, age, as_of),
+      stage_count,
+    )
+
     if not period.has(deal.opened()) or deal.opened() > as_of { continue }
     if has_reached(deal, age, as_of) {
       compared.push(progress.replay(deal.at_age(age), stage_count))
@@ -34,7 +57,9 @@ pub fn gather(pipeline: Pipeline, period: Period, age: Age, as_of: Day) -> Cohor
     }
   }
 
-  Cohort { period, funnel: funnel.tally(compared, stage_count), too_young, young_and_open }
+  drawn = funnel.tally(compared, stage_count)
+  proof funnel.shows_histories(drawn, compared, histories_at(pipeline.deals, period, age, as_of))
+  Cohort { period, funnel: drawn, too_young, young_and_open }
 }
 
 fn has_reached(deal: Deal, age: Age, as_of: Day) -> Bool { as_of - deal.opened() >= age }

@@ -1,4 +1,8 @@
 // Adds up deals into a bar for each stage.
+part proofs/funnel
+
+import ./deals { Change }
+import ./history
 import ./progress { Door, Progress }
 
 // The deals that came into a stage, by door.
@@ -42,15 +46,18 @@ pub fn Bar.conversion(self) -> Int? {
   if decided == 0 { none } else { (200 * @advanced + decided) / (2 * decided) }
 }
 
+pub spec fn Bar.adds_up(self, stage: Size, deals: [Progress]) -> Bool {
+  @advanced + @lost + @waiting == deals.count(deal => deal.doors.get(stage) is some(some(_)))
+    and @lost == deals.count(deal => deal.furthest == stage and deal.standing is :lost)
+    and @waiting == deals.count(deal => deal.furthest == stage and deal.standing is :open)
+    and @skipped == deals.count(deal => deal.has_skipped(stage))
+    and @lost_cents == deals.sum(deal => {
+      if deal.furthest == stage and deal.standing is :lost { deal.amount else 0 } else { 0 }
+    })
+}
+
 fn bar_at(stage: Size, deals: [Progress]) -> Bar {
-  claim result.advanced + result.lost + result.waiting
-    == deals.count(deal => deal.doors.get(stage) is some(some(_)))
-  claim result.lost == deals.count(deal => deal.furthest == stage and deal.standing is :lost)
-  claim result.waiting == deals.count(deal => deal.furthest == stage and deal.standing is :open)
-  claim result.skipped == deals.count(deal => deal.has_skipped(stage))
-  claim result.lost_cents == deals.sum(deal => {
-    if deal.furthest == stage and deal.standing is :lost { deal.amount else 0 } else { 0 }
-  })
+  claim result.adds_up(stage, deals)
 
   var bar = Bar {}
   for deal in deals {
@@ -84,14 +91,29 @@ pub data Funnel {
   lost_without_amount: Size,
 }
 
+pub spec fn Funnel.adds_up(self, deals: [Progress]) -> Bool {
+  @deal_count == deals.size
+    and @won.entered + @won.stepped + @won.jumped + @won.slipped
+      == deals.count(deal => deal.standing is :won)
+    and @lost_without_stage == deals.count(deal => deal.standing is :lost and deal.furthest is none)
+    and @lost_without_amount == deals.count(deal => deal.standing is :lost and deal.amount is none)
+    and every stage, bar in @bars { bar.adds_up(stage, deals) }
+}
+
 pub fn tally(deals: [Progress], stage_count: Size) -> Funnel {
+  claim result.bars.size == stage_count
+  claim result.adds_up(deals)
+
   // A deal that's in a stage's bar is never counted as having skipped it too.
   claim every stage, bar in result.bars {
     bar.skipped <= deals.count(deal => deal.doors.get(stage) is some(none))
   }
 
   var won = Arrivals {}, jumps = Map<Jump, Int>()
-  for deal in deals {
+  for at, deal in deals {
+    invariant won.entered + won.stepped + won.jumped + won.slipped
+      == deals[..at].count(done => done.standing is :won)
+
     for to, door in deal.doors {
       if door is some(:jumped(from)) { jumps.increment(Jump { from, to }) }
     }
@@ -111,6 +133,26 @@ pub fn tally(deals: [Progress], stage_count: Size) -> Funnel {
     lost_without_stage: deals.count(deal => deal.standing is :lost and deal.furthest is none),
     lost_without_amount: deals.count(deal => deal.standing is :lost and deal.amount is none),
   }
+}
+
+// The bar counts these histories, and nothing else.
+pub spec fn Bar.shows(self, stage: Int, histories: [List<Change>]) -> Bool {
+  @advanced + @lost + @waiting == histories.count(it => history.has_been_in(it, stage))
+    and @lost == histories.count(it => history.is_lost(it) and history.is_furthest(it, stage))
+    and @waiting == histories.count(it => history.is_open(it) and history.is_furthest(it, stage))
+    and @skipped == histories.count(it => history.has_skipped(it, stage))
+    and @lost_cents == history.cents_lost_at(stage, histories)
+}
+
+pub spec fn Funnel.shows(self, histories: [List<Change>]) -> Bool {
+  @deal_count == histories.size
+    and @won.entered + @won.stepped + @won.jumped + @won.slipped
+      == histories.count(it => history.is_won(it))
+    and @lost_without_stage
+      == histories.count(it => history.is_lost(it) and history.has_no_stage(it))
+    and @lost_without_amount
+      == histories.count(it => history.is_lost(it) and history.amount(it) is none)
+    and every stage, bar in @bars { bar.shows(stage, histories) }
 }
 
 // Takes the number after the last stage too, for the wins.

@@ -51,3 +51,7 @@ pub spec fn amount(changes: [Change]) -> Cents? {
     last.amount
   }
 }
+
+pub spec fn cents_lost_at(stage: Int, histories: [List<Change>]) -> Int {
+  histories.sum(it => if is_lost(it) and is_furthest(it, stage) { amount(it) else 0 } else { 0 })
+}
