@@ -1,4 +1,6 @@
 // The deals of one period, each seen at the same age.
+part proofs/cohort
+
 import ./deals { Age, Change, Day, Deal, Pipeline }
 import ./funnel { Funnel }
 import ./history
@@ -19,10 +21,16 @@ pub spec fn histories_at(deals: [Deal], period: Period, age: Int, as_of: Int) ->
     .map(deal => deal.known_on(deal.opened() + age))
 }
 
+pub spec fn Cohort.shows(self, pipeline: Pipeline, period: Period, age: Int, as_of: Int) -> Bool {
+  @period == period
+    and @funnel.bars.size == pipeline.stages.size
+    and @funnel.shows(histories_at(pipeline.deals, period, age, as_of))
+}
+
 // `as_of` is the last day that the log covers.
 pub fn gather(pipeline: Pipeline, period: Period, age: Age, as_of: Day) -> Cohort {
-  claim result.period == period and result.funnel.bars.size == pipeline.stages.size
-  claim result.funnel.shows(histories_at(pipeline.deals, period, age, as_of))
+  claim result.shows(pipeline, period, age, as_of)
+  claim result.funnel.ended() == result.funnel.deal_count
 
   // A deal is drawn if, and only if, the log covers all of its first `age` days.
   claim result.funnel.deal_count == pipeline.deals.count(deal => {
@@ -47,6 +55,7 @@ pub fn gather(pipeline: Pipeline, period: Period, age: Age, as_of: Day) -> Cohor
       histories_at(pipeline.deals[..at], period, age, as_of),
       stage_count,
     )
+    invariant every done in compared { done.furthest is not none or done.standing is not :open }
 
     if not period.has(deal.opened()) or deal.opened() > as_of { continue }
     if has_reached(deal, age, as_of) {
@@ -59,6 +68,7 @@ pub fn gather(pipeline: Pipeline, period: Period, age: Age, as_of: Day) -> Cohor
 
   drawn = funnel.tally(compared, stage_count)
   proof funnel.shows_histories(drawn, compared, histories_at(pipeline.deals, period, age, as_of))
+  proof funnel.each_deal_ends_once(drawn, compared)
   Cohort { period, funnel: drawn, too_young, young_and_open }
 }
 

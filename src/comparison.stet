@@ -17,6 +17,11 @@ pub data Comparison {
 }
 
 pub fn compare(pipeline: Pipeline, terms: Terms) -> Comparison {
+  // Both periods show their deals at the same age, which is the one that the chart states.
+  claim result.terms == terms and result.stages == pipeline.stages
+  claim result.earlier.shows(pipeline, terms.earlier, terms.age, terms.as_of)
+  claim result.later.shows(pipeline, terms.later, terms.age, terms.as_of)
+
   // Every deal is in one period's funnel, or is counted as left out.
   claim pipeline.deals.size
     == result.outside
@@ -24,6 +29,10 @@ pub fn compare(pipeline: Pipeline, terms: Terms) -> Comparison {
       + result.earlier.too_young
       + result.later.funnel.deal_count
       + result.later.too_young
+
+  // Each of a funnel's deals ends in just one place that a reader can see.
+  claim result.earlier.funnel.ended() == result.earlier.funnel.deal_count
+  claim result.later.funnel.ended() == result.later.funnel.deal_count
 
   outside = pipeline.deals.count(deal => {
     day = deal.opened()

@@ -135,6 +135,15 @@ pub fn tally(deals: [Progress], stage_count: Size) -> Funnel {
   }
 }
 
+// The deals that are shown as lost, waiting or won, or are counted under the period's heading.
+pub spec fn Funnel.ended(self) -> Int {
+  @bars.sum(bar => bar.lost + bar.waiting)
+    + (@won.entered + @won.stepped + @won.jumped + @won.slipped)
+    + @lost_without_stage
+}
+
+pub spec fn Bar.figures(self) -> [Int] { [@advanced, @lost, @waiting, @skipped, @lost_cents] }
+
 // The bar counts these histories, and nothing else.
 pub spec fn Bar.shows(self, stage: Int, histories: [List<Change>]) -> Bool {
   @advanced + @lost + @waiting == histories.count(it => history.has_been_in(it, stage))

@@ -26,3 +26,25 @@ pub proof fn shows_histories(funnel: Funnel, deals: [Progress], histories: [List
     bar_shows_histories(bar, stage, funnel.bars.size, deals, histories)
   }
 }
+
+// The deals that are lost or waiting in the first bars are those that got no further.
+proof fn stopped_in(bars: [Bar], deals: [Progress]) {
+  require every stage, bar in bars { bar.adds_up(stage, deals) }
+  claim bars.sum(bar => bar.lost + bar.waiting) == deals.count(deal => {
+    deal.standing is not :won and deal.furthest is some(stage) and stage < bars.size
+  })
+
+  if bars.size > 0 { stopped_in(bars[..bars.size - 1], deals) }
+}
+
+pub proof fn each_deal_ends_once(funnel: Funnel, deals: [Progress]) {
+  require funnel.adds_up(deals),
+    every deal in deals {
+      deal.doors.size == funnel.bars.size
+        and (deal.furthest is not none or deal.standing is not :open)
+    }
+
+  claim funnel.ended() == funnel.deal_count
+
+  stopped_in(funnel.bars, deals)
+}
