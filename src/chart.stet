@@ -5,6 +5,7 @@ import ./comparison { Comparison }
 import ./funnel { Bar }
 import ./layout { Panel, bar_height, bar_middle, bar_top, margin, page_width }
 import ./loss_column
+import ./revenue
 import ./side_doors
 import ./svg { Canvas, Color, Font, Span }
 import ./wording
@@ -20,6 +21,17 @@ const legend: [(Color, Str); 7] = [
 ]
 
 pub fn draw(comparison: Comparison, currency: Str) -> Text {
+  // Each period's funnel is drawn under its own heading, and the arrow is in the later period's.
+  claim before draw_panel(_, _, cohort, panel) {
+    identical(panel.funnel, cohort.funnel)
+      and (identical(cohort, comparison.earlier) or identical(cohort, comparison.later))
+  }
+
+  claim before loss_column.draw_pointer(_, panel, stage) {
+    identical(panel.funnel, comparison.later.funnel)
+      and revenue.is_worst(stage, panel.funnel.bars.map(bar => bar.lost_cents), comparison.chances)
+  }
+
   deal_width = layout.deal_width([comparison.earlier.funnel, comparison.later.funnel])
   earlier = Panel { funnel: comparison.earlier.funnel, left: layout.earlier_left, deal_width }
   later = Panel { funnel: comparison.later.funnel, left: layout.later_left, deal_width }

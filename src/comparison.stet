@@ -2,6 +2,7 @@
 import ./cohort { Cohort }
 import ./deals { Day, Pipeline }
 import ./funnel { Funnel }
+import ./history
 import ./progress
 import ./revenue { Chance }
 import ./terms { Terms }
@@ -63,7 +64,28 @@ pub fn Comparison.expected_losses(self, cohort: Cohort) -> List<i128?> {
 }
 
 // The stage at which the later period lost the most expected revenue.
-pub fn Comparison.worst_stage(self) -> Size? { revenue.worst_stage(@expected_losses(@later)) }
+pub fn Comparison.worst_stage(self) -> Size? {
+  claim revenue.is_worst(result, @later.funnel.bars.map(bar => bar.lost_cents), @chances)
+
+  revenue.worst_stage(@expected_losses(@later))
+}
+
+// The arrow goes by the amounts of the later period's deals that stood as lost at the age compared.
+pub proof fn arrow_follows_the_log(pipeline: Pipeline, terms: Terms) {
+  spec later = cohort.histories_at(pipeline.deals, terms.later, terms.age, terms.as_of)
+  spec lost = range_list(0, pipeline.stages.size).map(stage => history.cents_lost_at(stage, later))
+  claim if compare(pipeline, terms) returns compared and compared.worst_stage() returns arrow {
+    revenue.is_worst(arrow, lost, compared.chances)
+  }
+
+  // Nobody is sent to look at a step where the later period lost no deal.
+  claim if compare(pipeline, terms) returns compared
+      and compared.worst_stage() returns some(stage) {
+    any changes in later {
+      history.is_lost(changes) and history.is_furthest(changes, stage)
+    }
+  }
+}
 
 // Takes the number after the last stage too, for the wins.
 pub fn Comparison.stage_name(self, stage: Size) -> Str {

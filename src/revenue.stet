@@ -68,6 +68,23 @@ fn share_of(cents: i128, chance: Chance) -> i128 {
   cents.mul_div(chance, certain, :down) else panic("a share is no more than the whole")
 }
 
+// A stage whose chance is unknown has no loss to go by.
+pub spec fn loss_at(stage: Int, lost_cents: [Int], chances: [Chance?]) -> Int {
+  (lost_cents.get(stage) else 0) * ((chances.get(stage) else none) else 0) / certain
+}
+
+// The arrow is at the first of the stages that lost the most, and there's none if nothing was lost.
+pub spec fn is_worst(arrow: Size?, lost_cents: [Int], chances: [Chance?]) -> Bool {
+  worst = arrow
+    else return every stage in 0..lost_cents.size { loss_at(stage, lost_cents, chances) <= 0 }
+
+  most = loss_at(worst, lost_cents, chances)
+  most > 0 and every stage in 0..lost_cents.size {
+    loss = loss_at(stage, lost_cents, chances)
+    if stage < worst { loss < most } else { loss <= most }
+  }
+}
+
 // The first of the stages with the greatest loss, or none if nothing was lost.
 pub fn worst_stage(losses: [i128?]) -> Size? {
   claim (result is none) == every loss in losses { (loss else 0) <= 0 }
