@@ -1,10 +1,12 @@
 // Reads a stage-change log: a CSV file with a row for each time that a deal moved.
+part proofs/stage_log
+
 import csv
 import time
 import unicode
 import ./deals { Cents, Change, Day, Deal, Pipeline, Place }
 import ./stage_order
-import ./vocabulary { Vocabulary }
+import ./vocabulary { Vocabulary, is_known }
 
 pub data BadLog { line: Int?, problem: Text }
 
@@ -23,39 +25,123 @@ fn Row.change(self) -> Change {
 
 fn day_of(moment: Moment) -> Day { time.date(moment).day_number() }
 
+data Entry { deal: Text, row: Row }
+
 pub fn read(text: Str, take vocabulary: Vocabulary) -> Pipeline {
+  // There's a change for each row below the header that has something in it.
+  claim if succeeds {
+    result.deals.sum(deal => deal.changes.size)
+      == filled_rows(csv.without_bom(text, true), separator_of(text)) - 1
+  }
+
+  // Each id has a deal, which is made of the rows that have that id.
+  claim if succeeds {
+    last read_histories returned histories
+      and last pipeline_of(_, learned) returned _
+      and is_made_of(result, histories, learned.stages)
+  }
+
   histories = read_histories(text, edit vocabulary) catch csv.ParseError(e) {
     fail BadLog { line: e.line, problem: "{e.kind.message()}" }
   }
 
   if histories.is_empty() { fail BadLog { line: none, problem: "the log has no rows" } }
+  pipeline_of(histories, vocabulary)
+}
+
+type Histories = Map<Text, List<Row>>
+
+spec fn is_made_of(pipeline: Pipeline, histories: Histories, stages: [Text]) -> Bool {
+  pipeline.deals.size == histories.size and every at, rows in histories.values() {
+    holds_rows(pipeline.deals[at], pipeline.stages, rows, stages)
+  }
+}
+
+spec fn holds_rows(deal: Deal, deal_stages: [Text], rows: [Row], row_stages: [Text]) -> Bool {
+  opaque
+  deal.changes.size == rows.size and every row in rows {
+    any change in deal.changes {
+      stage_order.mean_the_same(row.change(), row_stages, change, deal_stages)
+    }
+  }
+}
+
+spec fn are_known(histories: Histories, stages: [Text]) -> Bool {
+  every _, rows in histories {
+    every row in rows { is_known(row.place, stages) }
+  }
+}
+
+fn pipeline_of(histories: Histories, vocabulary: Vocabulary) -> Pipeline {
+  proved require are_known(histories, vocabulary.stages)
+  claim is_made_of(result, histories, vocabulary.stages)
 
   // Rows with the same time keep the file's order, so its direction matters.
   is_reversed = is_newest_first(histories)
-  deals = histories.map(rows => deal_of(rows, is_reversed))
+  deals = histories.map((_, rows) => deal_of(rows, is_reversed))
   pipeline = Pipeline { stages: vocabulary.stages, deals }
-  if vocabulary.is_learning { stage_order.arrange(pipeline) } else { pipeline }
+  proof sorting_keeps_histories(pipeline, histories)
+  if not vocabulary.is_learning { return pipeline }
+
+  spec before = pipeline
+  arranged = stage_order.arrange(pipeline)
+  proof arranging_keeps_histories(before, histories, arranged)
+  arranged
 }
 
 fn deal_of(take rows: List<Row>, is_reversed: Bool) -> Deal {
+  claim is_permutation(result.changes, (old rows).map(row => row.change()))
+
   if is_reversed { rows.reverse() }
   rows.sort_by(row => row.moment)
   Deal(rows.map(row => row.change()))
 }
 
-// Returns each deal's rows, in the file's order.
-fn read_histories(text: Str, edit vocabulary: Vocabulary) -> List<List<Row>> {
+spec fn is_filled(cells: [List<u8>]) -> Bool {
+  any value in cells {
+    any char in utf8_chars(value) { not is_blank_char(char) }
+  }
+}
+
+spec fn filled_rows(text: [u8], separator: u8) -> Int {
+  csv.table_of(text, separator).count(cells => is_filled(cells))
+}
+
+spec fn entries_read() -> [Entry] { read_row.calls.filter_map(call => call.result) }
+
+spec fn rows_of(deal: Text, entries: [Entry]) -> [Row] {
+  entries.filter(entry => entry.deal == deal).map(entry => entry.row)
+}
+
+fn read_histories(text: Str, edit vocabulary: Vocabulary) -> Histories {
+  // Each deal has the rows that were read with its id, in the file's order.
+  claim if succeeds {
+    every deal: Text { (result.get(deal) else []) == rows_of(deal, entries_read()) }
+  }
+
+  claim if succeeds {
+    result.values().sum(rows => rows.size)
+      == filled_rows(csv.without_bom(text, true), separator_of(text)) - 1
+  }
+
+  claim if succeeds { are_known(result, vocabulary.stages) }
+
   var reader = csv.reader(text, separator_of(text))
   if not next_filled_row(edit reader) { fail no_column("deal") }
   header = Header.of(reader)
 
-  var by_deal = Map<Text, List<Row>>()
+  var by_deal = Histories()
   while next_filled_row(edit reader) {
-    row = read_row(reader, header, edit vocabulary)
-    by_deal.get_or_insert(cell(reader, header.deal), []).push(row)
+    invariant reader.separator_byte() == separator_of(text) and not reader.is_exact()
+    invariant by_deal.values().sum(rows => rows.size)
+        + filled_rows(reader.remaining(), separator_of(text))
+      == filled_rows(csv.without_bom(text, true), separator_of(text)) - 1
+
+    entry = read_row(reader, header, edit vocabulary)
+    by_deal.get_or_insert(entry.deal, []).push(entry.row)
   }
 
-  by_deal.values()
+  by_deal
 }
 
 const spaces_and_breaks = ascii_set(" \r\n")
@@ -67,7 +153,21 @@ fn separator_of(text: Str) -> csv.Separator {
 
 // Returns false at the end of the text.
 fn next_filled_row(edit reader: csv.Reader) -> Bool {
+  claim reader.separator_byte() == (old reader).separator_byte()
+    and reader.is_exact() == (old reader).is_exact()
+  claim if succeeds and not reader.is_exact() {
+    filled_rows((old reader).remaining(), reader.separator_byte())
+      == if result { 1 + filled_rows(reader.remaining(), reader.separator_byte()) } else { 0 }
+  }
+
   while reader.next() {
+    invariant reader.separator_byte() == (old reader).separator_byte()
+      and reader.is_exact() == (old reader).is_exact()
+    invariant if not reader.is_exact() {
+      filled_rows(reader.remaining(), reader.separator_byte())
+        == filled_rows((old reader).remaining(), reader.separator_byte())
+    }
+
     if not reader.row.all(value => value.is_blank()) { return true }
   }
 
@@ -107,7 +207,7 @@ fn cell(reader: csv.Reader, column: Column) -> Str {
   unicode.trim(reader.row[column.position])
 }
 
-fn read_row(reader: csv.Reader, header: Header, edit vocabulary: Vocabulary) -> Row {
+fn read_row(reader: csv.Reader, header: Header, edit vocabulary: Vocabulary) -> Entry {
   if reader.row.size != header.width {
     fail csv.ParseError { line: reader.line, kind: :wrong_cell_count }
   }
@@ -127,7 +227,7 @@ fn read_row(reader: csv.Reader, header: Header, edit vocabulary: Vocabulary) -> 
       else fail bad_cell(reader, header.amount, "a plain number like 1200 or 1200.50")
   }
 
-  Row { moment, place, amount }
+  Entry { deal: cell(reader, header.deal), row: Row { moment, place, amount } }
 }
 
 fn refuse_if_blank(reader: csv.Reader, column: Column) {
@@ -154,7 +254,7 @@ fn parse_cents(text: Str) -> Cents? {
   Cents.of((try Money.read(text)).units)
 }
 
-fn is_newest_first(histories: [List<Row>]) -> Bool {
-  histories.any(rows => rows[0].moment > rows[rows.size - 1].moment)
-    and histories.all(rows => rows.reversed().map(row => row.moment).is_sorted())
+fn is_newest_first(histories: Histories) -> Bool {
+  histories.any((_, rows) => rows[0].moment > rows[rows.size - 1].moment)
+    and histories.all((_, rows) => rows.reversed().map(row => row.moment).is_sorted())
 }

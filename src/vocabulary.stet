@@ -10,6 +10,11 @@ pub type Vocabulary {
   pub readonly is_learning: Bool,  // No stages were named, so it takes them as they come.
   places: Map<Text, Place> = Map(),
 }
+  claim every _, place in @places { is_known(place, @stages) }
+
+pub spec fn is_known(place: Place, stages: [Text]) -> Bool {
+  if place is :stage(stage) { stage < stages.size } else { true }
+}
 
 pub type BadName = blank | repeated(Text)
 
@@ -25,8 +30,8 @@ BadName is Shown {
 // `wins` and `losses` add to the usual words for a closed deal.
 pub fn Vocabulary.new(stages: [Text], wins: [Text], losses: [Text]) -> Vocabulary {
   var vocabulary = Vocabulary { is_learning: stages.is_empty() }
-  for name in usual_wins + wins { vocabulary.define(name, :won) }
-  for name in usual_losses + losses { vocabulary.define(name, :lost) }
+  for name in usual_wins + wins { define(edit vocabulary.places, name, :won) }
+  for name in usual_losses + losses { define(edit vocabulary.places, name, :lost) }
   for name in stages {
     // People list Won as their last stage, but it's drawn anyway.
     if vocabulary.find(name) is not some(:won | :lost) { _ = vocabulary.add_stage(name) }
@@ -38,6 +43,10 @@ pub fn Vocabulary.new(stages: [Text], wins: [Text], losses: [Text]) -> Vocabular
 fn Vocabulary.find(self, name: Str) -> Place? { @places.get(unicode.name_key(name)) }
 
 pub fn Vocabulary.find_or_learn(edit self, name: Str) -> Place? {
+  // A stage keeps its number as others are learned.
+  claim (old @stages).is_prefix_of(@stages)
+  claim if result is some(place) { is_known(place, @stages) }
+
   if @find(name) is some(place) { return place }
   if not @is_learning { return none }
   @add_stage(name) catch _ { return none }  // The name is new, so it can only be blank.
@@ -45,15 +54,15 @@ pub fn Vocabulary.find_or_learn(edit self, name: Str) -> Place? {
 
 fn Vocabulary.add_stage(edit self, name: Str) -> Place {
   place = Place.stage(@stages.size)
-  @define(name, place)
+  define(edit @places, name, place)
   @stages.push(unicode.trim(name))
   place
 }
 
-fn Vocabulary.define(edit self, name: Str, place: Place) {
+fn define(edit places: Map<Text, Place>, name: Str, place: Place) {
   key = unicode.name_key(name)
   if key.is_empty() { fail BadName.blank }
-  if @places.get_or_insert(key, place) != place { fail BadName.repeated(unicode.trim(name)) }
+  if places.get_or_insert(key, place) != place { fail BadName.repeated(unicode.trim(name)) }
 }
 
 test "names match whatever their case and padding" {
