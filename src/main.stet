@@ -67,6 +67,13 @@ fn vocabulary_of(options: Options) -> Vocabulary {
   }
 }
 
+spec fn asks_for(options: Options, wishes: Wishes) -> Bool {
+  wishes.age == options.age
+    and wishes.as_of == options.as_of.map(date => time.epoch_day(date))
+    and wishes.periods.map(periods => periods.0) == options.earlier
+    and wishes.periods.map(periods => periods.1) == options.later
+}
+
 fn wishes_of(options: Options) -> Wishes {
   var wishes = Wishes { age: options.age, as_of: options.as_of?.day_number() }
   if options.earlier is some(earlier) and options.later is some(later) {
@@ -93,6 +100,29 @@ fn read_log(options: Options) -> Text {
 }
 
 fn run(options: Options) {
+  // What's written is the comparison of the log that was read, on the terms that were asked for.
+  claim before choose(pipeline, wishes) {
+    last stage_log.read returned log and pipeline == log and asks_for(options, wishes)
+  }
+
+  claim before comparison.compare(pipeline, terms) {
+    last stage_log.read returned log
+      and pipeline == log
+      and last choose returned chosen
+      and terms == chosen
+  }
+
+  claim before chart.draw(shown, _) {
+    last comparison.compare returned made and identical(shown, made)
+  }
+
+  claim before text_report.write(shown, _) {
+    last comparison.compare returned made and identical(shown, made)
+  }
+
+  // A log with a row that can't be read gives no output at all.
+  claim before io.save_or_print(_, _) { stage_log.read returned _ }
+
   words = vocabulary_of(options)
   pipeline = stage_log.read(read_log(options), words) catch stage_log.BadLog(e) {
     fail Failure { trouble: :bad_log, message: "{e}" }

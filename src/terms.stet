@@ -1,5 +1,7 @@
 // Which periods to compare and at what age, worked out from the log where the user doesn't say.
-import ./deals { Age, Day, Pipeline }
+part proofs/terms
+
+import ./deals { Age, Day, Deal, Pipeline }
 import ./period { Period }
 
 pub data Terms { earlier: Period, later: Period, age: Age, as_of: Day }
@@ -12,10 +14,51 @@ pub data Wishes { periods: (Period, Period)? = none, age: Age? = none, as_of: Da
 
 pub data NothingToCompare {}
 
+spec fn Terms.grants(self, wishes: Wishes) -> Bool {
+  (wishes.periods is none or wishes.periods == (@earlier, @later))
+    and (wishes.age is none or wishes.age == @age)
+    and (wishes.as_of is none or wishes.as_of == @as_of)
+}
+
+spec fn is_in_either(deal: Deal, earlier: Period, later: Period) -> Bool {
+  earlier.first <= deal.opened() <= earlier.last or later.first <= deal.opened() <= later.last
+}
+
 pub fn choose(pipeline: Pipeline, wishes: Wishes) -> Terms {
+  claim if succeeds { result.grants(wishes) }
+
+  // There's always a deal to draw, and a full request is only refused if there's none.
+  claim if succeeds {
+    any deal in pipeline.deals {
+      is_in_either(deal, result.earlier, result.later)
+        and deal.opened() + result.age <= result.as_of
+    }
+  }
+
+  claim if fails
+      and wishes is Wishes { periods: some((earlier, later)), age: some(age), as_of: some(as_of) } {
+    every deal in pipeline.deals {
+      not is_in_either(deal, earlier, later) or deal.opened() + age > as_of
+    }
+  }
+
+  // The default last day cuts off no row, and doesn't age the deals beyond what the log covers.
+  claim if succeeds and wishes.as_of is none { is_last_day(result.as_of, pipeline.deals) }
+
+  // The default periods leave out no deal that had been opened by then.
+  claim if succeeds and wishes.periods is none {
+    every deal in pipeline.deals {
+      is_in_either(deal, result.earlier, result.later) or deal.opened() > result.as_of
+    }
+  }
+
   as_of = wishes.as_of else last_day(pipeline)
   openings = pipeline.deals.map(deal => deal.opened()).filter(day => day <= as_of).sorted()
   if openings.is_empty() { fail NothingToCompare {} }
+
+  prove every day in openings {
+    any deal in pipeline.deals { deal.opened() == day }
+  }
 
   cycle = sales_cycle(pipeline, as_of)
   if wishes.periods is some((earlier, later)) {
@@ -23,11 +66,13 @@ pub fn choose(pipeline: Pipeline, wishes: Wishes) -> Terms {
     if groups.all(group => group.is_empty()) { fail NothingToCompare {} }
     age = wishes.age else fair_age(groups, cycle, as_of)
     if not groups.any(group => group.any(day => as_of - day >= age)) { fail NothingToCompare {} }
+    prove any day in openings { (earlier.has(day) or later.has(day)) and day + age <= as_of }
     return Terms { earlier, later, age, as_of }
   }
 
   age = wishes.age else fair_age([openings], cycle, as_of)
   split = middle_day(openings.filter(day => as_of - day >= age)) else fail NothingToCompare {}
+  prove openings.has(split) and split + age <= as_of
   eve = Day.of(split - 1) else fail NothingToCompare {}
   Terms {
     earlier: Period { first: min(openings[0], eve), last: eve },
@@ -37,7 +82,18 @@ pub fn choose(pipeline: Pipeline, wishes: Wishes) -> Terms {
   }
 }
 
+spec fn is_last_day(day: Int, deals: [Deal]) -> Bool {
+  (every deal in deals {
+    every change in deal.changes { change.day <= day }
+  })
+    and any deal in deals {
+      any change in deal.changes { change.day == day }
+    }
+}
+
 fn last_day(pipeline: Pipeline) -> Day {
+  claim if succeeds { is_last_day(result, pipeline.deals) }
+
   pipeline.deals.map(deal => deal.changes[deal.changes.size - 1].day).max()
     else fail NothingToCompare {}
 }
@@ -55,10 +111,24 @@ fn sales_cycle(pipeline: Pipeline, as_of: Day) -> Int? {
 // A whole sales cycle, unless that would leave out half of a group's deals, and longer if it leaves
 // out none. Each group is a sorted list of opening days.
 fn fair_age(groups: [List<Day>], cycle: Int?, as_of: Day) -> Age {
+  proved require every group in groups { group.is_sorted() }
+
+  // The default age never leaves out half of a group.
+  claim every group in groups {
+    group.is_empty() or 2 * group.count(day => day + result <= as_of) > group.size
+  }
+
   filled = groups.filter(group => not group.is_empty())
   reached_by_all = as_of - latest(filled.map(group => group[group.size - 1]))
   reached_by_most = as_of - latest(filled.map(group => group[group.size / 2]))
-  max(reached_by_all, min(cycle else reached_by_most, reached_by_most))
+  age = max(reached_by_all, min(cycle else reached_by_most, reached_by_most))
+  prove every group in groups {
+    group.is_empty() or 2 * group.count(day => day + age <= as_of) > group.size
+  } by {
+    most_are_by_the_middle(group, age, as_of)
+  }
+
+  age
 }
 
 fn latest(days: [Day]) -> Day { days.max() else panic("some group has deals") }
