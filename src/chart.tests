@@ -149,12 +149,87 @@ test "the picture gives the table's counts" (earlier: List<Letters>, later: List
       if skipped > 0 {
         skips.push("{wording.counted(skipped, "deal")} skipped this stage")
       }
+
+      expect labels.words().has(cells[9])
+    }
+
+    wins = sections[period + 1].lines()[6].words().list()
+    for column, words in ["won"[..], "entered late", "jumped in", "fell back in"] {
+      expect count_before(labels_at(image, left, 4), words) == wins[column + 1]
     }
   }
 
   // No other tooltip speaks of skipping.
   tooltips = image.lines().filter(line => line.contains("<title>")).map(line => words_of(line))
   expect tooltips.filter(words => words.contains("skipped")).join("\n") == skips.join("\n")
+}
+
+// The texts that begin at this x, from the top down.
+fn texts_from(image: Str, left: F64) -> List<Text> {
+  lines = image.lines().filter(line => line.starts_with("<text") and attribute(line, "x") == left)
+  lines.sorted_by(line => attribute(line, "y")).map(line => "{words_of(line)}")
+}
+
+test "each period's heading has all of its counts, in the picture and in the table" {
+  // No two counts are the same, so that one can't stand in for another.
+  paths = "010 {"0L0 ".repeat(2)}{"L ".repeat(3)}"
+  unpriced = List.filled(4, deal_of(1, "0L"))
+  young = List.filled(5, deal_of(20, "0")) + [deal_of(20, "0L")]
+  outside = List.filled(7, deal_of(30, "0"))
+  pipeline = pipeline_of(deals_of("0", paths) + unpriced + young + outside)
+  earlier = Period { first: 0, last: 0 }
+  later = Period { first: 1, last: 20 }
+  compared = comparison.compare(pipeline, Terms { earlier, later, age: 30, as_of: 40 })
+
+  label = "2 Jan 1970 – 21 Jan 1970"
+  counts = "10 deals, 1 slipped back, 2 reopened, 3 lost with no stage, 4 lost with no amount"
+  too_young = "Too young to compare: 6 more opened after 11 Jan 1970, 5 still open"
+  image = draw(compared, "$")
+  expect texts_from(image, layout.earlier_left)[..2] == ["Opened 1 Jan 1970", "1 deal"]
+  expect texts_from(image, layout.later_left)[..3] == ["Opened {label}", counts, too_young]
+
+  report = text_report.write(compared, "$")
+  expect report.contains("\n{label}: {counts}\n{too_young}\n")
+  expect each(image, report).contains("Not shown: 7 deals opened at other times.")
+}
+
+test "the picture gives the table's losses" (earlier: List<Letters>, later: List<Letters>) {
+  compared = comparison_of(pipeline_of(deals_of(paths_of(earlier), paths_of(later))))
+  image = draw(compared, "$")
+  report = text_report.write(compared, "$")
+  for stage, row in report.split_text("\n\n").list()[3].lines()[2..] {
+    [_, _, _, chance, before, after] = row.words().list() else panic("a step has six words")
+    odds = if chance == "–" {
+      "Chance of winning not yet known"
+    } else {
+      "{chance} chance of winning from here"
+    }
+
+    labels = image.lines().filter(line => {
+      line.starts_with("<text")
+        and attribute(line, "x") >= layout.loss_left
+        and 0.0 < attribute(line, "y") - bar_top(stage) < 60.0
+    })
+
+    expect labels.map(line => words_of(line)) == [before, after, odds]
+  }
+
+  // There's one arrow if the table names a step, and it's level with that step's bar.
+  arrows = image.lines().filter(line => line.contains(">Most expected revenue lost<"))
+  named = ["Lead", "Qualified", "Demo", "Proposal"].find_where(name => {
+    report.starts_with("Most expected revenue was lost at {name} ")
+  })
+
+  expect arrows.size == if named is none { 0 } else { 1 }
+  if named is some(stage) { expect arrows[0].contains(",{bar_middle(stage)} ") }
+}
+
+test "counts in the thousands are the same in the picture and the table" {
+  compared = comparison_of(pipeline_of(List.filled(10_001, deal_of(1, "0"))))
+  expect labels_at(draw(compared, "$"), layout.later_left, 0)
+    == "10,001 – 0 advanced 10,001 waiting 0 lost"
+  rows = text_report.write(compared, "$").lines().map(line => line.words().list().join(" "))
+  expect rows.has("Lead 10001 0 0 0 0 0 10001 0 –")
 }
 
 test "a deal that starts at the first stage isn't late" {

@@ -311,6 +311,7 @@ test "each kind of trouble has its exit code, and leaves the files alone" with s
     expect run_command("x {flags}") == refusal(2, `"x": no such file or folder`)
     expect run_command("log.csv {flags} --won lost")
       == refusal(2, `"lost" is given two places in the funnel`)
+    expect run_command("log.csv --stages Lead,,Demo") == refusal(2, "a stage's name is blank")
     expect run_command("log.csv {flags} -o ./log.csv")
       == refusal(2, "--out would overwrite the log")
     expect run_command("log.csv {flags} --later 2026-Q1").stderr.contains("has to end before")

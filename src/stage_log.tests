@@ -73,3 +73,13 @@ test "only the columns that are used need names of their own" {
     problem: "two columns have the same name",
   }
 }
+
+test "ids that differ in case are different deals, but padding is ignored" {
+  pipeline = read_rows("a,2026-01-01,Lead,\nA,2026-01-02,Demo,\n a ,2026-01-03,Won,")
+  expect places(pipeline) == [[:stage(0), :won], [:stage(1)]]
+}
+
+test "a row's day is its day in UTC" {
+  pipeline = read_rows("a,1970-01-02T23:30:00-01:00,Lead,\nb,1970-01-02T00:30:00+01:00,Lead,")
+  expect pipeline.deals.map(deal => deal.opened()) == [2, 0]
+}
