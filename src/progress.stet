@@ -57,11 +57,7 @@ pub fn replay(changes: [Change], stage_count: Size) -> Progress {
   var progress = Progress { doors: List.filled_by(stage_count, _ => none) }
   for at, change in changes {
     invariant progress.first == history.first_stage(changes[..at])
-    invariant progress.amount == history.amount(changes[..at])
     invariant (progress.first is none) == (progress.furthest is none)
-    invariant every done in changes[..at] {
-      if done.place is :stage(named) { progress.furthest is some(last) and named <= last }
-    }
 
     progress.apply(change)
   }

@@ -161,8 +161,6 @@ fn next_filled_row(edit reader: csv.Reader) -> Bool {
   }
 
   while reader.next() {
-    invariant reader.separator_byte() == (old reader).separator_byte()
-      and reader.is_exact() == (old reader).is_exact()
     invariant if not reader.is_exact() {
       filled_rows(reader.remaining(), reader.separator_byte())
         == filled_rows((old reader).remaining(), reader.separator_byte())

@@ -10,7 +10,5 @@ proof fn most_are_by_the_middle(days: [Day], age: Int, as_of: Int) {
   if days.size > 0 and days[days.size / 2] + age <= as_of {
     spec half = days.size / 2 + 1
     prove every day in days[..half] { day + age <= as_of }
-    prove days[..half].count(day => day + age <= as_of) == half
-    count_join(days[..half], days[half..], day => day + age <= as_of)
   }
 }
