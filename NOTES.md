@@ -15,9 +15,10 @@ None.
 
 ## Other rules
 - Stage and column names match whatever their case and padding. Deal ids have to match in case too.
-- Cells may be separated by commas, semicolons, tabs or bars. Rows with nothing in them are skipped.
+- Cells may be separated by commas, semicolons, tabs or bars. Rows with nothing in them are skipped, however many cells they have. Any other row has to have as many as the header.
+- A header that names one of the four columns twice is refused. Other columns may share a name.
 - Days are in UTC, and so is a time that has no offset. A date alone means midnight.
-- A deal's rows are put in order of time. Ties keep the file's order, or its reverse if some deal's rows run newest first and none go the other way.
+- A deal's rows are put in order of time. Ties keep the file's order, or its reverse if some deal's rows run newest first and none go the other way. That draws on the whole log, whatever `--age` and `--as-of` say.
 - An amount is a plain number that isn't negative, in whole cents. One with three digits after the point is refused, since 1.500 may mean 1500.
 - A deal's amount is the latest one given by the age compared, but a zero on a Lost row is ignored. A lost deal with no amount adds nothing to the loss, and is counted under the period's heading.
 - A deal that's lost without ever being in a stage is in no bar, and is counted under the period's heading.
@@ -30,7 +31,7 @@ None.
 - The chance of winning from a stage is the share of its decided deals that moved on, times their average chance where they landed. Deals that fell back into the stage are left out of that share. If there's nothing to go by, the chance is unknown and the stage can't be pointed to.
 - The arrow goes by the later period's own losses, and not by the shortfall against the earlier period. The chart shows both periods' figures at every stage.
 - Expected losses are compared in whole cents, rounded down. If two steps lost the same, the arrow points to the earlier one. If none lost any, there's no arrow.
-- The default age is the time within which nine in ten wins came. It's shortened so that most of each period's deals have reached it, or most of the log's if no periods are given, and lengthened to the age of the youngest of those deals.
+- The default age is the time within which nine in ten wins came, going by a won deal's last row. It's shortened so that most of each period's deals have reached it, or most of the log's if no periods are given, and lengthened to the age of the youngest of those deals.
 - The default periods hold every deal opened by the last day. They're split between two days, so that the earlier has as near to half of the deals that are old enough as it can without having more. If that would leave it empty, it gets the first day's deals, unless those are all of them.
 - The periods can't overlap. One with no deals is drawn empty, and the run is refused if both have none to compare.
 - A guessed order of stages draws on the whole log, whatever `--age` and `--as-of` say. The chart says when the order was guessed.

@@ -27,7 +27,7 @@ The log is a CSV file, or `-` for standard input, with a row for each time that 
 | `--as-of DATE` | Gives the last day that the log covers, and ignores later rows | The latest date in the log |
 | `--currency SIGN` | Goes before each amount | `$` |
 
-It exits with 1 for a mistake in the log, 2 for a wrong option or a file that can't be read, and 3 if the output can't be written. A million deals take about 2.5 seconds and 550 MB.
+It exits with 1 for a mistake in the log, 2 for a wrong option or a file that can't be read, and 3 if the output can't be written. A million deals take about 2 seconds and 470 MB.
 
 ## Reading the chart
 - **Conversion** is advanced ÷ (advanced + lost). Deals that are waiting don't count against it.
@@ -40,17 +40,43 @@ It exits with 1 for a mistake in the log, 2 for a wrong option or a file that ca
 NOTES.md has the finer rules.
 
 ## What's proved
-Each of these is proved of the function that does the job, for every input.
+These hold for every input, in any run that gets as far as an answer.
+
+**From the log to the histories**
+- The deals have as many changes as the CSV text has rows below its header, apart from empty ones. If a row can't be read, nothing is written.
+- Each id has one deal, made of the rows that were read with that id, oldest day first. Guessing the order of the stages changes no row's day, amount or stage name.
+
+**The periods and the age**
+- The periods, age and last day that you ask for are the ones used. If you give them all, they're only turned down for lack of deals when no deal fits them.
+- The default last day is the latest in the log, and the default periods hold every deal opened by the last day.
+- The default age is one that most of the deals in each group have reached. That those groups are your two periods, or the whole log, is only tested.
+
+**The bars**
+- Both periods are counted from the histories of just those deals that were opened in them and have reached the age, each cut at that one age. A cut keeps the start of a history as it is, and changes after it can't alter a bar's advanced, lost, waiting, Skipped or lost amount.
 - In every bar, the deals coming in equal those advanced, lost and waiting.
-- A deal is recorded at the stages that its history names and no others, and a bar counts it once.
+- A bar counts a deal once if its history names the stage, and otherwise not at all.
+- A bar's lost deals are those whose latest change is a loss and that got no further. Those still open there are counted as waiting.
+- A lost deal is valued at its latest amount by that age, apart from a zero on a Lost row.
 - A stage's Skipped counts just the deals that began before it, have got past it or been won, and have never been in it. So no deal is both in a bar and counted as having skipped it.
-- A deal stands as lost only if its latest change says so. A bar's lost count and amount take in only such deals, and open ones are counted as waiting.
+- The counts of deals that are won, too young, too young and still open, lost with no stage and lost with no amount are those of the histories.
+- The deals that are lost, waiting, won, lost with no stage, too young or opened at other times add up to all the deals.
 - A conversion rate is the nearest percent to advanced ÷ (advanced + lost).
-- Cutting a history at an age keeps all of its changes up to that age, and none after it.
-- A period's funnel has as many deals as were opened in it and have reached that age. The two funnels and the counts of those left out add up to all the deals.
-- Each stage's expected loss is its lost amount times its chance, and the stage that's picked as worst has the largest.
+
+**The arrow**
+- Each stage's expected loss is its lost amount times its chance, rounded down to a cent.
+- The stage that's picked is the first with the later period's largest expected loss, and that period did lose a deal there. None is picked only if no stage's loss comes to a cent. The chart can ask for an arrow at that stage alone.
+
+The chart and the table are handed the comparison of the log that was read, and each of the chart's panels is handed the funnel of the period in its heading. The proofs stop there.
 
 ## What's only tested
-- That those functions are put together correctly, and the counts of late entries, jumps and deals that fell back or came back, and the chances of winning. Generated logs are compared with a slow model.
-- Reading the log, guessing the order of the stages, and choosing the periods and the age.
-- The drawing and the table, including that they give the same counts, that widths match counts and that the arrow is at the right bar.
+- Finding the columns and the separator, which ids and stage names count as the same, and reading a cell as a date or an amount.
+- The order of a deal's rows within a day, and which order of stages is guessed. Both draw on the whole log, so in those two ways a row from after the age compared can still change a bar.
+- The chances of winning. They're kept to 18 places and rounded up, so the arrow goes by a very close value and not by the exact fraction.
+- The counts of late entries, jumps and deals that fell back, came back or were reopened.
+- That the default age is about a sales cycle, and where the default periods are split.
+- The drawing, the table and saving them. That includes that the two give the same figures, that widths match counts, and that the arrow is drawn, at the right bar.
+
+Generated logs are compared with a slow model, in src/model.tests, on all of the figures and on the default periods and age. Their rows come in any order, with the stages named or guessed. The model takes a guessed order as it's given, so only examples test the guess.
+
+## What's checked at run time
+The program isn't proved never to crash. An index or a sum that's out of range stops it with exit code 101, and doesn't give a wrong figure. Tests try damaged logs, and the largest amounts and dates.
