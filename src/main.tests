@@ -323,6 +323,14 @@ test "each kind of trouble has its exit code, and leaves the files alone" with s
   })
 }
 
+test "a log that comes by standard input isn't overwritten" with scenarios {
+  with_tool(() => {
+    result = run_command("- -o log.csv", input: log)
+    expect read_file("log.csv") == log
+    expect result == refusal(2, "--out would overwrite the log")
+  })
+}
+
 // Returns the length of what the command would write, or none if it would refuse the log.
 fn output_size(text: Str) -> Int? {
   pipeline = stage_log.read(text, Vocabulary([], [], [])) catch _ { return none }
