@@ -38,3 +38,28 @@ expect_text err 'no such file or folder'
 
 expect_exit 0 "$PROGRAM" --help
 expect_text out usage
+
+# The log survives, however it comes in and whatever name the output has for it.
+cp log.csv original.csv
+ln -s log.csv soft-link
+ln log.csv hard-link
+for name in log.csv ./log.csv soft-link hard-link; do
+  for source in 'log.csv' 'soft-link' '/dev/stdin < log.csv' '- < log.csv' '- <> log.csv'; do
+    expect_exit 2 sh -c "\"\$PROGRAM\" $source -o $name"
+    expect_text err 'would overwrite the log'
+  done
+
+  for source in - /dev/stdin; do
+    expect_exit 2 sh -c "cat log.csv | \"\$PROGRAM\" $source -o $name"
+    expect_text err 'would overwrite the log'
+  done
+
+  cmp "$name" original.csv
+done
+
+# Any other file is replaced, even one of the log's size, and a stream is written to.
+tr a z < log.csv > other
+expect_exit 0 "$PROGRAM" - -o other < log.csv
+expect_text other '<svg'
+expect_exit 0 "$PROGRAM" - -o /dev/stdout < log.csv
+expect_text out '<svg'
