@@ -12,8 +12,10 @@ None.
 6. No deal goes missing. Each is in the bars or in a count of those left out, and a row that can't be read stops the run.
 7. At any stage, a deal is in the bar or counted as having skipped it, never both.
 8. The picture and the table give the same counts.
+9. The output never replaces the log.
 
 ## Other rules
+- `--out` is refused if it's the log's file, or any file with the same bytes, since a log that's piped in has no name.
 - Stage and column names match whatever their case and padding. Deal ids have to match in case too.
 - Cells may be separated by commas, semicolons, tabs or bars. Rows with nothing in them are skipped, however many cells they have. Any other row has to have as many as the header.
 - A header that names one of the four columns twice is refused. Other columns may share a name.

@@ -83,15 +83,21 @@ fn wishes_of(options: Options) -> Wishes {
   wishes
 }
 
+// A log that's piped in has no name to go by, so it's known by its bytes.
+fn is_the_log(out: Path, log: Path?, contents: [u8]) -> Bool {
+  if log is some(path) and io.is_same_file(path, out) { return true }
+  stat = io.stat(out) else return false
+  stat.kind is :file and 0 < stat.size and stat.size == contents.size and io.read(out) == contents
+}
+
 fn read_log(options: Options) -> Text {
   contents = {
-    if options.log.path() is some(log)
-        and options.out is some(out)
-        and io.is_same_file(log, out.path()) {
+    bytes = io.reader_or_stdin(options.log.path()).read_all()
+    if options.out is some(out) and is_the_log(out.path(), options.log.path(), bytes) {
       fail Failure { trouble: :bad_request, message: "--out would overwrite the log" }
     }
 
-    io.reader_or_stdin(options.log.path()).read_all()
+    bytes
   } catch io.Error(e) {
     fail Failure { trouble: :bad_request, message: "{e}" }
   }
