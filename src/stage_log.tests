@@ -83,3 +83,18 @@ test "a row's day is its day in UTC" {
   pipeline = read_rows("a,1970-01-02T23:30:00-01:00,Lead,\nb,1970-01-02T00:30:00+01:00,Lead,")
   expect pipeline.deals.map(deal => deal.opened()) == [2, 0]
 }
+
+test "a row that's out of place doesn't turn other deals' days around" {
+  pipeline = read_rows("""
+    c,2026-03-04,Lead,
+    b,2026-02-03,Won,
+    b,2026-02-03,Demo,
+    b,2026-02-01,Lead,
+    a,2026-01-03,Lost,
+    a,2026-01-03,Demo,
+    a,2026-01-01,Lead,
+    c,2026-03-05,Demo,
+    """)
+  expect places(pipeline)
+    == [[:stage(0), :stage(1)], [:stage(0), :stage(1), :won], [:stage(0), :stage(1), :lost]]
+}
