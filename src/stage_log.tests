@@ -1,4 +1,5 @@
 import ./deals { Place }
+import ./model
 
 fn read_text(text: Str) -> Pipeline { read(text, Vocabulary(["Lead", "Demo"], [], [])) }
 fn read_rows(rows: Str) -> Pipeline { read_text("deal,date,stage,amount\n{rows}") }
@@ -97,4 +98,31 @@ test "a row that's out of place doesn't turn other deals' days around" {
     """)
   expect places(pipeline)
     == [[:stage(0), :stage(1)], [:stage(0), :stage(1), :won], [:stage(0), :stage(1), :lost]]
+}
+
+fn deals_in(lines: [Text]) -> List<Deal> {
+  read("deal,date,stage,amount\n{lines.join("\n")}", Vocabulary(model.stage_names, [], [])).deals
+}
+
+fn lines_of(rows: [model.Row]) -> List<Text> {
+  model.log_of(rows).lines()[1..].map(line => "{line}")
+}
+
+test "a log reads the same either way up, whatever one deal's rows do" (
+  rows: List<model.Row>,
+  strays: List<model.Row>,
+) {
+  // Two deals that take a day show which way the log runs.
+  var export: List<Text> = [
+    "x,1969-01-01,A,", "y,1969-01-01,A,", "x,1969-01-02,B,", "y,1969-01-02,B,",
+  ]
+  export += lines_of(rows.sorted_by(row => row.hour()))
+  expected = deals_in(export)
+
+  if each(false, true) { export.reverse() }
+  export += lines_of(strays).map(line => "stray,{line.cut(',').1 else ""}")
+  others = deals_in(export).first_items(expected.size).map(deal => deal.changes)
+  for deal in expected {
+    expect others.count(it => it == deal.changes) == expected.count(it => it == deal)
+  }
 }
