@@ -20,7 +20,7 @@ None.
 - Cells may be separated by commas, semicolons, tabs or bars. Rows with nothing in them are skipped, however many cells they have. Any other row has to have as many as the header.
 - A header that names one of the four columns twice is refused. Other columns may share a name.
 - Days are in UTC, and so is a time that has no offset. A date alone means midnight.
-- A deal's rows are put in order of time. Ties keep the file's order, or its reverse if some deal's rows run newest first and none go the other way. That draws on the whole log, whatever `--age` and `--as-of` say.
+- A deal's rows are put in order of time. Ties keep the file's order, or its reverse if most deals' rows run newest first. A deal whose rows all have one time has no say. That draws on the whole log, whatever `--age` and `--as-of` say.
 - An amount is a plain number that isn't negative, in whole cents. One with three digits after the point is refused, since 1.500 may mean 1500.
 - A deal's amount is the latest one given by the age compared, but a zero on a Lost row is ignored. A lost deal with no amount adds nothing to the loss, and is counted under the period's heading.
 - A deal that's lost without ever being in a stage is in no bar, and is counted under the period's heading.

@@ -34,6 +34,16 @@ fn runs_forward(rows: [Row]) -> Bool {
   false
 }
 
+fn is_newest_first(file: [Row]) -> Bool {
+  var lead = 0
+  for deal in 0..=5 {
+    rows = file.filter(row => row.deal == deal)
+    if runs_forward(rows) { lead -= 1 } else if runs_forward(rows.reversed()) { lead += 1 }
+  }
+
+  lead > 0
+}
+
 // A deal as it stood on some day. Its places are stage numbers, `win` or `loss`.
 pub data Seen { opened: Int, places: List<Int>, cents: Int?, win: Int }
 
@@ -41,8 +51,7 @@ const loss = -1
 
 // Each deal, as seen on the day that `cutoff` gives for the day it was opened.
 pub fn seen_deals(file: [Row], stages: [Text], cutoff: fn(Int) -> Int) -> List<Seen> {
-  is_newest_first = runs_forward(file.reversed()) and not runs_forward(file)
-  rows = if is_newest_first { file.reversed() } else { copy file }
+  rows = if is_newest_first(file) { file.reversed() } else { copy file }
 
   var deals = List<Seen>()
   for deal in 0..=5 {

@@ -252,7 +252,12 @@ fn parse_cents(text: Str) -> Cents? {
   Cents.of((try Money.read(text)).units)
 }
 
+// Goes by most of the deals that show a direction, so that a stray row can't turn the log around.
 fn is_newest_first(histories: Histories) -> Bool {
-  histories.any((_, rows) => rows[0].moment > rows[rows.size - 1].moment)
-    and histories.all((_, rows) => rows.reversed().map(row => row.moment).is_sorted())
+  showing = histories.count((_, rows) => rows.any(row => row.moment != rows[0].moment))
+  2 * histories.count((_, rows) => runs_backward(rows)) > showing
+}
+
+fn runs_backward(rows: [Row]) -> Bool {
+  rows[0].moment > rows[rows.size - 1].moment and rows.reversed().map(row => row.moment).is_sorted()
 }
