@@ -26,6 +26,17 @@ test "a period that has just begun keeps most of its deals" {
   expect choose(steady_sales(), wishes).age == 2
 }
 
+test "a win is timed from when it came, and not from a row that corrects its amount" {
+  corrected = pipeline_of(List.filled_by(100, day => deal_of(day, "0123WWWWWW")))
+  expect choose(corrected, Wishes { as_of: 103 }).age == 4
+}
+
+test "a win that was taken back is timed from when it came again" {
+  path = each("0W1WW", "0WLWW")
+  reopened = pipeline_of(List.filled_by(100, day => deal_of(day, path)))
+  expect choose(reopened, Wishes { as_of: 100 }).age == 3
+}
+
 test "a busy first day doesn't empty the earlier period" {
   pipeline = pipeline_of([deal_of(5, "0"), deal_of(5, "0"), deal_of(5, "0"), deal_of(8, "0")])
   expect choose(pipeline, Wishes { age: 0 }).later == days(8, 8)
