@@ -3,6 +3,7 @@ import ./model { Days, Row, Seen, Small, seen_deals }
 import ./period { Period }
 import ./stage_log
 import ./terms { Wishes }
+import ./text_report
 import ./vocabulary { Vocabulary }
 import ./wording
 
@@ -153,4 +154,20 @@ test "a run with some options matches the model's" (rows: Rows, options: Options
   if options.age is some(age) { wishes.age = age }
   if options.as_of is some(day) { wishes.as_of = day }
   expect_run(rows, options.is_named, wishes)
+}
+
+// The table of a run that gives only the last day, or none if it's refused.
+fn table_on(as_of: Day, rows: [Row], is_named: Bool) -> Text? {
+  pipeline = read_log(rows, is_named)
+  chosen = terms.choose(pipeline, Wishes { as_of }) catch _ { return none }
+  text_report.write(compare(pipeline, chosen), "$")
+}
+
+test "a row that says again where a deal stands changes nothing" (given: Rows, is_named: Bool) {
+  rows = in_order(given, :oldest_first)
+  repeats = Set.of(rows.map(row => row.deal)).keys().filter_map(deal => {
+    Row { ..try rows.last_where(row => row.deal == deal), day: 5, is_evening: true, dollars: none }
+  })
+
+  expect table_on(5, rows + repeats, is_named) == table_on(5, rows, is_named)
 }
