@@ -33,7 +33,7 @@ None.
 - The chance of winning from a stage is the share of its decided deals that moved on, times their average chance where they landed. Deals that fell back into the stage are left out of that share. If there's nothing to go by, the chance is unknown and the stage can't be pointed to.
 - The arrow goes by the later period's own losses, and not by the shortfall against the earlier period. The chart shows both periods' figures at every stage.
 - Expected losses are compared in whole cents, rounded down. If two steps lost the same, the arrow points to the earlier one. If none lost any, there's no arrow.
-- The default age is the time within which nine in ten wins came, going by a won deal's last row. It's shortened so that most of each period's deals have reached it, or most of the log's if no periods are given, and lengthened to the age of the youngest of those deals.
+- The default age is the time within which nine in ten wins came. A repeated Won row doesn't move a win, and one that was taken back doesn't count. It's shortened so that most of each period's deals have reached it, or most of the log's if no periods are given, and lengthened to the age of the youngest of those deals.
 - The default periods hold every deal opened by the last day. They're split between two days, so that the earlier has as near to half of the deals that are old enough as it can without having more. If that would leave it empty, it gets the first day's deals, unless those are all of them.
 - The periods can't overlap. One with no deals is drawn empty, and the run is refused if both have none to compare.
 - A guessed order of stages draws on the whole log, whatever `--age` and `--as-of` say. The chart says when the order was guessed.

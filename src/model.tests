@@ -139,8 +139,16 @@ pub fn openings(rows: [Row], as_of: Int) -> List<Opening> {
   deals = Set.of(rows.map(row => row.deal)).keys().sorted()
   for at, seen in seen_deals(rows, stage_names, _ => as_of) {
     days = rows.filter(row => row.deal == deals[at] and row.day <= as_of).map(row => row.day)
-    last = days.max() else continue
-    days_to_win = if seen.places.last() == seen.win { some(last - seen.opened) } else { none }
+    if days.is_empty() { continue }
+    var days_to_win: Int? = none
+    for step, day in days.sorted() {
+      days_to_win = if seen.places[step] == seen.win {
+        days_to_win else (day - seen.opened)
+      } else {
+        none
+      }
+    }
+
     known.push(Opening { day: seen.opened, days_to_win })
   }
 

@@ -100,12 +100,15 @@ fn last_day(pipeline: Pipeline) -> Day {
 
 // The days within which nine out of ten wins came, if there were any.
 fn sales_cycle(pipeline: Pipeline, as_of: Day) -> Int? {
-  lengths = pipeline.deals.filter_map(deal => {
-    last = try deal.changes.last_where(change => change.day <= as_of)
-    if last.place is :won { some(last.day - deal.opened()) } else { none }
-  })
-
+  lengths = pipeline.deals.filter_map(deal => days_to_win(deal, as_of))
   if lengths.is_empty() { none } else { lengths.sorted()[(9 * lengths.size).ceil_div(10) - 1] }
+}
+
+// It's none unless the deal stands as won. Any further Won rows only correct the first.
+fn days_to_win(deal: Deal, as_of: Day) -> Int? {
+  changes = deal.until(as_of)
+  before_win = changes.find_last_where(change => change.place is not :won) else -1
+  changes.get(before_win + 1).map(win => win.day - deal.opened())
 }
 
 // A whole sales cycle, unless that would leave out half of a group's deals, and longer if it leaves
