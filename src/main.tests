@@ -302,6 +302,16 @@ test "the stages needn't be named" with scenarios {
   })
 }
 
+test "a stage that came into use after the last day isn't guessed" with scenarios {
+  newer = "{log}\nnew,2026-06-01,Proposal,\nnew,2026-06-02,Legal,"
+  with_tool(() => {
+    before = run_command("- --as-of 2026-03-20 --table", input: log).stdout
+    after = run_command("- --as-of 2026-03-20 --table", input: newer).stdout
+    expect after.starts_with("Most expected revenue was lost at Proposal → Won.")
+    expect after.replace("Not shown: 1 deal opened at other times.\n", "") == before
+  })
+}
+
 test "each kind of trouble has its exit code, and leaves the files alone" with scenarios {
   with_tool(() => {
     write_file("out", "old")
