@@ -1,6 +1,7 @@
 // These tests run the real main on a simulated machine.
 import tasks
 import server/scenarios { CommandResult, read_file, run_command, write_file }
+import ./model
 
 const log = """
   deal,date,stage,amount
@@ -309,6 +310,28 @@ test "a stage that came into use after the last day isn't guessed" with scenario
     after = run_command("- --as-of 2026-03-20 --table", input: newer).stdout
     expect after.starts_with("Most expected revenue was lost at Proposal → Won.")
     expect after.replace("Not shown: 1 deal opened at other times.\n", "") == before
+  })
+}
+
+// Deals that were opened later are counted in a footnote, so that none goes missing.
+fn without_footnote(output: Str) -> Text {
+  output.lines().filter(line => not line.starts_with("Not shown: ")).join("\n")
+}
+
+test "rows after the last day might as well not be there" (
+  given: List<model.Row>,
+  last_day: model.Small,
+  is_named: Bool,
+) with scenarios {
+  rows = given.sorted_by(row => row.hour())
+  known = rows.filter(row => row.day <= last_day)
+  command =
+    "- --table --as-of 1970-01-0{last_day + 1} {if is_named { "--stages A,B,C,D" } else { "" }}"
+  with_tool(() => {
+    whole = run_command(command, input: model.log_of(rows)).stdout
+    expect whole.is_empty() == known.is_empty()
+    expect without_footnote(whole)
+      == run_command(command, input: model.log_of(known)).stdout.trim_end()
   })
 }
 
