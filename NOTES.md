@@ -36,4 +36,5 @@ None.
 - The default age is the time within which nine in ten wins came. A repeated Won row doesn't move a win, and one that was taken back doesn't count. It's shortened so that most of each period's deals have reached it, or most of the log's if no periods are given, and lengthened to the age of the youngest of those deals.
 - The default periods hold every deal opened by the last day. They're split between two days, so that the earlier has as near to half of the deals that are old enough as it can without having more. If that would leave it empty, it gets the first day's deals, unless those are all of them.
 - The periods can't overlap. One with no deals is drawn empty, and the run is refused if both have none to compare.
-- A guessed order of stages draws on the whole log, whatever `--age` and `--as-of` say. The chart says when the order was guessed.
+- Guessed stages and their order draw on every row up to the last day, whatever `--age` says. The chart says when they were guessed. Each is spelled as it first is in the file.
+- Rows after the last day have to be readable too, and deals that begin after it are counted as opened at other times.

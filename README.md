@@ -44,7 +44,8 @@ These hold for every input, in any run that gets as far as an answer.
 
 **From the log to the histories**
 - The deals have as many changes as the CSV text has rows below its header, apart from empty ones. If a row can't be read, nothing is written.
-- Each id has one deal, made of the rows that were read with that id, oldest day first. Guessing the order of the stages changes no row's day, amount or stage name.
+- Each id has one deal, made of the rows that were read with that id, oldest day first.
+- The comparison is made from just the rows up to the last day. Guessing the order of the stages changes no row's day, amount or stage name.
 
 **The periods and the age**
 - The periods, age and last day that you ask for are the ones used. If you give them all, they're only turned down for lack of deals when no deal fits them.
@@ -66,7 +67,7 @@ These hold for every input, in any run that gets as far as an answer.
 - Each stage's expected loss is its lost amount times its chance, rounded down to a cent.
 - The stage that's picked is the first with the later period's largest expected loss, and that period did lose a deal there. None is picked only if no stage's loss comes to a cent. The chart can ask for an arrow at that stage alone.
 
-The chart and the table are handed the comparison of the log that was read, and each of the chart's panels is handed the funnel of the period in its heading. The proofs stop there.
+The chart and the table are handed that comparison, and each of the chart's panels is handed the funnel of the period in its heading. The proofs stop there.
 
 ## What's only tested
 - Finding the columns and the separator, which ids and stage names count as the same, and reading a cell as a date or an amount.

@@ -1,6 +1,7 @@
 // Checks the whole calculation, from the log's text on, against the slow model.
 import ./model { Days, Row, Seen, Small, seen_deals }
 import ./period { Period }
+import ./snapshot
 import ./stage_log
 import ./terms { Wishes }
 import ./text_report
@@ -100,14 +101,24 @@ fn in_order(rows: Rows, order: Order) -> List<Row> {
   }
 }
 
-// The model takes a guessed order as it's given, as long as it has each of the log's stages once.
 fn read_log(rows: [Row], is_named: Bool) -> Pipeline {
   named: List<Text> = if is_named { model.stage_names } else { [] }
-  pipeline = stage_log.read(model.log_of(rows), Vocabulary(named, [], []))
-  used = model.stage_names.filter(name => rows.any(row => row.name() == name))
-  expect if is_named { pipeline.stages == named } else { pipeline.stages.sorted() == used }
-  expect pipeline.is_order_guessed == not is_named
-  pipeline
+  stage_log.read(model.log_of(rows), Vocabulary(named, [], []))
+}
+
+// The model takes a guessed order as it's given, as long as each stage in use is in it once.
+fn compare_log(rows: [Row], is_named: Bool, chosen: Terms) -> Comparison {
+  compared = compare(snapshot.on_day(read_log(rows, is_named), chosen.as_of), chosen)
+  known = rows.filter(row => row.day <= chosen.as_of)
+  used = model.stage_names.filter(name => known.any(row => row.name() == name))
+  expect if is_named {
+    compared.stages == model.stage_names
+  } else {
+    compared.stages.sorted() == used
+  }
+
+  expect compared.is_order_guessed == not is_named
+  compared
 }
 
 data Request { order: Order, is_named: Bool, age: Small, as_of: Small }
@@ -117,7 +128,7 @@ test "the figures match the model's" (given: Rows, request: Request) {
   earlier = Period { first: 0, last: 0 }
   later = Period { first: 1, last: 3 }
   wanted = Terms { earlier, later, age: request.age, as_of: request.as_of }
-  compared = compare(read_log(rows, request.is_named), wanted)
+  compared = compare_log(rows, request.is_named, wanted)
   expect compared.terms == wanted
   expect_comparison(compared, rows)
 }
@@ -136,7 +147,7 @@ fn expect_run(rows: [Row], is_named: Bool, wishes: Wishes) {
 
   expect expected == (days_of(chosen.earlier), days_of(chosen.later), chosen.age)
   expect chosen.as_of == as_of
-  expect_comparison(compare(pipeline, chosen), rows)
+  expect_comparison(compare_log(rows, is_named, chosen), rows)
 }
 
 test "a run with no options matches the model's" (given: Rows, order: Order) {
@@ -158,9 +169,8 @@ test "a run with some options matches the model's" (rows: Rows, options: Options
 
 // The table of a run that gives only the last day, or none if it's refused.
 fn table_on(as_of: Day, rows: [Row], is_named: Bool) -> Text? {
-  pipeline = read_log(rows, is_named)
-  chosen = terms.choose(pipeline, Wishes { as_of }) catch _ { return none }
-  text_report.write(compare(pipeline, chosen), "$")
+  chosen = terms.choose(read_log(rows, is_named), Wishes { as_of }) catch _ { return none }
+  text_report.write(compare_log(rows, is_named, chosen), "$")
 }
 
 test "a row that says again where a deal stands changes nothing" (given: Rows, is_named: Bool) {

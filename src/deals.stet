@@ -60,6 +60,11 @@ pub fn Deal.until(self, day: Day) -> List<Change> {
   @at_age(day - @opened())
 }
 
-pub data Pipeline { stages: List<Text>, deals: List<Deal>, is_order_guessed: Bool = false }
+pub data Pipeline {
+  stages: List<Text>,
+  deals: List<Deal>,
+  is_order_guessed: Bool = false,  // No stages were named, so a snapshot has to arrange them.
+  opened_later: Size = 0,          // The deals that a snapshot left out.
+}
 
 pub fn date_of(day: Day) -> time.Date { time.Date.from_day_number(day) }

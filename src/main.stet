@@ -8,6 +8,7 @@ import ./chart
 import ./comparison
 import ./deals { Age }
 import ./period { Period }
+import ./snapshot
 import ./stage_log
 import ./terms { Wishes, choose }
 import ./text_report
@@ -113,9 +114,9 @@ fn run(options: Options) {
 
   claim before comparison.compare(pipeline, terms) {
     last stage_log.read returned log
-      and pipeline == log
       and last choose returned chosen
       and terms == chosen
+      and snapshot.is_snapshot(pipeline, log, terms.as_of)
   }
 
   claim before chart.draw(shown, _) {
@@ -130,18 +131,18 @@ fn run(options: Options) {
   claim before io.save_or_print(_, _) { stage_log.read returned _ }
 
   words = vocabulary_of(options)
-  pipeline = stage_log.read(read_log(options), words) catch stage_log.BadLog(e) {
+  whole_log = stage_log.read(read_log(options), words) catch stage_log.BadLog(e) {
     fail Failure { trouble: :bad_log, message: "{e}" }
   }
 
-  terms = choose(pipeline, wishes_of(options)) catch _ {
+  terms = choose(whole_log, wishes_of(options)) catch _ {
     fail Failure {
       trouble: :bad_request,
       message: "no deal in the log fits those dates and that age",
     }
   }
 
-  compared = comparison.compare(pipeline, terms)
+  compared = comparison.compare(snapshot.on_day(whole_log, terms.as_of), terms)
   output = if options.table {
     text_report.write(compared, options.currency)
   } else {

@@ -367,7 +367,8 @@ test "a log that comes by standard input isn't overwritten" with scenarios {
 // Returns the length of what the command would write, or none if it would refuse the log.
 fn output_size(text: Str) -> Int? {
   pipeline = stage_log.read(text, Vocabulary([], [], [])) catch _ { return none }
-  compared = comparison.compare(pipeline, choose(pipeline, Wishes {}) catch _ { return none })
+  terms = choose(pipeline, Wishes {}) catch _ { return none }
+  compared = comparison.compare(snapshot.on_day(pipeline, terms.as_of), terms)
   chart.draw(compared, "$").size + text_report.write(compared, "$").size
 }
 

@@ -1,11 +1,8 @@
 // Reads a stage-change log: a CSV file with a row for each time that a deal moved.
-part proofs/stage_log
-
 import csv
 import time
 import unicode
 import ./deals { Cents, Change, Day, Deal, Pipeline, Place }
-import ./stage_order
 import ./vocabulary { Vocabulary, is_known }
 
 pub data BadLog { line: Int?, problem: Text }
@@ -38,7 +35,9 @@ pub fn read(text: Str, take vocabulary: Vocabulary) -> Pipeline {
   claim if succeeds {
     last read_histories returned histories
       and last pipeline_of(_, learned) returned _
-      and is_made_of(result, histories, learned.stages)
+      and result.stages == learned.stages
+      and are_known(histories, result.stages)
+      and is_made_of(result.deals, histories)
   }
 
   histories = read_histories(text, edit vocabulary) catch csv.ParseError(e) {
@@ -51,18 +50,9 @@ pub fn read(text: Str, take vocabulary: Vocabulary) -> Pipeline {
 
 type Histories = Map<Text, List<Row>>
 
-spec fn is_made_of(pipeline: Pipeline, histories: Histories, stages: [Text]) -> Bool {
-  pipeline.deals.size == histories.size and every at, rows in histories.values() {
-    holds_rows(pipeline.deals[at], pipeline.stages, rows, stages)
-  }
-}
-
-spec fn holds_rows(deal: Deal, deal_stages: [Text], rows: [Row], row_stages: [Text]) -> Bool {
-  opaque
-  deal.changes.size == rows.size and every row in rows {
-    any change in deal.changes {
-      stage_order.mean_the_same(row.change(), row_stages, change, deal_stages)
-    }
+spec fn is_made_of(deals: [Deal], histories: Histories) -> Bool {
+  deals.size == histories.size and every at, rows in histories.values() {
+    is_permutation(deals[at].changes, rows.map(row => row.change()))
   }
 }
 
@@ -73,20 +63,12 @@ spec fn are_known(histories: Histories, stages: [Text]) -> Bool {
 }
 
 fn pipeline_of(histories: Histories, vocabulary: Vocabulary) -> Pipeline {
-  proved require are_known(histories, vocabulary.stages)
-  claim is_made_of(result, histories, vocabulary.stages)
+  claim result.stages == vocabulary.stages and is_made_of(result.deals, histories)
 
   // Rows with the same time keep the file's order, so its direction matters.
   is_reversed = is_newest_first(histories)
   deals = histories.map((_, rows) => deal_of(rows, is_reversed))
-  pipeline = Pipeline { stages: vocabulary.stages, deals }
-  proof sorting_keeps_histories(pipeline, histories)
-  if not vocabulary.is_learning { return pipeline }
-
-  spec before = pipeline
-  arranged = stage_order.arrange(pipeline)
-  proof arranging_keeps_histories(before, histories, arranged)
-  arranged
+  Pipeline { stages: vocabulary.stages, deals, is_order_guessed: vocabulary.is_learning }
 }
 
 fn deal_of(take rows: List<Row>, is_reversed: Bool) -> Deal {

@@ -36,7 +36,8 @@ type Stage = Int where 0 <= it <= 3
 test "every row keeps the name of its stage" (paths: List<(Stage, Stage, Stage)>) {
   texts = paths.map(((first, second, third)) => "{first}{second}{third}")
   pipeline = arranged(texts.join(" "))
-  expect pipeline.stages.sorted() == ["0", "1", "2", "3"]
+  expect pipeline.stages.sorted().join("")
+    == ["0", "1", "2", "3"].filter(name => texts.any(text => text.contains(name))).join("")
   for at, deal in pipeline.deals {
     names = deal.changes.map(change => if change.place is :stage(stage) {
       pipeline.stages[stage]

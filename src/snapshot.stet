@@ -1,0 +1,31 @@
+// The pipeline as it stood on the last day. Later rows are dropped here, so that they can't reach
+// the comparison or the guess at the stages.
+import ./deals { Day, Deal, Pipeline }
+import ./stage_order
+
+// It has the deals that had been opened by that day, each with just the changes up to then.
+pub spec fn is_snapshot(snapshot: Pipeline, log: Pipeline, day: Day) -> Bool {
+  opened = log.deals.filter(deal => deal.opened() <= day)
+  snapshot.deals.size == opened.size
+    and snapshot.opened_later == log.opened_later + log.deals.size - opened.size
+    and every at, deal in opened {
+      known = deal.known_on(day)
+      kept = snapshot.deals[at].changes
+      if log.is_order_guessed {
+        stage_order.tell_the_same(known, log.stages, kept, snapshot.stages)
+      } else {
+        kept == known
+      }
+    }
+    and (log.is_order_guessed or snapshot.stages == log.stages)
+}
+
+pub fn on_day(take log: Pipeline, day: Day) -> Pipeline {
+  claim is_snapshot(result, old log, day)
+
+  log.opened_later += log.deals.count(deal => deal.opened() > day)
+  log.deals.retain(deal => deal.opened() <= day)
+  for edit deal in log.deals { deal = Deal(deal.until(day)) }
+
+  if log.is_order_guessed { stage_order.arrange(log) } else { log }
+}
