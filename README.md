@@ -50,7 +50,7 @@ These hold for every input, in any run that gets as far as an answer.
 **The periods and the age**
 - The periods, age and last day that you ask for are the ones used. If you give them all, they're only turned down for lack of deals when no deal fits them.
 - The default last day is the latest in the log, and the default periods hold every deal opened by the last day.
-- The default age is one that most of the deals in each group have reached. That those groups are your two periods, or the whole log, is only tested.
+- The default age is one that most of the deals in each of your periods have reached, or most of the log's if you give no periods.
 
 **The bars**
 - Both periods are counted from the histories of just those deals that were opened in them and have reached the age, each cut at that one age. A cut keeps the start of a history as it is, and changes after it can't alter a bar's advanced, lost, waiting, Skipped or lost amount.

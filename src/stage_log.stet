@@ -17,6 +17,10 @@ type Money = Decimal(2)
 data Row { moment: Moment, place: Place, amount: Cents? }
 
 fn Row.change(self) -> Change {
+  // The claims about the log are written with this function, so it needs one of its own.
+  claim result.place == @place and result.amount == @amount
+  claim result.day == time.epoch_day(time.date(@moment))
+
   Change { day: day_of(@moment), place: @place, amount: @amount }
 }
 

@@ -24,6 +24,19 @@ spec fn is_in_either(deal: Deal, earlier: Period, later: Period) -> Bool {
   earlier.first <= deal.opened() <= earlier.last or later.first <= deal.opened() <= later.last
 }
 
+spec fn opened_by(as_of: Int, deals: [Deal]) -> [Day] {
+  deals.map(deal => deal.opened()).filter(day => day <= as_of)
+}
+
+spec fn within(period: Period, days: [Day]) -> [Day] {
+  days.filter(day => period.first <= day <= period.last)
+}
+
+// Most of the deals that were opened on these days have reached the age.
+spec fn keeps_most(days: [Day], age: Int, as_of: Int) -> Bool {
+  days.is_empty() or 2 * days.count(day => day + age <= as_of) > days.size
+}
+
 pub fn choose(pipeline: Pipeline, wishes: Wishes) -> Terms {
   claim if succeeds { result.grants(wishes) }
 
@@ -52,6 +65,17 @@ pub fn choose(pipeline: Pipeline, wishes: Wishes) -> Terms {
     }
   }
 
+  // The default age never leaves out half of a period that was asked for, or else of the log.
+  claim if succeeds and wishes.age is none {
+    opened = opened_by(result.as_of, pipeline.deals)
+    if wishes.periods is some((earlier, later)) {
+      keeps_most(within(earlier, opened), result.age, result.as_of)
+        and keeps_most(within(later, opened), result.age, result.as_of)
+    } else {
+      keeps_most(opened, result.age, result.as_of)
+    }
+  }
+
   as_of = wishes.as_of else last_day(pipeline)
   openings = pipeline.deals.map(deal => deal.opened()).filter(day => day <= as_of).sorted()
   if openings.is_empty() { fail NothingToCompare {} }
@@ -67,6 +91,19 @@ pub fn choose(pipeline: Pipeline, wishes: Wishes) -> Terms {
     age = wishes.age else fair_age(groups, cycle, as_of)
     if not groups.any(group => group.any(day => as_of - day >= age)) { fail NothingToCompare {} }
     prove any day in openings { (earlier.has(day) or later.has(day)) and day + age <= as_of }
+    spec opened = opened_by(as_of, pipeline.deals)
+    prove if wishes.age is none {
+      keeps_most(groups[0], age, as_of) and keeps_most(groups[1], age, as_of)
+    }
+
+    prove if wishes.age is none { keeps_most(within(earlier, opened), age, as_of) } by {
+      sorting_keeps_counts(opened, openings, earlier, age, as_of)
+    }
+
+    prove if wishes.age is none { keeps_most(within(later, opened), age, as_of) } by {
+      sorting_keeps_counts(opened, openings, later, age, as_of)
+    }
+
     return Terms { earlier, later, age, as_of }
   }
 

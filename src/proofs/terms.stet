@@ -12,3 +12,16 @@ proof fn most_are_by_the_middle(days: [Day], age: Int, as_of: Int) {
     prove every day in days[..half] { day + age <= as_of }
   }
 }
+
+// Sorting the days of the deals doesn't change how many are in a period, or are old enough.
+proof fn sorting_keeps_counts(days: [Day], sorted: [Day], period: Period, age: Int, as_of: Int) {
+  require is_permutation(sorted, days)
+
+  spec group = sorted.filter(day => period.has(day))
+  claim group.size == within(period, days).size
+  claim group.count(day => day + age <= as_of)
+    == within(period, days).count(day => day + age <= as_of)
+
+  permutation_filter(sorted, days, day => period.has(day))
+  filter_same(days, day => period.has(day), day => period.first <= day <= period.last)
+}
