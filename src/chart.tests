@@ -50,7 +50,43 @@ test "the rates are shown, with their change" {
   image = picture("01 01 01 01 0 0 0 0L", "01 0L 0L")
   expect attribute(shape(image, "80%"), "x") == layout.earlier_left
   expect attribute(shape(image, "33%"), "x") == layout.later_left
-  expect image.contains(">▼ 47 pts<")
+  expect shape(image, "▼ 47 pts").contains(Color.lost.hex)
+  expect shape(picture("01 0L 0L", "01 0L"), "▲ 17 pts").contains(Color.advanced.hex)
+}
+
+// The color of the swatch that's drawn just before this label.
+fn swatch(image: Str, label: Str) -> Text {
+  lines = image.lines()
+  fill_of(lines[(lines.find(shape(image, label)) else panic("it's a line of the image")) - 1])
+}
+
+fn fill_of(line: Str) -> Text { (line.cut_text(` fill="`).1 else "").cut('"').0 }
+
+test "the legend has the colors of the shapes" {
+  (label, tooltip) = each(
+    ("Advanced", "Lead: 3 advanced"),
+    ("Still waiting", "Lead: 1 waiting"),
+    ("Lost", "Lead: 1 lost"),
+    ("Entered late", "1 deal entered late"),
+    ("Skipped the stage", "2 deals skipped this stage"),
+    (
+      "Jumped over it, came back later",
+      "1 deal jumped over this stage, and later fell back into it",
+    ),
+    ("Jumped in from above", "3 deals jumped in"),
+  )
+  image = picture("", "0 0L 3 02 02 021")
+  expect swatch(image, label) == fill_of(shape(image, tooltip))
+}
+
+test "the bars of lost revenue have one scale, and their periods' colors" {
+  image = picture("0123W 0123L", "0123L 0123L 0123L")
+  earlier = shape(image, "1 Jan 1970: $200")
+  later = shape(image, "2 Jan 1970: $600")
+  expect (attribute(later, "width") - 3.0 * attribute(earlier, "width")).abs() < 0.03
+  expect (fill_of(earlier), fill_of(later)) == (Color.faint.hex, Color.lost.hex)
+  expect [swatch(image, "1 Jan 1970"), swatch(image, "2 Jan 1970")]
+    == [fill_of(earlier), fill_of(later)]
 }
 
 // The x of each point in a path, control points included.
@@ -221,7 +257,14 @@ test "the picture gives the table's losses" (earlier: List<Letters>, later: List
   })
 
   expect arrows.size == if named is none { 0 } else { 1 }
-  if named is some(stage) { expect arrows[0].contains(",{bar_middle(stage)} ") }
+  highlights = image.lines().filter(line => line.contains(Color.highlight.hex))
+  expect highlights.size == arrows.size
+  if named is some(stage) {
+    expect arrows[0].contains(",{bar_middle(stage)} ")
+    expect 0.0
+      < bar_middle(stage) - attribute(highlights[0], "y")
+      < attribute(highlights[0], "height")
+  }
 }
 
 test "counts in the thousands are the same in the picture and the table" {

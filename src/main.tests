@@ -293,6 +293,19 @@ test "a reopened deal has skipped only the stages that it never came to" with sc
   expect_table("Lead,Qualified,Demo,Proposal", history, figures)
 }
 
+test "a team's own words and currency give the same figures" with scenarios {
+  theirs =
+    log.replace(",Won,", ",Signed,").replace("20,Lost,", "20,No-fit,").replace(",Lost,", ",Gone,")
+  words = "--won Signed --lost No-fit --lost Gone --currency €"
+  form = each("", "--table")
+  with_tool(() => {
+    usual = run_command("log.csv {flags} {form}").stdout
+    expect usual.contains("$6,000")
+    expect run_command("- {flags} {words} {form}", input: theirs)
+      == CommandResult { stdout: usual.replace("$", "€") }
+  })
+}
+
 test "the stages needn't be named" with scenarios {
   with_tool(() => {
     unnamed = flags.replace("--stages Lead,Demo,Proposal", "")

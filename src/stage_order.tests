@@ -1,4 +1,6 @@
+import random
 import ./helpers { deal_of }
+import ./progress
 
 // The stages are named for the numbers that they have in the paths.
 fn arranged(paths: Str) -> Pipeline {
@@ -46,5 +48,15 @@ test "every row keeps the name of its stage" (paths: List<(Stage, Stage, Stage)>
     })
 
     expect names.join("") == texts[at]
+  }
+}
+
+// Each deal takes some of the stages, in an order that they all share.
+test "no deal is made to slip back if none did" (picks: List<[Bool; 4]>, seed: u32) {
+  var rng = random.new(seed), names: List<Text> = ["0", "1", "2", "3"]
+  rng.shuffle(edit names)
+  paths = picks.map(pick => [0, 1, 2, 3].filter(at => pick[at]).map(at => names[at]).join(""))
+  for deal in arranged(paths.join(" ")).deals {
+    expect not progress.replay(deal.changes, 4).has_slipped
   }
 }
