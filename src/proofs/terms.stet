@@ -21,7 +21,4 @@ proof fn sorting_keeps_counts(days: [Day], sorted: [Day], period: Period, age: I
   claim group.size == within(period, days).size
   claim group.count(day => day + age <= as_of)
     == within(period, days).count(day => day + age <= as_of)
-
-  permutation_filter(sorted, days, day => period.has(day))
-  filter_same(days, day => period.has(day), day => period.first <= day <= period.last)
 }
