@@ -1,13 +1,19 @@
 # Notes
 
 ## Open questions
-None.
+1. **Should a date in the future be refused?** The last day is the latest in the log, so one row that says 2062 for 2026 makes every deal old enough, and the periods are no longer at equal age in truth. The chart does say "The log runs to 2062". It could refuse rows after today, unless `--as-of` is given.
+2. **Should the arrow be held back when a step's loss can't be valued?** A stage whose chance is unknown counts as no loss for rule 5, so the arrow can point to $3 while another stage lost a $500,000 deal. That stage shows "–". There could be no arrow then, or a warning.
+3. **Should the user be able to say which way the log runs?** It's guessed, for rows with the same time, and the chart doesn't say so. It's wrong if a spreadsheet sorted the days newest first and kept each day's rows oldest first, or if a newest-first log has no deal with two times. A deal that closed on the day of its last move then shows as reopened. So does one whose Lost row has a date alone, when that day's other rows have times.
+4. **May rows from after the age compared shape the guesses?** They count toward the log's direction and the guessed stages, which are the two exceptions to rule 4. Leaving them out would hide the late stages at a young age. `--stages` could be required instead.
+5. **What's a stage after Won?** With `--stages Lead,Won,Onboarding`, Won is drawn last, and a deal that goes on to Onboarding is reopened and loses its win. `--won Onboarding` keeps the win. That order could be refused, or read that way.
+6. **Should more words close a deal?** Without `--stages`, "Closed - Lost" and "Disqualified" are drawn as stages, with their deals waiting, until `--lost` names them. Matching could ignore punctuation, which would settle the first.
+7. **Should there be a limit on guessed stages?** Time and memory grow with deals times stages. A 500 KB log with 20,000 different stage names, as from a wrong column, takes 12 seconds and 3.4 GB. It could be refused above some number.
 
 ## Rules that must always hold
 1. At every stage, the deals coming in equal those advanced, lost and waiting.
 2. A deal counts once at each stage that it has been in, however often it returns, and never at a stage that it skipped.
 3. A deal is lost only if the log says so and it hasn't been reopened since. A deal that's still open never counts against a conversion rate.
-4. Both periods show their deals at the same age. Nothing that happened to a deal after that age changes a bar.
+4. Both periods show their deals at the same age. Nothing that happened to a deal after that age changes a bar, except as question 4 says.
 5. The chart points to a step only if no other step lost more expected revenue.
 6. No deal goes missing. Each is in the bars or in a count of those left out, and a row that can't be read stops the run.
 7. At any stage, a deal is in the bar or counted as having skipped it, never both.
@@ -19,12 +25,12 @@ None.
 - Stage and column names match whatever their case and padding. Deal ids have to match in case too.
 - Cells may be separated by commas, semicolons, tabs or bars. Rows with nothing in them are skipped, however many cells they have. Any other row has to have as many as the header.
 - A header that names one of the four columns twice is refused. Other columns may share a name.
-- Days are in UTC, and so is a time that has no offset. A date alone means midnight.
+- Days are in UTC, and so is a time that has no offset. A date alone means midnight. A time with an offset has to have its seconds.
 - A deal's rows are put in order of time. Ties keep the file's order, or its reverse if most deals' rows run newest first. A deal whose rows all have one time has no say. That draws on the whole log, whatever `--age` and `--as-of` say.
-- An amount is a plain number that isn't negative, in whole cents. One with three digits after the point is refused, since 1.500 may mean 1500.
+- An amount is a plain number that isn't negative, in whole cents. One with three digits after the point is refused, since 1.500 may mean 1500. An exponent, as in 1e+05, is read, unless it makes three characters after the point.
 - A deal's amount is the latest one given by the age compared, but a zero on a Lost row is ignored. A lost deal with no amount adds nothing to the loss, and is counted under the period's heading.
 - A deal that's lost without ever being in a stage is in no bar, and is counted under the period's heading.
-- Reopening takes back a win as well as a loss. Winning before the last stage is a jump, which is taken back with the win, along with its skips.
+- Reopening takes back a win as well as a loss. Going straight from Lost to Won, or from Won to Lost, isn't counted as reopening. Winning before the last stage is a jump, which is taken back with the win, along with its skips.
 - A deal that falls back into a stage it had skipped counts there as advanced, and no longer as having skipped it. That clears the skip at that stage alone, and the deal still counts as Jumped where it landed and as Fell back where it returned.
 - A late entry hasn't skipped the stages before the one where it began, even if it falls back past them.
 - A jump's ribbon runs unbroken from where it left to where it landed. Only the part beside a bar is divided into deals that skipped that stage and deals that came back to it. Every label and tooltip that says "skipped" gives the table's figure.

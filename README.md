@@ -27,7 +27,7 @@ The log is a CSV file, or `-` for standard input, with a row for each time that 
 | `--as-of DATE` | Gives the last day that the log covers, and ignores later rows | The latest date in the log |
 | `--currency SIGN` | Goes before each amount | `$` |
 
-It exits with 1 for a mistake in the log, 2 for a wrong option or a file that can't be read, and 3 if the output can't be written. A million deals take about 2 seconds and 470 MB.
+It exits with 1 for a mistake in the log, 2 for a wrong option or a file that can't be read, and 3 if the output can't be written. A million deals take about 3 seconds and 470 MB.
 
 ## Reading the chart
 - **Conversion** is advanced ÷ (advanced + lost). Deals that are waiting don't count against it.
@@ -65,19 +65,20 @@ These hold for every input, in any run that gets as far as an answer.
 
 **The arrow**
 - Each stage's expected loss is its lost amount times its chance, rounded down to a cent.
-- The stage that's picked is the first with the later period's largest expected loss, and that period did lose a deal there. None is picked only if no stage's loss comes to a cent. The chart can ask for an arrow at that stage alone.
+- The stage that's picked is the first with the later period's largest expected loss, and that period did lose a deal there. A stage whose chance is unknown counts as having lost nothing. None is picked only if no stage's loss comes to a cent. The chart can ask for an arrow at that stage alone.
 
 The chart and the table are handed that comparison, and each of the chart's panels is handed the funnel of the period in its heading. The proofs stop there.
 
 ## What's only tested
 - Finding the columns and the separator, which ids and stage names count as the same, and reading a cell as a date or an amount.
-- The order of a deal's rows within a day, and which order of stages is guessed. Both draw on the whole log, so in those two ways a row from after the age compared can still change a bar.
+- The order of a deal's rows within a day, and which order of stages is guessed. The first draws on the whole log and the second on every row up to the last day, so in those two ways a row from after the age compared can still change a bar.
 - The chances of winning. They're kept to 18 places and rounded up, so the arrow goes by a very close value and not by the exact fraction.
 - The counts of late entries, jumps and deals that fell back, came back or were reopened.
 - That the default age is about a sales cycle, and where the default periods are split.
+- That `--stages`, `--won`, `--lost` and `--currency` are used, and that the output never replaces the log.
 - The drawing, the table and saving them. That includes that the two give the same figures, that widths match counts, and that the arrow is drawn, at the right bar.
 
-Generated logs are compared with a slow model, in src/model.tests, on all of the figures and on the default periods and age. Their rows come in any order, with the stages named or guessed. The model takes a guessed order as it's given, so only examples test the guess.
+Generated logs are compared with a slow model, in src/model.tests, on all of the figures and on the default periods and age. Their rows come in any order, with the stages named or guessed. The model takes a guessed order as it's given, so the guess is tested by examples, and on generated deals that all move one way. Other generated logs have to give the same answer when they're turned upside down, when a deal's last row is repeated, and when the rows after the last day are deleted.
 
 ## What's checked at run time
 The program isn't proved never to crash. An index or a sum that's out of range stops it with exit code 101, and doesn't give a wrong figure. Tests try damaged logs, and the largest amounts and dates.
