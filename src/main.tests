@@ -78,16 +78,21 @@ test "a log that was worked through by hand" with scenarios {
   })
 }
 
+const two_months = "--earlier 2026-01 --later 2026-02 --age 20"
+
+const guess_note =
+  "The stages and their order were worked out from the log. To set them, use --stages."
+
 // Checks the table of January and February at 20 days. `figures` is all that's above the footnotes.
-fn expect_table(stages: Str, history: Str, figures: Str) {
-  footnotes = """
+fn expect_table(options: Str, history: Str, figures: Str) {
+  var footnotes = """
     Conversion is advanced ÷ (advanced + lost), so deals that are waiting don't count against it.
     A deal counts once at each stage it has been in. One that slips back waits, or is lost, at the furthest stage it reached.
     Expected revenue lost is the lost deals' amounts × the chance of winning from that stage, which comes from the whole log.
     """
-  terms = "--earlier 2026-01 --later 2026-02 --age 20 --as-of 2026-03-31"
+  if not options.contains("--stages") { footnotes += "\n{guess_note}" }
   with_tool(() => {
-    expect run_command("- --stages {stages} {terms} --table", input: history)
+    expect run_command("- {options} {two_months} --as-of 2026-03-31 --table", input: history)
       == CommandResult { stdout: "{figures}\n\n{footnotes}\n" }
   })
 }
@@ -123,7 +128,7 @@ test "a deal that falls back into a stage hasn't skipped it" with scenarios {
     Demo → Proposal                  –         –         –
     Proposal → Won                   –         –         –
     """
-  expect_table("Lead,Demo,Proposal", history, figures)
+  expect_table("--stages Lead,Demo,Proposal", history, figures)
 }
 
 test "falling back clears the skip at that stage alone" with scenarios {
@@ -163,7 +168,7 @@ test "falling back clears the skip at that stage alone" with scenarios {
     Demo → Proposal                   –         –         –
     Proposal → Won                    –         –         –
     """
-  expect_table("Lead,Qualified,Demo,Proposal", history, figures)
+  expect_table("--stages Lead,Qualified,Demo,Proposal", history, figures)
 }
 
 test "a skip stands if the deal only fell back after the age compared" with scenarios {
@@ -200,7 +205,7 @@ test "a skip stands if the deal only fell back after the age compared" with scen
     Demo → Proposal                  –         –         –
     Proposal → Won                   –         –         –
     """
-  expect_table("Lead,Demo,Proposal", history, figures)
+  expect_table("--stages Lead,Demo,Proposal", history, figures)
 }
 
 test "a skip is cleared once, and a late entry has none to clear" with scenarios {
@@ -243,7 +248,7 @@ test "a skip is cleared once, and a late entry has none to clear" with scenarios
     Demo → Proposal                  –         –         –
     Proposal → Won               50.0%        $0    $1,000
     """
-  expect_table("Lead,Demo,Proposal", history, figures)
+  expect_table("--stages Lead,Demo,Proposal", history, figures)
 }
 
 test "a reopened deal has skipped only the stages that it never came to" with scenarios {
@@ -290,7 +295,7 @@ test "a reopened deal has skipped only the stages that it never came to" with sc
     Demo → Proposal               50.0%        $0    $2,000
     Proposal → Won               100.0%        $0        $0
     """
-  expect_table("Lead,Qualified,Demo,Proposal", history, figures)
+  expect_table("--stages Lead,Qualified,Demo,Proposal", history, figures)
 }
 
 test "a team's own words and currency give the same figures" with scenarios {
@@ -306,13 +311,54 @@ test "a team's own words and currency give the same figures" with scenarios {
   })
 }
 
+test "a closing word is known by its letters, and other names aren't" with scenarios {
+  history = """
+    deal,date,stage,amount
+    acme,2026-01-05,Demo 1,1000
+    acme,2026-01-07,Demo 2,
+    acme,2026-01-09,7. Closed/Won,
+    bolt,2026-02-02,Demo 1,3000
+    bolt,2026-02-04,Demo 2,
+    bolt,2026-02-08,Closed - Lost,0
+    core,2026-02-03,Demo 1,600
+    core,2026-02-05,CLOSED (lost),
+    dune,2026-02-03,Demo 1,800
+    dune,2026-02-05,Demo 2,
+    dune,2026-02-06,Lost contact,
+    """
+  figures = """
+    Most expected revenue was lost at Demo 2 → Lost contact.
+    Each deal is shown as it stood 20 days after it was opened. The log runs to 31 Mar 2026.
+
+    Jan 2026: 1 deal
+    Stage         In  Late  Jumped  Fell back  Advanced  Lost  Waiting  Skipped  Conversion
+    Demo 1         1     0       0          0         1     0        0        0        100%
+    Demo 2         1     0       0          0         1     0        0        0        100%
+    Lost contact   0     0       0          0         0     0        0        1           –
+    Won            1     0       1          0
+
+    Feb 2026: 3 deals
+    Stage         In  Late  Jumped  Fell back  Advanced  Lost  Waiting  Skipped  Conversion
+    Demo 1         3     0       0          0         2     1        0        0         67%
+    Demo 2         2     0       0          0         1     1        0        0         50%
+    Lost contact   1     0       0          0         0     0        1        0           –
+    Won            0     0       0          0
+
+    Expected revenue lost
+    Step                   Chance of winning  Jan 2026  Feb 2026
+    Demo 1 → Demo 2                    50.0%        $0      $300
+    Demo 2 → Lost contact              66.7%        $0    $2,000
+    Lost contact → Won                     –         –         –
+    """
+  expect_table("", history, figures)
+}
+
 test "the stages needn't be named" with scenarios {
   with_tool(() => {
     unnamed = flags.replace("--stages Lead,Demo,Proposal", "")
-    note = "The stages and their order were worked out from the log. To set them, use --stages.\n"
     expect run_command("log.csv {unnamed} --table").stdout
-      == run_command("log.csv {flags} --table").stdout + note
-    expect run_command("log.csv {unnamed}").stdout.contains(note.trim())
+      == run_command("log.csv {flags} --table").stdout + "{guess_note}\n"
+    expect run_command("log.csv {unnamed}").stdout.contains(guess_note)
   })
 }
 
