@@ -1,5 +1,7 @@
 // These tests run the real main on a simulated machine.
+import shlex
 import tasks
+import unicode
 import server/scenarios { CommandResult, read_file, run_command, write_file }
 import ./model
 
@@ -351,6 +353,38 @@ test "a closing word is known by its letters, and other names aren't" with scena
     Lost contact → Won                     –         –         –
     """
   expect_table("", history, figures)
+}
+
+// Puts each of the extras that isn't a letter somewhere in the word, and quotes it as a cell.
+fn decorated(word: Str, extras: [(u8, Char)]) -> Text {
+  var chars = word.char_list()
+  for (position, extra) in extras {
+    // An accent would join the letter before it, and a command line can't hold a zero byte.
+    if unicode.category(extra).label[0] is 'L' | 'M' or extra == '\0' { continue }
+    chars.insert(Int(position) % (chars.size + 1), extra)
+  }
+
+  "\"{chars.map(char => "{char}").join("").replace(`"`, `""`)}\""
+}
+
+test "punctuation, spaces and digits in a closing word change no figure" (
+  extras: List<(u8, Char)>,
+  is_long: Bool,
+  is_named: Bool,
+) with scenarios {
+  won = decorated(if is_long { "CLOSEDwon" } else { "Won" }, extras)
+  lost = decorated(if is_long { "closedLOST" } else { "Lost" }, extras)
+  theirs = log.replace(",Won,", ",{won},").replace(",Lost,", ",{lost},")
+  stages = if is_named { "Lead,Demo,Proposal,{won},{lost}" } else { "" }
+  plain = if is_named { "--stages Lead,Demo,Proposal" } else { "" }
+  with_tool(() => {
+    usual = run_command("log.csv {plain} --as-of 2026-03-20 --table")
+    expect usual.exit_code == 0
+    expect run_command(
+      "- {shlex.join(["--stages", stages])} --as-of 2026-03-20 --table",
+      input: theirs,
+    ) == usual
+  })
 }
 
 test "the stages needn't be named" with scenarios {
