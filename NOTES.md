@@ -19,10 +19,12 @@
 7. At any stage, a deal is in the bar or counted as having skipped it, never both.
 8. The picture and the table give the same counts.
 9. The output never replaces the log.
+10. Punctuation, spaces and digits in the usual closing words change no figure.
 
 ## Other rules
 - `--out` is refused if it's the log's file, or any file with the same bytes, since a log that's piped in has no name.
 - Stage and column names match whatever their case and padding. Deal ids have to match in case too.
+- A name closes a deal if its letters alone, in any case, spell won, lost, closedwon or closedlost. Letters of every alphabet count, so "Lost contact" and "Lost клиент" are stages. Such a name can't be given the opposite meaning by `--won` or `--lost`. In any other name, including one that those options add, punctuation and digits count.
 - Cells may be separated by commas, semicolons, tabs or bars. Rows with nothing in them are skipped, however many cells they have. Any other row has to have as many as the header.
 - A header that names one of the four columns twice is refused. Other columns may share a name.
 - Days are in UTC, and so is a time that has no offset. A date alone means midnight. A time with an offset has to have its seconds.

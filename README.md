@@ -21,7 +21,7 @@ The log is a CSV file, or `-` for standard input, with a row for each time that 
 | `-o FILE` | Saves the output | Prints it |
 | `--table` | Writes the figures as text | Writes SVG |
 | `--stages Lead,Demo,…` | Names the stages in order, and refuses any other | Takes the order that most deals follow |
-| `--won NAME`, `--lost NAME` | Adds a word for a closed deal, such as `Disqualified`. Can be repeated | Knows Won, Lost, Closed Won and Closed Lost |
+| `--won NAME`, `--lost NAME` | Adds a word for a closed deal, such as `Disqualified`. Can be repeated | Knows Won, Lost, Closed Won and Closed Lost by their letters alone, so `7. Closed/Won` is a win |
 | `--earlier P --later P` | Compares the deals opened in two periods, such as `2026`, `2026-Q1`, `2026-03` or `2026-01-15..2026-02-14` | Halves the deals that are old enough |
 | `--age DAYS` | Shows each deal as it stood at this age. Younger deals are counted beside the bars | About one sales cycle |
 | `--as-of DATE` | Gives the last day that the log covers, and ignores later rows | The latest date in the log |

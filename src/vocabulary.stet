@@ -2,9 +2,6 @@
 import unicode
 import ./deals { Place }
 
-const usual_wins: List<Text> = ["won", "closed won", "closed-won", "closed_won", "closedwon"]
-const usual_losses: List<Text> = ["lost", "closed lost", "closed-lost", "closed_lost", "closedlost"]
-
 pub type Vocabulary {
   pub readonly stages: List<Text> = [],
   pub readonly is_learning: Bool,  // No stages were named, so it takes them as they come.
@@ -30,8 +27,8 @@ BadName is Shown {
 // `wins` and `losses` add to the usual words for a closed deal.
 pub fn Vocabulary.new(stages: [Text], wins: [Text], losses: [Text]) -> Vocabulary {
   var vocabulary = Vocabulary { is_learning: stages.is_empty() }
-  for name in usual_wins + wins { define(edit vocabulary.places, name, :won) }
-  for name in usual_losses + losses { define(edit vocabulary.places, name, :lost) }
+  for name in wins { define(edit vocabulary.places, name, :won) }
+  for name in losses { define(edit vocabulary.places, name, :lost) }
   for name in stages {
     // People list Won as their last stage, but it's drawn anyway.
     if vocabulary.find(name) is not some(:won | :lost) { _ = vocabulary.add_stage(name) }
@@ -40,7 +37,24 @@ pub fn Vocabulary.new(stages: [Text], wins: [Text], losses: [Text]) -> Vocabular
   vocabulary
 }
 
-fn Vocabulary.find(self, name: Str) -> Place? { @places.get(unicode.name_key(name)) }
+fn Vocabulary.find(self, name: Str) -> Place? {
+  key = unicode.name_key(name)
+  @places.get(key) else usual_place(key)
+}
+
+// The usual words for a closed deal are known by their letters alone, as in "7. Closed/Won".
+fn usual_place(key: Str) -> Place? {
+  var letters = ""
+  for char in key.chars {
+    if unicode.is_letter(char) { letters.push_char(char) }
+  }
+
+  match letters {
+    "won" | "closedwon" => :won
+    "lost" | "closedlost" => :lost
+    else => none
+  }
+}
 
 pub fn Vocabulary.find_or_learn(edit self, name: Str) -> Place? {
   // A stage keeps its number as others are learned.
@@ -62,7 +76,8 @@ fn Vocabulary.add_stage(edit self, name: Str) -> Place {
 fn define(edit places: Map<Text, Place>, name: Str, place: Place) {
   key = unicode.name_key(name)
   if key.is_empty() { fail BadName.blank }
-  if places.get_or_insert(key, place) != place { fail BadName.repeated(unicode.trim(name)) }
+  meaning = usual_place(key) else places.get_or_insert(key, place)
+  if meaning != place { fail BadName.repeated(unicode.trim(name)) }
 }
 
 test "names match whatever their case and padding" {
@@ -72,6 +87,14 @@ test "names match whatever their case and padding" {
   expect words.find(each("signed", "Closed Won")) == :won
   expect words.find(each("No Fit", "LOST")) == :lost
   expect words.find("Trial") is none
+}
+
+test "a usual closing word has no other letters, of any alphabet" {
+  words = Vocabulary(["Demo 1", "Demo 2", "Closed (Lost)", "7. Closed/Won"], ["Signed"], [])
+  expect words.stages == ["Demo 1", "Demo 2"]
+  expect words.find(each("Lost contact", "Not won", "Closed", "Disqualified")) is none
+  expect words.find(each("Lost клиент", "Won 未定", "Wonπ", "Wonó", "Wo\u{301}n")) is none
+  expect words.find(each("Demo", "Demo-1", "Signed!")) is none
 }
 
 test "new stages are learned only if none were named" {
@@ -85,5 +108,7 @@ test "new stages are learned only if none were named" {
 test "a name has one meaning" {
   expect Vocabulary(["Lead", "lead"], [], []) fails BadName.repeated("lead")
   expect Vocabulary(["Lead"], ["Done"], ["Done"]) fails BadName.repeated("Done")
+  expect Vocabulary(["Lead"], ["Closed - Lost"], []) fails BadName.repeated("Closed - Lost")
+  expect Vocabulary(["Lead"], ["Closed - Won"], []).find("Closed - Won") == :won
   expect Vocabulary(["Lead", " "], [], []) fails BadName.blank
 }
