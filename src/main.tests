@@ -34,7 +34,14 @@ const flags =
   "--stages Lead,Demo,Proposal --earlier 2026-01 --later 2026-02 --age 30 --as-of 2026-03-20"
 
 fn with_tool(scene: fn()) {
-  scenarios.run(main, autostart: false, files: [("log.csv", log)], scene)
+  scenarios.run(main, autostart: false, files: [("log.csv", log)], () => {
+    set_clock(time.Date { year: 2026, month: 12, day: 30 }.start_of_day())
+    scene()
+  })
+}
+
+fn set_clock(now: Moment) {
+  scenarios.move_clock(now - Moment.from_ms(scenarios.checkpoint().at))
 }
 
 fn refusal(exit_code: Int, message: Str) -> CommandResult {
@@ -426,6 +433,47 @@ test "rows after the last day might as well not be there" (
     expect without_footnote(whole)
       == run_command(command, input: model.log_of(known)).stdout.trim_end()
   })
+}
+
+fn future_refusal(line: Int, date: Str) -> CommandResult {
+  advice = "Correct it, or give the log's last day with --as-of"
+  refusal(1, "line {line}: the date \"{date}\" is later than tomorrow, in UTC. {advice}")
+}
+
+test "a mistyped year is refused, unless the last day is given" with scenarios {
+  history = """
+    deal,date,stage,amount
+    acme,2026-01-05,Lead,1000
+    acme,2026-01-09,Won,
+    bolt,2026-02-02,Lead,2000
+    bolt,2062-02-04,Lost,
+    core,2026-02-03,Lead,600
+    core,2026-02-05,Lost,
+    """
+  with_tool(() => {
+    expect run_command("- --stages Lead {two_months} --table", input: history)
+      == future_refusal(5, "2062-02-04")
+  })
+
+  figures = """
+    Most expected revenue was lost at Lead → Won.
+    Each deal is shown as it stood 20 days after it was opened. The log runs to 31 Mar 2026.
+
+    Jan 2026: 1 deal
+    Stage  In  Late  Jumped  Fell back  Advanced  Lost  Waiting  Skipped  Conversion
+    Lead    1     0       0          0         1     0        0        0        100%
+    Won     1     0       0          0
+
+    Feb 2026: 2 deals
+    Stage  In  Late  Jumped  Fell back  Advanced  Lost  Waiting  Skipped  Conversion
+    Lead    2     0       0          0         0     1        1        0          0%
+    Won     0     0       0          0
+
+    Expected revenue lost
+    Step        Chance of winning  Jan 2026  Feb 2026
+    Lead → Won              50.0%        $0      $300
+    """
+  expect_table("--stages Lead", history, figures)
 }
 
 test "each kind of trouble has its exit code, and leaves the files alone" with scenarios {
