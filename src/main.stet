@@ -119,6 +119,13 @@ fn run(options: Options) {
       and snapshot.is_snapshot(pipeline, log, terms.as_of)
   }
 
+  // No deal is aged by days that haven't come yet, unless the user gives the last day. It's already
+  // tomorrow in some time zones.
+  claim before comparison.compare(_, terms) {
+    options.as_of is not none
+      or (last Clock.now returned now and terms.as_of <= time.epoch_day(time.date(now)) + 1)
+  }
+
   claim before chart.draw(shown, _) {
     last comparison.compare returned made and identical(shown, made)
   }

@@ -476,6 +476,28 @@ test "a mistyped year is refused, unless the last day is given" with scenarios {
   expect_table("--stages Lead", history, figures)
 }
 
+test "today's date only refuses the first row after tomorrow, and not with --as-of" (
+  rows: List<model.Row>,
+  today: model.Small,
+  is_evening: Bool,
+) with scenarios {
+  history = model.log_of(rows)
+  with_tool(() => {
+    long_after = run_command("- --table", input: history)
+    dated = run_command("- --table --as-of 1970-01-06", input: history)
+
+    set_clock(Moment.from_seconds(86_400 * today + if is_evening { 86_390 } else { 1 }))
+    expect run_command("- --table --as-of 1970-01-06", input: history) == dated
+    expected = if rows.find_where(row => row.day > today + 1) is some(at) {
+      future_refusal(at + 2, history.lines()[at + 1].split(',').list()[1])
+    } else {
+      long_after
+    }
+
+    expect run_command("- --table", input: history) == expected
+  })
+}
+
 test "each kind of trouble has its exit code, and leaves the files alone" with scenarios {
   with_tool(() => {
     write_file("out", "old")
