@@ -20,6 +20,7 @@
 8. The picture and the table give the same counts.
 9. The output never replaces the log.
 10. Punctuation, spaces and digits in the usual closing words change no figure.
+11. Without `--as-of`, no deal is aged past tomorrow, in UTC. With it, today's date plays no part.
 
 ## Other rules
 - `--out` is refused if it's the log's file, or any file with the same bytes, since a log that's piped in has no name.

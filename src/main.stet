@@ -126,6 +126,8 @@ fn run(options: Options) {
       or (last Clock.now returned now and terms.as_of <= time.epoch_day(time.date(now)) + 1)
   }
 
+  claim if options.as_of is not none { Clock.now never called }
+
   claim before chart.draw(shown, _) {
     last comparison.compare returned made and identical(shown, made)
   }
@@ -138,7 +140,8 @@ fn run(options: Options) {
   claim before io.save_or_print(_, _) { stage_log.read returned _ }
 
   words = vocabulary_of(options)
-  whole_log = stage_log.read(read_log(options), words) catch stage_log.BadLog(e) {
+  today = if options.as_of is none { time.date(Clock.now()).day_number() } else { none }
+  whole_log = stage_log.read(read_log(options), words, today) catch stage_log.BadLog(e) {
     fail Failure { trouble: :bad_log, message: "{e}" }
   }
 

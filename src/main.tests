@@ -557,7 +557,8 @@ test "the largest amounts and the furthest dates" with scenarios {
     d,9999-12-31,Won,
     """
   with_tool(() => {
-    expect run_command("-", input: extremes).stdout.contains("that&#39;s $92,233,720,368,547,758,")
+    expect run_command("- --as-of 9999-12-31", input: extremes).stdout
+      .contains("that&#39;s $92,233,720,368,547,758,")
     expect run_command("-", input: "deal,date,stage,amount\na,0000-01-01,Lead,")
       == refusal(2, "no deal in the log fits those dates and that age")
   })

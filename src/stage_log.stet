@@ -28,7 +28,8 @@ fn day_of(moment: Moment) -> Day { time.date(moment).day_number() }
 
 data Entry { deal: Text, row: Row }
 
-pub fn read(text: Str, take vocabulary: Vocabulary) -> Pipeline {
+// If `today` is given, a row that's later than tomorrow is taken for a mistake.
+pub fn read(text: Str, take vocabulary: Vocabulary, today: Day? = none) -> Pipeline {
   // There's a change for each row below the header that has something in it.
   claim if succeeds {
     result.deals.sum(deal => deal.changes.size)
@@ -44,7 +45,13 @@ pub fn read(text: Str, take vocabulary: Vocabulary) -> Pipeline {
       and is_made_of(result.deals, histories)
   }
 
-  histories = read_histories(text, edit vocabulary) catch csv.ParseError(e) {
+  claim if succeeds and today is some(day) {
+    every deal in result.deals {
+      every change in deal.changes { change.day <= day + 1 }
+    }
+  }
+
+  histories = read_histories(text, edit vocabulary, today) catch csv.ParseError(e) {
     fail BadLog { line: e.line, problem: "{e.kind.message()}" }
   }
 
@@ -63,6 +70,12 @@ spec fn is_made_of(deals: [Deal], histories: Histories) -> Bool {
 spec fn are_known(histories: Histories, stages: [Text]) -> Bool {
   every _, rows in histories {
     every row in rows { is_known(row.place, stages) }
+  }
+}
+
+spec fn end_by(histories: Histories, day: Int) -> Bool {
+  every _, rows in histories {
+    every row in rows { time.epoch_day(time.date(row.moment)) <= day }
   }
 }
 
@@ -99,7 +112,7 @@ spec fn rows_of(deal: Text, entries: [Entry]) -> [Row] {
   entries.filter(entry => entry.deal == deal).map(entry => entry.row)
 }
 
-fn read_histories(text: Str, edit vocabulary: Vocabulary) -> Histories {
+fn read_histories(text: Str, edit vocabulary: Vocabulary, today: Day?) -> Histories {
   // Each deal has the rows that were read with its id, in the file's order.
   claim if succeeds {
     every deal: Text { (result.get(deal) else []) == rows_of(deal, entries_read()) }
@@ -111,6 +124,7 @@ fn read_histories(text: Str, edit vocabulary: Vocabulary) -> Histories {
   }
 
   claim if succeeds { are_known(result, vocabulary.stages) }
+  claim if succeeds and today is some(day) { end_by(result, day + 1) }
 
   var reader = csv.reader(text, separator_of(text))
   if not next_filled_row(edit reader) { fail no_column("deal") }
@@ -123,7 +137,7 @@ fn read_histories(text: Str, edit vocabulary: Vocabulary) -> Histories {
         + filled_rows(reader.remaining(), separator_of(text))
       == filled_rows(csv.without_bom(text, true), separator_of(text)) - 1
 
-    entry = read_row(reader, header, edit vocabulary)
+    entry = read_row(reader, header, edit vocabulary, today)
     by_deal.get_or_insert(entry.deal, []).push(entry.row)
   }
 
@@ -191,7 +205,7 @@ fn cell(reader: csv.Reader, column: Column) -> Str {
   unicode.trim(reader.row[column.position])
 }
 
-fn read_row(reader: csv.Reader, header: Header, edit vocabulary: Vocabulary) -> Entry {
+fn read_row(reader: csv.Reader, header: Header, edit vocabulary: Vocabulary, today: Day?) -> Entry {
   if reader.row.size != header.width {
     fail csv.ParseError { line: reader.line, kind: :wrong_cell_count }
   }
@@ -211,6 +225,8 @@ fn read_row(reader: csv.Reader, header: Header, edit vocabulary: Vocabulary) -> 
       else fail bad_cell(reader, header.amount, "a plain number like 1200 or 1200.50")
   }
 
+  if today is some(day) and day_of(moment) > day + 1 { fail future_date(reader, header.date) }
+
   Entry { deal: cell(reader, header.deal), row: Row { moment, place, amount } }
 }
 
@@ -223,6 +239,12 @@ fn refuse_if_blank(reader: csv.Reader, column: Column) {
 fn bad_cell(reader: csv.Reader, column: Column, expected: Str) -> BadLog {
   shown = unicode.truncate(cell(reader, column), 60)
   BadLog { line: reader.line, problem: "the {column.name} \"{shown}\" isn't {expected}" }
+}
+
+fn future_date(reader: csv.Reader, column: Column) -> BadLog {
+  advice = "Correct it, or give the log's last day with --as-of"
+  problem = "the date \"{cell(reader, column)}\" is later than tomorrow, in UTC. {advice}"
+  BadLog { line: reader.line, problem }
 }
 
 // Takes a date, with or without a time. A time that has no offset is in UTC.

@@ -85,6 +85,20 @@ test "a row's day is its day in UTC" {
   expect pipeline.deals.map(deal => deal.opened()) == [2, 0]
 }
 
+test "tomorrow ends at midnight in UTC, and the file's first row after it is named" {
+  words = Vocabulary([], [], [])
+  text =
+    "deal,date,stage,amount\n\na,1970-01-02 23:59:59,Lead,\nb,1970-01-03T00:30:00+01:00,Lead,\n"
+  expect read(text, words, today: 0).deals.size == 2
+
+  date = each("1970-01-03", "1970-01-02T23:30:00-01:00")
+  problem = "the date \"{date}\" is later than tomorrow, in UTC. Correct it, or give the log's last day with --as-of"
+  expect read("{text}b,{date},Won,\na,2062-01-01,Won,", words, today: 0) fails BadLog {
+    line: 5,
+    problem,
+  }
+}
+
 test "a row that's out of place doesn't turn other deals' days around" {
   pipeline = read_rows("""
     c,2026-03-04,Lead,
