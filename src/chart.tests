@@ -303,6 +303,17 @@ test "nothing is pointed to when no expected revenue was lost" {
   expect not image.contains("Most ")
 }
 
+test "the arrow goes once a loss with no known chance is a cent more than the largest" {
+  // Proposal's expected loss is $500, and Lead's chance is unknown.
+  (cents, is_pointed_to) = each((50_000, true), (50_001, false))
+  unvalued = [deal_of(1, "0L", 30_000), deal_of(1, "0L", cents - 30_000), deal_of(1, "01")]
+  image = picture_of(pipeline_of(deals_of("", "3W 3L") + unvalued))
+  expect image.contains(">Biggest loss<") == is_pointed_to
+  expect image.contains(Color.highlight.hex) == is_pointed_to
+  expect image.contains(">Too few wins or amounts to put a value on the losses<") != is_pointed_to
+  expect image.contains(">2 Jan 1970: $500<")
+}
+
 test "a stage's name can't add markup" {
   image = picture_of(Pipeline { stages: ["<b>R&D\u{1}"], deals: deals_of("0", "0L") })
   expect image.contains("&lt;b&gt;R&amp;D\u{fffd}") and not image.contains("<b>")
