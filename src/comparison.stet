@@ -78,6 +78,12 @@ pub proof fn arrow_follows_the_log(pipeline: Pipeline, terms: Terms) {
     revenue.is_worst(arrow, lost, compared.chances)
   }
 
+  // Nobody is sent to one step when another may have cost more.
+  claim if compare(pipeline, terms) returns compared
+      and compared.worst_stage() returns some(stage) {
+    revenue.is_beyond_doubt(stage, lost, compared.chances)
+  }
+
   // Nobody is sent to look at a step where the later period lost no deal.
   claim if compare(pipeline, terms) returns compared
       and compared.worst_stage() returns some(stage) {

@@ -85,6 +85,16 @@ pub spec fn is_worst(arrow: Size?, lost_cents: [Int], chances: [Chance?]) -> Boo
   }
 }
 
+// No stage can have lost more than this one, whatever an unknown chance turns out to be.
+pub spec fn is_beyond_doubt(worst: Size, lost_cents: [Int], chances: [Chance?]) -> Bool {
+  every stage, cents in lost_cents {
+    every guess: Chance {
+      cents * ((chances.get(stage) else none) else guess) / certain
+        <= loss_at(worst, lost_cents, chances)
+    }
+  }
+}
+
 // The first of the stages with the greatest loss, or none if nothing was lost.
 pub fn worst_stage(losses: [i128?]) -> Size? {
   claim (result is none) == every loss in losses { (loss else 0) <= 0 }
