@@ -14,7 +14,7 @@
 2. A deal counts once at each stage that it has been in, however often it returns, and never at a stage that it skipped.
 3. A deal is lost only if the log says so and it hasn't been reopened since. A deal that's still open never counts against a conversion rate.
 4. Both periods show their deals at the same age. Nothing that happened to a deal after that age changes a bar, except as question 4 says.
-5. The chart points to a step only if no other step lost more expected revenue.
+5. The chart never points to a step if another step could have lost more expected revenue, whatever its unknown chance turns out to be.
 6. No deal goes missing. Each is in the bars or in a count of those left out, and a row that can't be read stops the run.
 7. At any stage, a deal is in the bar or counted as having skipped it, never both.
 8. The picture and the table give the same counts.

@@ -63,11 +63,19 @@ pub fn Comparison.expected_losses(self, cohort: Cohort) -> List<i128?> {
   revenue.expected_losses(cohort.funnel, @chances)
 }
 
-// The stage at which the later period lost the most expected revenue.
+// The stage at which the later period lost the most expected revenue. There's none if a stage
+// whose chance is unknown may have lost more.
 pub fn Comparison.worst_stage(self) -> Size? {
   claim revenue.is_worst(result, @later.funnel.bars.map(bar => bar.lost_cents), @chances)
 
-  revenue.worst_stage(@expected_losses(@later))
+  losses = @expected_losses(@later)
+  worst = try revenue.worst_stage(losses)
+  most = losses[worst] else panic("the worst stage has a loss")
+  for stage, bar in @later.funnel.bars {
+    if @chances[stage] is none and bar.lost_cents > most { return none }
+  }
+
+  worst
 }
 
 // The arrow goes by the amounts of the later period's deals that stood as lost at the age compared.

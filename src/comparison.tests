@@ -40,8 +40,10 @@ fn expect_funnel(drawn: Funnel, deals: [Seen]) {
   }
 }
 
-// Returns the period's expected loss at each stage.
-fn expect_cohort(compared: Comparison, cohort: Cohort, rows: [Row]) -> List<Int> {
+// What a period lost at one stage, in cents.
+data Loss { amount: Int, expected: Int? }
+
+fn expect_cohort(compared: Comparison, cohort: Cohort, rows: [Row]) -> List<Loss> {
   Terms { age, as_of, .. } = compared.terms
   Period { first, last } = cohort.period
   old_enough = seen_deals(rows, compared.stages, opened => opened + age)
@@ -55,7 +57,7 @@ fn expect_cohort(compared: Comparison, cohort: Cohort, rows: [Row]) -> List<Int>
   expect cohort.too_young == young.size
   expect cohort.young_and_open == young.count(deal => deal.is_open())
 
-  var losses = List<Int>()
+  var losses = List<Loss>()
   for stage, loss in compared.expected_losses(cohort) {
     chance = model.chance_at(today, stage, compared.stages.size)
     cents = old_enough.filter(deal => deal.is_lost_at(stage)).sum(deal => deal.cents else 0)
@@ -67,7 +69,7 @@ fn expect_cohort(compared: Comparison, cohort: Cohort, rows: [Row]) -> List<Int>
       expect (F64(close) / 1e18 - F64(exact.above) / F64(exact.below)).abs() < 1e-14
     }
 
-    losses.push(expected else 0)
+    losses.push(Loss { amount: cents, expected })
   }
 
   losses
@@ -87,7 +89,12 @@ fn expect_comparison(compared: Comparison, rows: [Row]) {
 
   _ = expect_cohort(compared, compared.earlier, rows)
   losses = expect_cohort(compared, compared.later, rows)
-  expect compared.worst_stage() == losses.find_where(loss => loss > 0 and loss == losses.max())
+  largest = losses.filter_map(loss => loss.expected).max() else 0
+  if largest == 0 or losses.any(loss => loss.expected is none and loss.amount > largest) {
+    expect compared.worst_stage() is none
+  } else {
+    expect compared.worst_stage() == losses.find_where(loss => loss.expected == largest)
+  }
 }
 
 type Rows = List<Row> where it.size > 0

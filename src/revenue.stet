@@ -73,8 +73,18 @@ pub spec fn loss_at(stage: Int, lost_cents: [Int], chances: [Chance?]) -> Int {
   (lost_cents.get(stage) else 0) * ((chances.get(stage) else none) else 0) / certain
 }
 
-// The arrow is at the first of the stages that lost the most, and there's none if nothing was lost.
+// The amounts lost at a stage whose chance is unknown are more than any stage's expected loss.
+spec fn is_in_doubt(lost_cents: [Int], chances: [Chance?]) -> Bool {
+  any unknown, cents in lost_cents {
+    (chances.get(unknown) else none) is none
+      and every stage in 0..lost_cents.size { loss_at(stage, lost_cents, chances) < cents }
+  }
+}
+
+// The arrow is at the first of the stages that lost the most. There's none if nothing was lost, or
+// if it's in doubt which stage that is.
 pub spec fn is_worst(arrow: Size?, lost_cents: [Int], chances: [Chance?]) -> Bool {
+  if is_in_doubt(lost_cents, chances) { return arrow is none }
   worst = arrow
     else return every stage in 0..lost_cents.size { loss_at(stage, lost_cents, chances) <= 0 }
 
