@@ -474,6 +474,45 @@ test "punctuation, spaces and digits in a closing word change no figure" (
   })
 }
 
+fn after_win_refusal(name: Str) -> CommandResult {
+  refusal(2, "--stages lists \"{name}\" after a win. If a deal there is won, name it with --won")
+}
+
+test "a stage after Won is refused, unless it's a win too" with scenarios {
+  history = """
+    deal,date,stage,amount
+    acme,2026-02-01,Lead,100
+    acme,2026-02-03,Won,
+    acme,2026-02-05,Onboarding,
+    """
+  with_tool(() => {
+    expect run_command(
+      "- --stages Lead,Won,Onboarding {two_months} --as-of 2026-03-31 --table",
+      input: history,
+    ) == after_win_refusal("Onboarding")
+  })
+
+  figures = """
+    No stage lost a deal in Feb 2026.
+    Each deal is shown as it stood 20 days after it was opened. The log runs to 31 Mar 2026.
+
+    Jan 2026: 0 deals
+    Stage  In  Late  Jumped  Fell back  Advanced  Lost  Waiting  Skipped  Conversion
+    Lead    0     0       0          0         0     0        0        0           –
+    Won     0     0       0          0
+
+    Feb 2026: 1 deal
+    Stage  In  Late  Jumped  Fell back  Advanced  Lost  Waiting  Skipped  Conversion
+    Lead    1     0       0          0         1     0        0        0        100%
+    Won     1     0       0          0
+
+    Expected revenue lost
+    Step        Chance of winning  Jan 2026  Feb 2026
+    Lead → Won             100.0%        $0        $0
+    """
+  expect_table("--stages Lead,Won,Onboarding,Lost --won Onboarding", history, figures)
+}
+
 test "the stages needn't be named" with scenarios {
   with_tool(() => {
     unnamed = flags.replace("--stages Lead,Demo,Proposal", "")
