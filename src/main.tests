@@ -513,6 +513,30 @@ test "a stage after Won is refused, unless it's a win too" with scenarios {
   expect_table("--stages Lead,Won,Onboarding,Lost --won Onboarding", history, figures)
 }
 
+test "a deal that follows the listed stages keeps its win" (picks: List<model.Small>)
+    with scenarios {
+  // The first three are open stages, and the next two are wins.
+  words: List<Text> = ["Lead", "Demo", "Onboarding", "Closed - Won", "Signed", "Lost"]
+  listed = Set.of(picks).keys()
+  path = listed.filter(pick => pick < 5)
+  rows = path.map(pick => "a,2026-01-05,{words[pick]},\n").join("")
+  win = path.find_where(pick => pick >= 3)
+  stages = listed.map(pick => words[pick]).join(",")
+  with_tool(() => {
+    result = run_command(
+      "- --stages '{stages}' --won Signed --table",
+      input: "deal,date,stage,amount\n{rows}b,2026-01-05,Lost,\n",
+    )
+
+    if win is some(at) and path[at..].first_where(pick => pick < 3) is some(stray) {
+      expect result == after_win_refusal(words[stray])
+    } else {
+      wins = result.stdout.lines().last_where(line => line.starts_with("Won ")) else ""
+      expect wins.words().get(1) == if win is none { "0" } else { "1" }
+    }
+  })
+}
+
 test "the stages needn't be named" with scenarios {
   with_tool(() => {
     unnamed = flags.replace("--stages Lead,Demo,Proposal", "")
