@@ -13,13 +13,15 @@ pub spec fn is_known(place: Place, stages: [Text]) -> Bool {
   if place is :stage(stage) { stage < stages.size } else { true }
 }
 
-pub type BadName = blank | repeated(Text)
+pub type BadName = blank | repeated(Text) | after_win(Text)
 
 BadName is Shown {
   fn text(self) -> Text {
     match self {
       :blank => "a stage's name is blank"
       :repeated(name) => "\"{name}\" is given two places in the funnel"
+      :after_win(name) =>
+        "--stages lists \"{name}\" after a win. If a deal there is won, name it with --won"
     }
   }
 }
@@ -29,9 +31,18 @@ pub fn Vocabulary.new(stages: [Text], wins: [Text], losses: [Text]) -> Vocabular
   var vocabulary = Vocabulary { is_learning: stages.is_empty() }
   for name in wins { define(edit vocabulary.places, name, :won) }
   for name in losses { define(edit vocabulary.places, name, :lost) }
+
+  // People list Won as their last stage, but it's drawn anyway. A deal that went on from it to an
+  // open stage would lose its win.
+  var is_past_win = false
   for name in stages {
-    // People list Won as their last stage, but it's drawn anyway.
-    if vocabulary.find(name) is not some(:won | :lost) { _ = vocabulary.add_stage(name) }
+    match vocabulary.find(name) {
+      some(:won) => is_past_win = true
+      some(:lost) => {}
+      _ if is_past_win and not unicode.trim(name).is_empty() =>
+        fail BadName.after_win(unicode.trim(name))
+      else => _ = vocabulary.add_stage(name)
+    }
   }
 
   vocabulary
@@ -111,4 +122,13 @@ test "a name has one meaning" {
   expect Vocabulary(["Lead"], ["Closed - Lost"], []) fails BadName.repeated("Closed - Lost")
   expect Vocabulary(["Lead"], ["Closed - Won"], []).find("Closed - Won") == :won
   expect Vocabulary(["Lead", " "], [], []) fails BadName.blank
+}
+
+test "no open stage comes after a win" {
+  expect Vocabulary(["Lead", "Won", "Lost"], [], []).stages == ["Lead"]
+  expect Vocabulary(["Lead", "Lost", "Demo"], [], []).stages == ["Lead", "Demo"]
+  expect Vocabulary(["Lead", "Won", "Churned"], [], ["Churned"]).stages == ["Lead"]
+  expect Vocabulary(["Won", "Lost", " Setup", "Live"], [], []) fails BadName.after_win("Setup")
+  expect Vocabulary(["Lead", "Won", "Lead"], [], []) fails BadName.after_win("Lead")
+  expect Vocabulary(["Lead", "Won", " "], [], []) fails BadName.blank
 }
