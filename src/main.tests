@@ -578,6 +578,47 @@ test "rows after the last day might as well not be there" (
   })
 }
 
+// A log with one deal in each of this many stages.
+fn log_with_stages(count: Int) -> Text {
+  rows = List.filled_by(count, at => "d{at + 1},2026-02-02,S{at + 1},\n")
+  "deal,date,stage,amount\n{rows.join("")}"
+}
+
+fn too_many_refusal(count: Int) -> CommandResult {
+  advice = "Check its stage column, or name them with --stages"
+  refusal(1, "the log has {count} open stages, and at most 100 can be guessed. {advice}")
+}
+
+test "more than 100 stages aren't guessed, but can be named" with scenarios {
+  history = log_with_stages(101)
+  names = List.filled_by(101, at => "S{at + 1}").join(",")
+  with_tool(() => {
+    expect run_command("- {two_months} --as-of 2026-03-31 --table", input: history)
+      == too_many_refusal(101)
+    expect run_command("- --age 9999", input: history) == too_many_refusal(101)
+    expect run_command("- --stages {names} --table", input: history).stdout.contains("S101 → Won")
+  })
+}
+
+test "closing words, other spellings and later rows don't count toward the 100" with scenarios {
+  history = log_with_stages(100) + """
+    d1,2026-02-03,Closed - Won,
+    d2,2026-02-03,Gone,
+    d3,2026-02-03, s1 ,
+    d4,2026-02-04,Legal,
+    e1,2026-02-05,Trial,
+    """
+  with_tool(() => {
+    command = "- --lost Gone --table"
+    accepted = run_command("{command} --as-of 2026-02-03", input: history)
+    expect accepted.exit_code == 0
+    expect accepted.stdout.lines().count(line => line.starts_with("S") and line.contains("→"))
+      == 100
+    expect run_command("{command} --as-of 2026-02-04", input: history) == too_many_refusal(101)
+    expect run_command(command, input: history) == too_many_refusal(102)
+  })
+}
+
 fn future_refusal(line: Int, date: Str) -> CommandResult {
   advice = "Correct it, or give the log's last day with --as-of"
   refusal(1, "line {line}: the date \"{date}\" is later than tomorrow, in UTC. {advice}")
