@@ -128,6 +128,11 @@ fn run(options: Options) {
 
   claim if options.as_of is not none { Clock.now never called }
 
+  // Time and memory grow with deals times stages, so a log can't ask for any number of them.
+  claim before comparison.compare(pipeline, _) {
+    not pipeline.is_order_guessed or pipeline.stages.size <= 100
+  }
+
   claim before chart.draw(shown, _) {
     last comparison.compare returned made and identical(shown, made)
   }
