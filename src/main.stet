@@ -10,6 +10,7 @@ import ./deals { Age }
 import ./period { Period }
 import ./snapshot
 import ./stage_log
+import ./stage_order
 import ./terms { Wishes, choose }
 import ./text_report
 import ./vocabulary { Vocabulary }
@@ -150,7 +151,12 @@ fn run(options: Options) {
     fail Failure { trouble: :bad_log, message: "{e}" }
   }
 
-  terms = choose(whole_log, wishes_of(options)) catch _ {
+  wishes = wishes_of(options)
+  stage_order.refuse_too_many(whole_log, wishes.as_of) catch e {
+    fail Failure { trouble: :bad_log, message: "{e}" }
+  }
+
+  terms = choose(whole_log, wishes) catch _ {
     fail Failure {
       trouble: :bad_request,
       message: "no deal in the log fits those dates and that age",

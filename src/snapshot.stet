@@ -1,7 +1,9 @@
 // The pipeline as it stood on the last day. Later rows are dropped here, so that they can't reach
 // the comparison or the guess at the stages.
+part proofs/snapshot
+
 import ./deals { Day, Deal, Pipeline }
-import ./stage_order
+import ./stage_order { is_in_use, is_named_in }
 
 // It has the deals that had been opened by that day, each with just the changes up to then.
 pub spec fn is_snapshot(snapshot: Pipeline, log: Pipeline, day: Day) -> Bool {
@@ -22,10 +24,18 @@ pub spec fn is_snapshot(snapshot: Pipeline, log: Pipeline, day: Day) -> Bool {
 
 pub fn on_day(take log: Pipeline, day: Day) -> Pipeline {
   claim is_snapshot(result, old log, day)
+  claim result.is_order_guessed == (old log).is_order_guessed
+  claim if result.is_order_guessed { result.stages.size == stage_order.count_in_use(old log, day) }
 
   log.opened_later += log.deals.count(deal => deal.opened() > day)
   log.deals.retain(deal => deal.opened() <= day)
   for edit deal in log.deals { deal = Deal(deal.until(day)) }
+
+  prove every stage in 0..log.stages.size {
+    is_in_use(stage, log.deals, none) == is_in_use(stage, (old log).deals, day)
+  } by {
+    cutting_keeps_stages((old log).deals, log.deals, stage, day)
+  }
 
   if log.is_order_guessed { stage_order.arrange(log) } else { log }
 }

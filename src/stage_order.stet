@@ -1,6 +1,65 @@
 // Works out the order of the stages from the way that deals move through them.
-import ./deals { Change, Deal, Pipeline, Place }
-import ./history
+import ./deals { Change, Day, Deal, Pipeline, Place }
+
+const max_stages = 100
+
+pub data TooManyStages { count: Size }
+
+pub TooManyStages is Shown {
+  fn text(self) -> Text {
+    advice = "Check its stage column, or name them with --stages"
+    "the log has {@count} open stages, and at most {max_stages} can be guessed. {advice}"
+  }
+}
+
+// Some row names the stage, by the last day if there is one.
+pub spec fn is_named_in(changes: [Change], stage: Int, last_day: Day?) -> Bool {
+  any change in changes {
+    change.place is :stage(named) and named == stage and change.day <= (last_day else change.day)
+  }
+}
+
+pub spec fn is_in_use(stage: Int, deals: [Deal], last_day: Day?) -> Bool {
+  any deal in deals { is_named_in(deal.changes, stage, last_day) }
+}
+
+pub spec fn count_in_use(log: Pipeline, last_day: Day?) -> Int {
+  range_list(0, log.stages.size).count(stage => is_in_use(stage, log.deals, last_day))
+}
+
+pub fn refuse_too_many(log: Pipeline, last_day: Day?) {
+  claim fails == (log.is_order_guessed and count_in_use(log, last_day) > 100)
+
+  if not log.is_order_guessed or log.stages.size <= max_stages { return }
+  count = stages_in_use(log, last_day).size
+  if count > max_stages { fail TooManyStages { count } }
+}
+
+fn stages_in_use(log: Pipeline, last_day: Day?) -> List<Size> {
+  claim result
+    == range_list(0, log.stages.size).filter(stage => is_in_use(stage, log.deals, last_day))
+
+  var is_used = List.filled(log.stages.size, false)
+  for done, deal in log.deals {
+    invariant is_used.size == log.stages.size
+    invariant every stage, used in is_used { used == is_in_use(stage, log.deals[..done], last_day) }
+
+    for at, change in deal.changes {
+      invariant is_used.size == log.stages.size
+      invariant every stage, used in is_used {
+        used
+          == (is_in_use(stage, log.deals[..done], last_day)
+            or is_named_in(deal.changes[..at], stage, last_day))
+      }
+
+      if last_day is some(day) and change.day > day { continue }
+      if change.place is :stage(stage) { is_used[stage] = true }
+    }
+  }
+
+  stages: List<Size> = List.filled_by(log.stages.size, stage => stage)
+  stages.filter(stage => is_used[stage])
+}
 
 // The two say the same thing, each by its own list of stages.
 spec fn mean_the_same(a: Change, a_stages: [Text], b: Change, b_stages: [Text]) -> Bool {
@@ -20,9 +79,8 @@ pub spec fn tell_the_same(a: [Change], a_stages: [Text], b: [Change], b_stages: 
 // in.
 pub fn arrange(take pipeline: Pipeline) -> Pipeline {
   // It has as many stages as the deals have been in.
-  claim result.stages.size == range_list(0, (old pipeline).stages.size).count(stage => {
-    (old pipeline).deals.any(deal => history.has_been_in(deal.changes, stage))
-  })
+  claim result.stages.size == count_in_use(old pipeline, none)
+  claim result.is_order_guessed
 
   // Every change stays where it was, and keeps the name of its stage.
   claim result.opened_later == (old pipeline).opened_later
@@ -31,7 +89,7 @@ pub fn arrange(take pipeline: Pipeline) -> Pipeline {
     tell_the_same(deal.changes, (old pipeline).stages, result.deals[at].changes, result.stages)
   }
 
-  order = likely_order(pipeline).filter(stage => is_used(stage, pipeline.deals))
+  order = likely_order(pipeline, stages_in_use(pipeline, none))
   var positions = List.filled(pipeline.stages.size, 0)
   for position, stage in order {
     invariant positions.size == pipeline.stages.size
@@ -41,7 +99,7 @@ pub fn arrange(take pipeline: Pipeline) -> Pipeline {
   }
 
   prove every stage in 0..pipeline.stages.size {
-    if is_used(stage, pipeline.deals) { order.get(positions[stage]) == stage }
+    if is_in_use(stage, pipeline.deals, none) { order.get(positions[stage]) == stage }
   }
 
   spec names = order.map(stage => pipeline.stages[stage])
@@ -66,10 +124,6 @@ pub fn arrange(take pipeline: Pipeline) -> Pipeline {
   }
 }
 
-fn is_used(stage: Size, deals: [Deal]) -> Bool {
-  deals.any(deal => deal.changes.any(change => change.place == :stage(stage)))
-}
-
 fn renumbered(change: Change, positions: [Int]) -> Change {
   :stage(stage) = change.place else return change
   Change { ..change, place: Place.stage(positions[stage]) }
@@ -77,8 +131,8 @@ fn renumbered(change: Change, positions: [Int]) -> Change {
 
 // Takes one stage after another, each time the one with the smallest share of its deals coming
 // from stages still to be placed. A tie goes to the stage where more deals began, and then by name.
-fn likely_order(pipeline: Pipeline) -> List<Size> {
-  claim is_permutation(result, range_list(0, pipeline.stages.size))
+fn likely_order(pipeline: Pipeline, stages: [Size]) -> List<Size> {
+  claim is_permutation(result, stages)
 
   stage_count = pipeline.stages.size
   var starts = List.filled(stage_count, 0), visits = List.filled(stage_count, 0)
@@ -101,9 +155,9 @@ fn likely_order(pipeline: Pipeline) -> List<Size> {
     }
   }
 
-  var order = List<Size>(), unplaced: List<Size> = List.filled_by(stage_count, stage => stage)
+  var order = List<Size>(), unplaced = copy stages
   loop {
-    invariant is_permutation(order + unplaced, range_list(0, stage_count))
+    invariant is_permutation(order + unplaced, stages)
 
     at = unplaced.find_min_by(stage => {
       share = if inflow[stage] == 0 { 0.0 } else { F64(inflow[stage]) / F64(visits[stage]) }
