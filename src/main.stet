@@ -145,6 +145,11 @@ fn run(options: Options) {
   // A log with a row that can't be read gives no output at all.
   claim before io.save_or_print(_, _) { stage_log.read returned _ }
 
+  // A run that's refused writes nothing, to a file or to standard output.
+  claim if fails Failure { trouble: :bad_log | :bad_request, .. } { io.save_or_print never called }
+  claim never uses Stdout except [io.save_or_print]
+  claim never uses files except [files.read, io.save_or_print]
+
   words = vocabulary_of(options)
   today = if options.as_of is none { time.date(Clock.now()).day_number() } else { none }
   whole_log = stage_log.read(read_log(options), words, today) catch stage_log.BadLog(e) {

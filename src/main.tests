@@ -687,6 +687,10 @@ test "each kind of trouble has its exit code, and leaves the files alone" with s
     write_file("out", "old")
     expect run_command("- {flags} -o out", input: "{log}\n,2026-01-01,Lead,")
       == refusal(1, "line 23: the deal is blank")
+    expect run_command("- -o out", input: "{log}\na,2062-01-01,Lead,")
+      == future_refusal(23, "2062-01-01")
+    expect run_command("- -o out", input: log_with_stages(101)) == too_many_refusal(101)
+    expect run_command("log.csv --stages Lead,Won,Demo -o out") == after_win_refusal("Demo")
     expect run_command("- {flags}", input: [0xff]) == refusal(1, "the log isn't UTF-8")
     expect run_command("x {flags}") == refusal(2, `"x": no such file or folder`)
     expect run_command("log.csv {flags} --won lost")
