@@ -1,19 +1,10 @@
 # Notes
 
-## Open questions
-1. **Should a date in the future be refused?** The last day is the latest in the log, so one row that says 2062 for 2026 makes every deal old enough, and the periods are no longer at equal age in truth. The chart does say "The log runs to 2062". It could refuse rows after today, unless `--as-of` is given.
-2. **Should the arrow be held back when a step's loss can't be valued?** A stage whose chance is unknown counts as no loss for rule 5, so the arrow can point to $3 while another stage lost a $500,000 deal. That stage shows "–". There could be no arrow then, or a warning.
-3. **Should the user be able to say which way the log runs?** It's guessed, for rows with the same time, and the chart doesn't say so. It's wrong if a spreadsheet sorted the days newest first and kept each day's rows oldest first, or if a newest-first log has no deal with two times. A deal that closed on the day of its last move then shows as reopened. So does one whose Lost row has a date alone, when that day's other rows have times.
-4. **May rows from after the age compared shape the guesses?** They count toward the log's direction and the guessed stages, which are the two exceptions to rule 4. Leaving them out would hide the late stages at a young age. `--stages` could be required instead.
-5. **What's a stage after Won?** With `--stages Lead,Won,Onboarding`, Won is drawn last, and a deal that goes on to Onboarding is reopened and loses its win. `--won Onboarding` keeps the win. That order could be refused, or read that way.
-6. **Should more words close a deal?** Without `--stages`, "Closed - Lost" and "Disqualified" are drawn as stages, with their deals waiting, until `--lost` names them. Matching could ignore punctuation, which would settle the first.
-7. **Should there be a limit on guessed stages?** Time and memory grow with deals times stages. A 500 KB log with 20,000 different stage names, as from a wrong column, takes 12 seconds and 3.4 GB. It could be refused above some number.
-
 ## Rules that must always hold
 1. At every stage, the deals coming in equal those advanced, lost and waiting.
 2. A deal counts once at each stage that it has been in, however often it returns, and never at a stage that it skipped.
 3. A deal is lost only if the log says so and it hasn't been reopened since. A deal that's still open never counts against a conversion rate.
-4. Both periods show their deals at the same age. Nothing that happened to a deal after that age changes a bar, except as question 4 says.
+4. Both periods show their deals at the same age. Nothing that happened to a deal after that age changes a bar, except that later rows may shape two guesses: the log's direction, and the stages and their order when `--stages` isn't given.
 5. The chart never points to a step if another step could have lost more expected revenue, whatever its unknown chance turns out to be.
 6. No deal goes missing. Each is in the bars or in a count of those left out, and a row that can't be read stops the run.
 7. At any stage, a deal is in the bar or counted as having skipped it, never both.
@@ -21,6 +12,7 @@
 9. The output never replaces the log.
 10. Punctuation, spaces and digits in the usual closing words change no figure.
 11. Without `--as-of`, no deal is aged past tomorrow, in UTC. With it, today's date plays no part.
+12. A refused run prints no chart or table, and leaves any output file as it was.
 
 ## Other rules
 - `--out` is refused if it's the log's file, or any file with the same bytes, since a log that's piped in has no name.
@@ -42,8 +34,12 @@
 - The chance of winning from a stage is the share of its decided deals that moved on, times their average chance where they landed. Deals that fell back into the stage are left out of that share. If there's nothing to go by, the chance is unknown and the stage can't be pointed to.
 - The arrow goes by the later period's own losses, and not by the shortfall against the earlier period. The chart shows both periods' figures at every stage.
 - Expected losses are compared in whole cents, rounded down. If two steps lost the same, the arrow points to the earlier one. If none lost any, there's no arrow.
+- A stage with an unknown chance is weighed at the full amounts that the later period lost there, each stage by itself. The arrow stays if they equal the largest expected loss. The known chances are taken as they stand.
 - The default age is the time within which nine in ten wins came. A repeated Won row doesn't move a win, and one that was taken back doesn't count. It's shortened so that most of each period's deals have reached it, or most of the log's if no periods are given, and lengthened to the age of the youngest of those deals.
 - The default periods hold every deal opened by the last day. They're split between two days, so that the earlier has as near to half of the deals that are old enough as it can without having more. If that would leave it empty, it gets the first day's deals, unless those are all of them.
 - The periods can't overlap. One with no deals is drawn empty, and the run is refused if both have none to compare.
 - Guessed stages and their order draw on every row up to the last day, whatever `--age` says. The chart says when they were guessed. Each is spelled as it first is in the file.
+- The words for a win that no open stage may follow in `--stages` include those of `--won`. Without `--stages` there's no such refusal, and a deal that goes from Won to an open stage is reopened.
+- A row is later than tomorrow if its day in UTC is. The message quotes the date as the log has it.
+- Closing words don't count toward the 100 guessed stages, and names that match count once. A log with too many is refused for that, even if no deal fits the dates and the age.
 - Rows after the last day have to be readable too, and deals that begin after it are counted as opened at other times.

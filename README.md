@@ -20,18 +20,35 @@ The log is a CSV file, or `-` for standard input, with a row for each time that 
 |-|-|-|
 | `-o FILE` | Saves the output | Prints it |
 | `--table` | Writes the figures as text | Writes SVG |
-| `--stages Lead,Demo,…` | Names the stages in order, and refuses any other | Takes the order that most deals follow |
+| `--stages Lead,Demo,…` | Names the stages in order, and refuses any other | Takes the order that most deals follow, for up to 100 stages |
 | `--won NAME`, `--lost NAME` | Adds a word for a closed deal, such as `Disqualified`. Can be repeated | Knows Won, Lost, Closed Won and Closed Lost by their letters alone, so `7. Closed/Won` is a win |
 | `--earlier P --later P` | Compares the deals opened in two periods, such as `2026`, `2026-Q1`, `2026-03` or `2026-01-15..2026-02-14` | Halves the deals that are old enough |
 | `--age DAYS` | Shows each deal as it stood at this age. Younger deals are counted beside the bars | About one sales cycle |
-| `--as-of DATE` | Gives the last day that the log covers, and ignores later rows | The latest date in the log |
+| `--as-of DATE` | Gives the last day that the log covers, and ignores later rows | The latest date in the log, which can't be later than tomorrow |
 | `--currency SIGN` | Goes before each amount | `$` |
 
 It exits with 1 for a mistake in the log, 2 for a wrong option or a file that can't be read, and 3 if the output can't be written. A million deals take about 3 seconds and 470 MB.
 
+A refused run prints no chart or table, and leaves the output file as it was. Besides a row that can't be read, these are refused:
+
+| What's refused | Exit code | What to do |
+|-|-|-|
+| A row dated later than tomorrow, in UTC, without `--as-of` | 1 | Correct the line that's named, or give the last day with `--as-of` |
+| More than 100 open stages in the rows up to the last day, without `--stages` | 1 | Check that the stage column is the right one, or name the stages with `--stages` |
+| A `--stages` with an open stage anywhere after a word for a win, as in `Lead,Won,Onboarding` | 2 | Add `--won Onboarding` if a deal there is won, or else list it before the win |
+
+## When a day's rows can be read in the wrong order
+A deal's rows are put in order of time. Those with the same time keep the file's order, or its reverse if most deals' rows run newest first. That's a guess, and the chart doesn't mention it. One day's rows can come out in the wrong order if:
+- A spreadsheet sorted the days newest first, but left each day's rows oldest first.
+- The log is newest first, and no deal has two different times to show it.
+- A row has a date alone, while that day's other rows have times. It's taken as midnight, so it goes first.
+
+A deal that closed on the day of its last move can then show as reopened and waiting, and not as won or lost. To avoid that, give every row a date and a time, with no two of a deal's the same. If you only have dates, export the log oldest first, within each day too, and don't sort it again or add times to just some rows.
+
 ## Reading the chart
 - **Conversion** is advanced ÷ (advanced + lost). Deals that are waiting don't count against it.
 - **Expected revenue lost** is the amounts of the deals lost at a stage, times the chance of winning from there. The chances come from the whole log, and are the same for both periods. The figures are totals, so a busier period has more to lose.
+- **There's no arrow** if the later period's lost amounts at any one stage with an unknown chance, shown as "–", come to more than its largest expected loss. The headline then says "Too few wins or amounts to put a value on the losses".
 - **Fell back in** marks deals that first came to a stage by slipping backward into it.
 - **Skipped** counts the deals that, by the age compared, had jumped over a stage and had never been in it.
 - **Came back** is the pink share of a ribbon: deals that jumped over the stage and later fell back into it. They're in its bar, among those that fell back in.
@@ -46,10 +63,13 @@ These hold for every input, in any run that gets as far as an answer.
 - The deals have as many changes as the CSV text has rows below its header, apart from empty ones. If a row can't be read, nothing is written.
 - Each id has one deal, made of the rows that were read with that id, oldest day first.
 - The comparison is made from just the rows up to the last day. Guessing the order of the stages changes no row's day, amount or stage name.
+- At most 100 guessed stages are compared. The check for too many refuses a log just when its stages are guessed and its rows up to the last day name more than 100.
+- A run that's refused for its log or its options writes no file, and nothing to standard output.
 
 **The periods and the age**
 - The periods, age and last day that you ask for are the ones used. If you give them all, they're only turned down for lack of deals when no deal fits them.
 - The default last day is the latest in the log, and the default periods hold every deal opened by the last day.
+- The default last day is never later than tomorrow, in UTC. With `--as-of`, the clock isn't asked for the date.
 - The default age is one that most of the deals in each of your periods have reached, or most of the log's if you give no periods.
 
 **The bars**
@@ -65,12 +85,15 @@ These hold for every input, in any run that gets as far as an answer.
 
 **The arrow**
 - Each stage's expected loss is its lost amount times its chance, rounded down to a cent.
-- The stage that's picked is the first with the later period's largest expected loss, and that period did lose a deal there. A stage whose chance is unknown counts as having lost nothing. None is picked only if no stage's loss comes to a cent. The chart can ask for an arrow at that stage alone.
+- The stage that's picked is the first with the later period's largest expected loss, and that period did lose a deal there. The chart can ask for an arrow at that stage alone.
+- No other stage's expected loss could be larger, whatever its unknown chance turns out to be. That takes the known chances as they stand, and a deal with no amount as worth nothing.
+- None is picked only if no stage's expected loss comes to a cent, or the lost amounts at a stage with an unknown chance come to more than the largest.
 
 The chart and the table are handed that comparison, and each of the chart's panels is handed the funnel of the period in its heading. The proofs stop there.
 
 ## What's only tested
-- Finding the columns and the separator, which ids and stage names count as the same, and reading a cell as a date or an amount.
+- Finding the columns and the separator, which ids and stage names count as the same, which names close a deal, and reading a cell as a date or an amount.
+- That a stage after a win is refused, that a row dated tomorrow is accepted, and the refusals' messages, exit codes and speed.
 - The order of a deal's rows within a day, and which order of stages is guessed. The first draws on the whole log and the second on every row up to the last day, so in those two ways a row from after the age compared can still change a bar.
 - The chances of winning. They're kept to 18 places and rounded up, so the arrow goes by a very close value and not by the exact fraction.
 - The counts of late entries, jumps and deals that fell back, came back or were reopened.
@@ -78,7 +101,7 @@ The chart and the table are handed that comparison, and each of the chart's pane
 - That `--stages`, `--won`, `--lost` and `--currency` are used, and that the output never replaces the log.
 - The drawing, the table and saving them. That includes that the two give the same figures, that widths match counts, and that the arrow is drawn, at the right bar.
 
-Generated logs are compared with a slow model, in src/model.tests, on all of the figures and on the default periods and age. Their rows come in any order, with the stages named or guessed. The model takes a guessed order as it's given, so the guess is tested by examples, and on generated deals that all move one way. Other generated logs have to give the same answer when they're turned upside down, when a deal's last row is repeated, and when the rows after the last day are deleted.
+Generated logs are compared with a slow model, in src/model.tests, on all of the figures and on the default periods and age. Their rows come in any order, with the stages named or guessed. The model takes a guessed order as it's given, so the guess is tested by examples, and on generated deals that all move one way. Other generated logs have to give the same answer when they're turned upside down, when a deal's last row is repeated, and when the rows after the last day are deleted. So does a log whose closing words are given generated punctuation, spaces and digits.
 
 ## What's checked at run time
 The program isn't proved never to crash. An index or a sum that's out of range stops it with exit code 101, and doesn't give a wrong figure. Tests try damaged logs, and the largest amounts and dates.
