@@ -3,7 +3,7 @@
 part proofs/snapshot
 
 import ./deals { Day, Deal, Pipeline }
-import ./stage_order { is_in_use, is_named_in }
+import ./stage_order { is_in_use }
 
 // It has the deals that had been opened by that day, each with just the changes up to then.
 pub spec fn is_snapshot(snapshot: Pipeline, log: Pipeline, day: Day) -> Bool {

@@ -13,7 +13,7 @@ pub TooManyStages is Shown {
 }
 
 // Some row names the stage, by the last day if there is one.
-pub spec fn is_named_in(changes: [Change], stage: Int, last_day: Day?) -> Bool {
+spec fn is_named_in(changes: [Change], stage: Int, last_day: Day?) -> Bool {
   any change in changes {
     change.place is :stage(named) and named == stage and change.day <= (last_day else change.day)
   }
@@ -41,17 +41,9 @@ fn stages_in_use(log: Pipeline, last_day: Day?) -> List<Size> {
 
   var is_used = List.filled(log.stages.size, false)
   for done, deal in log.deals {
-    invariant is_used.size == log.stages.size
     invariant every stage, used in is_used { used == is_in_use(stage, log.deals[..done], last_day) }
 
-    for at, change in deal.changes {
-      invariant is_used.size == log.stages.size
-      invariant every stage, used in is_used {
-        used
-          == (is_in_use(stage, log.deals[..done], last_day)
-            or is_named_in(deal.changes[..at], stage, last_day))
-      }
-
+    for change in deal.changes {
       if last_day is some(day) and change.day > day { continue }
       if change.place is :stage(stage) { is_used[stage] = true }
     }

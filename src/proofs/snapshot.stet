@@ -9,13 +9,4 @@ proof fn cutting_keeps_stages(whole: [Deal], cut: [Deal], stage: Int, day: Day) 
   require every at, deal in opened { cut[at].changes == deal.known_on(day) }
 
   claim is_in_use(stage, cut, none) == is_in_use(stage, whole, day)
-
-  prove every deal in whole {
-    if is_named_in(deal.changes, stage, day) { deal.opened() <= day }
-  }
-
-  prove is_in_use(stage, opened, day) == is_in_use(stage, whole, day)
-  prove every at, deal in opened {
-    is_named_in(cut[at].changes, stage, none) == is_named_in(deal.changes, stage, day)
-  }
 }
