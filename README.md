@@ -64,7 +64,7 @@ These hold for every input, in any run that gets as far as an answer.
 - Each id has one deal, made of the rows that were read with that id, oldest day first.
 - The comparison is made from just the rows up to the last day. Guessing the order of the stages changes no row's day, amount or stage name.
 - At most 100 guessed stages are compared. The check for too many refuses a log just when its stages are guessed and its rows up to the last day name more than 100.
-- A run that's refused for its log or its options writes no file, and nothing to standard output.
+- Once its command line has been parsed, a run that's refused writes no file, and nothing to standard output.
 
 **The periods and the age**
 - The periods, age and last day that you ask for are the ones used. If you give them all, they're only turned down for lack of deals when no deal fits them.
@@ -101,7 +101,7 @@ The chart and the table are handed that comparison, and each of the chart's pane
 - That `--stages`, `--won`, `--lost` and `--currency` are used, and that the output never replaces the log.
 - The drawing, the table and saving them. That includes that the two give the same figures, that widths match counts, and that the arrow is drawn, at the right bar.
 
-Generated logs are compared with a slow model, in src/model.tests, on all of the figures and on the default periods and age. Their rows come in any order, with the stages named or guessed. The model takes a guessed order as it's given, so the guess is tested by examples, and on generated deals that all move one way. Other generated logs have to give the same answer when they're turned upside down, when a deal's last row is repeated, and when the rows after the last day are deleted. So does a log whose closing words are given generated punctuation, spaces and digits.
+Generated logs are compared with a slow model, in src/model.tests, on all of the figures and on the default periods and age. Their rows come in any order, with the stages named or guessed. The model takes a guessed order as it's given, so the guess is tested by examples, and on generated deals that all move one way. Other generated logs have to give the same answer when they're turned upside down, when a deal's last row is repeated, and when the rows after the last day are deleted. Generated punctuation, spaces and digits in the closing words have to leave the table as it was.
 
 ## What's checked at run time
 The program isn't proved never to crash. An index or a sum that's out of range stops it with exit code 101, and doesn't give a wrong figure. Tests try damaged logs, and the largest amounts and dates.
