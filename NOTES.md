@@ -12,14 +12,17 @@
 9. The output never replaces the log.
 10. Punctuation, spaces and digits in the usual closing words change no figure.
 11. Without `--as-of`, no deal is aged past tomorrow, in UTC. With it, today's date plays no part.
-12. A refused run prints no chart or table, and leaves any output file as it was.
+12. A refused run prints no chart, table or list, and leaves any output file as it was.
+13. At every stage, each period's groups add up to its bar, in advanced, lost, waiting and lost amount.
+14. `--by` changes no existing figure, and never moves the arrow.
+15. The list of deals has every deal once, and its lost and waiting rows at a stage are exactly that bar's.
 
 ## Other rules
 - `--out` is refused if it's the log's file, or any file with the same bytes, since a log that's piped in has no name.
 - Stage and column names match whatever their case and padding. Deal ids have to match in case too.
 - A name closes a deal if its letters alone, in any case, spell won, lost, closedwon or closedlost. Letters of every alphabet count, so "Lost contact" and "Lost клиент" are stages. Such a name can't be given the opposite meaning by `--won` or `--lost`. In any other name, including one that those options add, punctuation and digits count.
 - Cells may be separated by commas, semicolons, tabs or bars. Rows with nothing in them are skipped, however many cells they have. Any other row has to have as many as the header.
-- A header that names one of the four columns twice is refused. Other columns may share a name.
+- A header that names one of the four columns twice is refused, and so is one that names the column of `--by` twice. Other columns may share a name.
 - Days are in UTC, and so is a time that has no offset. A date alone means midnight. A time with an offset has to have its seconds.
 - A deal's rows are put in order of time. Ties keep the file's order, or its reverse if most deals' rows run newest first. A deal whose rows all have one time has no say. That draws on the whole log, whatever `--age` and `--as-of` say.
 - An amount is a plain number that isn't negative, in whole cents. One with three digits after the point is refused, since 1.500 may mean 1500. An exponent, as in 1e+05, is read, unless it makes three characters after the point.
@@ -43,3 +46,14 @@
 - A row is later than tomorrow if its day in UTC is. The message quotes the date as the log has it.
 - Closing words don't count toward the 100 guessed stages, and names that match count once. A log with too many is refused for that, even if no deal fits the dates and the age.
 - Rows after the last day have to be readable too, and deals that begin after it are counted as opened at other times.
+- `--by` can name any column, even one of the four. Its name and its values match whatever their case and padding. A value is spelled as it first is in the file, even if that row is after the last day.
+- At each stage, a deal counts for its value on its last row in that stage, by the age compared. A blank cell keeps the value before it in time, even one from a Won or Lost row.
+- Until a deal has a value, it's in `(none)`. A cell that says `(none)`, in any case, puts it back in that group, which keeps that spelling.
+- A stage's groups are those with a deal in its bar in either period. They go by the later period's lost amount, largest first, and then by the code points of their names in lower case.
+- A group's expected loss is its lost amounts times the whole log's chance at that stage. Each is rounded by itself, so they needn't add up to the stage's.
+- The picture's panel has the first eight groups at the arrow's step, and one row for the rest, even if that's "1 other". That row's conversion and expected loss come from its own totals.
+- `--deals` is refused whenever the chart would be, so it needs a deal that fits the dates and the age.
+- In the list, a deal that opened after the last day is `outside` and has no period, even if its day is in one.
+- In the list, a row is a move if it puts the deal in another place than the row before. So going from one word for a loss, or for a win, to another isn't one.
+- The list's lines end in LF. Ids and names are written as the log has them, without their padding, even if a spreadsheet would take one for a formula.
+- In the picture, a word of a stage's name that's too long for a line is broken, after a slash or a hyphen if it has one there. A name of more than 37 columns is cut short.
