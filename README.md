@@ -49,9 +49,9 @@ A deal that closed on the day of its last move can then show as reopened and wai
 - **Conversion** is advanced ÷ (advanced + lost). Deals that are waiting don't count against it.
 - **Expected revenue lost** is the amounts of the deals lost at a stage, times the chance of winning from there. The chances come from the whole log, and are the same for both periods. The figures are totals, so a busier period has more to lose.
 - **There's no arrow** if the later period's lost amounts at any one stage with an unknown chance, shown as "–", come to more than its largest expected loss. The headline then says "Too few wins or amounts to put a value on the losses".
-- **Fell back in** marks deals that first came to a stage by slipping backward into it.
+- **Fell back in**, a grey wedge, marks deals that first came to a stage by slipping backward into it.
 - **Skipped** counts the deals that, by the age compared, had jumped over a stage and had never been in it.
-- **Came back** is the pink share of a ribbon: deals that jumped over the stage and later fell back into it. They're in its bar, among those that fell back in.
+- **Came back** is the bright blue share of a ribbon: deals that jumped over the stage and later fell back into it. They're in its bar, among those that fell back in.
 - A deal's age counts from its first row, so export whole histories. One that's cut off looks like a late entry.
 
 NOTES.md has the finer rules.

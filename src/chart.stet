@@ -10,11 +10,12 @@ import ./side_doors
 import ./svg { Canvas, Color, Font, Span }
 import ./wording
 
-const legend: [(Color, Str); 7] = [
+const legend: [(Color, Str); 8] = [
   (:advanced, "Advanced"),
   (:waiting, "Still waiting"),
   (:lost, "Lost"),
   (:late, "Entered late"),
+  (:muted, "Fell back in"),
   (:skipped, "Skipped the stage"),
   (:came_back, "Jumped over it, came back later"),
   (:jumped, "Jumped in from above"),

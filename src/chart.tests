@@ -68,6 +68,7 @@ test "the legend has the colors of the shapes" {
     ("Still waiting", "Lead: 1 waiting"),
     ("Lost", "Lead: 1 lost"),
     ("Entered late", "1 deal entered late"),
+    ("Fell back in", "1 deal fell back in"),
     ("Skipped the stage", "2 deals skipped this stage"),
     (
       "Jumped over it, came back later",
@@ -77,6 +78,20 @@ test "the legend has the colors of the shapes" {
   )
   image = picture("", "0 0L 3 02 02 021")
   expect swatch(image, label) == fill_of(shape(image, tooltip))
+}
+
+// A color's red, green and blue.
+fn channels(color: Color) -> List<Int> {
+  hex = "{color.hex}"
+  [1, 3, 5].map(at => Int(hex[at..at + 2].parse_digits(16) else panic("{hex} isn't a color")))
+}
+
+test "deals that came back don't look like any others in the legend" {
+  for (color, _) in legend {
+    if color is :came_back { continue }
+    distance = [0, 1, 2].sum(at => (channels(color)[at] - channels(:came_back)[at]).abs())
+    expect distance > if color is :lost { 300 } else { 100 }
+  }
 }
 
 test "the bars of lost revenue have one scale, and their periods' colors" {

@@ -14,7 +14,7 @@ pub table Color | hex: Literal {
   won           | "#1b3a57"
   flow          | "#d9e5f0"
   skipped       | "#c9b6e8"
-  came_back     | "#b83d8c"
+  came_back     | "#0a84e8"
   jumped        | "#7a4fbf"
   late          | "#12877a"
   highlight     | "#fdeff0"
