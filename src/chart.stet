@@ -1,5 +1,4 @@
 // Draws a comparison as an SVG picture.
-import unicode/wrapping
 import ./cohort { Cohort }
 import ./comparison { Comparison }
 import ./funnel { Bar }
@@ -75,10 +74,10 @@ fn draw_stage_names(edit canvas: Canvas, comparison: Comparison) {
   width = layout.name_width - 10.0
   for stage in 0..=comparison.stages.size {
     name = Font.name.fit(comparison.stage_name(stage).replace("\n", " "), 2.5 * width)
-    lines = wrapping.at_spaces(name, width, word => Font.name.width_of(word))
+    lines = Font.name.wrap(name, width)
     var baseline = bar_middle(stage) + 5.0 - 9.0 * F64(lines.size - 1)
     for line in lines {
-      canvas.text(margin, baseline, Font.name.fit(line, width), :name)
+      canvas.text(margin, baseline, line, :name)
       baseline += 18.0
     }
   }

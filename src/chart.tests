@@ -329,6 +329,34 @@ test "the arrow goes once a loss with no known chance is a cent more than the la
   expect image.contains(">2 Jan 1970: $500<")
 }
 
+// The lines of the first stage's name.
+fn name_lines(name: Str) -> List<Text> {
+  image = picture_of(Pipeline { stages: [name], deals: deals_of("0", "0") })
+  lines = image.lines().filter(line => {
+    line.starts_with("<text")
+      and attribute(line, "x") == margin
+      and (attribute(line, "y") - bar_middle(0)).abs() < 60.0
+  })
+
+  lines.map(line => "{words_of(line)}")
+}
+
+test "a long word in a stage's name is broken, and not cut short" {
+  expect name_lines("Negotiation/Review") == ["Negotiation/", "Review"]
+  expect name_lines("Proposal/Price Quote") == ["Proposal/Price", "Quote"]
+  expect name_lines("Pre-sales-qualification") == ["Pre-sales-", "qualification"]
+  expect name_lines("Vertragsverhandlung") == ["Vertragsverhan", "dlung"]
+  expect name_lines("契約条件の最終確認中") == ["契約条件の最終", "確認中"]
+}
+
+test "wrapping loses nothing but spaces, and every line fits" (picks: List<Letters>) {
+  parts: List<Text> = ["Review", "/", "-", "é", "確認", "e\u{301}"]
+  name = picks.map(word => word.map(at => parts[at]).join("")).join(" ")
+  lines = Font.name.wrap(name, 130.0)
+  expect lines.join("").replace(" ", "") == name.replace(" ", "")
+  expect lines.all(line => Font.name.width_of(line) <= 130.0)
+}
+
 test "a stage's name can't add markup" {
   image = picture_of(Pipeline { stages: ["<b>R&D\u{1}"], deals: deals_of("0", "0L") })
   expect image.contains("&lt;b&gt;R&amp;D\u{fffd}") and not image.contains("<b>")

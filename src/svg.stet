@@ -2,6 +2,7 @@
 import markup
 import printf
 import unicode
+import unicode/wrapping
 
 pub table Color | hex: Literal {
   paper         | "#ffffff"
@@ -132,7 +133,25 @@ pub fn Font.width_of(self, words: Str) -> F64 {
 
 // Shortens the words, if they'd be wider than this.
 pub fn Font.fit(self, words: Str, width: F64) -> Text {
-  unicode.truncate(words, (width / @column_width()).to_int_clamped(1, Int.max_value()))
+  unicode.truncate(words, @columns_in(width))
+}
+
+// Breaks the words into lines at their spaces, and inside any word that's wider than a line.
+pub fn Font.wrap(self, words: Str, width: F64) -> List<Text> {
+  lines = wrapping.at_spaces(words, width, word => @width_of(word))
+  lines.flat_map(line => pieces_of(line, @columns_in(width)))
+}
+
+fn pieces_of(word: Str, columns: Int) -> List<Text> {
+  head = unicode.truncate(word, columns, ellipsis: "")
+  if head.size == word.size or head.is_empty() { return [word] }
+  end = head.bytes.find_last_where(byte => byte is '/' | '-').map(at => at + 1) else head.size
+  first: List<Text> = [word[..end]]
+  first + pieces_of(word[end..], columns)
+}
+
+fn Font.columns_in(self, width: F64) -> Int {
+  (width / @column_width()).to_int_clamped(1, Int.max_value())
 }
 
 fn Font.column_width(self) -> F64 {
