@@ -24,7 +24,7 @@ pub fn compare(pipeline: Pipeline, terms: Terms) -> Comparison {
   claim result.later.shows(pipeline, terms.later, terms.age, terms.as_of)
 
   // Every deal is in one period's funnel, or is counted as left out.
-  claim pipeline.deals.size + pipeline.opened_later
+  claim pipeline.deals.size + pipeline.opened_later.size
     == result.outside
       + result.earlier.funnel.deal_count
       + result.earlier.too_young
@@ -35,7 +35,7 @@ pub fn compare(pipeline: Pipeline, terms: Terms) -> Comparison {
   claim result.earlier.funnel.ended() == result.earlier.funnel.deal_count
   claim result.later.funnel.ended() == result.later.funnel.deal_count
 
-  outside = pipeline.opened_later + pipeline.deals.count(deal => {
+  outside = pipeline.opened_later.size + pipeline.deals.count(deal => {
     day = deal.opened()
     day > terms.as_of or not (terms.earlier.has(day) or terms.later.has(day))
   })

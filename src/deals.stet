@@ -16,14 +16,14 @@ pub spec fn is_oldest_first(changes: [Change]) -> Bool {
   }
 }
 
-pub type Deal { pub readonly changes: List<Change> } where changes.size > 0
+pub type Deal { pub readonly id: Text, pub readonly changes: List<Change> } where changes.size > 0
   claim is_oldest_first(@changes)
 
-pub fn Deal.new(take changes: List<Change>) -> Deal {
+pub fn Deal.new(take id: Text, take changes: List<Change>) -> Deal {
   require changes.size > 0
   proved require is_oldest_first(changes)
 
-  Deal { changes }
+  Deal { id, changes }
 }
 
 pub fn Deal.opened(self) -> Day {
@@ -60,11 +60,14 @@ pub fn Deal.until(self, day: Day) -> List<Change> {
   @at_age(day - @opened())
 }
 
+// A deal whose first row is after the last day.
+pub data Unopened { id: Text, opened: Day }
+
 pub data Pipeline {
   stages: List<Text>,
   deals: List<Deal>,
-  is_order_guessed: Bool = false,  // No stages were named, so a snapshot has to arrange them.
-  opened_later: Size = 0,          // The deals that a snapshot left out.
+  is_order_guessed: Bool = false,     // No stages were named, so a snapshot has to arrange them.
+  opened_later: List<Unopened> = [],  // The deals that a snapshot left out.
 }
 
 pub fn date_of(day: Day) -> time.Date { time.Date.from_day_number(day) }

@@ -37,7 +37,7 @@ pub fn deal_of(opened: Day, path: Str, cents: Cents? = none) -> Deal {
     Change { day: opened + change.day, place: change.place, amount: cents }
   })
 
-  Deal(changes)
+  Deal("deal", changes)
 }
 
 pub fn pipeline_of(deals: [Deal]) -> Pipeline {

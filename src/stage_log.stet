@@ -63,7 +63,8 @@ type Histories = Map<Text, List<Row>>
 
 spec fn is_made_of(deals: [Deal], histories: Histories) -> Bool {
   deals.size == histories.size and every at, rows in histories.values() {
-    is_permutation(deals[at].changes, rows.map(row => row.change()))
+    deals[at].id == histories.keys()[at]
+      and is_permutation(deals[at].changes, rows.map(row => row.change()))
   }
 }
 
@@ -84,16 +85,17 @@ fn pipeline_of(histories: Histories, vocabulary: Vocabulary) -> Pipeline {
 
   // Rows with the same time keep the file's order, so its direction matters.
   is_reversed = is_newest_first(histories)
-  deals = histories.map((_, rows) => deal_of(rows, is_reversed))
+  deals = histories.map((id, rows) => deal_of(id, rows, is_reversed))
   Pipeline { stages: vocabulary.stages, deals, is_order_guessed: vocabulary.is_learning }
 }
 
-fn deal_of(take rows: List<Row>, is_reversed: Bool) -> Deal {
+fn deal_of(id: Str, take rows: List<Row>, is_reversed: Bool) -> Deal {
+  claim result.id == id
   claim is_permutation(result.changes, (old rows).map(row => row.change()))
 
   if is_reversed { rows.reverse() }
   rows.sort_by(row => row.moment)
-  Deal(rows.map(row => row.change()))
+  Deal(id, rows.map(row => row.change()))
 }
 
 spec fn is_filled(cells: [List<u8>]) -> Bool {

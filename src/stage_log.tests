@@ -16,7 +16,7 @@ fn problem_with(rows: Str) -> Text {
 test "columns are found by name, in a spreadsheet's export" {
   pipeline =
     read_text("\u{feff}Amount;Owner; Stage ;Date;Deal\r\n12.50;Ann;lead;1970-01-03;a\r\n;;;;\r\n")
-  expect pipeline.deals == [Deal([Change { day: 2, place: :stage(0), amount: 1250 }])]
+  expect pipeline.deals == [Deal("a", [Change { day: 2, place: :stage(0), amount: 1250 }])]
 }
 
 test "each deal's rows are put in order of time" {
@@ -78,6 +78,7 @@ test "only the columns that are used need names of their own" {
 test "ids that differ in case are different deals, but padding is ignored" {
   pipeline = read_rows("a,2026-01-01,Lead,\nA,2026-01-02,Demo,\n a ,2026-01-03,Won,")
   expect places(pipeline) == [[:stage(0), :won], [:stage(1)]]
+  expect pipeline.deals.map(deal => deal.id) == ["a", "A"]
 }
 
 test "a row's day is its day in UTC" {
@@ -135,8 +136,8 @@ test "a log reads the same either way up, whatever one deal's rows do" (
 
   if each(false, true) { export.reverse() }
   export += lines_of(strays).map(line => "stray,{line.cut(',').1 else ""}")
-  others = deals_in(export).first_items(expected.size).map(deal => deal.changes)
+  others = deals_in(export).first_items(expected.size)
   for deal in expected {
-    expect others.count(it => it == deal.changes) == expected.count(it => it == deal)
+    expect others.count(it => it == deal) == expected.count(it => it == deal)
   }
 }

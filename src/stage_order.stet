@@ -78,7 +78,13 @@ pub fn arrange(take pipeline: Pipeline) -> Pipeline {
   claim result.opened_later == (old pipeline).opened_later
   claim result.deals.size == (old pipeline).deals.size
   claim every at, deal in (old pipeline).deals {
-    tell_the_same(deal.changes, (old pipeline).stages, result.deals[at].changes, result.stages)
+    result.deals[at].id == deal.id
+      and tell_the_same(
+        deal.changes,
+        (old pipeline).stages,
+        result.deals[at].changes,
+        result.stages,
+      )
   }
 
   order = likely_order(pipeline, stages_in_use(pipeline, none))
@@ -97,15 +103,16 @@ pub fn arrange(take pipeline: Pipeline) -> Pipeline {
   spec names = order.map(stage => pipeline.stages[stage])
   for at, edit deal in pipeline.deals {
     invariant every done in 0..at {
-      tell_the_same(
-        (old pipeline).deals[done].changes,
-        pipeline.stages,
-        pipeline.deals[done].changes,
-        names,
-      )
+      pipeline.deals[done].id == (old pipeline).deals[done].id
+        and tell_the_same(
+          (old pipeline).deals[done].changes,
+          pipeline.stages,
+          pipeline.deals[done].changes,
+          names,
+        )
     }
 
-    deal = Deal(deal.changes.map(change => renumbered(change, positions)))
+    deal = Deal(deal.id, deal.changes.map(change => renumbered(change, positions)))
   }
 
   Pipeline {

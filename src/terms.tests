@@ -72,7 +72,7 @@ test "the defaults match the model's, with up to 60 deals" (seed: u32, has_perio
       changes.push(Change { day: opening.day + length, place: :won })
     }
 
-    Deal(changes)
+    Deal("deal", changes)
   }))
 
   var wishes = Wishes { as_of: 40 }, periods: (Days, Days)? = none
