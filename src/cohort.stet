@@ -72,4 +72,4 @@ pub fn gather(pipeline: Pipeline, period: Period, age: Age, as_of: Day) -> Cohor
   Cohort { period, funnel: drawn, too_young, young_and_open }
 }
 
-fn has_reached(deal: Deal, age: Age, as_of: Day) -> Bool { as_of - deal.opened() >= age }
+pub fn has_reached(deal: Deal, age: Age, as_of: Day) -> Bool { as_of - deal.opened() >= age }

@@ -4,6 +4,7 @@ import time
 pub type Day = time.DayNumber
 pub type Age = Int where it >= 0  // In days since a deal's first row.
 pub type Cents = Int where it >= 0
+pub type Money = Decimal(2)  // An amount as it's written.
 
 // Where a row of the log puts a deal. Stages are numbered from 0, in the funnel's order.
 pub type Place = stage(Size) | won | lost

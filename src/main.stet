@@ -6,6 +6,7 @@ import system
 import time
 import ./chart
 import ./comparison
+import ./deal_list
 import ./deals { Age }
 import ./period { Period }
 import ./snapshot
@@ -21,6 +22,7 @@ data Options {
   log: cli.FileOrDash,
   out: cli.File?,  // where to save it, in place of standard output
   table: Bool,     // write the figures as text, and not the picture
+  deals: Bool,     // list the deals as CSV, in place of the picture
   // the stages in order, such as Lead,Demo,Proposal (default: the order that deals take)
   stages: Text = "",
   won: List<Text>,       // another word in the log that means won
@@ -32,7 +34,8 @@ data Options {
   currency: Text = "$",  // what to write before an amount
 }
   where (earlier is none) == (later is none), "--earlier and --later go together",
-    are_in_order(earlier, later), "--earlier has to end before --later begins"
+    are_in_order(earlier, later), "--earlier has to end before --later begins",
+    not (deals and table), "--deals can't be used with --table"
 
 fn are_in_order(earlier: Period?, later: Period?) -> Bool {
   if earlier is some(first) and later is some(second) { first.last < second.first } else { true }
@@ -168,11 +171,13 @@ fn run(options: Options) {
     }
   }
 
-  compared = comparison.compare(snapshot.on_day(whole_log, terms.as_of), terms)
-  output = if options.table {
-    text_report.write(compared, options.currency)
+  pipeline = snapshot.on_day(whole_log, terms.as_of)
+  output = if options.deals {
+    deal_list.write(pipeline, terms)
+  } else if options.table {
+    text_report.write(comparison.compare(pipeline, terms), options.currency)
   } else {
-    chart.draw(compared, options.currency)
+    chart.draw(comparison.compare(pipeline, terms), options.currency)
   }
 
   io.save_or_print(options.out?.path(), add => add(output)) catch e {

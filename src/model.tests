@@ -45,7 +45,7 @@ fn is_newest_first(file: [Row]) -> Bool {
 }
 
 // A deal as it stood on some day. Its places are stage numbers, `win` or `loss`.
-pub data Seen { opened: Int, places: List<Int>, cents: Int?, win: Int }
+pub data Seen { deal: Int, opened: Int, places: List<Int>, days: List<Int>, cents: Int?, win: Int }
 
 const loss = -1
 
@@ -56,12 +56,13 @@ pub fn seen_deals(file: [Row], stages: [Text], cutoff: fn(Int) -> Int) -> List<S
   var deals = List<Seen>()
   for deal in 0..=5 {
     opened = rows.filter(row => row.deal == deal).map(row => row.day).min() else continue
-    var seen = Seen { opened, places: [], cents: none, win: stages.size }
+    var seen = Seen { deal, opened, places: [], days: [], cents: none, win: stages.size }
     for hour in 0..24 * (cutoff(opened) + 1) {
       for row in rows {
         if row.deal != deal or row.hour() != hour { continue }
         place = stages.find(row.name()) else if row.name() == "Won" { seen.win } else { loss }
         seen.places.push(place)
+        seen.days.push(row.day)
         if row.dollars is some(dollars) and (dollars, place) != (0, loss) {
           seen.cents = 100 * dollars
         }
@@ -205,4 +206,57 @@ pub fn terms_for(
   days = deals.map(deal => deal.day)
   earlier = Days { first: min(try days.min(), split - 1), last: split - 1 }
   (earlier, Days { first: split, last: try days.max() }, age)
+}
+
+fn date_text(day: Int) -> Text { "1970-01-0{day + 1}" }
+
+// The list's cells for where a deal is now, and since when.
+fn Seen.position(self, stages: [Text]) -> List<Text> {
+  var cells: List<Text> = ["", ""]
+  for at, place in @places {
+    if at > 0 and place == @places[at - 1] { continue }
+    name: Text = if place == loss { "Lost" } else if place == @win { "Won" } else { stages[place] }
+    cells = [name, date_text(@days[at])]
+  }
+
+  cells
+}
+
+// The list's cells for a deal's outcome, stage and amount.
+fn Seen.result(self, stages: [Text]) -> List<Text> {
+  furthest = @places.filter(place => @is_stage(place)).max()
+  [
+    if @is_lost() { "lost" } else if @is_open() { "waiting" } else { "won" },
+    if furthest is some(stage) { stages[stage] } else { "" },
+    if @cents is some(cents) { "{cents / 100}.00" } else { "" },
+  ]
+}
+
+// The rows of the list of deals.
+pub fn listed(
+  file: [Row],
+  stages: [Text],
+  periods: (Days, Days),
+  age: Int,
+  as_of: Int,
+) -> List<List<Text>> {
+  today = seen_deals(file, stages, _ => as_of)
+  var rows = List<List<Text>>()
+  for day in 0..=5 {
+    var period = ""
+    if day <= as_of and periods.0.first <= day <= periods.0.last { period = "earlier" }
+    if day <= as_of and periods.1.first <= day <= periods.1.last { period = "later" }
+    for at, seen in seen_deals(file, stages, opened => opened + age) {
+      if seen.opened != day { continue }
+      var result: List<Text> = ["outside", "", ""]
+      if period != "" {
+        result = if day + age > as_of { ["too young", "", ""] } else { seen.result(stages) }
+      }
+
+      start: List<Text> = ["{seen.deal}", date_text(day), period]
+      rows.push(start + result + today[at].position(stages))
+    }
+  }
+
+  rows
 }

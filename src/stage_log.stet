@@ -2,7 +2,7 @@
 import csv
 import time
 import unicode
-import ./deals { Cents, Change, Day, Deal, Pipeline, Place }
+import ./deals { Cents, Change, Day, Deal, Money, Pipeline, Place }
 import ./vocabulary { Vocabulary, is_known }
 
 pub data BadLog { line: Int?, problem: Text }
@@ -13,7 +13,6 @@ BadLog is Shown {
   }
 }
 
-type Money = Decimal(2)
 data Row { moment: Moment, place: Place, amount: Cents? }
 
 fn Row.change(self) -> Change {

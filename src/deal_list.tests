@@ -1,0 +1,74 @@
+import csv
+import ./comparison
+import ./model { Days, Row, Small }
+import ./period { Period }
+import ./snapshot
+import ./stage_log
+import ./vocabulary { Vocabulary }
+
+type Rows = List<Row> where it.size > 0
+data Request { is_named: Bool, age: Small, as_of: Small }
+
+// Day 2 is in neither period.
+fn terms_of(request: Request) -> Terms {
+  earlier = Period { first: 0, last: 1 }
+  Terms { earlier, later: Period { first: 3, last: 5 }, age: request.age, as_of: request.as_of }
+}
+
+fn snapshot_of(text: Str, request: Request) -> Pipeline {
+  named: List<Text> = if request.is_named { model.stage_names } else { [] }
+  snapshot.on_day(stage_log.read(text, Vocabulary(named, [], [])), request.as_of)
+}
+
+test "the list matches the model's" (rows: Rows, request: Request) {
+  pipeline = snapshot_of(model.log_of(rows), request)
+  periods = (Days { first: 0, last: 1 }, Days { first: 3, last: 5 })
+  expect csv.rows(write(pipeline, terms_of(request)), ',')[1..]
+    == model.listed(rows, pipeline.stages, periods, request.age, request.as_of)
+}
+
+test "each deal is listed once, and the lost and waiting are the bars'" (
+  rows: Rows,
+  request: Request,
+) {
+  pipeline = snapshot_of(model.log_of(rows), request)
+  compared = comparison.compare(pipeline, terms_of(request))
+  listed = csv.rows(write(pipeline, terms_of(request)), ',')
+  expect listed[1..].map(cells => cells[0]).sorted()
+    == Set.of(rows.map(row => "{row.deal}")).keys().sorted()
+  expect listed.count(cells => cells[3] == "outside") == compared.outside
+
+  for (period, drawn) in [("earlier"[..], compared.earlier), ("later", compared.later)] {
+    expect listed.count(cells => cells[2] == period and cells[3] == "too young") == drawn.too_young
+    for stage, bar in drawn.funnel.bars {
+      here = listed.filter(cells => cells[2] == period and cells[4] == pipeline.stages[stage])
+      lost = here.filter(cells => cells[3] == "lost")
+      expect (lost.size, here.count(cells => cells[3] == "waiting")) == (bar.lost, bar.waiting)
+      expect lost.sum(cells => cells[5].replace(".", "").to_int() else 0) == bar.lost_cents
+    }
+  }
+}
+
+// The list of a log with these rows, without its header.
+fn list_of(rows: Str) -> Text {
+  request = Request { is_named: false, age: 1, as_of: 5 }
+  text = write(snapshot_of("deal,date,stage,amount\n{rows}", request), terms_of(request))
+  text.cut('\n').1 else panic("the header ends")
+}
+
+test "a day's ids go by code point" {
+  ids: List<Text> = ["10", "9", "Zed", "acme", "é", "\u{ff5e}", "😀"]
+  list = list_of(ids.reversed().map(id => "{id},1970-01-01,A,\n").join(""))
+  expect list.lines().map(line => "{line.cut(',').0}") == ids
+}
+
+test "only a cell with a comma, a quote or a line break is quoted" {
+  cell = each(`"a,b"`, `"a""b"`, "\"a\nb\"", "\"a\rb\"", "a;b\tc d", "=1+1", "\u{feff}a")
+  expect list_of("{cell},1970-01-01,{cell},0.05")
+    == "{cell},1970-01-01,earlier,waiting,{cell},0.05,{cell},1970-01-01\n"
+}
+
+test "the largest amount is written in full" {
+  expect list_of("a,1970-01-01,Lost,92233720368547758.07")
+    == "a,1970-01-01,earlier,lost,,92233720368547758.07,Lost,1970-01-01\n"
+}
