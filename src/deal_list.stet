@@ -1,6 +1,6 @@
 // Lists every deal of the log as CSV, with where the bars count it and where it is now.
 import ./cohort
-import ./deals { Cents, Change, Day, Deal, Money, Pipeline, Place, Unopened, date_of }
+import ./deals { Cents, Change, Day, Deal, GroupId, Money, Pipeline, Place, date_of }
 import ./progress
 import ./terms { Terms }
 
@@ -18,11 +18,13 @@ data Entry {
   stage: Size? = none,
   amount: Cents? = none,
   now: Position? = none,
+  group: GroupId? = none,
 }
 
 // The pipeline is the snapshot on the last day.
 pub fn write(pipeline: Pipeline, terms: Terms) -> Text {
-  var text = "deal,opened,period,outcome,stage,amount,now,since\n"
+  var text = "deal,opened,period,outcome,stage,amount,now,since"
+  text.add(if pipeline.grouping is none { "\n" } else { ",group\n" })
   for entry in entries_of(pipeline, terms) {
     text.add(cells_of(entry, pipeline).map(cell => quoted(cell)).join(","))
     text.push('\n')
@@ -46,8 +48,10 @@ fn entry_of(deal: Deal, stage_count: Size, terms: Terms) -> Entry {
     return entry
   }
 
-  seen = progress.replay(deal.at_age(terms.age), stage_count)
+  changes = deal.at_age(terms.age)
+  seen = progress.replay(changes, stage_count)
   entry.stage = seen.furthest
+  entry.group = seen.furthest.map(stage => progress.group_at(changes, stage))
   entry.amount = seen.amount
   entry.outcome = match seen.standing {
     :lost => :lost
@@ -70,7 +74,7 @@ fn position_after(changes: [Change]) -> Position {
 }
 
 fn cells_of(entry: Entry, pipeline: Pipeline) -> List<Text> {
-  [
+  var cells: List<Text> = [
     entry.id,
     "{date_of(entry.opened)}",
     if entry.period is some(side) { side.name } else { "" },
@@ -80,6 +84,11 @@ fn cells_of(entry: Entry, pipeline: Pipeline) -> List<Text> {
     if entry.now is some(now) { name_of(now.place, pipeline.stages) } else { "" },
     if entry.now is some(now) { "{date_of(now.since)}" } else { "" },
   ]
+  if pipeline.grouping is some(grouping) {
+    cells.push(if entry.group is some(group) { grouping.names[group] } else { "" })
+  }
+
+  cells
 }
 
 fn name_of(place: Place, stages: [Text]) -> Text {

@@ -15,16 +15,17 @@ fn terms_of(request: Request) -> Terms {
   Terms { earlier, later: Period { first: 3, last: 5 }, age: request.age, as_of: request.as_of }
 }
 
-fn snapshot_of(text: Str, request: Request) -> Pipeline {
+fn snapshot_of(text: Str, request: Request, by: Text? = none) -> Pipeline {
   named: List<Text> = if request.is_named { model.stage_names } else { [] }
-  snapshot.on_day(stage_log.read(text, Vocabulary(named, [], [])), request.as_of)
+  snapshot.on_day(stage_log.read(text, Vocabulary(named, [], []), by: by), request.as_of)
 }
 
-test "the list matches the model's" (rows: Rows, request: Request) {
-  pipeline = snapshot_of(model.log_of(rows), request)
+test "the list matches the model's" (rows: Rows, request: Request, is_by_owner: Bool) {
+  pipeline = snapshot_of(model.log_of(rows), request, if is_by_owner { "owner" } else { none })
   periods = (Days { first: 0, last: 1 }, Days { first: 3, last: 5 })
   expect csv.rows(write(pipeline, terms_of(request)), ',')[1..]
     == model.listed(rows, pipeline.stages, periods, request.age, request.as_of)
+      .map(cells => if is_by_owner { cells } else { copy cells[..8] })
 }
 
 test "each deal is listed once, and the lost and waiting are the bars'" (

@@ -9,7 +9,11 @@ pub type Money = Decimal(2)  // An amount as it's written.
 // Where a row of the log puts a deal. Stages are numbered from 0, in the funnel's order.
 pub type Place = stage(Size) | won | lost
 
-pub data Change { day: Day, place: Place, amount: Cents? = none }
+// A value in the column that --by names. It's a position in a Grouping's names.
+pub type GroupId = Size
+pub const no_group: GroupId = 0  // For a deal that has had no value yet.
+
+pub data Change { day: Day, place: Place, amount: Cents? = none, group: GroupId? = none }
 
 pub spec fn is_oldest_first(changes: [Change]) -> Bool {
   every later in 0..changes.size {
@@ -64,11 +68,15 @@ pub fn Deal.until(self, day: Day) -> List<Change> {
 // A deal whose first row is after the last day.
 pub data Unopened { id: Text, opened: Day }
 
+// The column that --by names, as it was typed, and the values in it.
+pub data Grouping { column: Text, names: List<Text> }
+
 pub data Pipeline {
   stages: List<Text>,
   deals: List<Deal>,
   is_order_guessed: Bool = false,     // No stages were named, so a snapshot has to arrange them.
   opened_later: List<Unopened> = [],  // The deals that a snapshot left out.
+  grouping: Grouping? = none,
 }
 
 pub fn date_of(day: Day) -> time.Date { time.Date.from_day_number(day) }

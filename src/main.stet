@@ -23,6 +23,7 @@ data Options {
   out: cli.File?,  // where to save it, in place of standard output
   table: Bool,     // write the figures as text, and not the picture
   deals: Bool,     // list the deals as CSV, in place of the picture
+  by: Text?,       // divide each bar by this column of the log, such as owner
   // the stages in order, such as Lead,Demo,Proposal (default: the order that deals take)
   stages: Text = "",
   won: List<Text>,       // another word in the log that means won
@@ -44,6 +45,7 @@ fn are_in_order(earlier: Period?, later: Period?) -> Bool {
 Options is cli.Cli {
   log as "LOG",
   out as "-o --out FILE",
+  by as "--by COLUMN",
   stages as "--stages NAMES",
   won as "--won NAME",
   lost as "--lost NAME",
@@ -155,7 +157,12 @@ fn run(options: Options) {
 
   words = vocabulary_of(options)
   today = if options.as_of is none { time.date(Clock.now()).day_number() } else { none }
-  whole_log = stage_log.read(read_log(options), words, today) catch stage_log.BadLog(e) {
+  whole_log = stage_log.read(
+    read_log(options),
+    words,
+    today,
+    options.by,
+  ) catch stage_log.BadLog(e) {
     fail Failure { trouble: :bad_log, message: "{e}" }
   }
 

@@ -758,6 +758,49 @@ test "the list has every deal, as it was compared and as it is now" with scenari
   })
 }
 
+test "the list gives each deal's group at its furthest stage" with scenarios {
+  history = """
+    deal;date;stage;amount;owner
+    Acme, Inc.;2026-01-05;Lead;1000;Sam
+    Acme, Inc.;2026-01-08;Demo;;Lee, Ann
+    Acme, Inc.;2026-01-10;Lead;;Sam
+    Acme, Inc.;2026-01-12;Lost;;Archive
+    bolt;2026-02-02;Lead;0;
+    bolt;2026-02-23;Demo;900;Sam
+    core;2026-02-03;Lost;50;Sam
+    "the ""big"" one";2026-02-04;Demo;75000;SAM
+    "the ""big"" one";2026-02-10;Won;;Finance
+    echo;2026-02-25;Lead;10;Sam
+    """
+  list = """
+    deal,opened,period,outcome,stage,amount,now,since,group
+    "Acme, Inc.",2026-01-05,earlier,lost,Demo,1000.00,Lost,2026-01-12,"Lee, Ann"
+    bolt,2026-02-02,later,waiting,Lead,0.00,Demo,2026-02-23,(none)
+    core,2026-02-03,later,lost,,50.00,Lost,2026-02-03,
+    "the ""big"" one",2026-02-04,later,won,Demo,75000.00,Won,2026-02-10,Sam
+    echo,2026-02-25,later,too young,,,Lead,2026-02-25,
+
+    """
+  command = "- --stages Lead,Demo {two_months} --as-of 2026-03-10 --deals --by owner"
+  with_tool(() => {
+    expect run_command(command, input: history) == CommandResult { stdout: list }
+  })
+}
+
+test "a column for --by that's missing, or there twice, is refused by name" with scenarios {
+  twice = "deal,date,stage,amount,owner, OWNER\na,2026-01-05,Lead,,Ann,Bob"
+  form = each("", "--table", "--deals")
+  with_tool(() => {
+    expect run_command("log.csv --by region {form}")
+      == refusal(1, "the header has no column named region")
+    expect run_command("- --by Owner {form}", input: twice)
+      == refusal(1, "line 1: the header has more than one column named Owner")
+    expect run_command("- --by Date {form}", input: twice.replace("owner", "date"))
+      == refusal(1, "line 1: the header has more than one column named Date")
+    expect run_command("- --by deal {form}", input: twice).exit_code == 0
+  })
+}
+
 test "a list that's refused leaves the files alone" with scenarios {
   with_tool(() => {
     write_file("out", "old")

@@ -5,21 +5,34 @@ pub type Small = Int where 0 <= it <= 5
 pub const stage_names: List<Text> = ["A", "B", "C", "D"]
 const place_names: List<Text> = stage_names + ["Won", "Lost"]
 
+const owner_cells: List<Text> = ["ann", " Bob", "ANN ", "(none)", "bob", "Cy"]
+
 // Days count from 1 January 1970.
-pub data Row { deal: Small, day: Small, is_evening: Bool, place: Small, dollars: Small? }
+pub data Row {
+  deal: Small,
+  day: Small,
+  is_evening: Bool,
+  place: Small,
+  dollars: Small?,
+  owner: Small?,
+}
 
 pub fn Row.name(self) -> Text { place_names[@place] }
+
+fn Row.owner_cell(self) -> Text {
+  if @owner is some(at) { owner_cells[at] } else { "" }
+}
 
 pub fn Row.hour(self) -> Int {
   24 * @day + if @is_evening { 23 } else { 0 }
 }
 
 pub fn log_of(rows: [Row]) -> Text {
-  var text = "deal,date,stage,amount\n"
+  var text = "deal,date,stage,amount,owner\n"
   for row in rows {
     time = if row.is_evening { " 23:00" } else { "" }
     amount = if row.dollars is some(dollars) { "{dollars}" } else { "" }
-    text.add("{row.deal},1970-01-0{row.day + 1}{time},{row.name()},{amount}\n")
+    text.add("{row.deal},1970-01-0{row.day + 1}{time},{row.name()},{amount},{row.owner_cell()}\n")
   }
 
   text
@@ -45,9 +58,24 @@ fn is_newest_first(file: [Row]) -> Bool {
 }
 
 // A deal as it stood on some day. Its places are stage numbers, `win` or `loss`.
-pub data Seen { deal: Int, opened: Int, places: List<Int>, days: List<Int>, cents: Int?, win: Int }
+pub data Seen {
+  deal: Int,
+  opened: Int,
+  places: List<Int>,
+  days: List<Int>,
+  owners: List<Text>,
+  cents: Int?,
+  win: Int,
+}
 
 const loss = -1
+
+// How the file first spells this owner, or none for a blank.
+fn spelling_of(cell: Str, file: [Row]) -> Text? {
+  if cell.is_empty() { return none }
+  spellings: List<Text> = file.map(row => row.owner_cell().trim())
+  spellings.first_where(other => other.lower_ascii() == cell.trim().lower_ascii())
+}
 
 // Each deal, as seen on the day that `cutoff` gives for the day it was opened.
 pub fn seen_deals(file: [Row], stages: [Text], cutoff: fn(Int) -> Int) -> List<Seen> {
@@ -56,13 +84,23 @@ pub fn seen_deals(file: [Row], stages: [Text], cutoff: fn(Int) -> Int) -> List<S
   var deals = List<Seen>()
   for deal in 0..=5 {
     opened = rows.filter(row => row.deal == deal).map(row => row.day).min() else continue
-    var seen = Seen { deal, opened, places: [], days: [], cents: none, win: stages.size }
+    var seen = Seen {
+      deal,
+      opened,
+      places: [],
+      days: [],
+      owners: [],
+      cents: none,
+      win: stages.size,
+    }
+
     for hour in 0..24 * (cutoff(opened) + 1) {
       for row in rows {
         if row.deal != deal or row.hour() != hour { continue }
         place = stages.find(row.name()) else if row.name() == "Won" { seen.win } else { loss }
         seen.places.push(place)
         seen.days.push(row.day)
+        seen.owners.push(spelling_of(row.owner_cell(), file) else seen.owners.last() else "(none)")
         if row.dollars is some(dollars) and (dollars, place) != (0, loss) {
           seen.cents = 100 * dollars
         }
@@ -88,6 +126,10 @@ pub fn Seen.path(self) -> List<Int> {
 }
 
 pub fn Seen.is_lost_at(self, stage: Int) -> Bool { @is_lost() and @path().max() == stage }
+
+pub fn Seen.owner_at(self, stage: Int) -> Text? {
+  @owners[try @places.find_last_where(place => place == stage)]
+}
 
 pub fn Seen.was_reopened(self) -> Bool {
   closed_at = @places.find_where(place => not @is_stage(place)) else return false
@@ -232,7 +274,7 @@ fn Seen.result(self, stages: [Text]) -> List<Text> {
   ]
 }
 
-// The rows of the list of deals.
+// The rows of the list of deals, by owner.
 pub fn listed(
   file: [Row],
   stages: [Text],
@@ -254,7 +296,8 @@ pub fn listed(
       }
 
       start: List<Text> = ["{seen.deal}", date_text(day), period]
-      rows.push(start + result + today[at].position(stages))
+      owner = if stages.find(result[1]) is some(stage) { seen.owner_at(stage) } else { none }
+      rows.push(start + result + today[at].position(stages) + [owner else ""])
     }
   }
 

@@ -1,5 +1,5 @@
 // Reconstructs how far one deal has got from its stage changes.
-import ./deals { Cents, Change, is_oldest_first }
+import ./deals { Cents, Change, GroupId, is_oldest_first, no_group }
 import ./history
 
 // How a deal first came into a stage.
@@ -113,4 +113,15 @@ pub fn Progress.outcome(self, stage: Size) -> Outcome {
     :lost => :lost
     :open => :waiting
   }
+}
+
+// The group that a deal counts for at a stage that it has been in.
+pub fn group_at(changes: [Change], stage: Size) -> GroupId {
+  var current = no_group, at_stage = no_group
+  for change in changes {
+    if change.group is some(group) { current = group }
+    if change.place == :stage(stage) { at_stage = current }
+  }
+
+  at_stage
 }

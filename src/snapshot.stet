@@ -9,6 +9,7 @@ import ./stage_order { is_in_use }
 pub spec fn is_snapshot(snapshot: Pipeline, log: Pipeline, day: Day) -> Bool {
   opened = log.deals.filter(deal => deal.opened() <= day)
   snapshot.deals.size == opened.size
+    and snapshot.grouping == log.grouping
     and snapshot.opened_later
       == log.opened_later + log.deals
         .filter(deal => deal.opened() > day)

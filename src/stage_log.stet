@@ -2,7 +2,8 @@
 import csv
 import time
 import unicode
-import ./deals { Cents, Change, Day, Deal, Money, Pipeline, Place }
+import ./deals { Cents, Change, Day, Deal, GroupId, Grouping, Money, Pipeline, Place }
+import ./group_names { GroupNames }
 import ./vocabulary { Vocabulary, is_known }
 
 pub data BadLog { line: Int?, problem: Text }
@@ -13,22 +14,28 @@ BadLog is Shown {
   }
 }
 
-data Row { moment: Moment, place: Place, amount: Cents? }
+data Row { moment: Moment, place: Place, amount: Cents?, group: GroupId? }
 
 fn Row.change(self) -> Change {
   // The claims about the log are written with this function, so it needs one of its own.
-  claim result.place == @place and result.amount == @amount
+  claim result.place == @place and result.amount == @amount and result.group == @group
   claim result.day == time.epoch_day(time.date(@moment))
 
-  Change { day: day_of(@moment), place: @place, amount: @amount }
+  Change { day: day_of(@moment), place: @place, amount: @amount, group: @group }
 }
 
 fn day_of(moment: Moment) -> Day { time.date(moment).day_number() }
 
 data Entry { deal: Text, row: Row }
 
-// If `today` is given, a row that's later than tomorrow is taken for a mistake.
-pub fn read(text: Str, take vocabulary: Vocabulary, today: Day? = none) -> Pipeline {
+// If `today` is given, a row that's later than tomorrow is taken for a mistake. `by` names the
+// column that has the deals' groups.
+pub fn read(
+  text: Str,
+  take vocabulary: Vocabulary,
+  today: Day? = none,
+  by: Text? = none,
+) -> Pipeline {
   // There's a change for each row below the header that has something in it.
   claim if succeeds {
     result.deals.sum(deal => deal.changes.size)
@@ -50,12 +57,21 @@ pub fn read(text: Str, take vocabulary: Vocabulary, today: Day? = none) -> Pipel
     }
   }
 
-  histories = read_histories(text, edit vocabulary, today) catch csv.ParseError(e) {
+  var groups = GroupNames()
+  histories = read_histories(
+    text,
+    edit vocabulary,
+    today,
+    by,
+    edit groups,
+  ) catch csv.ParseError(e) {
     fail BadLog { line: e.line, problem: "{e.kind.message()}" }
   }
 
   if histories.is_empty() { fail BadLog { line: none, problem: "the log has no rows" } }
-  pipeline_of(histories, vocabulary)
+  var pipeline = pipeline_of(histories, vocabulary)
+  if by is some(column) { pipeline.grouping = Grouping { column, names: groups.names } }
+  pipeline
 }
 
 type Histories = Map<Text, List<Row>>
@@ -113,7 +129,13 @@ spec fn rows_of(deal: Text, entries: [Entry]) -> [Row] {
   entries.filter(entry => entry.deal == deal).map(entry => entry.row)
 }
 
-fn read_histories(text: Str, edit vocabulary: Vocabulary, today: Day?) -> Histories {
+fn read_histories(
+  text: Str,
+  edit vocabulary: Vocabulary,
+  today: Day?,
+  by: Text?,
+  edit groups: GroupNames,
+) -> Histories {
   // Each deal has the rows that were read with its id, in the file's order.
   claim if succeeds {
     every deal: Text { (result.get(deal) else []) == rows_of(deal, entries_read()) }
@@ -129,7 +151,7 @@ fn read_histories(text: Str, edit vocabulary: Vocabulary, today: Day?) -> Histor
 
   var reader = csv.reader(text, separator_of(text))
   if not next_filled_row(edit reader) { fail no_column("deal") }
-  header = Header.of(reader)
+  header = Header.of(reader, by)
 
   var by_deal = Histories()
   while next_filled_row(edit reader) {
@@ -138,7 +160,7 @@ fn read_histories(text: Str, edit vocabulary: Vocabulary, today: Day?) -> Histor
         + filled_rows(reader.remaining(), separator_of(text))
       == filled_rows(csv.without_bom(text, true), separator_of(text)) - 1
 
-    entry = read_row(reader, header, edit vocabulary, today)
+    entry = read_row(reader, header, edit vocabulary, today, edit groups)
     by_deal.get_or_insert(entry.deal, []).push(entry.row)
   }
 
@@ -174,11 +196,20 @@ fn next_filled_row(edit reader: csv.Reader) -> Bool {
 }
 
 data Column { name: Text, position: Size }
-data Header { width: Size, deal: Column, date: Column, stage: Column, amount: Column }
 
-fn Header.of(reader: csv.Reader) -> Header {
+data Header {
+  width: Size,
+  deal: Column,
+  date: Column,
+  stage: Column,
+  amount: Column,
+  group: Column?,
+}
+
+fn Header.of(reader: csv.Reader, by: Text?) -> Header {
   Header {
     width: reader.row.size,
+    group: by.map(name => find_group_column(reader, name)),
     deal: find_column(reader, "deal"),
     date: find_column(reader, "date"),
     stage: find_column(reader, "stage"),
@@ -187,13 +218,20 @@ fn Header.of(reader: csv.Reader) -> Header {
 }
 
 fn find_column(reader: csv.Reader, name: Str) -> Column {
+  key = unicode.name_key(name)
   names = reader.row.map(heading => unicode.name_key(heading))
-  if names.count(other => other == name) > 1 {
+  if names.count(other => other == key) > 1 {
     fail csv.ParseError { line: reader.line, kind: :duplicate_column }
   }
 
-  position = names.find(name) else fail no_column(name)
+  position = names.find(key) else fail no_column(name)
   Column { name, position }
+}
+
+fn find_group_column(reader: csv.Reader, name: Str) -> Column {
+  find_column(reader, name) catch csv.ParseError(e) {
+    fail BadLog { line: e.line, problem: "the header has more than one column named {name}" }
+  }
 }
 
 fn no_column(name: Str) -> BadLog {
@@ -206,7 +244,13 @@ fn cell(reader: csv.Reader, column: Column) -> Str {
   unicode.trim(reader.row[column.position])
 }
 
-fn read_row(reader: csv.Reader, header: Header, edit vocabulary: Vocabulary, today: Day?) -> Entry {
+fn read_row(
+  reader: csv.Reader,
+  header: Header,
+  edit vocabulary: Vocabulary,
+  today: Day?,
+  edit groups: GroupNames,
+) -> Entry {
   if reader.row.size != header.width {
     fail csv.ParseError { line: reader.line, kind: :wrong_cell_count }
   }
@@ -228,7 +272,13 @@ fn read_row(reader: csv.Reader, header: Header, edit vocabulary: Vocabulary, tod
 
   if today is some(day) and day_of(moment) > day + 1 { fail future_date(reader, header.date) }
 
-  Entry { deal: cell(reader, header.deal), row: Row { moment, place, amount } }
+  group = if header.group is some(column) {
+    groups.find_or_learn(cell(reader, column))
+  } else {
+    none
+  }
+
+  Entry { deal: cell(reader, header.deal), row: Row { moment, place, amount, group } }
 }
 
 fn refuse_if_blank(reader: csv.Reader, column: Column) {

@@ -116,7 +116,10 @@ test "a row that's out of place doesn't turn other deals' days around" {
 }
 
 fn deals_in(lines: [Text]) -> List<Deal> {
-  read("deal,date,stage,amount\n{lines.join("\n")}", Vocabulary(model.stage_names, [], [])).deals
+  read(
+    "deal,date,stage,amount,owner\n{lines.join("\n")}",
+    Vocabulary(model.stage_names, [], []),
+  ).deals
 }
 
 fn lines_of(rows: [model.Row]) -> List<Text> {
@@ -129,7 +132,7 @@ test "a log reads the same either way up, whatever one deal's rows do" (
 ) {
   // Two deals that take a day show which way the log runs.
   var export: List<Text> = [
-    "x,1969-01-01,A,", "y,1969-01-01,A,", "x,1969-01-02,B,", "y,1969-01-02,B,",
+    "x,1969-01-01,A,,", "y,1969-01-01,A,,", "x,1969-01-02,B,,", "y,1969-01-02,B,,",
   ]
   export += lines_of(rows.sorted_by(row => row.hour()))
   expected = deals_in(export)

@@ -55,7 +55,7 @@ fn stages_in_use(log: Pipeline, last_day: Day?) -> List<Size> {
 
 // The two say the same thing, each by its own list of stages.
 spec fn mean_the_same(a: Change, a_stages: [Text], b: Change, b_stages: [Text]) -> Bool {
-  a.day == b.day and a.amount == b.amount and match a.place {
+  a.day == b.day and a.amount == b.amount and a.group == b.group and match a.place {
     :stage(stage) =>
       b.place is :stage(other) and stage < a_stages.size and b_stages.get(other) == a_stages[stage]
     :won => b.place is :won
@@ -76,6 +76,7 @@ pub fn arrange(take pipeline: Pipeline) -> Pipeline {
 
   // Every change stays where it was, and keeps the name of its stage.
   claim result.opened_later == (old pipeline).opened_later
+  claim result.grouping == (old pipeline).grouping
   claim result.deals.size == (old pipeline).deals.size
   claim every at, deal in (old pipeline).deals {
     result.deals[at].id == deal.id
@@ -120,6 +121,7 @@ pub fn arrange(take pipeline: Pipeline) -> Pipeline {
     deals: pipeline.deals,
     is_order_guessed: true,
     opened_later: pipeline.opened_later,
+    grouping: pipeline.grouping,
   }
 }
 
