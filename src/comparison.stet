@@ -2,6 +2,7 @@
 import ./cohort { Cohort }
 import ./deals { Day, Pipeline }
 import ./funnel { Funnel }
+import ./groups { Breakdown }
 import ./history
 import ./progress
 import ./revenue { Chance }
@@ -15,6 +16,7 @@ pub data Comparison {
   later: Cohort,
   outside: Size,  // Deals that weren't opened in either period, by the last day.
   chances: List<Chance?>,
+  breakdown: Breakdown?,
 }
 
 pub fn compare(pipeline: Pipeline, terms: Terms) -> Comparison {
@@ -48,6 +50,7 @@ pub fn compare(pipeline: Pipeline, terms: Terms) -> Comparison {
     later: cohort.gather(pipeline, terms.later, terms.age, terms.as_of),
     outside,
     chances: revenue.win_chances(whole_funnel(pipeline, terms.as_of)),
+    breakdown: groups.divide(pipeline, terms),
   }
 }
 

@@ -42,8 +42,12 @@ pub fn Bar.conversion(self) -> Int? {
   // Deals that are waiting can't pull the rate down.
   claim if @lost == 0 and result is some(percent) { percent == 100 }
 
-  decided = @advanced + @lost
-  if decided == 0 { none } else { (200 * @advanced + decided) / (2 * decided) }
+  conversion(@advanced, @lost)
+}
+
+pub fn conversion(advanced: Size, lost: Size) -> Int? {
+  decided = advanced + lost
+  if decided == 0 { none } else { (200 * advanced + decided) / (2 * decided) }
 }
 
 pub spec fn Bar.adds_up(self, stage: Size, deals: [Progress]) -> Bool {
