@@ -59,9 +59,14 @@ pub fn expected_losses(funnel: Funnel, chances: [Chance?]) -> List<i128?> {
     }
   }
 
-  List.filled_by(chances.size, stage => {
-    chances[stage].map(chance => share_of(funnel.bars[stage].lost_cents, chance))
-  })
+  List.filled_by(
+    chances.size,
+    stage => expected_loss(funnel.bars[stage].lost_cents, chances[stage]),
+  )
+}
+
+pub fn expected_loss(lost_cents: i128, chance: Chance?) -> i128? {
+  chance.map(known => share_of(lost_cents, known))
 }
 
 fn share_of(cents: i128, chance: Chance) -> i128 {

@@ -3,6 +3,8 @@ import printf
 import unicode
 import ./cohort { Cohort }
 import ./comparison { Comparison }
+import ./groups { Breakdown, Group }
+import ./revenue
 import ./wording
 
 const headings: List<Text> = [
@@ -10,15 +12,26 @@ const headings: List<Text> = [
   "Conversion",
 ]
 
+const group_headings: List<Text> = [
+  "Group", "In", "Advanced", "Lost", "Waiting", "Conversion", "Expected loss",
+]
+
 pub fn write(comparison: Comparison, currency: Str) -> Text {
-  sections = [
+  var sections: List<Text> = [
     "{printf.replace_control_chars(wording.finding(comparison))}.\n{wording.basis(comparison)}\n",
     cohort_section(comparison, comparison.earlier),
     cohort_section(comparison, comparison.later),
     revenue_section(comparison, currency),
-    wording.footnotes(comparison).map(note => "{note}\n").join(""),
   ]
+  if comparison.breakdown is some(breakdown) {
+    for stage, groups in breakdown.stages {
+      if not groups.is_empty() {
+        sections.push(group_section(comparison, breakdown, stage, currency))
+      }
+    }
+  }
 
+  sections.push(wording.footnotes(comparison).map(note => "{note}\n").join(""))
   sections.join("\n")
 }
 
@@ -59,6 +72,30 @@ fn revenue_section(comparison: Comparison, currency: Str) -> Text {
   }
 
   "Expected revenue lost\n{aligned(rows)}"
+}
+
+fn group_section(comparison: Comparison, breakdown: Breakdown, stage: Size, currency: Str) -> Text {
+  var rows: List<List<Text>> = [group_headings]
+  for group in breakdown.stages[stage] {
+    Group { earlier, later, .. } = group
+    losses = [earlier, later].map(tally => {
+      wording.money(revenue.expected_loss(tally.lost_cents, comparison.chances[stage]), currency)
+    })
+
+    rows.push([
+      breakdown.name_of(group),
+      "{earlier.total()} / {later.total()}",
+      "{earlier.advanced} / {later.advanced}",
+      "{earlier.lost} / {later.lost}",
+      "{earlier.waiting} / {later.waiting}",
+      "{wording.percent(earlier.conversion())} / {wording.percent(later.conversion())}",
+      losses.join(" / "),
+    ])
+  }
+
+  step = printf.replace_control_chars(wording.step_by(comparison, stage, breakdown.grouping.column))
+  periods = "{comparison.terms.earlier.label()} / {comparison.terms.later.label()}"
+  "{step} ({periods})\n{aligned(rows)}"
 }
 
 // The first column is for names, and the rest are for numbers.

@@ -29,6 +29,10 @@ pub fn step_name(comparison: Comparison, stage: Size) -> Text {
   "{comparison.stage_name(stage)} → {comparison.stage_name(stage + 1)}"
 }
 
+pub fn step_by(comparison: Comparison, stage: Size, column: Str) -> Text {
+  "{step_name(comparison, stage)}, by {column}"
+}
+
 pub fn finding(comparison: Comparison) -> Text {
   later = comparison.later
   if comparison.worst_stage() is some(stage) {
