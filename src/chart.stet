@@ -2,6 +2,7 @@
 import ./cohort { Cohort }
 import ./comparison { Comparison }
 import ./funnel { Bar }
+import ./group_panel
 import ./layout { Panel, bar_height, bar_middle, bar_top, margin, page_width }
 import ./loss_column
 import ./revenue
@@ -45,8 +46,19 @@ pub fn draw(comparison: Comparison, currency: Str) -> Text {
   draw_rate_changes(edit canvas, earlier, later)
   loss_column.draw(edit canvas, comparison, later, currency)
 
-  var baseline = layout.bar_bottom(comparison.stages.size) + 44.0
-  for note in wording.footnotes(comparison) {
+  bottom =
+    group_panel.draw(edit canvas, comparison, layout.bar_bottom(comparison.stages.size), currency)
+
+  var notes = wording.footnotes(comparison)
+  if comparison.breakdown is some(breakdown) and comparison.worst_stage() is none {
+    column = breakdown.grouping.column
+    notes.push(
+      "There's no step to divide by {column}. To see the groups at every stage, use --table."
+    )
+  }
+
+  var baseline = bottom + 44.0
+  for note in notes {
     canvas.text(margin, baseline, note, :small, :muted)
     baseline += 19.0
   }

@@ -1,6 +1,7 @@
 import ./comparison
-import ./deals { Deal, Pipeline }
+import ./deals { Change, Deal, Grouping, Pipeline }
 import ./helpers { Letters, deal_of, paths_of, pipeline_of }
+import ./model
 import ./period { Period }
 import ./terms { Terms }
 import ./text_report
@@ -365,4 +366,101 @@ test "a stage's name can't add markup" {
 test "a period with no deals is drawn empty" {
   image = each(picture("", "01W"), picture("01W", ""))
   expect not image.contains("NaN") and not image.contains("inf")
+}
+
+// The deals take turns among this many owners, who are named o1, o2 and so on.
+fn owned(deals: [Deal], owner_count: Size) -> Pipeline {
+  var pipeline = pipeline_of([])
+  for at, deal in deals {
+    changes = deal.changes.map(change => Change { ..change, group: 1 + at % owner_count })
+    pipeline.deals.push(Deal(deal.id, changes))
+  }
+
+  names = List.filled_by(owner_count + 1, id => if id == 0 { "(none)" } else { "o{id}" })
+  pipeline.grouping = Grouping { column: "owner", names }
+  pipeline
+}
+
+// The lines of text below the funnels, from the top down, with the texts of each run together.
+fn lines_below(image: Str) -> List<Text> {
+  texts = image.lines()
+    .filter(line => line.starts_with("<text") and attribute(line, "y") > layout.bar_bottom(4))
+  heights = texts.map(line => attribute(line, "y")).sorted()
+  heights.chunks_by(y => y).map(same => {
+    texts.filter(line => attribute(line, "y") == same[0]).map(line => words_of(line)).join(" ")
+  })
+}
+
+test "the panel gives the table's groups at the arrow's step, and the rest of the picture stays" (
+  earlier: List<Letters>,
+  later: List<Letters>,
+  owners: model.Small,
+) {
+  deals = deals_of("0123W {paths_of(earlier)}", "0L {paths_of(later)}")
+  compared = comparison_of(owned(deals, owners + 1))
+  image = draw(compared, "$")
+  plain = picture_of(pipeline_of(deals))
+  funnels_end =
+    plain.lines().find_where(line => line.contains(">Conversion is")) else panic("it has footnotes")
+  expect image.lines()[1..funnels_end] == plain.lines()[1..funnels_end]
+
+  stage = compared.worst_stage() else panic("a deal was lost at Lead, and every chance is known")
+  heading = "{wording.step_name(compared, stage)}, by owner"
+  block = text_report.write(compared, "$")
+      .split_text("\n\n")
+      .first_where(part => part.starts_with(heading))
+    else panic("the table has no such block")
+
+  var expected: List<Text> = [heading, "Opened In Advanced Lost Waiting Conversion Expected loss"]
+  for row in block.lines()[2..] {
+    words = row.words().list()
+    expected.push("1 Jan 1970 {words[1..].chunks(3).map(cell => cell[0]).join(" ")}")
+    expected.push(words[0])
+    expected.push("2 Jan 1970 {words[1..].chunks(3).map(cell => cell[2]).join(" ")}")
+  }
+
+  expect lines_below(image) == expected + lines_below(plain)
+}
+
+test "groups after the eighth are counted together" {
+  // The chance of winning is a third, so the others' loss would be $666 if theirs were added up.
+  deals = deals_of("0123W 0123W 0123W 0123W 0123W 0 0 0 0 0 0", "0L ".repeat(10))
+  lines = lines_below(picture_of(owned(deals, 11)))
+  expect lines[2..29].chunks(3).map(row => row[1]).join(" ") == "o1 o10 o2 o3 o4 o5 o6 o7 3 others"
+  expect lines[26..29] == ["1 Jan 1970 3 0 0 3 – $0", "3 others", "2 Jan 1970 2 0 2 0 0% $667"]
+  expect lines[29].starts_with("Conversion is")
+
+  expect not picture_of(owned(deals, 8)).contains(" other")
+  expect lines_below(picture_of(owned(deals, 9)))[27] == "1 other"
+}
+
+test "the panel's bars have one scale and their periods' colors, and it all fits the page" {
+  image = picture_of(owned(deals_of("0123W 0L 0123W 0L 0123W 0L", "0L 0L 0L"), 2))
+  bars = ["o2, 1 Jan 1970: $1,000"[..], "o1, 2 Jan 1970: $667", "o2, 2 Jan 1970: $333"].map(
+    words => shape(image, words)
+  )
+  expect bars.map(bar => fill_of(bar)) == [Color.faint.hex, Color.lost.hex, Color.lost.hex]
+  for at, bar in bars {
+    expect (attribute(bar, "width") / attribute(bars[0], "width") - F64(3 - at) / 3.0).abs() < 0.001
+  }
+
+  for line in image.lines().filter(line => line.contains(" y=")) {
+    expect attribute(line, "x") < layout.page_width - margin
+    expect attribute(line, "y") < attribute(image.lines()[0], "height")
+  }
+}
+
+test "with no arrow, a footnote points to the table" {
+  deals = deals_of("01L", "0L")
+  note = "There&#39;s no step to divide by owner. To see the groups at every stage, use --table."
+  expect lines_below(picture_of(owned(deals, 2)))
+    == lines_below(picture_of(pipeline_of(deals))) + [note]
+}
+
+test "a group's name can't add markup" {
+  var pipeline = owned(deals_of("0W", "0L"), 1)
+  pipeline.grouping = Grouping { column: "<i>", names: ["(none)", "<b>R&D\u{1}"] }
+  image = picture_of(pipeline)
+  expect image.contains(">&lt;b&gt;R&amp;D\u{fffd}<") and image.contains(", by &lt;i&gt;<")
+  expect not image.contains("<b>") and not image.contains("<i>")
 }

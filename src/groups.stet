@@ -25,6 +25,15 @@ fn Tally.add(edit self, deal: Progress, stage: Size) {
   }
 }
 
+pub fn combined(tallies: [Tally]) -> Tally {
+  Tally {
+    advanced: tallies.sum(tally => tally.advanced),
+    lost: tallies.sum(tally => tally.lost),
+    waiting: tallies.sum(tally => tally.waiting),
+    lost_cents: tallies.sum(tally => tally.lost_cents),
+  }
+}
+
 pub data Group { id: GroupId, earlier: Tally = Tally {}, later: Tally = Tally {} }
 
 // Each stage has its groups, with the one that lost the most in the later period first.
