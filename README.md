@@ -9,7 +9,7 @@
     tmp/funnel tmp/deals.csv -o tmp/funnel.svg
     tmp/funnel tmp/deals.csv --earlier 2026-Q1 --later 2026-Q2 --age 60 --table
 
-The log is a CSV file, or `-` for standard input, with a row for each time that a deal moved. Other columns are ignored.
+The log is a CSV file, or `-` for standard input, with a row for each time that a deal moved. Other columns are ignored, unless `--by` names one.
 
     deal,date,stage,amount
     acme,2026-01-05,Lead,12000
@@ -20,6 +20,8 @@ The log is a CSV file, or `-` for standard input, with a row for each time that 
 |-|-|-|
 | `-o FILE` | Saves the output | Prints it |
 | `--table` | Writes the figures as text | Writes SVG |
+| `--by COLUMN` | Divides each bar by a column, such as owner or source | Shows whole bars |
+| `--deals` | Lists every deal as CSV | Writes SVG |
 | `--stages Lead,Demo,…` | Names the stages in order, and refuses any other | Takes the order that most deals follow, for up to 100 stages |
 | `--won NAME`, `--lost NAME` | Adds a word for a closed deal, such as `Disqualified`. Can be repeated | Knows Won, Lost, Closed Won and Closed Lost by their letters alone, so `7. Closed/Won` is a win |
 | `--earlier P --later P` | Compares the deals opened in two periods, such as `2026`, `2026-Q1`, `2026-03` or `2026-01-15..2026-02-14` | Halves the deals that are old enough |
@@ -27,15 +29,55 @@ The log is a CSV file, or `-` for standard input, with a row for each time that 
 | `--as-of DATE` | Gives the last day that the log covers, and ignores later rows | The latest date in the log, which can't be later than tomorrow |
 | `--currency SIGN` | Goes before each amount | `$` |
 
-It exits with 1 for a mistake in the log, 2 for a wrong option or a file that can't be read, and 3 if the output can't be written. A million deals take about 3 seconds and 470 MB.
+It exits with 1 for a mistake in the log, 2 for a wrong option or a file that can't be read, and 3 if the output can't be written. A million deals take about 3 seconds and 600 MB, or 6 seconds and 700 MB if `--by` gives each its own group.
 
-A refused run prints no chart or table, and leaves the output file as it was. Besides a row that can't be read, these are refused:
+A refused run prints no chart, table or list, and leaves the output file as it was. Besides a row that can't be read, these are refused:
 
 | What's refused | Exit code | What to do |
 |-|-|-|
 | A row dated later than tomorrow, in UTC, without `--as-of` | 1 | Correct the line that's named, or give the last day with `--as-of` |
 | More than 100 open stages in the rows up to the last day, without `--stages` | 1 | Check that the stage column is the right one, or name the stages with `--stages` |
 | A `--stages` with an open stage anywhere after a word for a win, as in `Lead,Won,Onboarding` | 2 | Add `--won Onboarding` if a deal there is won, or else list it before the win |
+| A `--by` column that's missing, or in the header twice | 1 | Check the name against the header, or rename one of the two |
+| `--deals` with `--table` | 2 | Run it once for each |
+
+## Whose deals, and which
+Don't filter the log by owner, since that cuts apart the history of any deal that changed hands. Give the whole log, and name the column. The sample has owners:
+
+    tmp/funnel tmp/deals.csv --by owner -o tmp/owners.svg
+    tmp/funnel tmp/deals.csv --earlier 2026-Q1 --later 2026-Q2 --age 60 --by owner --table
+
+The picture gains a panel for the arrow's step, with the first eight groups and a row for the rest. If there's no arrow, a footnote points to `--table`. The table gains a block for each stage, with all of its groups:
+
+    Proposal → Negotiation, by owner (Q1 2026 / Q2 2026)
+    Group       In  Advanced    Lost  Waiting  Conversion       Expected loss
+    Dana   23 / 34   16 / 10  3 / 19    4 / 5   84% / 34%  $26,449 / $150,615
+    Lee    37 / 33   22 / 17   1 / 9   14 / 7   96% / 65%   $2,956 / $126,384
+    Omar   31 / 25    17 / 7  7 / 15    7 / 3   71% / 32%  $54,323 / $115,984
+    Priya  16 / 32    5 / 20   6 / 7    5 / 5   45% / 74%   $61,819 / $65,726
+
+At each stage, a deal counts for the owner on its last row in that stage, by the age compared. So it can be Ann's at Lead and Dana's at Proposal, and it doesn't matter who is on its Lost row. A blank cell keeps the deal's previous owner, and until it has one it's in `(none)`. The periods, age, stages and chances stay the whole log's. The group that lost the largest amount in the later period comes first.
+
+`--deals` lists the deals behind the same figures, by opening day and then by id:
+
+    tmp/funnel tmp/deals.csv --earlier 2026-Q1 --later 2026-Q2 --age 60 --by owner --deals
+
+    deal,opened,period,outcome,stage,amount,now,since,group
+    D349,2026-01-01,earlier,lost,Demo,38900.00,Lost,2026-01-22,Omar
+    D791,2026-01-01,earlier,lost,Lead,14900.00,Lost,2026-01-04,Bob
+    D592,2026-01-02,earlier,lost,Lead,8900.00,Lost,2026-01-04,Ann
+    D650,2026-01-02,earlier,waiting,Demo,6500.00,Negotiation,2026-03-07,Priya
+    …
+
+| Column | What it holds |
+|-|-|
+| `period` | `earlier` or `later`, or nothing for a deal opened at other times |
+| `outcome` | `lost`, `waiting` or `won` at the age compared, or else `too young` or `outside` |
+| `stage`, `amount` | The furthest open stage that it had reached by that age, and its amount then. They're empty if it had none, or is too young or outside |
+| `now`, `since` | Where it sits on the last day, and the day that it last moved there, which tells a live deal from a forgotten one. They're empty if it opened after the last day |
+| `group` | With `--by`, its group at `stage` |
+
+So Dana's 19 losses above are the rows with `later`, `lost`, `Proposal` and `Dana`. Ids and names are written as the log has them. If you don't trust the log, import those columns into a spreadsheet as text, since one that begins with `=` would be run as a formula.
 
 ## When a day's rows can be read in the wrong order
 A deal's rows are put in order of time. Those with the same time keep the file's order, or its reverse if most deals' rows run newest first. That's a guess, and the chart doesn't mention it. One day's rows can come out in the wrong order if:
