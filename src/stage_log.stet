@@ -100,7 +100,9 @@ fn pipeline_of(histories: Histories, vocabulary: Vocabulary) -> Pipeline {
 
   // Rows with the same time keep the file's order, so its direction matters.
   is_reversed = is_newest_first(histories)
-  deals = histories.map((id, rows) => deal_of(id, rows, is_reversed))
+  var deals = List<Deal>()
+  deals.reserve(histories.size)
+  for id, rows in histories { deals.push(deal_of(id, rows, is_reversed)) }
   Pipeline { stages: vocabulary.stages, deals, is_order_guessed: vocabulary.is_learning }
 }
 
