@@ -25,6 +25,10 @@ pub fn compare(pipeline: Pipeline, terms: Terms) -> Comparison {
   claim result.earlier.shows(pipeline, terms.earlier, terms.age, terms.as_of)
   claim result.later.shows(pipeline, terms.later, terms.age, terms.as_of)
 
+  // The groups are made from the same histories as the bars.
+  claim (result.breakdown is none) == (pipeline.grouping is none)
+  claim if result.breakdown is some(breakdown) { breakdown.shows(pipeline, terms) }
+
   // Every deal is in one period's funnel, or is counted as left out.
   claim pipeline.deals.size + pipeline.opened_later.size
     == result.outside
@@ -101,6 +105,24 @@ pub proof fn arrow_follows_the_log(pipeline: Pipeline, terms: Terms) {
     any changes in later {
       history.is_lost(changes) and history.is_furthest(changes, stage)
     }
+  }
+}
+
+// With --by, no deal or amount drops out of a bar, and none is counted for two groups.
+pub proof fn groups_add_up(pipeline: Pipeline, terms: Terms, stage: Size) {
+  require stage < pipeline.stages.size, pipeline.grouping is not none
+  claim if compare(pipeline, terms) returns compared {
+    compared.breakdown is some(breakdown)
+      and groups.add_up_to(compared.earlier.funnel.bars[stage], breakdown.stages[stage], :earlier)
+      and groups.add_up_to(compared.later.funnel.bars[stage], breakdown.stages[stage], :later)
+  }
+
+  if compare(pipeline, terms) returns compared and compared.breakdown is some(breakdown) {
+    spec earlier = cohort.histories_at(pipeline.deals, terms.earlier, terms.age, terms.as_of)
+    spec later = cohort.histories_at(pipeline.deals, terms.later, terms.age, terms.as_of)
+    spec divided = breakdown.stages[stage]
+    groups.make_up_the_bar(compared.earlier.funnel.bars[stage], divided, :earlier, stage, earlier)
+    groups.make_up_the_bar(compared.later.funnel.bars[stage], divided, :later, stage, later)
   }
 }
 

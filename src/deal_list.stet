@@ -2,9 +2,8 @@
 import ./cohort
 import ./deals { Cents, Change, Day, Deal, GroupId, Money, Pipeline, Place, date_of }
 import ./progress
-import ./terms { Terms }
+import ./terms { Side, Terms }
 
-type Side = earlier | later
 type Outcome = lost | waiting | won | too_young | outside
 
 // Where a deal sits, and the day that it last moved there.

@@ -1,6 +1,6 @@
 // What a deal's history says about it, in the terms of NOTES.md. Only claims use these, so that
 // they share nothing with the code that they judge. A history's changes are oldest first.
-import ./deals { Cents, Change }
+import ./deals { Cents, Change, GroupId }
 
 pub spec fn is_lost(changes: [Change]) -> Bool {
   changes.last() is some(last) and last.place is :lost
@@ -54,4 +54,34 @@ pub spec fn amount(changes: [Change]) -> Cents? {
 
 pub spec fn cents_lost_at(stage: Int, histories: [List<Change>]) -> Int {
   histories.sum(it => if is_lost(it) and is_furthest(it, stage) { amount(it) else 0 } else { 0 })
+}
+
+// The latest value that was given in the column of --by. The group numbered 0 is "(none)".
+pub spec fn latest_group(changes: [Change]) -> GroupId {
+  last = changes.last() else return 0
+  last.group else latest_group(changes[..changes.size - 1])
+}
+
+// The value that the deal had on its last row in the stage.
+pub spec fn group_at(changes: [Change], stage: Int) -> GroupId {
+  last = changes.last() else return 0
+  if last.place is :stage(named) and named == stage {
+    latest_group(changes)
+  } else {
+    group_at(changes[..changes.size - 1], stage)
+  }
+}
+
+// The figures of a bar. Its deals that aren't lost or waiting have advanced.
+pub type Figure = deals | lost | waiting | lost_cents
+
+// What the deal adds to a figure of the stage's bar.
+pub spec fn share(changes: [Change], stage: Int, figure: Figure) -> Int {
+  is_lost_here = is_lost(changes) and is_furthest(changes, stage)
+  match figure {
+    :deals => Int(has_been_in(changes, stage))
+    :lost => Int(is_lost_here)
+    :waiting => Int(is_open(changes) and is_furthest(changes, stage))
+    :lost_cents => if is_lost_here { amount(changes) else 0 } else { 0 }
+  }
 }

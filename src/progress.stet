@@ -117,8 +117,13 @@ pub fn Progress.outcome(self, stage: Size) -> Outcome {
 
 // The group that a deal counts for at a stage that it has been in.
 pub fn group_at(changes: [Change], stage: Size) -> GroupId {
+  claim result == history.group_at(changes, stage)
+
   var current = no_group, at_stage = no_group
-  for change in changes {
+  for at, change in changes {
+    invariant current == history.latest_group(changes[..at])
+    invariant at_stage == history.group_at(changes[..at], stage)
+
     if change.group is some(group) { current = group }
     if change.place == :stage(stage) { at_stage = current }
   }

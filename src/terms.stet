@@ -7,6 +7,8 @@ import ./period { Period }
 pub data Terms { earlier: Period, later: Period, age: Age, as_of: Day }
   where earlier.last < later.first
 
+pub type Side = earlier | later
+
 // Deals opened after this day haven't reached the age compared.
 pub fn Terms.last_opening(self) -> Day { @as_of - @age }
 

@@ -48,3 +48,12 @@ pub proof fn each_deal_ends_once(funnel: Funnel, deals: [Progress]) {
 
   stopped_in(funnel.bars, deals)
 }
+
+pub proof fn is_made_of_shares(bar: Bar, stage: Int, histories: [List<Change>]) {
+  require bar.shows(stage, histories)
+  claim bar.advanced + bar.lost + bar.waiting
+    == histories.sum(it => history.share(it, stage, :deals))
+  claim bar.lost == histories.sum(it => history.share(it, stage, :lost))
+  claim bar.waiting == histories.sum(it => history.share(it, stage, :waiting))
+  claim bar.lost_cents == histories.sum(it => history.share(it, stage, :lost_cents))
+}
