@@ -1,6 +1,12 @@
 // Lists every deal of the log as CSV, with where the bars count it and where it is now.
+part proofs/deal_list
+
 import ./cohort
+import ./comparison
 import ./deals { Cents, Change, Day, Deal, GroupId, Money, Pipeline, Place, date_of }
+import ./funnel { Bar }
+import ./history { Figure }
+import ./period { Period }
 import ./progress
 import ./terms { Side, Terms }
 
@@ -33,13 +39,57 @@ pub fn write(pipeline: Pipeline, terms: Terms) -> Text {
 }
 
 fn entries_of(pipeline: Pipeline, terms: Terms) -> List<Entry> {
-  var entries = pipeline.deals.map(deal => entry_of(deal, pipeline.stages.size, terms))
-  entries += pipeline.opened_later.map(deal => Entry { id: deal.id, opened: deal.opened })
+  // Every deal is listed once.
+  claim every id: Text {
+    result.count(entry => entry.id == id)
+      == pipeline.deals.count(deal => deal.id == id)
+        + pipeline.opened_later.count(deal => deal.id == id)
+  }
+
+  claim are_listed(result, pipeline.deals, pipeline.stages.size, terms)
+
+  var entries = List<Entry>()
+  for at, deal in pipeline.deals {
+    invariant every id: Text {
+      entries.count(entry => entry.id == id) == pipeline.deals[..at].count(done => done.id == id)
+    }
+
+    invariant are_listed(entries, pipeline.deals[..at], pipeline.stages.size, terms)
+
+    entries.push(entry_of(deal, pipeline.stages.size, terms))
+  }
+
+  for at, deal in pipeline.opened_later {
+    invariant every id: Text {
+      entries.count(entry => entry.id == id)
+        == pipeline.deals.count(done => done.id == id)
+          + pipeline.opened_later[..at].count(done => done.id == id)
+    }
+
+    invariant are_listed(entries, pipeline.deals, pipeline.stages.size, terms)
+
+    entries.push(Entry { id: deal.id, opened: deal.opened })
+  }
+
   entries.sort_by(entry => (entry.opened, entry.id[..]))
   entries
 }
 
 fn entry_of(deal: Deal, stage_count: Size, terms: Terms) -> Entry {
+  claim result.id == deal.id and result.opened == deal.opened()
+  claim every stage in 0..stage_count {
+    every side: Side {
+      every figure: Figure {
+        figure is :deals
+          or result.share(side, stage, figure) == share_of(deal, terms, side, stage, figure)
+      }
+    }
+  }
+
+  // Its group is the one that it counts for in that stage's bar.
+  claim result.group
+    == result.stage.map(stage => history.group_at(deal.known_on(deal.opened() + terms.age), stage))
+
   var entry = Entry { id: deal.id, opened: deal.opened(), now: position_after(deal.changes) }
   entry.period = side_of(deal.opened(), terms) else return entry
   if not cohort.has_reached(deal, terms.age, terms.as_of) {
@@ -67,6 +117,13 @@ fn side_of(opened: Day, terms: Terms) -> Side? {
 
 // A row that repeats the place before it is no move.
 fn position_after(changes: [Change]) -> Position {
+  // It has been there from a row of that day on, and the row before put it somewhere else.
+  claim any moved, change in changes {
+    change.day == result.since
+      and (moved == 0 or changes[moved - 1].place != result.place)
+      and every later in moved..changes.size { changes[later].place == result.place }
+  }
+
   place = changes[changes.size - 1].place
   elsewhere = changes.find_last_where(change => change.place != place) else -1
   Position { place, since: changes[elsewhere + 1].day }

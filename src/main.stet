@@ -139,6 +139,23 @@ fn run(options: Options) {
     not pipeline.is_order_guessed or pipeline.stages.size <= 100
   }
 
+  // The list is made from what would have been compared, within the same limits.
+  claim before deal_list.write(pipeline, terms) {
+    last stage_log.read returned log
+      and last choose returned chosen
+      and terms == chosen
+      and snapshot.is_snapshot(pipeline, log, terms.as_of)
+  }
+
+  claim before deal_list.write(_, terms) {
+    options.as_of is not none
+      or (last Clock.now returned now and terms.as_of <= time.epoch_day(time.date(now)) + 1)
+  }
+
+  claim before deal_list.write(pipeline, _) {
+    not pipeline.is_order_guessed or pipeline.stages.size <= 100
+  }
+
   claim before chart.draw(shown, _) {
     last comparison.compare returned made and identical(shown, made)
   }
