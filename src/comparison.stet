@@ -117,6 +117,7 @@ pub proof fn groups_add_up(pipeline: Pipeline, terms: Terms, stage: Size) {
       and groups.add_up_to(compared.later.funnel.bars[stage], breakdown.stages[stage], :later)
   }
 
+  // In each period, the bar and its groups count the same histories.
   if compare(pipeline, terms) returns compared and compared.breakdown is some(breakdown) {
     spec earlier = cohort.histories_at(pipeline.deals, terms.earlier, terms.age, terms.as_of)
     spec later = cohort.histories_at(pipeline.deals, terms.later, terms.age, terms.as_of)

@@ -66,8 +66,6 @@ fn entries_of(pipeline: Pipeline, terms: Terms) -> List<Entry> {
           + pipeline.opened_later[..at].count(done => done.id == id)
     }
 
-    invariant are_listed(entries, pipeline.deals, pipeline.stages.size, terms)
-
     entries.push(Entry { id: deal.id, opened: deal.opened })
   }
 

@@ -138,6 +138,8 @@ fn groups_at(stage: Size, earlier: [Member], later: [Member], names: [Text]) -> 
 
   var groups = by_id.values()
   groups.sort_by(group => (-group.later.lost_cents, unicode.lower(names[group.id])))
+
+  // Sorting changes neither period's figures.
   proof any_order_will_do(groups, by_id.values(), :earlier, stage, histories_of(earlier))
   proof any_order_will_do(groups, by_id.values(), :later, stage, histories_of(later))
   groups

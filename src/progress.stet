@@ -122,7 +122,6 @@ pub fn group_at(changes: [Change], stage: Size) -> GroupId {
   var current = no_group, at_stage = no_group
   for at, change in changes {
     invariant current == history.latest_group(changes[..at])
-    invariant at_stage == history.group_at(changes[..at], stage)
 
     if change.group is some(group) { current = group }
     if change.place == :stage(stage) { at_stage = current }

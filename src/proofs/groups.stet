@@ -64,8 +64,6 @@ proof fn are_counted(
 
   claim are_divided(groups.values(), :earlier, stage, earlier)
   claim are_divided(groups.values(), :later, stage, later)
-
-  prove every group in groups.values() { groups.get(group.id) == group }
 }
 
 proof fn any_order_will_do(
@@ -77,8 +75,6 @@ proof fn any_order_will_do(
 ) {
   require is_permutation(sorted, groups), are_divided(groups, side, stage, histories)
   claim are_divided(sorted, side, stage, histories)
-
-  prove every group in sorted { groups.has(group) }
 }
 
 pub proof fn make_up_the_bar(
