@@ -104,7 +104,7 @@ These hold for every input, in any run that gets as far as an answer.
 **From the log to the histories**
 - The deals have as many changes as the CSV text has rows below its header, apart from empty ones. If a row can't be read, nothing is written.
 - Each id has one deal, made of the rows that were read with that id, oldest day first.
-- The comparison is made from just the rows up to the last day. Guessing the order of the stages changes no row's day, amount or stage name.
+- The comparison and the list are made from just the rows up to the last day. Guessing the order of the stages changes no deal's id, and no row's day, amount, group or stage name.
 - At most 100 guessed stages are compared. The check for too many refuses a log just when its stages are guessed and its rows up to the last day name more than 100.
 - Once its command line has been parsed, a run that's refused writes no file, and nothing to standard output.
 
@@ -131,19 +131,30 @@ These hold for every input, in any run that gets as far as an answer.
 - No other stage's expected loss could be larger, whatever its unknown chance turns out to be. That takes the known chances as they stand, and a deal with no amount as worth nothing.
 - None is picked only if no stage's expected loss comes to a cent, or the lost amounts at a stage with an unknown chance come to more than the largest.
 
-The chart and the table are handed that comparison, and each of the chart's panels is handed the funnel of the period in its heading. The proofs stop there.
+**The groups**
+- A group's advanced, lost, waiting and lost amount at a stage are those of the bar's deals that had its value on their last row in that stage, by the age compared. A row with no value keeps the one before it.
+- At every stage, each period's groups add up to its bar, in all four.
+- All that's proved of the bars and the arrow holds with `--by` too.
+
+**The list**
+- It has an entry for each deal, once, including those opened after the last day.
+- Each period's lost and waiting entries at a stage number the same as that bar's, and the lost ones' amounts add up to its lost amount.
+
+The list's proofs stop before its entries are written as CSV. The chart and the table are handed the comparison, and each of the chart's panels is handed the funnel of the period in its heading. The proofs stop there.
 
 ## What's only tested
-- Finding the columns and the separator, which ids and stage names count as the same, which names close a deal, and reading a cell as a date or an amount.
+- Finding the columns and the separator, which ids, stage names and values of `--by` count as the same, which names close a deal, and reading a cell as a date or an amount.
 - That a stage after a win is refused, that a row dated tomorrow is accepted, and the refusals' messages, exit codes and speed.
 - The order of a deal's rows within a day, and which order of stages is guessed. The first draws on the whole log and the second on every row up to the last day, so in those two ways a row from after the age compared can still change a bar.
 - The chances of winning. They're kept to 18 places and rounded up, so the arrow goes by a very close value and not by the exact fraction.
 - The counts of late entries, jumps and deals that fell back, came back or were reopened.
 - That the default age is about a sales cycle, and where the default periods are split.
-- That `--stages`, `--won`, `--lost` and `--currency` are used, and that the output never replaces the log.
+- Which groups a stage shows, their order, spelling, conversion and expected loss, and the row for the others. That a run's figures and arrow are the same with `--by` as without it.
+- The list's order, its quoting, its `now`, `since` and `group`, and its rows for deals that are won, too young, outside or lost with no stage.
+- That `--by`, `--stages`, `--won`, `--lost` and `--currency` are used, and that the output never replaces the log.
 - The drawing, the table and saving them. That includes that the two give the same figures, that widths match counts, and that the arrow is drawn, at the right bar.
 
-Generated logs are compared with a slow model, in src/model.tests, on all of the figures and on the default periods and age. Their rows come in any order, with the stages named or guessed. The model takes a guessed order as it's given, so the guess is tested by examples, and on generated deals that all move one way. Other generated logs have to give the same answer when they're turned upside down, when a deal's last row is repeated, and when the rows after the last day are deleted. Generated punctuation, spaces and digits in the closing words have to leave the table as it was.
+Generated logs are compared with a slow model, in src/model.tests, on all of the figures, the groups, the list and the default periods and age. Their rows come in any order, with the stages named or guessed. The model takes a guessed order as it's given, so the guess is tested by examples, and on generated deals that all move one way. Other generated logs have to give the same answer when they're turned upside down, when a deal's last row is repeated, and when the rows after the last day are deleted. Generated punctuation, spaces and digits in the closing words have to leave the table as it was.
 
 ## What's checked at run time
 The program isn't proved never to crash. An index or a sum that's out of range stops it with exit code 101, and doesn't give a wrong figure. Tests try damaged logs, and the largest amounts and dates.
