@@ -1,5 +1,8 @@
 # Notes
 
+## Open question
+- What should become of a deal whose rows are all ignored by `--ignore`? It never opens, so passing over its rows would drop it, against rules 6 and 15. For now a footnote counts it, as in "Not shown: 1 deal with only ignored rows.", and it comes at the end of the list, as `outside` with no opening day.
+
 ## Rules that must always hold
 1. At every stage, the deals coming in equal those advanced, lost and waiting.
 2. A deal counts once at each stage that it has been in, however often it returns, and never at a stage that it skipped.
@@ -16,6 +19,8 @@
 13. At every stage, each period's groups add up to its bar, in advanced, lost, waiting and lost amount.
 14. `--by` changes no existing figure, and never moves the arrow.
 15. The list of deals has every deal once, and its lost and waiting rows at a stage are exactly that bar's.
+16. An ignored name never gets a bar, and no deal counts as having skipped it.
+17. Parking an open deal in an ignored stage, between two of its rows, changes no bar.
 
 ## Other rules
 - `--out` is refused if it's the log's file, or any file with the same bytes, since a log that's piped in has no name.
@@ -23,8 +28,12 @@
 - A name closes a deal if its letters alone, in any case, spell won, lost, closedwon or closedlost. Letters of every alphabet count, so "Lost contact" and "Lost клиент" are stages. Such a name can't be given the opposite meaning by `--won` or `--lost`. In any other name, including one that those options add, punctuation and digits count.
 - Cells may be separated by commas, semicolons, tabs or bars. Rows with nothing in them are skipped, however many cells they have. Any other row has to have as many as the header.
 - A header that names one of the four columns twice is refused, and so is one that names the column of `--by` twice. Other columns may share a name.
+- A name for `--ignore` is one whole name, even with a comma in it, and may be given twice.
+- A deal opens on its first row that isn't ignored. An ignored row gives no amount, no value of `--by` and no spelling of one, is no move in the list, and has no say in the log's direction.
+- An ignored row has to be readable, and no later than tomorrow, like any other. Its day can be the log's last. A log with only ignored rows is refused because no deal fits.
+- The footnote for `--ignore` comes after all the others. It counts every ignored row up to the last day, whatever its deal's period or age, and is left out if there are none.
 - Days are in UTC, and so is a time that has no offset. A date alone means midnight. A time with an offset has to have its seconds.
-- A deal's rows are put in order of time. Ties keep the file's order, or its reverse if most deals' rows run newest first. A deal whose rows all have one time has no say. That draws on the whole log, whatever `--age` and `--as-of` say.
+- A deal's rows are put in order of time. Ties keep the file's order, or its reverse if most deals' rows run newest first. A deal whose rows all have one time has no say. That draws on all the rows that aren't ignored, whatever `--age` and `--as-of` say.
 - An amount is a plain number that isn't negative, in whole cents. One with three digits after the point is refused, since 1.500 may mean 1500. An exponent, as in 1e+05, is read, unless it makes three characters after the point.
 - A deal's amount is the latest one given by the age compared, but a zero on a Lost row is ignored. A lost deal with no amount adds nothing to the loss, and is counted under the period's heading.
 - A deal that's lost without ever being in a stage is in no bar, and is counted under the period's heading.
@@ -41,12 +50,12 @@
 - The default age is the time within which nine in ten wins came. A repeated Won row doesn't move a win, and one that was taken back doesn't count. It's shortened so that most of each period's deals have reached it, or most of the log's if no periods are given, and lengthened to the age of the youngest of those deals.
 - The default periods hold every deal opened by the last day. They're split between two days, so that the earlier has as near to half of the deals that are old enough as it can without having more. If that would leave it empty, it gets the first day's deals, unless those are all of them.
 - The periods can't overlap. One with no deals is drawn empty, and the run is refused if both have none to compare.
-- Guessed stages and their order draw on every row up to the last day, whatever `--age` says. The chart says when they were guessed. Each is spelled as it first is in the file.
+- Guessed stages and their order draw on every row up to the last day that isn't ignored, whatever `--age` says. The chart says when they were guessed. Each is spelled as it first is in the file.
 - The words for a win that no open stage may follow in `--stages` include those of `--won`. Without `--stages` there's no such refusal, and a deal that goes from Won to an open stage is reopened.
 - A row is later than tomorrow if its day in UTC is. The message quotes the date as the log has it.
-- Closing words don't count toward the 100 guessed stages, and names that match count once. A log with too many is refused for that, even if no deal fits the dates and the age.
+- Closing words and ignored names don't count toward the 100 guessed stages, and names that match count once. A log with too many is refused for that, even if no deal fits the dates and the age.
 - Rows after the last day have to be readable too, and deals that begin after it are counted as opened at other times.
-- `--by` can name any column, even one of the four. Its name and its values match whatever their case and padding. A value is spelled as it first is in the file, even if that row is after the last day.
+- `--by` can name any column, even one of the four. Its name and its values match whatever their case and padding. A value is spelled as on the first row in the file that has it and isn't ignored, even if that row is after the last day.
 - At each stage, a deal counts for its value on its last row in that stage, by the age compared. A blank cell keeps the value before it in time, even one from a Won or Lost row.
 - Until a deal has a value, it's in `(none)`. A cell that says `(none)`, in any case, puts it back in that group, which keeps that spelling.
 - A stage's groups are those with a deal in its bar in either period. They go by the later period's lost amount, largest first, and then by the code points of their names in lower case.
