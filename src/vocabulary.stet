@@ -6,6 +6,7 @@ pub type Vocabulary {
   pub readonly stages: List<Text> = [],
   pub readonly is_learning: Bool,  // No stages were named, so it takes them as they come.
   places: Map<Text, Place> = Map(),
+  ignored: Set<Text> = Set(),
 }
   claim every _, place in @places { is_known(place, @stages) }
 
@@ -13,7 +14,13 @@ pub spec fn is_known(place: Place, stages: [Text]) -> Bool {
   if place is :stage(stage) { stage < stages.size } else { true }
 }
 
-pub type BadName = blank | repeated(Text) | after_win(Text)
+pub type BadName =
+  | blank
+  | repeated(Text)
+  | after_win(Text)
+  | ignored_blank(Text)
+  | ignored_closing(Text)
+  | ignored_stage(Text)
 
 BadName is Shown {
   fn text(self) -> Text {
@@ -22,15 +29,30 @@ BadName is Shown {
       :repeated(name) => "\"{name}\" is given two places in the funnel"
       :after_win(name) =>
         "--stages lists \"{name}\" after a win. If a deal there is won, name it with --won"
+      :ignored_blank(name) => "--ignore can't take \"{name}\", which is blank"
+      :ignored_closing(name) => "--ignore can't take \"{name}\", which means a win or a loss"
+      :ignored_stage(name) => "--ignore can't take \"{name}\", which is in --stages"
     }
   }
 }
 
-// `wins` and `losses` add to the usual words for a closed deal.
-pub fn Vocabulary.new(stages: [Text], wins: [Text], losses: [Text]) -> Vocabulary {
+// `wins` and `losses` add to the usual words for a closed deal. Rows with an `ignored` name are
+// passed over.
+pub fn Vocabulary.new(
+  stages: [Text],
+  wins: [Text],
+  losses: [Text],
+  ignored: [Text] = [],
+) -> Vocabulary {
   var vocabulary = Vocabulary { is_learning: stages.is_empty() }
   for name in wins { define(edit vocabulary.places, name, :won) }
   for name in losses { define(edit vocabulary.places, name, :lost) }
+  for name in ignored {
+    key = unicode.name_key(name)
+    if key.is_empty() { fail BadName.ignored_blank(name) }
+    if vocabulary.find(name) is not none { fail BadName.ignored_closing(unicode.trim(name)) }
+    _ = vocabulary.ignored.add(key)
+  }
 
   // People list Won as their last stage, but it's drawn anyway. A deal that went on from it to an
   // open stage would lose its win.
@@ -39,6 +61,7 @@ pub fn Vocabulary.new(stages: [Text], wins: [Text], losses: [Text]) -> Vocabular
     match vocabulary.find(name) {
       some(:won) => is_past_win = true
       some(:lost) => {}
+      _ if vocabulary.ignores(name) => fail BadName.ignored_stage(unicode.trim(name))
       _ if is_past_win and not unicode.trim(name).is_empty() =>
         fail BadName.after_win(unicode.trim(name))
       else => _ = vocabulary.add_stage(name)
@@ -46,6 +69,11 @@ pub fn Vocabulary.new(stages: [Text], wins: [Text], losses: [Text]) -> Vocabular
   }
 
   vocabulary
+}
+
+pub fn Vocabulary.ignores(self, name: Str) -> Bool {
+  // This is asked of every row, so a run that ignores nothing doesn't make the key.
+  not @ignored.is_empty() and @ignored.has(unicode.name_key(name))
 }
 
 fn Vocabulary.find(self, name: Str) -> Place? {
@@ -73,7 +101,7 @@ pub fn Vocabulary.find_or_learn(edit self, name: Str) -> Place? {
   claim if result is some(place) { is_known(place, @stages) }
 
   if @find(name) is some(place) { return place }
-  if not @is_learning { return none }
+  if not @is_learning or @ignores(name) { return none }
   @add_stage(name) catch _ { return none }  // The name is new, so it can only be blank.
 }
 
@@ -131,4 +159,23 @@ test "no open stage comes after a win" {
   expect Vocabulary(["Won", "Lost", " Setup", "Live"], [], []) fails BadName.after_win("Setup")
   expect Vocabulary(["Lead", "Won", "Lead"], [], []) fails BadName.after_win("Lead")
   expect Vocabulary(["Lead", "Won", " "], [], []) fails BadName.blank
+}
+
+test "an ignored name matches whatever its case and padding, and is never learned" {
+  var words = Vocabulary([], [], [], [" On Hold", "Nurture", "nurture"])
+  name = each("on hold ", "NURTURE")
+  expect words.ignores(name)
+  expect words.find_or_learn(name) is none and words.stages.is_empty()
+  expect not words.ignores(each("On-Hold", "Hold", "Lead", ""))
+}
+
+test "a name that's blank, closes a deal or is a listed stage can't be ignored" {
+  blank = each("", " \u{a0}")
+  expect Vocabulary([], [], [], [blank]) fails BadName.ignored_blank(blank)
+
+  closing = each("won", "7. Closed/Lost", "SIGNED", "no fit")
+  expect Vocabulary([], ["Signed"], ["No fit"], [closing]) fails BadName.ignored_closing(closing)
+
+  stages: List<Text> = each(["Lead", " On Hold"], ["Lead", "Won", "On Hold"])
+  expect Vocabulary(stages, [], [], ["on hold"]) fails BadName.ignored_stage("On Hold")
 }
