@@ -68,6 +68,12 @@ pub fn Deal.until(self, day: Day) -> List<Change> {
 // A deal whose first row is after the last day.
 pub data Unopened { id: Text, opened: Day }
 
+// What's kept of the rows that --ignore passes over.
+pub data PassedOver {
+  days: List<Day> = [],           // One for each row.
+  never_opened: List<Text> = [],  // The ids of the deals that have no other rows.
+}
+
 // The column that --by names, as it was typed, and the values in it.
 pub data Grouping { column: Text, names: List<Text> }
 
@@ -77,6 +83,7 @@ pub data Pipeline {
   is_order_guessed: Bool = false,     // No stages were named, so a snapshot has to arrange them.
   opened_later: List<Unopened> = [],  // The deals that a snapshot left out.
   grouping: Grouping? = none,
+  passed_over: PassedOver = PassedOver {},
 }
 
 pub fn date_of(day: Day) -> time.Date { time.Date.from_day_number(day) }

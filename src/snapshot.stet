@@ -10,6 +10,8 @@ pub spec fn is_snapshot(snapshot: Pipeline, log: Pipeline, day: Day) -> Bool {
   opened = log.deals.filter(deal => deal.opened() <= day)
   snapshot.deals.size == opened.size
     and snapshot.grouping == log.grouping
+    and snapshot.passed_over.days == log.passed_over.days.filter(ignored => ignored <= day)
+    and snapshot.passed_over.never_opened == log.passed_over.never_opened
     and snapshot.opened_later
       == log.opened_later + log.deals
         .filter(deal => deal.opened() > day)
@@ -32,6 +34,7 @@ pub fn on_day(take log: Pipeline, day: Day) -> Pipeline {
   claim result.is_order_guessed == (old log).is_order_guessed
   claim if result.is_order_guessed { result.stages.size == stage_order.count_in_use(old log, day) }
 
+  log.passed_over.days.retain(ignored => ignored <= day)
   log.opened_later += log.deals
     .filter(deal => deal.opened() > day)
     .map(deal => Unopened { id: deal.id, opened: deal.opened() })

@@ -2,7 +2,7 @@
 import csv
 import time
 import unicode
-import ./deals { Cents, Change, Day, Deal, GroupId, Grouping, Money, Pipeline, Place }
+import ./deals { Cents, Change, Day, Deal, GroupId, Grouping, Money, PassedOver, Pipeline, Place }
 import ./group_names { GroupNames }
 import ./vocabulary { Vocabulary, is_known }
 
@@ -27,6 +27,10 @@ fn Row.change(self) -> Change {
 fn day_of(moment: Moment) -> Day { time.date(moment).day_number() }
 
 data Entry { deal: Text, row: Row }
+data Ignored { deal: Text, day: Day }
+
+// What's read from a row of the log.
+type Reading = kept(Entry) | ignored(Ignored)
 
 // If `today` is given, a row that's later than tomorrow is taken for a mistake. `by` names the
 // column that has the deals' groups.
@@ -36,9 +40,9 @@ pub fn read(
   today: Day? = none,
   by: Text? = none,
 ) -> Pipeline {
-  // There's a change for each row below the header that has something in it.
+  // Each row below the header that has something in it is a change, or is counted as passed over.
   claim if succeeds {
-    result.deals.sum(deal => deal.changes.size)
+    result.deals.sum(deal => deal.changes.size) + result.passed_over.days.size
       == filled_rows(csv.without_bom(text, true), separator_of(text)) - 1
   }
 
@@ -57,21 +61,35 @@ pub fn read(
     }
   }
 
-  var groups = GroupNames()
+  var groups = GroupNames(), ignored = List<Ignored>()
   histories = read_histories(
     text,
     edit vocabulary,
     today,
     by,
     edit groups,
+    edit ignored,
   ) catch csv.ParseError(e) {
     fail BadLog { line: e.line, problem: "{e.kind.message()}" }
   }
 
-  if histories.is_empty() { fail BadLog { line: none, problem: "the log has no rows" } }
+  if histories.is_empty() and ignored.is_empty() {
+    fail BadLog { line: none, problem: "the log has no rows" }
+  }
+
   var pipeline = pipeline_of(histories, vocabulary)
   if by is some(column) { pipeline.grouping = Grouping { column, names: groups.names } }
+  pipeline.passed_over = passed_over(ignored, histories)
   pipeline
+}
+
+fn passed_over(ignored: [Ignored], histories: Histories) -> PassedOver {
+  var never_opened = Set<Text>()
+  for row in ignored {
+    if not histories.has(row.deal) { _ = never_opened.add(row.deal) }
+  }
+
+  PassedOver { days: ignored.map(row => row.day), never_opened: never_opened.keys() }
 }
 
 type Histories = Map<Text, List<Row>>
@@ -125,7 +143,9 @@ spec fn filled_rows(text: [u8], separator: u8) -> Int {
   csv.table_of(text, separator).count(cells => is_filled(cells))
 }
 
-spec fn entries_read() -> [Entry] { read_row.calls.filter_map(call => call.result) }
+spec fn entries_read() -> [Entry] {
+  read_row.calls.filter_map(call => if call.result is some(:kept(entry)) { entry } else { none })
+}
 
 spec fn rows_of(deal: Text, entries: [Entry]) -> [Row] {
   entries.filter(entry => entry.deal == deal).map(entry => entry.row)
@@ -137,6 +157,7 @@ fn read_histories(
   today: Day?,
   by: Text?,
   edit groups: GroupNames,
+  edit ignored: List<Ignored>,
 ) -> Histories {
   // Each deal has the rows that were read with its id, in the file's order.
   claim if succeeds {
@@ -144,7 +165,7 @@ fn read_histories(
   }
 
   claim if succeeds {
-    result.values().sum(rows => rows.size)
+    result.values().sum(rows => rows.size) + ignored.size - (old ignored).size
       == filled_rows(csv.without_bom(text, true), separator_of(text)) - 1
   }
 
@@ -159,11 +180,15 @@ fn read_histories(
   while next_filled_row(edit reader) {
     invariant reader.separator_byte() == separator_of(text) and not reader.is_exact()
     invariant by_deal.values().sum(rows => rows.size)
+        + ignored.size
+        - (old ignored).size
         + filled_rows(reader.remaining(), separator_of(text))
       == filled_rows(csv.without_bom(text, true), separator_of(text)) - 1
 
-    entry = read_row(reader, header, edit vocabulary, today, edit groups)
-    by_deal.get_or_insert(entry.deal, []).push(entry.row)
+    match read_row(reader, header, edit vocabulary, today, edit groups) {
+      :kept(entry) => by_deal.get_or_insert(entry.deal, []).push(entry.row)
+      :ignored(row) => ignored.push(row)
+    }
   }
 
   by_deal
@@ -252,7 +277,7 @@ fn read_row(
   edit vocabulary: Vocabulary,
   today: Day?,
   edit groups: GroupNames,
-) -> Entry {
+) -> Reading {
   if reader.row.size != header.width {
     fail csv.ParseError { line: reader.line, kind: :wrong_cell_count }
   }
@@ -263,8 +288,10 @@ fn read_row(
 
   moment = parse_moment(cell(reader, header.date))
     else fail bad_cell(reader, header.date, "like 2026-03-31 or 2026-03-31 14:05")
-  place = vocabulary.find_or_learn(cell(reader, header.stage))
-    else fail bad_cell(reader, header.stage, "named by --stages, --won or --lost")
+  meaning = vocabulary.find_or_learn(cell(reader, header.stage))
+  if meaning is none and not vocabulary.ignores(cell(reader, header.stage)) {
+    fail bad_cell(reader, header.stage, "named by --stages, --won or --lost")
+  }
 
   var amount: Cents? = none
   if not cell(reader, header.amount).is_empty() {
@@ -274,13 +301,16 @@ fn read_row(
 
   if today is some(day) and day_of(moment) > day + 1 { fail future_date(reader, header.date) }
 
+  // An ignored row has been checked like any other, but mustn't give a group its spelling.
+  deal = cell(reader, header.deal)
+  place = meaning else return :ignored(Ignored { deal, day: day_of(moment) })
   group = if header.group is some(column) {
     groups.find_or_learn(cell(reader, column))
   } else {
     none
   }
 
-  Entry { deal: cell(reader, header.deal), row: Row { moment, place, amount, group } }
+  :kept(Entry { deal, row: Row { moment, place, amount, group } })
 }
 
 fn refuse_if_blank(reader: csv.Reader, column: Column) {

@@ -144,3 +144,47 @@ test "a log reads the same either way up, whatever one deal's rows do" (
     expect others.count(it => it == deal) == expected.count(it => it == deal)
   }
 }
+
+fn read_parked(rows: Str, today: Day? = none) -> Pipeline {
+  named: List<Text> = each([], ["Lead", "Demo"])
+  words = Vocabulary(named, [], [], ["On Hold"])
+  read("deal,date,stage,amount,owner\n{rows}", words, today, "owner")
+}
+
+test "an ignored row leaves only its day, and the id of a deal that has no other rows" {
+  pipeline = read_parked("""
+    a,1970-01-01,On Hold,5,ANN
+    b,1970-01-02, on hold,6,Pool
+    a,1970-01-03,Lead,,Ann
+    a,1970-01-04,Demo,,
+    b,1970-01-05,ON HOLD,,
+    """)
+  expect pipeline.stages == ["Lead", "Demo"]
+  expect pipeline.deals == [
+    Deal("a", [Change { day: 2, place: :stage(0), group: 1 }, Change { day: 3, place: :stage(1) }]),
+  ]
+  expect pipeline.grouping == Grouping { column: "owner", names: ["(none)", "Ann"] }
+  expect pipeline.passed_over == PassedOver { days: [0, 1, 4], never_opened: ["b"] }
+}
+
+test "an ignored row is checked like any other" {
+  row = each(
+    ",1970-01-01,Lead,,",
+    "a,,Lead,,",
+    "a,1970-02-30,Lead,,",
+    "a,1970-01-03,Lead,,",
+    "a,1970-01-01,Lead,-5,",
+    "a,1970-01-01,Lead,",
+  )
+  problems = [row, row.replace("Lead", "On Hold")].map(text => {
+    _ = read_parked(text, today: 0) catch e { return "{e}" }
+    "no problem"
+  })
+
+  expect problems[0].starts_with("line 2: ") and problems[1] == problems[0]
+}
+
+test "ignored rows have no say in the log's direction" {
+  pipeline = read_parked("a,1970-01-09,On Hold,,\na,1970-01-01,Lead,,\na,1970-01-01,Won,,")
+  expect places(pipeline) == [[:stage(0), :won]]
+}

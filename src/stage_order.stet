@@ -77,6 +77,7 @@ pub fn arrange(take pipeline: Pipeline) -> Pipeline {
   // Every change stays where it was, and keeps the name of its stage.
   claim result.opened_later == (old pipeline).opened_later
   claim result.grouping == (old pipeline).grouping
+  claim result.passed_over == (old pipeline).passed_over
   claim result.deals.size == (old pipeline).deals.size
   claim every at, deal in (old pipeline).deals {
     result.deals[at].id == deal.id
@@ -122,6 +123,7 @@ pub fn arrange(take pipeline: Pipeline) -> Pipeline {
     is_order_guessed: true,
     opened_later: pipeline.opened_later,
     grouping: pipeline.grouping,
+    passed_over: pipeline.passed_over,
   }
 }
 

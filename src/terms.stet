@@ -58,7 +58,7 @@ pub fn choose(pipeline: Pipeline, wishes: Wishes) -> Terms {
   }
 
   // The default last day cuts off no row, and doesn't age the deals beyond what the log covers.
-  claim if succeeds and wishes.as_of is none { is_last_day(result.as_of, pipeline.deals) }
+  claim if succeeds and wishes.as_of is none { is_last_day(result.as_of, pipeline) }
 
   // The default periods leave out no deal that had been opened by then.
   claim if succeeds and wishes.periods is none {
@@ -121,20 +121,22 @@ pub fn choose(pipeline: Pipeline, wishes: Wishes) -> Terms {
   }
 }
 
-spec fn is_last_day(day: Int, deals: [Deal]) -> Bool {
-  (every deal in deals {
+spec fn is_last_day(day: Int, log: Pipeline) -> Bool {
+  (every deal in log.deals {
     every change in deal.changes { change.day <= day }
   })
-    and any deal in deals {
+    and (every ignored in log.passed_over.days { ignored <= day })
+    and ((any ignored in log.passed_over.days { ignored == day }) or any deal in log.deals {
       any change in deal.changes { change.day == day }
-    }
+    })
 }
 
 fn last_day(pipeline: Pipeline) -> Day {
-  claim if succeeds { is_last_day(result, pipeline.deals) }
+  claim if succeeds { is_last_day(result, pipeline) }
 
-  pipeline.deals.map(deal => deal.changes[deal.changes.size - 1].day).max()
+  moved = pipeline.deals.map(deal => deal.changes[deal.changes.size - 1].day).max()
     else fail NothingToCompare {}
+  max(moved, pipeline.passed_over.days.max() else moved)
 }
 
 // The days within which nine out of ten wins came, if there were any.

@@ -17,6 +17,13 @@ test "left to itself, it halves the deals that are a sales cycle old" {
     == Terms { earlier: days(0, 19), later: days(20, 79), age: 40, as_of: 79 }
 }
 
+test "an ignored row can be the log's last day" {
+  (ignored, last) = each((102, 103), (110, 110))
+  var pipeline = steady_sales()
+  pipeline.passed_over.days = [ignored, 7]
+  expect choose(pipeline, Wishes {}).as_of == last
+}
+
 test "periods that are long past are compared at the age of their youngest deal" {
   expect choose(steady_sales(), Wishes { periods: (days(0, 9), days(10, 19)) }).age == 84
 }
