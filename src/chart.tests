@@ -457,6 +457,16 @@ test "with no arrow, a footnote points to the table" {
     == lines_below(picture_of(pipeline_of(deals))) + [note]
 }
 
+test "the picture and the table count the deals that have only ignored rows" {
+  var pipeline = pipeline_of(deals_of("0W", "0L"))
+  plain = comparison_of(pipeline)
+  pipeline.passed_over.never_opened = ["a", "b"]
+  note = "Not shown: 2 deals with only ignored rows."
+  expect lines_below(picture_of(pipeline)) == lines_below(draw(plain, "$")) + [note]
+  expect text_report.write(comparison_of(pipeline), "$")
+    == "{text_report.write(plain, "$")}{note}\n"
+}
+
 test "a group's name can't add markup" {
   var pipeline = owned(deals_of("0W", "0L"), 1)
   pipeline.grouping = Grouping { column: "<i>", names: ["(none)", "<b>R&D\u{1}"] }

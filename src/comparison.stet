@@ -14,7 +14,8 @@ pub data Comparison {
   terms: Terms,
   earlier: Cohort,
   later: Cohort,
-  outside: Size,  // Deals that weren't opened in either period, by the last day.
+  outside: Size,       // Deals that weren't opened in either period, by the last day.
+  never_opened: Size,  // Deals whose rows are all ignored.
   chances: List<Chance?>,
   breakdown: Breakdown?,
 }
@@ -30,12 +31,15 @@ pub fn compare(pipeline: Pipeline, terms: Terms) -> Comparison {
   claim if result.breakdown is some(breakdown) { breakdown.shows(pipeline, terms) }
 
   // Every deal is in one period's funnel, or is counted as left out.
-  claim pipeline.deals.size + pipeline.opened_later.size
+  claim pipeline.deals.size + pipeline.opened_later.size + pipeline.passed_over.never_opened.size
     == result.outside
+      + result.never_opened
       + result.earlier.funnel.deal_count
       + result.earlier.too_young
       + result.later.funnel.deal_count
       + result.later.too_young
+
+  claim result.never_opened == pipeline.passed_over.never_opened.size
 
   // Each of a funnel's deals ends in just one place that a reader can see.
   claim result.earlier.funnel.ended() == result.earlier.funnel.deal_count
@@ -53,6 +57,7 @@ pub fn compare(pipeline: Pipeline, terms: Terms) -> Comparison {
     earlier: cohort.gather(pipeline, terms.earlier, terms.age, terms.as_of),
     later: cohort.gather(pipeline, terms.later, terms.age, terms.as_of),
     outside,
+    never_opened: pipeline.passed_over.never_opened.size,
     chances: revenue.win_chances(whole_funnel(pipeline, terms.as_of)),
     breakdown: groups.divide(pipeline, terms),
   }

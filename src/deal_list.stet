@@ -17,7 +17,7 @@ data Position { place: Place, since: Day }
 
 data Entry {
   id: Text,
-  opened: Day,
+  opened: Day?,  // It's none if all of the deal's rows are ignored.
   period: Side? = none,
   outcome: Outcome = :outside,
   stage: Size? = none,
@@ -44,6 +44,7 @@ fn entries_of(pipeline: Pipeline, terms: Terms) -> List<Entry> {
     result.count(entry => entry.id == id)
       == pipeline.deals.count(deal => deal.id == id)
         + pipeline.opened_later.count(deal => deal.id == id)
+        + pipeline.passed_over.never_opened.count(other => other == id)
   }
 
   claim are_listed(result, pipeline.deals, pipeline.stages.size, terms)
@@ -69,7 +70,12 @@ fn entries_of(pipeline: Pipeline, terms: Terms) -> List<Entry> {
     entries.push(Entry { id: deal.id, opened: deal.opened })
   }
 
-  entries.sort_by(entry => (entry.opened, entry.id[..]))
+  entries += pipeline.passed_over.never_opened.map(id => Entry { id, opened: none })
+
+  // Those with no opening day go last.
+  entries.sort_by(
+    entry => (if entry.opened is some(day) { Int(day) } else { Int.max_value() }, entry.id[..])
+  )
   entries
 }
 
@@ -130,7 +136,7 @@ fn position_after(changes: [Change]) -> Position {
 fn cells_of(entry: Entry, pipeline: Pipeline) -> List<Text> {
   var cells: List<Text> = [
     entry.id,
-    "{date_of(entry.opened)}",
+    if entry.opened is some(day) { "{date_of(day)}" } else { "" },
     if entry.period is some(side) { side.name } else { "" },
     if entry.outcome is :too_young { "too young" } else { entry.outcome.name },
     if entry.stage is some(stage) { pipeline.stages[stage] } else { "" },

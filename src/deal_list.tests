@@ -15,9 +15,9 @@ fn terms_of(request: Request) -> Terms {
   Terms { earlier, later: Period { first: 3, last: 5 }, age: request.age, as_of: request.as_of }
 }
 
-fn snapshot_of(text: Str, request: Request, by: Text? = none) -> Pipeline {
+fn snapshot_of(text: Str, request: Request, by: Text? = none, ignored: [Text] = []) -> Pipeline {
   named: List<Text> = if request.is_named { model.stage_names } else { [] }
-  snapshot.on_day(stage_log.read(text, Vocabulary(named, [], []), by: by), request.as_of)
+  snapshot.on_day(stage_log.read(text, Vocabulary(named, [], [], ignored), by: by), request.as_of)
 }
 
 test "the list matches the model's" (rows: Rows, request: Request, is_by_owner: Bool) {
@@ -72,4 +72,25 @@ test "only a cell with a comma, a quote or a line break is quoted" {
 test "the largest amount is written in full" {
   expect list_of("a,1970-01-01,Lost,92233720368547758.07")
     == "a,1970-01-01,earlier,lost,,92233720368547758.07,Lost,1970-01-01\n"
+}
+
+test "a deal with only ignored rows comes last, with no opening day" {
+  text = """
+    deal,date,stage,amount,owner
+    b,1970-01-01,Idle,5,Ann
+    a,1970-01-09,Idle,,
+    c,1970-01-01,Idle,,
+    c,1970-01-09,A,,
+    b,1970-01-02,Idle,,
+    d,1970-01-01,A,,
+    """
+  request = Request { is_named: each(false, true), age: 1, as_of: 5 }
+  expect write(snapshot_of(text, request, "owner", ["Idle"]), terms_of(request)) == """
+    deal,opened,period,outcome,stage,amount,now,since,group
+    d,1970-01-01,earlier,waiting,A,,A,1970-01-01,(none)
+    c,1970-01-09,,outside,,,,,
+    a,,,outside,,,,,
+    b,,,outside,,,,,
+
+    """
 }

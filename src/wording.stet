@@ -93,6 +93,10 @@ pub fn footnotes(comparison: Comparison) -> List<Text> {
     notes.push("Not shown: {counted(comparison.outside, "deal")} opened at other times.")
   }
 
+  if comparison.never_opened > 0 {
+    notes.push("Not shown: {counted(comparison.never_opened, "deal")} with only ignored rows.")
+  }
+
   if comparison.is_order_guessed {
     notes.push(
       "The stages and their order were worked out from the log. To set them, use --stages."
