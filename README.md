@@ -24,6 +24,7 @@ The log is a CSV file, or `-` for standard input, with a row for each time that 
 | `--deals` | Lists every deal as CSV | Writes SVG |
 | `--stages Lead,Demo,…` | Names the stages in order, and refuses any other | Takes the order that most deals follow, for up to 100 stages |
 | `--won NAME`, `--lost NAME` | Adds a word for a closed deal, such as `Disqualified`. Can be repeated | Knows Won, Lost, Closed Won and Closed Lost by their letters alone, so `7. Closed/Won` is a win |
+| `--ignore NAME` | Passes over the rows with a stage that's no step toward a sale, such as `On Hold`. Can be repeated | Gives that stage a bar, or refuses it if `--stages` doesn't list it |
 | `--earlier P --later P` | Compares the deals opened in two periods, such as `2026`, `2026-Q1`, `2026-03` or `2026-01-15..2026-02-14` | Halves the deals that are old enough |
 | `--age DAYS` | Shows each deal as it stood at this age. Younger deals are counted beside the bars | About one sales cycle |
 | `--as-of DATE` | Gives the last day that the log covers, and ignores later rows | The latest date in the log, which can't be later than tomorrow |
@@ -38,8 +39,16 @@ A refused run prints no chart, table or list, and leaves the output file as it w
 | A row dated later than tomorrow, in UTC, without `--as-of` | 1 | Correct the line that's named, or give the last day with `--as-of` |
 | More than 100 open stages in the rows up to the last day, without `--stages` | 1 | Check that the stage column is the right one, or name the stages with `--stages` |
 | A `--stages` with an open stage anywhere after a word for a win, as in `Lead,Won,Onboarding` | 2 | Add `--won Onboarding` if a deal there is won, or else list it before the win |
+| An `--ignore` name that's blank, is in `--stages`, or is a word for a win or a loss | 2 | Take it out of one of the options |
 | A `--by` column that's missing, or in the header twice | 1 | Check the name against the header, or rename one of the two |
 | `--deals` with `--table` | 2 | Run it once for each |
+
+## Parked deals
+If reps park deals in stages that aren't steps toward a sale, name each of them, and leave them out of `--stages`:
+
+    tmp/funnel log.csv --ignore "On Hold" --ignore Nurture
+
+A parked deal then stays where it was until its next move, in the picture, the table and the list. An ignored row's amount and `--by` value aren't used, and a deal opens on its first row that isn't ignored. The row still has to be readable, and its date can be the log's last day. The last footnote counts these rows, up to the last day. A deal that has no other rows never opens, so it's counted in a footnote of its own, and listed last.
 
 ## Whose deals, and which
 Don't filter the log by owner, since that cuts apart the history of any deal that changed hands. Give the whole log, and name the column. The sample has owners:
@@ -71,10 +80,11 @@ At each stage, a deal counts for the owner on its last row in that stage, by the
 
 | Column | What it holds |
 |-|-|
-| `period` | `earlier` or `later`, or nothing for a deal opened at other times |
+| `opened` | The day of its first row that isn't ignored, or nothing if they all are |
+| `period` | `earlier` or `later`, or nothing for a deal opened at other times or never |
 | `outcome` | `lost`, `waiting` or `won` at the age compared, or else `too young` or `outside` |
 | `stage`, `amount` | The furthest open stage that it had reached by that age, and its amount then. They're empty if it had none, or is too young or outside |
-| `now`, `since` | Where it sits on the last day, and the day that it last moved there, which tells a live deal from a forgotten one. They're empty if it opened after the last day |
+| `now`, `since` | Where it sits on the last day, and the day that it last moved there, which tells a live deal from a forgotten one. They're empty if it hadn't opened by the last day |
 | `group` | With `--by`, its group at `stage` |
 
 So Dana's 19 losses above are the rows with `later`, `lost`, `Proposal` and `Dana`. Ids and names are written as the log has them. If you don't trust the log, import those columns into a spreadsheet as text, since one that begins with `=` would be run as a formula.
@@ -94,7 +104,7 @@ A deal that closed on the day of its last move can then show as reopened and wai
 - **Fell back in**, a grey wedge, marks deals that first came to a stage by slipping backward into it.
 - **Skipped** counts the deals that, by the age compared, had jumped over a stage and had never been in it.
 - **Came back** is the bright blue share of a ribbon: deals that jumped over the stage and later fell back into it. They're in its bar, among those that fell back in.
-- A deal's age counts from its first row, so export whole histories. One that's cut off looks like a late entry.
+- A deal's age counts from its first row that isn't ignored, so export whole histories. One that's cut off looks like a late entry.
 
 NOTES.md has the finer rules.
 

@@ -467,6 +467,16 @@ test "the picture and the table count the deals that have only ignored rows" {
     == "{text_report.write(plain, "$")}{note}\n"
 }
 
+test "the count of ignored rows is the last footnote, and fits the page" {
+  var pipeline = owned(deals_of(each("0W", "01L"), "0L"), 2)
+  plain = picture_of(pipeline)
+  pipeline.passed_over.days = List.filled(1200, 0)
+  image = picture_of(pipeline)
+  note = "Passed over by --ignore: 1,200 rows."
+  expect lines_below(image) == lines_below(plain) + [note]
+  expect attribute(shape(image, note), "y") < attribute(image.lines()[0], "height")
+}
+
 test "a group's name can't add markup" {
   var pipeline = owned(deals_of("0W", "0L"), 1)
   pipeline.grouping = Grouping { column: "<i>", names: ["(none)", "<b>R&D\u{1}"] }

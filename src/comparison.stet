@@ -16,6 +16,7 @@ pub data Comparison {
   later: Cohort,
   outside: Size,       // Deals that weren't opened in either period, by the last day.
   never_opened: Size,  // Deals whose rows are all ignored.
+  ignored_rows: Size,
   chances: List<Chance?>,
   breakdown: Breakdown?,
 }
@@ -40,6 +41,7 @@ pub fn compare(pipeline: Pipeline, terms: Terms) -> Comparison {
       + result.later.too_young
 
   claim result.never_opened == pipeline.passed_over.never_opened.size
+  claim result.ignored_rows == pipeline.passed_over.days.size
 
   // Each of a funnel's deals ends in just one place that a reader can see.
   claim result.earlier.funnel.ended() == result.earlier.funnel.deal_count
@@ -58,6 +60,7 @@ pub fn compare(pipeline: Pipeline, terms: Terms) -> Comparison {
     later: cohort.gather(pipeline, terms.later, terms.age, terms.as_of),
     outside,
     never_opened: pipeline.passed_over.never_opened.size,
+    ignored_rows: pipeline.passed_over.days.size,
     chances: revenue.win_chances(whole_funnel(pipeline, terms.as_of)),
     breakdown: groups.divide(pipeline, terms),
   }

@@ -28,6 +28,7 @@ data Options {
   stages: Text = "",
   won: List<Text>,       // another word in the log that means won
   lost: List<Text>,      // another word in the log that means lost
+  ignore: List<Text>,    // pass over the rows with this stage, such as "On Hold"
   earlier: Period?,      // such as 2026, 2026-Q1, 2026-03 or 2026-01-15..2026-02-14
   later: Period?,        // the period to compare with it (default: the two halves of the log)
   age: Age?,             // show each deal as it stood at this age (default: about one sales cycle)
@@ -49,6 +50,7 @@ Options is cli.Cli {
   stages as "--stages NAMES",
   won as "--won NAME",
   lost as "--lost NAME",
+  ignore as "--ignore NAME",
   earlier as "--earlier PERIOD",
   later as "--later PERIOD",
   age as "--age DAYS",
@@ -69,7 +71,7 @@ fn vocabulary_of(options: Options) -> Vocabulary {
     fail Failure { trouble: :bad_request, message: "--stages: {e.kind.message()}" }
   }
 
-  Vocabulary(names.flat_map(row => row), options.won, options.lost) catch e {
+  Vocabulary(names.flat_map(row => row), options.won, options.lost, options.ignore) catch e {
     fail Failure { trouble: :bad_request, message: "{e}" }
   }
 }

@@ -93,15 +93,23 @@ const guess_note =
   "The stages and their order were worked out from the log. To set them, use --stages."
 
 // Checks the table of January and February at 20 days. `figures` is all that's above the footnotes.
-fn expect_table(options: Str, history: Str, figures: Str, as_of: Str = "2026-03-31") {
+fn expect_table(
+  options: Str,
+  history: Str,
+  figures: Str,
+  as_of: Str? = "2026-03-31",
+  last_note: Str? = none,
+) {
   var footnotes = """
     Conversion is advanced ÷ (advanced + lost), so deals that are waiting don't count against it.
     A deal counts once at each stage it has been in. One that slips back waits, or is lost, at the furthest stage it reached.
     Expected revenue lost is the lost deals' amounts × the chance of winning from that stage, which comes from the whole log.
     """
   if not options.contains("--stages") { footnotes += "\n{guess_note}" }
+  if last_note is some(note) { footnotes += "\n{note}" }
+  last_day = if as_of is some(date) { "--as-of {date}" } else { "" }
   with_tool(() => {
-    expect run_command("- {options} {two_months} --as-of {as_of} --table", input: history)
+    expect run_command("- {options} {two_months} {last_day} --table", input: history)
       == CommandResult { stdout: "{figures}\n\n{footnotes}\n" }
   })
 }
@@ -1010,6 +1018,203 @@ test "a list that's refused leaves the files alone" with scenarios {
     expect run_command("log.csv --deals --as-of 2025-12-31 -o out")
       == refusal(2, "no deal in the log fits those dates and that age")
     expect read_file("out") == "old" and read_file("log.csv") == log
+  })
+}
+
+const parked_log = """
+  deal,date,stage,amount
+  acme,2026-01-05,Lead,1000
+  acme,2026-01-07,On Hold,
+  acme,2026-01-10,Demo,
+  acme,2026-01-15,Won,
+  bolt,2026-01-06,Lead,2000
+  bolt,2026-01-09,Demo,
+  bolt,2026-01-12,On Hold,
+  core,2026-02-02,Lead,3000
+  core,2026-02-04,Demo,
+  core,2026-02-06,On Hold,50
+  core,2026-02-12,Lost,
+  dune,2026-02-03,Lead,400
+  dune,2026-02-05,Lost,
+  """
+
+const on_hold = "--stages Lead,Demo --ignore 'On Hold'"
+
+test "a parked deal stays where it was, and keeps its amount" with scenarios {
+  figures = """
+    Most expected revenue was lost at Demo → Won.
+    Each deal is shown as it stood 20 days after it was opened. The log runs to 31 Mar 2026.
+
+    Jan 2026: 2 deals
+    Stage  In  Late  Jumped  Fell back  Advanced  Lost  Waiting  Skipped  Conversion
+    Lead    2     0       0          0         2     0        0        0        100%
+    Demo    2     0       0          0         1     0        1        0        100%
+    Won     1     0       0          0
+
+    Feb 2026: 2 deals
+    Stage  In  Late  Jumped  Fell back  Advanced  Lost  Waiting  Skipped  Conversion
+    Lead    2     0       0          0         1     1        0        0         50%
+    Demo    1     0       0          0         0     1        0        0          0%
+    Won     0     0       0          0
+
+    Expected revenue lost
+    Step         Chance of winning  Jan 2026  Feb 2026
+    Lead → Demo              37.5%        $0      $150
+    Demo → Won               50.0%        $0    $1,500
+    """
+  expect_table(on_hold, parked_log, figures, last_note: "Passed over by --ignore: 3 rows.")
+}
+
+test "an ignored name isn't guessed and opens no deal, but can end the log" with scenarios {
+  history = """
+    deal,date,stage,amount
+    acme,2026-01-05,Lead,1000
+    acme,2026-01-07,ON HOLD,
+    acme,2026-01-10,Demo,
+    acme,2026-01-15,Won,
+    bolt,2026-01-20,Nurture,
+    bolt,2026-02-02,Lead,2000
+    bolt,2026-02-09,Demo,
+    bolt,2026-02-22,Lost,
+    core,2026-02-03,Lead,3000
+    core,2026-02-05, nurture ,
+    core,2026-03-20,On Hold,
+    """
+  figures = """
+    Most expected revenue was lost at Demo → Won.
+    Each deal is shown as it stood 20 days after it was opened. The log runs to 20 Mar 2026.
+
+    Jan 2026: 1 deal
+    Stage  In  Late  Jumped  Fell back  Advanced  Lost  Waiting  Skipped  Conversion
+    Lead    1     0       0          0         1     0        0        0        100%
+    Demo    1     0       0          0         1     0        0        0        100%
+    Won     1     0       0          0
+
+    Feb 2026: 2 deals
+    Stage  In  Late  Jumped  Fell back  Advanced  Lost  Waiting  Skipped  Conversion
+    Lead    2     0       0          0         1     0        1        0        100%
+    Demo    1     0       0          0         0     1        0        0          0%
+    Won     0     0       0          0
+
+    Expected revenue lost
+    Step         Chance of winning  Jan 2026  Feb 2026
+    Lead → Demo              50.0%        $0        $0
+    Demo → Won               50.0%        $0    $1,000
+    """
+  options = "--ignore ' on hold ' --ignore Nurture"
+  expect_table(options, history, figures, none, "Passed over by --ignore: 4 rows.")
+}
+
+test "in the list, an ignored row is no move, and gives no amount or group" with scenarios {
+  history = """
+    deal,date,stage,amount,owner
+    acme,2026-01-05,Lead,1000,Sam
+    acme,2026-01-07,On Hold,9000,Pool
+    acme,2026-01-10,Demo,,
+    acme,2026-01-15,Won,,
+    bolt,2026-01-06,Lead,2000,Sam
+    bolt,2026-01-09,Demo,,Ann
+    bolt,2026-01-12,On Hold,,Pool
+    bolt,2026-01-18,Demo,,
+    core,2026-01-28,On Hold,700,Pool
+    core,2026-02-04,Lead,,
+    core,2026-02-12,Lost,,
+    dune,2026-02-03,Lead,400,Bob
+    dune,2026-02-05,On Hold,0,Pool
+    """
+  list = """
+    deal,opened,period,outcome,stage,amount,now,since,group
+    acme,2026-01-05,earlier,won,Demo,1000.00,Won,2026-01-15,Sam
+    bolt,2026-01-06,earlier,waiting,Demo,2000.00,Demo,2026-01-09,Ann
+    dune,2026-02-03,later,waiting,Lead,400.00,Lead,2026-02-03,Bob
+    core,2026-02-04,later,lost,Lead,,Lost,2026-02-12,(none)
+    """
+  command = "- {on_hold} {two_months} --as-of 2026-03-31 --deals --by owner"
+  with_tool(() => {
+    expect run_command(command, input: history) == CommandResult { stdout: "{list}\n" }
+  })
+}
+
+test "ignored rows are counted up to the last day, if there are any" with scenarios {
+  history = """
+    deal,date,stage,amount
+    acme,2026-01-05,Lead,1000
+    acme,2026-01-10,Demo,
+    acme,2026-01-15,Won,
+    bolt,2026-02-02,Lead,2000
+    bolt,2026-02-04,Lost,
+    core,2026-02-03,Lead,3000
+    core,2026-03-31,On Hold,
+    core,2026-04-01,On Hold,
+    """
+  figures = """
+    Most expected revenue was lost at Lead → Demo.
+    Each deal is shown as it stood 20 days after it was opened. The log runs to 31 Mar 2026.
+
+    Jan 2026: 1 deal
+    Stage  In  Late  Jumped  Fell back  Advanced  Lost  Waiting  Skipped  Conversion
+    Lead    1     0       0          0         1     0        0        0        100%
+    Demo    1     0       0          0         1     0        0        0        100%
+    Won     1     0       0          0
+
+    Feb 2026: 2 deals
+    Stage  In  Late  Jumped  Fell back  Advanced  Lost  Waiting  Skipped  Conversion
+    Lead    2     0       0          0         0     1        1        0          0%
+    Demo    0     0       0          0         0     0        0        0           –
+    Won     0     0       0          0
+
+    Expected revenue lost
+    Step         Chance of winning  Jan 2026  Feb 2026
+    Lead → Demo              50.0%        $0    $1,000
+    Demo → Won              100.0%        $0        $0
+    """
+  if each(true, false) {
+    note = "Passed over by --ignore: 1 row."
+    expect_table("{on_hold} --ignore Nurture", history, figures, last_note: note)
+  } else {
+    expect_table(on_hold, history, figures.replace("31 Mar", "30 Mar"), "2026-03-30")
+  }
+}
+
+test "a name that can't be ignored is refused by name" with scenarios {
+  (options, name, reason) = each(
+    ("--stages 'Lead,On Hold,Demo'", "On Hold", "is in --stages"),
+    (on_hold, "Closed Lost", "means a win or a loss"),
+    ("--won Signed", "signed", "means a win or a loss"),
+    ("--lost Gone", "Gone", "means a win or a loss"),
+    ("", "", "is blank"),
+    ("", " ", "is blank"),
+  )
+  command = "- {options} {two_months} --as-of 2026-03-31 --table --ignore '{name}'"
+  with_tool(() => {
+    expect run_command(command, input: parked_log)
+      == refusal(2, "--ignore can't take \"{name}\", which {reason}")
+  })
+}
+
+test "an ignored row that can't be read stops the run" with scenarios {
+  command = "- {on_hold} {two_months} --as-of 2026-03-31 --table"
+  with_tool(() => {
+    expect run_command(command, input: parked_log.replace("2026-01-12", "2026-02-30"))
+      == refusal(1, `line 8: the date "2026-02-30" isn't like 2026-03-31 or 2026-03-31 14:05`)
+    expect run_command("- {on_hold}", input: parked_log.replace("2026-01-12", "2062-01-12"))
+      == future_refusal(8, "2062-01-12")
+  })
+}
+
+test "a log with only ignored rows has no deal that fits" with scenarios {
+  history = "deal,date,stage,amount\na,2026-01-05,\"Later, maybe\","
+  command = "- --ignore 'Later, maybe' {each("", "--as-of 2026-03-31")} {each("", "--deals")}"
+  with_tool(() => {
+    expect run_command(command, input: history)
+      == refusal(2, "no deal in the log fits those dates and that age")
+  })
+}
+
+test "an ignored name doesn't count toward the 100" with scenarios {
+  with_tool(() => {
+    expect run_command("- --ignore S7 --table", input: log_with_stages(101)).exit_code == 0
+    expect run_command("- --ignore S7", input: log_with_stages(102)) == too_many_refusal(101)
   })
 }
 

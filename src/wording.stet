@@ -83,7 +83,8 @@ fn add_count(edit parts: List<Text>, count: Int, what: Str) {
   if count > 0 { parts.push("{count.with_commas()} {what}") }
 }
 
-pub fn footnotes(comparison: Comparison) -> List<Text> {
+// `own` is a note that only the caller has. The count of ignored rows still comes last.
+pub fn footnotes(comparison: Comparison, own: Text? = none) -> List<Text> {
   var notes: List<Text> = [
     "Conversion is advanced ÷ (advanced + lost), so deals that are waiting don't count against it.",
     "A deal counts once at each stage it has been in. One that slips back waits, or is lost, at the furthest stage it reached.",
@@ -101,6 +102,11 @@ pub fn footnotes(comparison: Comparison) -> List<Text> {
     notes.push(
       "The stages and their order were worked out from the log. To set them, use --stages."
     )
+  }
+
+  if own is some(note) { notes.push(note) }
+  if comparison.ignored_rows > 0 {
+    notes.push("Passed over by --ignore: {counted(comparison.ignored_rows, "row")}.")
   }
 
   notes
