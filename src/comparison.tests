@@ -108,18 +108,22 @@ fn in_order(rows: Rows, order: Order) -> List<Row> {
   }
 }
 
-fn read_log(rows: [Row], is_named: Bool) -> Pipeline {
-  named: List<Text> = if is_named { model.stage_names } else { [] }
-  stage_log.read(model.log_of(rows), Vocabulary(named, [], []))
+fn open_stages(ignored: [Text]) -> List<Text> {
+  model.stage_names.filter(name => not ignored.has(name))
+}
+
+fn read_log(rows: [Row], is_named: Bool, ignored: [Text] = []) -> Pipeline {
+  named: List<Text> = if is_named { open_stages(ignored) } else { [] }
+  stage_log.read(model.log_of(rows), Vocabulary(named, [], [], ignored))
 }
 
 // The model takes a guessed order as it's given, as long as each stage in use is in it once.
-fn compare_log(rows: [Row], is_named: Bool, chosen: Terms) -> Comparison {
-  compared = compare(snapshot.on_day(read_log(rows, is_named), chosen.as_of), chosen)
+fn compare_log(rows: [Row], is_named: Bool, chosen: Terms, ignored: [Text] = []) -> Comparison {
+  compared = compare(snapshot.on_day(read_log(rows, is_named, ignored), chosen.as_of), chosen)
   known = rows.filter(row => row.day <= chosen.as_of)
-  used = model.stage_names.filter(name => known.any(row => row.name() == name))
+  used = open_stages(ignored).filter(name => known.any(row => row.name() == name))
   expect if is_named {
-    compared.stages == model.stage_names
+    compared.stages == open_stages(ignored)
   } else {
     compared.stages.sorted() == used
   }
@@ -142,11 +146,12 @@ test "the figures match the model's" (given: Rows, request: Request) {
 
 fn days_of(period: Period) -> Days { Days { first: period.first, last: period.last } }
 
-fn expect_run(rows: [Row], is_named: Bool, wishes: Wishes) {
-  pipeline = read_log(rows, is_named)
+fn expect_run(rows: [Row], is_named: Bool, wishes: Wishes, ignored: [Text] = []) {
+  pipeline = read_log(rows, is_named, ignored)
+  sifted = model.sift(rows, ignored)
   as_of = wishes.as_of else rows.map(row => row.day).max() else panic("the log has rows")
   periods = wishes.periods.map(((earlier, later)) => (days_of(earlier), days_of(later)))
-  expected = model.terms_for(model.openings(rows, as_of), periods, wishes.age, as_of)
+  expected = model.terms_for(model.openings(sifted.kept, as_of), periods, wishes.age, as_of)
   chosen = terms.choose(pipeline, wishes) catch _ {
     expect expected is none
     return
@@ -154,7 +159,10 @@ fn expect_run(rows: [Row], is_named: Bool, wishes: Wishes) {
 
   expect expected == (days_of(chosen.earlier), days_of(chosen.later), chosen.age)
   expect chosen.as_of == as_of
-  expect_comparison(compare_log(rows, is_named, chosen), rows)
+  compared = compare_log(rows, is_named, chosen, ignored)
+  expect_comparison(compared, sifted.kept)
+  expect compared.ignored_rows == sifted.ignored.count(row => row.day <= as_of)
+  expect compared.never_opened == sifted.never_opened.size
 }
 
 test "a run with no options matches the model's" (given: Rows, order: Order) {
@@ -163,7 +171,7 @@ test "a run with no options matches the model's" (given: Rows, order: Order) {
 
 data Options { is_named: Bool, has_periods: Bool, age: Small?, as_of: Small? }
 
-test "a run with some options matches the model's" (rows: Rows, options: Options) {
+fn wishes_of(options: Options) -> Wishes {
   var wishes = Wishes {}
   if options.has_periods {
     wishes.periods = (Period { first: 0, last: 1 }, Period { first: 3, last: 4 })
@@ -171,7 +179,16 @@ test "a run with some options matches the model's" (rows: Rows, options: Options
 
   if options.age is some(age) { wishes.age = age }
   if options.as_of is some(day) { wishes.as_of = day }
-  expect_run(rows, options.is_named, wishes)
+  wishes
+}
+
+test "a run with some options matches the model's" (rows: Rows, options: Options) {
+  expect_run(rows, options.is_named, wishes_of(options))
+}
+
+test "a run with --ignore matches the model's" (given: Rows, order: Order, options: Options) {
+  ignored: List<Text> = each(["B"], ["A", "D"])
+  expect_run(in_order(given, order), options.is_named, wishes_of(options), ignored)
 }
 
 // The table of a run that gives only the last day, or none if it's refused.

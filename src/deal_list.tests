@@ -16,7 +16,7 @@ fn terms_of(request: Request) -> Terms {
 }
 
 fn snapshot_of(text: Str, request: Request, by: Text? = none, ignored: [Text] = []) -> Pipeline {
-  named: List<Text> = if request.is_named { model.stage_names } else { [] }
+  named = model.stage_names.filter(name => request.is_named and not ignored.has(name))
   snapshot.on_day(stage_log.read(text, Vocabulary(named, [], [], ignored), by: by), request.as_of)
 }
 
@@ -26,6 +26,14 @@ test "the list matches the model's" (rows: Rows, request: Request, is_by_owner: 
   expect csv.rows(write(pipeline, terms_of(request)), ',')[1..]
     == model.listed(rows, pipeline.stages, periods, request.age, request.as_of)
       .map(cells => if is_by_owner { cells } else { copy cells[..8] })
+}
+
+test "with --ignore, the list matches the model's" (rows: Rows, request: Request) {
+  ignored: List<Text> = each(["B"], ["A", "D"])
+  pipeline = snapshot_of(model.log_of(rows), request, "owner", ignored)
+  periods = (Days { first: 0, last: 1 }, Days { first: 3, last: 5 })
+  expect csv.rows(write(pipeline, terms_of(request)), ',')[1..]
+    == model.listed(rows, pipeline.stages, periods, request.age, request.as_of, ignored)
 }
 
 test "each deal is listed once, and the lost and waiting are the bars'" (

@@ -1218,6 +1218,41 @@ test "an ignored name doesn't count toward the 100" with scenarios {
   })
 }
 
+// Leaves out the count of ignored rows, and the line that has the height of a picture.
+fn without_count(output: Str) -> List<Text> {
+  output.lines()
+    .filter(line => not line.starts_with("<svg") and not line.contains("Passed over by --ignore"))
+    .map(line => "{line}")
+}
+
+// A park is for the deal of one of the log's rows, at any time, and anywhere in the file.
+data Park { row: model.Row, deal_of: u8, position: u8 }
+
+test "parking deals changes only the last footnote" (
+  given: List<model.Row>,
+  parks: List<Park>,
+  is_named: Bool,
+) with scenarios {
+  // This row fixes the last day, which a park could otherwise move.
+  rows = given + [model.Row { deal: 0, day: 5, is_evening: false, place: 0, dollars: 1, owner: 0 }]
+  history = model.log_of(rows)
+  var lines: List<Text> = history.lines().map(line => "{line}")
+  for park in parks {
+    parked = model.Row { ..park.row, deal: rows[Int(park.deal_of) % rows.size].deal, place: 0 }
+    line = model.log_of([parked]).lines()[1].replace(",A,", ",On Hold,")
+    lines.insert(1 + Int(park.position) % lines.size, line)
+  }
+
+  stages = if is_named { "--stages A,B,C,D" } else { "" }
+  command = "- --by owner {stages} {each("", "--table", "--deals")}"
+  with_tool(() => {
+    plain = run_command(command, input: history)
+    ignoring = run_command("{command} --ignore 'on hold'", input: lines.join("\n"))
+    expect (plain.exit_code, ignoring.exit_code) == (0, 0)
+    expect without_count(ignoring.stdout) == without_count(plain.stdout)
+  })
+}
+
 // Returns the length of what the command would write, or none if it would refuse the log.
 fn output_size(text: Str, by: Text?) -> Int? {
   pipeline = stage_log.read(text, Vocabulary([], [], []), by: by) catch _ { return none }

@@ -38,6 +38,23 @@ pub fn log_of(rows: [Row]) -> Text {
   text
 }
 
+// A log as --ignore leaves it.
+pub data Sifted { kept: List<Row>, ignored: List<Row>, never_opened: List<Int> }
+
+pub fn sift(file: [Row], names: [Text]) -> Sifted {
+  var sifted = Sifted { kept: [], ignored: [], never_opened: [] }
+  for row in file {
+    if names.has(row.name()) { sifted.ignored.push(row) } else { sifted.kept.push(row) }
+  }
+
+  for deal in 0..=5 {
+    rows = file.filter(row => row.deal == deal)
+    if rows.size > 0 and rows.all(row => names.has(row.name())) { sifted.never_opened.push(deal) }
+  }
+
+  sifted
+}
+
 // Whether some deal has a row that's further down the file than an older one.
 fn runs_forward(rows: [Row]) -> Bool {
   for at, row in rows {
@@ -276,12 +293,14 @@ fn Seen.result(self, stages: [Text]) -> List<Text> {
 
 // The rows of the list of deals, by owner.
 pub fn listed(
-  file: [Row],
+  whole_file: [Row],
   stages: [Text],
   periods: (Days, Days),
   age: Int,
   as_of: Int,
+  ignored: [Text] = [],
 ) -> List<List<Text>> {
+  Sifted { kept: file, never_opened, .. } = sift(whole_file, ignored)
   today = seen_deals(file, stages, _ => as_of)
   var rows = List<List<Text>>()
   for day in 0..=5 {
@@ -301,5 +320,6 @@ pub fn listed(
     }
   }
 
+  for deal in never_opened { rows.push(["{deal}", "", "", "outside", "", "", "", "", ""]) }
   rows
 }
