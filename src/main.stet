@@ -4,6 +4,7 @@ import csv
 import io
 import system
 import time
+import unicode
 import ./chart
 import ./comparison
 import ./deal_list
@@ -83,6 +84,12 @@ spec fn asks_for(options: Options, wishes: Wishes) -> Bool {
     and wishes.periods.map(periods => periods.1) == options.later
 }
 
+spec fn are_apart(stages: [Text], ignored: [Text]) -> Bool {
+  every stage in stages {
+    every name in ignored { unicode.name_key(stage) != unicode.name_key(name) }
+  }
+}
+
 fn wishes_of(options: Options) -> Wishes {
   var wishes = Wishes { age: options.age, as_of: options.as_of?.day_number() }
   if options.earlier is some(earlier) and options.later is some(later) {
@@ -140,6 +147,10 @@ fn run(options: Options) {
   claim before comparison.compare(pipeline, _) {
     not pipeline.is_order_guessed or pipeline.stages.size <= 100
   }
+
+  // A name that's ignored is no stage, so it has no bar, and no deal can have skipped it.
+  claim before comparison.compare(pipeline, _) { are_apart(pipeline.stages, options.ignore) }
+  claim before deal_list.write(pipeline, _) { are_apart(pipeline.stages, options.ignore) }
 
   // The list is made from what would have been compared, within the same limits.
   claim before deal_list.write(pipeline, terms) {

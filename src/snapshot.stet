@@ -31,6 +31,7 @@ pub spec fn is_snapshot(snapshot: Pipeline, log: Pipeline, day: Day) -> Bool {
 
 pub fn on_day(take log: Pipeline, day: Day) -> Pipeline {
   claim is_snapshot(result, old log, day)
+  claim every stage in result.stages { (old log).stages.has(stage) }
   claim result.is_order_guessed == (old log).is_order_guessed
   claim if result.is_order_guessed { result.stages.size == stage_order.count_in_use(old log, day) }
 

@@ -48,11 +48,17 @@ pub fn read(
 
   // Each id has a deal, which is made of the rows that have that id.
   claim if succeeds {
-    last read_histories returned histories
+    last read_histories returned (histories, _)
       and last pipeline_of(_, learned) returned _
       and result.stages == learned.stages
       and are_known(histories, result.stages)
       and is_made_of(result.deals, histories)
+  }
+
+  // The rest of the ids, and the days of the ignored rows, are kept beside the deals.
+  claim if succeeds {
+    last read_histories returned (histories, ignored)
+      and is_rest_of(result.passed_over, ignored, histories)
   }
 
   claim if succeeds and today is some(day) {
@@ -61,14 +67,21 @@ pub fn read(
     }
   }
 
-  var groups = GroupNames(), ignored = List<Ignored>()
-  histories = read_histories(
+  claim if succeeds and today is some(day) {
+    every ignored in result.passed_over.days { ignored <= day + 1 }
+  }
+
+  claim if succeeds {
+    every stage in result.stages { not (old vocabulary).ignored.has(unicode.name_key(stage)) }
+  }
+
+  var groups = GroupNames()
+  (histories, ignored) = read_histories(
     text,
     edit vocabulary,
     today,
     by,
     edit groups,
-    edit ignored,
   ) catch csv.ParseError(e) {
     fail BadLog { line: e.line, problem: "{e.kind.message()}" }
   }
@@ -83,9 +96,23 @@ pub fn read(
   pipeline
 }
 
+// It has each ignored row's day, and once each, the ids that are on no other row.
+spec fn is_rest_of(rest: PassedOver, ignored: [Ignored], histories: Histories) -> Bool {
+  rest.days == ignored.map(row => row.day) and every id: Text {
+    rest.never_opened.count(other => other == id)
+      == Int(ignored.any(row => row.deal == id) and not histories.has(id))
+  }
+}
+
 fn passed_over(ignored: [Ignored], histories: Histories) -> PassedOver {
+  claim is_rest_of(result, ignored, histories)
+
   var never_opened = Set<Text>()
-  for row in ignored {
+  for at, row in ignored {
+    invariant every id: Text {
+      never_opened.has(id) == (ignored[..at].any(done => done.deal == id) and not histories.has(id))
+    }
+
     if not histories.has(row.deal) { _ = never_opened.add(row.deal) }
   }
 
@@ -147,6 +174,10 @@ spec fn entries_read() -> [Entry] {
   read_row.calls.filter_map(call => if call.result is some(:kept(entry)) { entry } else { none })
 }
 
+spec fn ignored_read() -> [Ignored] {
+  read_row.calls.filter_map(call => if call.result is some(:ignored(row)) { row } else { none })
+}
+
 spec fn rows_of(deal: Text, entries: [Entry]) -> [Row] {
   entries.filter(entry => entry.deal == deal).map(entry => entry.row)
 }
@@ -157,31 +188,37 @@ fn read_histories(
   today: Day?,
   by: Text?,
   edit groups: GroupNames,
-  edit ignored: List<Ignored>,
-) -> Histories {
+) -> (Histories, List<Ignored>) {
   // Each deal has the rows that were read with its id, in the file's order.
   claim if succeeds {
-    every deal: Text { (result.get(deal) else []) == rows_of(deal, entries_read()) }
+    every deal: Text {
+      (result.0.get(deal) else []) == rows_of(deal, entries_read())
+    }
   }
 
   claim if succeeds {
-    result.values().sum(rows => rows.size) + ignored.size - (old ignored).size
+    result.0.values().sum(rows => rows.size) + result.1.size
       == filled_rows(csv.without_bom(text, true), separator_of(text)) - 1
   }
 
-  claim if succeeds { are_known(result, vocabulary.stages) }
-  claim if succeeds and today is some(day) { end_by(result, day + 1) }
+  claim if succeeds { result.1 == ignored_read() }
+  claim if succeeds and today is some(day) {
+    every row in result.1 { row.day <= day + 1 }
+  }
+
+  claim identical(vocabulary.ignored, (old vocabulary).ignored)
+  claim if succeeds { are_known(result.0, vocabulary.stages) }
+  claim if succeeds and today is some(day) { end_by(result.0, day + 1) }
 
   var reader = csv.reader(text, separator_of(text))
   if not next_filled_row(edit reader) { fail no_column("deal") }
   header = Header.of(reader, by)
 
-  var by_deal = Histories()
+  var by_deal = Histories(), ignored = List<Ignored>()
   while next_filled_row(edit reader) {
     invariant reader.separator_byte() == separator_of(text) and not reader.is_exact()
     invariant by_deal.values().sum(rows => rows.size)
         + ignored.size
-        - (old ignored).size
         + filled_rows(reader.remaining(), separator_of(text))
       == filled_rows(csv.without_bom(text, true), separator_of(text)) - 1
 
@@ -191,7 +228,7 @@ fn read_histories(
     }
   }
 
-  by_deal
+  (by_deal, ignored)
 }
 
 const spaces_and_breaks = ascii_set(" \r\n")
@@ -278,6 +315,16 @@ fn read_row(
   today: Day?,
   edit groups: GroupNames,
 ) -> Reading {
+  // A row is passed over just when its stage is ignored, and it then teaches nothing.
+  claim if succeeds {
+    (result is :ignored(_))
+      == (old vocabulary).ignored.has(unicode.name_key(cell(reader, header.stage)))
+  }
+
+  claim if succeeds and result is :ignored(_) {
+    identical(vocabulary, old vocabulary) and identical(groups, old groups)
+  }
+
   if reader.row.size != header.width {
     fail csv.ParseError { line: reader.line, kind: :wrong_cell_count }
   }
@@ -288,9 +335,10 @@ fn read_row(
 
   moment = parse_moment(cell(reader, header.date))
     else fail bad_cell(reader, header.date, "like 2026-03-31 or 2026-03-31 14:05")
-  meaning = vocabulary.find_or_learn(cell(reader, header.stage))
-  if meaning is none and not vocabulary.ignores(cell(reader, header.stage)) {
-    fail bad_cell(reader, header.stage, "named by --stages, --won or --lost")
+  var meaning: Place? = none
+  if not vocabulary.ignores(cell(reader, header.stage)) {
+    meaning = vocabulary.find_or_learn(cell(reader, header.stage))
+      else fail bad_cell(reader, header.stage, "named by --stages, --won or --lost")
   }
 
   var amount: Cents? = none

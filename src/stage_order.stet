@@ -73,6 +73,7 @@ pub fn arrange(take pipeline: Pipeline) -> Pipeline {
   // It has as many stages as the deals have been in.
   claim result.stages.size == count_in_use(old pipeline, none)
   claim result.is_order_guessed
+  claim every stage in result.stages { (old pipeline).stages.has(stage) }
 
   // Every change stays where it was, and keeps the name of its stage.
   claim result.opened_later == (old pipeline).opened_later

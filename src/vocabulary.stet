@@ -6,9 +6,10 @@ pub type Vocabulary {
   pub readonly stages: List<Text> = [],
   pub readonly is_learning: Bool,  // No stages were named, so it takes them as they come.
   places: Map<Text, Place> = Map(),
-  ignored: Set<Text> = Set(),
+  pub readonly ignored: Set<Text> = Set(),  // As keys.
 }
   claim every _, place in @places { is_known(place, @stages) }
+  claim every stage in @stages { not @ignored.has(unicode.name_key(stage)) }
 
 pub spec fn is_known(place: Place, stages: [Text]) -> Bool {
   if place is :stage(stage) { stage < stages.size } else { true }
@@ -44,6 +45,10 @@ pub fn Vocabulary.new(
   losses: [Text],
   ignored: [Text] = [],
 ) -> Vocabulary {
+  claim if succeeds {
+    every name in ignored { result.ignored.has(unicode.name_key(name)) }
+  }
+
   var vocabulary = Vocabulary { is_learning: stages.is_empty() }
   for name in wins { define(edit vocabulary.places, name, :won) }
   for name in losses { define(edit vocabulary.places, name, :lost) }
@@ -61,7 +66,7 @@ pub fn Vocabulary.new(
     match vocabulary.find(name) {
       some(:won) => is_past_win = true
       some(:lost) => {}
-      _ if vocabulary.ignores(name) => fail BadName.ignored_stage(unicode.trim(name))
+      _ if vocabulary.ignores(unicode.trim(name)) => fail BadName.ignored_stage(unicode.trim(name))
       _ if is_past_win and not unicode.trim(name).is_empty() =>
         fail BadName.after_win(unicode.trim(name))
       else => _ = vocabulary.add_stage(name)
@@ -72,6 +77,8 @@ pub fn Vocabulary.new(
 }
 
 pub fn Vocabulary.ignores(self, name: Str) -> Bool {
+  claim result == @ignored.has(unicode.name_key(name))
+
   // This is asked of every row, so a run that ignores nothing doesn't make the key.
   not @ignored.is_empty() and @ignored.has(unicode.name_key(name))
 }
@@ -98,14 +105,17 @@ fn usual_place(key: Str) -> Place? {
 pub fn Vocabulary.find_or_learn(edit self, name: Str) -> Place? {
   // A stage keeps its number as others are learned.
   claim (old @stages).is_prefix_of(@stages)
+  claim identical(@ignored, old @ignored)
   claim if result is some(place) { is_known(place, @stages) }
 
   if @find(name) is some(place) { return place }
-  if not @is_learning or @ignores(name) { return none }
+  if not @is_learning or @ignores(unicode.trim(name)) { return none }
   @add_stage(name) catch _ { return none }  // The name is new, so it can only be blank.
 }
 
 fn Vocabulary.add_stage(edit self, name: Str) -> Place {
+  proved require not @ignored.has(unicode.name_key(unicode.trim(name)))
+
   place = Place.stage(@stages.size)
   define(edit @places, name, place)
   @stages.push(unicode.trim(name))
