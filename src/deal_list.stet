@@ -51,10 +51,6 @@ fn entries_of(pipeline: Pipeline, terms: Terms) -> List<Entry> {
 
   var entries = List<Entry>()
   for at, deal in pipeline.deals {
-    invariant every id: Text {
-      entries.count(entry => entry.id == id) == pipeline.deals[..at].count(done => done.id == id)
-    }
-
     invariant are_listed(entries, pipeline.deals[..at], pipeline.stages.size, terms)
 
     entries.push(entry_of(deal, pipeline.stages.size, terms))

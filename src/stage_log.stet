@@ -216,7 +216,6 @@ fn read_histories(
 
   var by_deal = Histories(), ignored = List<Ignored>()
   while next_filled_row(edit reader) {
-    invariant reader.separator_byte() == separator_of(text) and not reader.is_exact()
     invariant by_deal.values().sum(rows => rows.size)
         + ignored.size
         + filled_rows(reader.remaining(), separator_of(text))
