@@ -9,7 +9,7 @@
     tmp/funnel tmp/deals.csv -o tmp/funnel.svg
     tmp/funnel tmp/deals.csv --earlier 2026-Q1 --later 2026-Q2 --age 60 --table
 
-The log is a CSV file, or `-` for standard input, with a row for each time that a deal moved. Other columns are ignored, unless `--by` names one.
+The log is a CSV file, or `-` for standard input, with a row for each time that a deal moved. Other columns aren't used, unless `--by` names one.
 
     deal,date,stage,amount
     acme,2026-01-05,Lead,12000
@@ -112,15 +112,16 @@ NOTES.md has the finer rules.
 These hold for every input, in any run that gets as far as an answer.
 
 **From the log to the histories**
-- The deals have as many changes as the CSV text has rows below its header, apart from empty ones. If a row can't be read, nothing is written.
-- Each id has one deal, made of the rows that were read with that id, oldest day first.
+- The deals' changes and the ignored rows add up to the CSV text's rows below its header, apart from empty ones. If a row can't be read, nothing is written.
+- Each id has one deal, made of the rows that were read with that id and not ignored, oldest day first. An id with only ignored rows is kept apart, once.
+- No name that's given to `--ignore` is among the stages that are compared or listed, so it has no bar and no count of Skipped. A row with such a stage is no change in any history, and adds no stage or group.
 - The comparison and the list are made from just the rows up to the last day. Guessing the order of the stages changes no deal's id, and no row's day, amount, group or stage name.
 - At most 100 guessed stages are compared. The check for too many refuses a log just when its stages are guessed and its rows up to the last day name more than 100.
 - Once its command line has been parsed, a run that's refused writes no file, and nothing to standard output.
 
 **The periods and the age**
 - The periods, age and last day that you ask for are the ones used. If you give them all, they're only turned down for lack of deals when no deal fits them.
-- The default last day is the latest in the log, and the default periods hold every deal opened by the last day.
+- The default last day is the latest in the log, ignored rows included, and the default periods hold every deal opened by the last day.
 - The default last day is never later than tomorrow, in UTC. With `--as-of`, the clock isn't asked for the date.
 - The default age is one that most of the deals in each of your periods have reached, or most of the log's if you give no periods.
 
@@ -132,7 +133,8 @@ These hold for every input, in any run that gets as far as an answer.
 - A lost deal is valued at its latest amount by that age, apart from a zero on a Lost row.
 - A stage's Skipped counts just the deals that began before it, have got past it or been won, and have never been in it. So no deal is both in a bar and counted as having skipped it.
 - The counts of deals that are won, too young, too young and still open, lost with no stage and lost with no amount are those of the histories.
-- The deals that are lost, waiting, won, lost with no stage, too young or opened at other times add up to all the deals.
+- The deals that are lost, waiting, won, lost with no stage, too young, opened at other times or never opened add up to all the deals.
+- The count of rows passed over is that of the ignored rows up to the last day.
 - A conversion rate is the nearest percent to advanced ÷ (advanced + lost).
 
 **The arrow**
@@ -147,15 +149,16 @@ These hold for every input, in any run that gets as far as an answer.
 - All that's proved of the bars and the arrow holds with `--by` too.
 
 **The list**
-- It has an entry for each deal, once, including those opened after the last day.
+- It has an entry for each deal, once, including those opened after the last day, or never.
 - Each period's lost and waiting entries at a stage number the same as that bar's, and the lost ones' amounts add up to its lost amount.
 
 The list's proofs stop before its entries are written as CSV. The chart and the table are handed the comparison, and each of the chart's panels is handed the funnel of the period in its heading. The proofs stop there.
 
 ## What's only tested
 - Finding the columns and the separator, which ids, stage names and values of `--by` count as the same, which names close a deal, and reading a cell as a date or an amount.
-- That a stage after a win is refused, that a row dated tomorrow is accepted, and the refusals' messages, exit codes and speed.
-- The order of a deal's rows within a day, and which order of stages is guessed. The first draws on the whole log and the second on every row up to the last day, so in those two ways a row from after the age compared can still change a bar.
+- That parking a deal changes no bar, that `--ignore` passes over no other names than its own, and that an ignored row's cells are checked.
+- That a stage after a win and a name that can't be ignored are refused, that a row dated tomorrow is accepted, and the refusals' messages, exit codes and speed.
+- The order of a deal's rows within a day, and which order of stages is guessed. Ignored rows aside, the first draws on the whole log and the second on every row up to the last day, so in those two ways a row from after the age compared can still change a bar.
 - The chances of winning. They're kept to 18 places and rounded up, so the arrow goes by a very close value and not by the exact fraction.
 - The counts of late entries, jumps and deals that fell back, came back or were reopened.
 - That the default age is about a sales cycle, and where the default periods are split.
@@ -164,7 +167,7 @@ The list's proofs stop before its entries are written as CSV. The chart and the 
 - That `--by`, `--stages`, `--won`, `--lost` and `--currency` are used, and that the output never replaces the log.
 - The drawing, the table and saving them. That includes that the two give the same figures, that widths match counts, and that the arrow is drawn, at the right bar.
 
-Generated logs are compared with a slow model, in src/model.tests, on all of the figures, the groups, the list and the default periods and age. Their rows come in any order, with the stages named or guessed. The model takes a guessed order as it's given, so the guess is tested by examples, and on generated deals that all move one way. Other generated logs have to give the same answer when they're turned upside down, when a deal's last row is repeated, and when the rows after the last day are deleted. Generated punctuation, spaces and digits in the closing words have to leave the table as it was.
+Generated logs are compared with a slow model, in src/model.tests, on all of the figures, the groups, the list and the default periods and age. Their rows come in any order, with the stages named or guessed, and with some ignored. The model takes a guessed order as it's given, so the guess is tested by examples, and on generated deals that all move one way. Other generated logs have to give the same answer when they're turned upside down, when a deal's last row is repeated, when deals are parked in an ignored stage, and when the rows after the last day are deleted. Generated punctuation, spaces and digits in the closing words have to leave the table as it was.
 
 ## What's checked at run time
 The program isn't proved never to crash. An index or a sum that's out of range stops it with exit code 101, and doesn't give a wrong figure. Tests try damaged logs, and the largest amounts and dates.
