@@ -109,14 +109,17 @@ A deal that closed on the day of its last move can then show as reopened and wai
 NOTES.md has the finer rules.
 
 ## What's proved
-These hold for every input, in any run that gets as far as an answer.
+These hold for every input, in any run that gets as far as an answer. They share three gaps:
+- They start from the rows as they were read. What each cell means, and whether it's readable, is only tested.
+- They take the order of the stages, the order of a deal's rows within a day, and the chances of winning as given. If an order is guessed wrong, the bars and the arrow can be wrong though every rule below holds.
+- They end at the figures. Writing those out as a headline, a picture, a table or CSV is only tested.
 
 **From the log to the histories**
-- The deals' changes and the ignored rows add up to the CSV text's rows below its header, apart from empty ones. If a row can't be read, nothing is written.
-- Each id has one deal, made of the rows that were read with that id and not ignored, oldest day first. An id with only ignored rows is kept apart, once.
-- No name that's given to `--ignore` is among the stages that are compared or listed, so it has no bar and no count of Skipped. A row with such a stage is no change in any history, and adds no stage or group.
+- No row goes missing. The rows in the deals' histories and the ignored rows add up to all the rows below the header, apart from empty ones.
+- Each id has one history, made of its rows that aren't ignored, oldest day first. An id whose rows are all ignored counts once, as a deal that never opened.
+- A name that's given to `--ignore` is never a stage, so it has no bar and no deal skips it. Its rows are in no history, and add no group.
 - The comparison and the list are made from just the rows up to the last day. Guessing the order of the stages changes no deal's id, and no row's day, amount, group or stage name.
-- At most 100 guessed stages are compared. The check for too many refuses a log just when its stages are guessed and its rows up to the last day name more than 100.
+- At most 100 guessed stages are compared. A log has too many only if its stages are guessed and its rows up to the last day name more than 100.
 - Once its command line has been parsed, a run that's refused writes no file, and nothing to standard output.
 
 **The periods and the age**
@@ -126,33 +129,32 @@ These hold for every input, in any run that gets as far as an answer.
 - The default age is one that most of the deals in each of your periods have reached, or most of the log's if you give no periods.
 
 **The bars**
-- Both periods are counted from the histories of just those deals that were opened in them and have reached the age, each cut at that one age. A cut keeps the start of a history as it is, and changes after it can't alter a bar's advanced, lost, waiting, Skipped or lost amount.
+- Each period counts just the deals that were opened in it and have reached the age. Both show their deals as they stood at that one age.
+- What happened to a deal after that age can't change a bar's advanced, lost, waiting, Skipped or lost amount, except by changing the guessed stages or the order of a day's rows.
 - In every bar, the deals coming in equal those advanced, lost and waiting.
 - A bar counts a deal once if its history names the stage, and otherwise not at all.
-- A bar's lost deals are those whose latest change is a loss and that got no further. Those still open there are counted as waiting.
+- A deal is lost or waiting only at the furthest stage that it reached. It's lost if its latest row by that age is a loss, and waiting if it's still open.
 - A lost deal is valued at its latest amount by that age, apart from a zero on a Lost row.
 - A stage's Skipped counts just the deals that began before it, have got past it or been won, and have never been in it. So no deal is both in a bar and counted as having skipped it.
-- The counts of deals that are won, too young, too young and still open, lost with no stage and lost with no amount are those of the histories.
+- The counts of deals that are won, too young, too young and still open, lost with no stage and lost with no amount agree with the histories.
 - The deals that are lost, waiting, won, lost with no stage, too young, opened at other times or never opened add up to all the deals.
-- The count of rows passed over is that of the ignored rows up to the last day.
+- "Passed over" counts just the ignored rows up to the last day.
 - A conversion rate is the nearest percent to advanced ÷ (advanced + lost).
 
 **The arrow**
 - Each stage's expected loss is its lost amount times its chance, rounded down to a cent.
-- The stage that's picked is the first with the later period's largest expected loss, and that period did lose a deal there. The chart can ask for an arrow at that stage alone.
-- No other stage's expected loss could be larger, whatever its unknown chance turns out to be. That takes the known chances as they stand, and a deal with no amount as worth nothing.
-- None is picked only if no stage's expected loss comes to a cent, or the lost amounts at a stage with an unknown chance come to more than the largest.
+- The stage that's picked for the arrow is the first with the later period's largest expected loss, and that period did lose a deal there.
+- No other stage's expected loss could be larger, whatever its unknown chance turns out to be. A deal with no amount counts as worth nothing.
+- A stage is always picked, unless no expected loss comes to a cent, or a stage with an unknown chance lost amounts that come to more than the largest expected loss.
 
 **The groups**
-- A group's advanced, lost, waiting and lost amount at a stage are those of the bar's deals that had its value on their last row in that stage, by the age compared. A row with no value keeps the one before it.
-- At every stage, each period's groups add up to its bar, in all four.
+- At each stage, a deal counts for the group on its last row in that stage, by the age compared. A row with no value keeps the one before it.
+- At every stage, each period's groups add up to its bar, in advanced, lost, waiting and lost amount.
 - All that's proved of the bars and the arrow holds with `--by` too.
 
 **The list**
 - It has an entry for each deal, once, including those opened after the last day, or never.
-- Each period's lost and waiting entries at a stage number the same as that bar's, and the lost ones' amounts add up to its lost amount.
-
-The list's proofs stop before its entries are written as CSV. The chart and the table are handed the comparison, and each of the chart's panels is handed the funnel of the period in its heading. The proofs stop there.
+- For each period and stage, it has as many lost and waiting deals as the bar, and the lost ones' amounts add up to the bar's lost amount.
 
 ## What's only tested
 - Finding the columns and the separator, which ids, stage names and values of `--by` count as the same, which names close a deal, and reading a cell as a date or an amount.
@@ -165,7 +167,7 @@ The list's proofs stop before its entries are written as CSV. The chart and the 
 - Which groups a stage shows, their order, spelling, conversion and expected loss, and the row for the others. That a run's figures and arrow are the same with `--by` as without it.
 - The list's order, its quoting, its `now`, `since` and `group`, and its rows for deals that are won, too young, outside or lost with no stage.
 - That `--by`, `--stages`, `--won`, `--lost` and `--currency` are used, and that the output never replaces the log.
-- The drawing, the table and saving them. That includes that the two give the same figures, that widths match counts, and that the arrow is drawn, at the right bar.
+- The headline, the drawing, the table and saving them. That includes that the two give the same figures, that widths match counts, and that the arrow is drawn, at the right bar.
 
 Generated logs are compared with a slow model, in src/model.tests, on all of the figures, the groups, the list and the default periods and age. Their rows come in any order, with the stages named or guessed, and with some ignored. The model takes a guessed order as it's given, so the guess is tested by examples, and on generated deals that all move one way. Other generated logs have to give the same answer when they're turned upside down, when a deal's last row is repeated, when deals are parked in an ignored stage, and when the rows after the last day are deleted. Generated punctuation, spaces and digits in the closing words have to leave the table as it was.
 
