@@ -51,3 +51,36 @@ These follow the written rules, or may be deliberate, but could hurt a user. Eac
 7. **A mistyped `--as-of` ages every deal.** The sample alone with `--as-of 2062-08-31` is compared at 13,149 days, so no deal is too young. The chart does state that age and day.
 8. **A log that's cut off inside its last cell is read.** A last row of `a,2026-01-02,Lost,12`, cut from 12000, values the deal at $12.
 9. **The list passes formulas through.** An id of `=1+1` is written as it is. README.md warns of that.
+
+## 2027-01-09, at 4f7a3a2
+One new bug, a small one, in the picture. The code hasn't changed since the review above, so its two bugs stand.
+
+### What I tried
+- 5,000 random logs with the default age, default or given dates, and times in five zones. The last day, the age and the split between the periods agreed with a model written from NOTES.md.
+- The pictures of those logs, read back as XML. Each bar, wedge and ribbon had the table's count and a width to match, the ribbons joined up, and the arrow was at the headline's stage.
+- Eleven pictures in Chromium, measured for text that overlaps or leaves the page, with up to 300,000 deals, huge amounts, and long, Japanese, Hebrew and Arabic names. Only a group's name made of Ws and Ms overlapped anything.
+- No open stages, the years 0 and 9999, the largest age and amount, stray quotes, invisible marks, 16,000 columns and a stage's name of over a megabyte. Nothing panicked or was slow.
+- Six runs saving to one file at once, outputs that can't be written, and README.md's examples.
+
+### Bug 3: with Hebrew or Arabic stage names, the picture's headline shows the step backward
+The stages here are ליד (Lead) and then הצעה (Proposal). Save the picture of this log, and open it in a browser:
+
+    deal,date,stage,amount
+    a,2026-01-01,ליד,100
+    a,2026-01-02,הצעה,
+    a,2026-01-03,Won,
+    b,2026-02-01,ליד,100
+    b,2026-02-03,Lost,
+
+**Right answer:** a headline whose arrow runs from Lead to Proposal, since the only lost deal was lost at Lead.
+
+**What it did:** Chromium shows Proposal on the left, then "→", and Lead on the right, so the arrow runs from Proposal to Lead. The title of the `--by` panel does the same, and so do Arabic names. The figures and the highlighted bar are right. It can't be seen by searching the SVG, whose text has Lead first.
+
+### For the owner to decide
+These follow the written rules, but could hurt a user. Each exits with 0. Figures from the sample are for `--earlier 2026-Q1 --later 2026-Q2 --age 60`, unless they say otherwise.
+
+10. **One stray row can put an empty stage in the headline.** Add `X1,2026-08-30,Renewal,500,Ann` to the sample, without `--stages`. That deal is in neither period, and no deal moves into or out of Renewal. The headline becomes "Proposal → Renewal", Renewal's bar is empty in both periods, and all 65 of Q2's deals at Negotiation have "jumped in", up from 16. That's the harm that the ticket describes. I don't count it as a bug, since nothing in the log says where Renewal belongs. Should a stage that no move places be refused, or named in a footnote?
+11. **Two stray quotes swallow the rows between them.** I made the sample tab-separated, with a last column of notes, and put a ditto mark (`"`) in the notes on lines 900 and 1500. That's one well-formed quoted cell, so 600 rows and 71 deals are gone, with no count of them. Q2 has 225 deals in place of 297. Should a cell that holds what look like whole rows be refused?
+12. **Deals that are logged only as Won can take the default age to 0.** With 1,500 of those added to the sample, as self-serve sales might be, and no options, the age goes from 97 days to 0. The headline moves to "Lead → Qualified", on two lost deals. The chart does state the age. Should a win that was never in a stage count toward the sales cycle?
+13. **A list in `--ignore` or `--lost` does nothing.** `--stages` takes commas, but `--ignore Hold,Nurture` is one name, so without `--stages` both get bars. With `--lost Dead,Gone`, a Dead deal is waiting. Should a name that matches no row get a warning?
+14. **A local time can put a deal in the next quarter.** A deal opened at `2026-03-31T17:00:00-08:00` counts in Q2, and is listed as opened on 1 April. NOTES.md says that days are in UTC, but README.md doesn't say so of the periods. Should a row's day be the one that's written?
