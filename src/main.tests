@@ -1297,3 +1297,62 @@ test "the largest amounts and the furthest dates" with scenarios {
       == refusal(2, "no deal in the log fits those dates and that age")
   })
 }
+
+// The rows of a deal that's opened on the first of January or February, and moves once a day.
+fn rows_along(id: Int, path: Str) -> Text {
+  var rows = ""
+  for at, stage in path.words().list() {
+    rows += "d{id},2026-0{1 + id % 2}-0{at + 1},{stage},{if at == 0 { "1000" } else { "" }}\n"
+  }
+
+  rows
+}
+
+const ten_days = "--earlier 2026-01 --later 2026-02 --age 10 --as-of 2026-03-31"
+
+test "one deal that falls back doesn't overturn the order of the stages" with scenarios {
+  var history = "deal,date,stage,amount\n"
+  for id in 1..=6 { history += rows_along(id, "Lead Proposal Contract Won") }
+  for id in 7..=10 { history += rows_along(id, "Lead Proposal Contract Lost") }
+  for id in 11..=13 {
+    history += rows_along(id, "Lead Pilot Proposal Contract Won")
+  }
+
+  history += rows_along(14, "Lead Proposal Contract Pilot")
+  expected = """
+    Most expected revenue was lost at Contract → Won.
+    Each deal is shown as it stood 10 days after it was opened. The log runs to 31 Mar 2026.
+
+    Jan 2026: 7 deals, 1 slipped back
+    Stage     In  Late  Jumped  Fell back  Advanced  Lost  Waiting  Skipped  Conversion
+    Lead       7     0       0          0         7     0        0        0        100%
+    Pilot      2     0       0          1         2     0        0        5        100%
+    Proposal   7     0       6          0         7     0        0        0        100%
+    Contract   7     0       0          0         4     2        1        0         67%
+    Won        4     0       0          0
+
+    Feb 2026: 7 deals
+    Stage     In  Late  Jumped  Fell back  Advanced  Lost  Waiting  Skipped  Conversion
+    Lead       7     0       0          0         7     0        0        0        100%
+    Pilot      2     0       0          0         2     0        0        5        100%
+    Proposal   7     0       5          0         7     0        0        0        100%
+    Contract   7     0       0          0         5     2        0        0         71%
+    Won        5     0       0          0
+
+    Expected revenue lost
+    Step                 Chance of winning  Jan 2026  Feb 2026
+    Lead → Pilot                     69.2%        $0        $0
+    Pilot → Proposal                 69.2%        $0        $0
+    Proposal → Contract              69.2%        $0        $0
+    Contract → Won                   69.2%    $1,385    $1,385
+
+    Conversion is advanced ÷ (advanced + lost), so deals that are waiting don't count against it.
+    A deal counts once at each stage it has been in. One that slips back waits, or is lost, at the furthest stage it reached.
+    Expected revenue lost is the lost deals' amounts × the chance of winning from that stage, which comes from the whole log.
+    {guess_note}
+
+    """
+  with_tool(() => {
+    expect run_command("- {ten_days} --table", input: history) == CommandResult { stdout: expected }
+  })
+}
