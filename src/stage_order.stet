@@ -133,10 +133,38 @@ fn renumbered(change: Change, positions: [Int]) -> Change {
   Change { ..change, place: Place.stage(positions[stage]) }
 }
 
+spec fn first_row_in(changes: [Change], stage: Int) -> Int? {
+  changes.find_where(change => change.place is :stage(named) and named == stage)
+}
+
+// The deal has been in both stages, and reached `a` first.
+spec fn reached_first(changes: [Change], a: Int, b: Int) -> Bool {
+  first_row_in(changes, a) is some(at) and first_row_in(changes, b) is some(other) and at < other
+}
+
+spec fn votes(deals: [Deal], a: Int, b: Int) -> Int {
+  deals.count(deal => reached_first(deal.changes, a, b))
+}
+
+spec fn follows_majorities(order: [Size], deals: [Deal]) -> Bool {
+  every at, later in order {
+    every earlier in order[..at] { votes(deals, later, earlier) <= votes(deals, earlier, later) }
+  }
+}
+
+spec fn can_follow_majorities(stages: [Size], deals: [Deal]) -> Bool {
+  any order: List<Size> {
+    is_permutation(order, stages) and follows_majorities(order, deals)
+  }
+}
+
 // Takes one stage after another, each time the one with the smallest share of its deals coming
 // from stages still to be placed. A tie goes to the stage where more deals began, and then by name.
 fn likely_order(pipeline: Pipeline, stages: [Size]) -> List<Size> {
   claim is_permutation(result, stages)
+  claim if can_follow_majorities(stages, pipeline.deals) {
+    follows_majorities(result, pipeline.deals)
+  }
 
   stage_count = pipeline.stages.size
   var starts = List.filled(stage_count, 0), visits = List.filled(stage_count, 0)

@@ -1,5 +1,5 @@
 import random
-import ./helpers { deal_of }
+import ./helpers { Letters, deal_of, paths_of }
 import ./progress
 
 // The stages are named for the numbers that they have in the paths.
@@ -58,5 +58,37 @@ test "no deal is made to slip back if none did" (picks: List<[Bool; 4]>, seed: u
   paths = picks.map(pick => [0, 1, 2, 3].filter(at => pick[at]).map(at => names[at]).join(""))
   for deal in arranged(paths.join(" ")).deals {
     expect not progress.replay(deal.changes, 4).has_slipped
+  }
+}
+
+// Whether more of the deals that have been in both stages reached this one first.
+fn most_reach_first(paths: [Text], stage: u8, other: u8) -> Bool {
+  both = paths.filter(path => path.has(stage) and path.has(other))
+  2 * both.count(path => path.cut(other).0.has(stage)) > both.size
+}
+
+fn goes_against_a_majority(order: Str, paths: [Text]) -> Bool {
+  for at, stage in order.bytes {
+    if order.bytes[..at].any(earlier => most_reach_first(paths, stage, earlier)) { return true }
+  }
+
+  false
+}
+
+fn orders_of(names: Str) -> List<Text> {
+  if names.is_empty() { return [""] }
+  names.char_list().flat_map(first => {
+    orders_of(names.replace("{first}", "")).map(rest => "{first}{rest}")
+  })
+}
+
+type Copies = Int where 1 <= it <= 12
+
+test "the order goes against no majority, if some order satisfies them all" (
+  kinds: List<(Letters, Copies)>,
+) {
+  paths = kinds.flat_map(((letters, copies)) => List.filled(copies, paths_of([letters])))
+  if orders_of("0123").any(order => not goes_against_a_majority(order, paths)) {
+    expect not goes_against_a_majority(order_of(paths.join(" ")), paths)
   }
 }
