@@ -21,6 +21,7 @@
 15. The list of deals has every deal once, and its lost and waiting rows at a stage are exactly that bar's.
 16. An ignored name never gets a bar, and no deal counts as having skipped it.
 17. Parking an open deal in an ignored stage, between two of its rows, changes no bar.
+18. A guessed order goes against no majority, if some order satisfies them all. Of the deals that have been in two stages, the majority's is the one that more of them reached first.
 
 ## Other rules
 - `--out` is refused if it's the log's file, or any file with the same bytes, since a log that's piped in has no name.
@@ -51,6 +52,7 @@
 - The default periods hold every deal opened by the last day. They're split between two days, so that the earlier has as near to half of the deals that are old enough as it can without having more. If that would leave it empty, it gets the first day's deals, unless those are all of them.
 - The periods can't overlap. One with no deals is drawn empty, and the run is refused if both have none to compare.
 - Guessed stages and their order draw on every row up to the last day that isn't ignored, whatever `--age` says. The chart says when they were guessed. Each is spelled as it first is in the file.
+- Where the majorities leave a choice, or go in a circle, the next guessed stage is the one with the smallest share of its deals coming straight from stages still to be placed. A tie goes to the one where more deals began, and then by name.
 - The words for a win that no open stage may follow in `--stages` include those of `--won`. Without `--stages` there's no such refusal, and a deal that goes from Won to an open stage is reopened.
 - A row is later than tomorrow if its day in UTC is. The message quotes the date as the log has it.
 - Closing words and ignored names don't count toward the 100 guessed stages, and names that match count once. A log with too many is refused for that, even if no deal fits the dates and the age.

@@ -22,7 +22,7 @@ The log is a CSV file, or `-` for standard input, with a row for each time that 
 | `--table` | Writes the figures as text | Writes SVG |
 | `--by COLUMN` | Divides each bar by a column, such as owner or source | Shows whole bars |
 | `--deals` | Lists every deal as CSV | Writes SVG |
-| `--stages Lead,Demo,…` | Names the stages in order, and refuses any other | Takes the order that most deals follow, for up to 100 stages |
+| `--stages Lead,Demo,…` | Names the stages in order, and refuses any other | Guesses the order from the deals, as below, for up to 100 stages |
 | `--won NAME`, `--lost NAME` | Adds a word for a closed deal, such as `Disqualified`. Can be repeated | Knows Won, Lost, Closed Won and Closed Lost by their letters alone, so `7. Closed/Won` is a win |
 | `--ignore NAME` | Passes over the rows with a stage that's no step toward a sale, such as `On Hold`. Can be repeated | Gives that stage a bar, or refuses it if `--stages` doesn't list it |
 | `--earlier P --later P` | Compares the deals opened in two periods, such as `2026`, `2026-Q1`, `2026-03` or `2026-01-15..2026-02-14` | Halves the deals that are old enough |
@@ -42,6 +42,9 @@ A refused run prints no chart, table or list, and leaves the output file as it w
 | An `--ignore` name that's blank, is in `--stages`, or is a word for a win or a loss | 2 | Take it out of one of the options |
 | A `--by` column that's missing, or in the header twice | 1 | Check the name against the header, or rename one of the two |
 | `--deals` with `--table` | 2 | Run it once for each |
+
+## When the order of the stages is guessed
+Without `--stages`, for any two stages, the deals that have been in both decide. The stage that more of them reached first comes first, whenever some order satisfies every such majority. Where that leaves a choice, or can't be done, the order is still a guess. A stage that shares no deal with another may land anywhere, so one stray Renewal row can put Renewal in the headline. To mend that, give the order with `--stages`, or leave the stage out with `--ignore`.
 
 ## Parked deals
 If reps park deals in stages that aren't steps toward a sale, name each of them, and leave them out of `--stages`:
@@ -111,7 +114,7 @@ NOTES.md has the finer rules.
 ## What's proved
 These hold for every input, in any run that gets as far as an answer. They share three gaps:
 - They start from the rows as they were read. What each cell means, and whether it's readable, is only tested.
-- They take the order of the stages, the order of a deal's rows within a day, and the chances of winning as given. If an order is guessed wrong, the bars and the arrow can be wrong though every rule below holds.
+- They take the order of a deal's rows within a day, the chances of winning and, apart from the rule on majorities, the order of the stages as given. If an order is guessed wrong, the bars and the arrow can be wrong though every rule below holds.
 - They end at the figures. Writing those out as a headline, a picture, a table or CSV is only tested.
 
 **From the log to the histories**
@@ -119,6 +122,7 @@ These hold for every input, in any run that gets as far as an answer. They share
 - Each id has one history, made of its rows that aren't ignored, oldest day first. An id whose rows are all ignored counts once, as a deal that never opened.
 - A name that's given to `--ignore` is never a stage, so it has no bar and no deal skips it. Its rows are in no history, and add no group.
 - The comparison and the list are made from just the rows up to the last day. Guessing the order of the stages changes no deal's id, and no row's day, amount, group or stage name.
+- The order that's picked for guessed stages goes against no majority, if some order satisfies them all. That the bars are then put in that order is only tested.
 - At most 100 guessed stages are compared. A log has too many only if its stages are guessed and its rows up to the last day name more than 100.
 - Once its command line has been parsed, a run that's refused writes no file, and nothing to standard output.
 
@@ -160,7 +164,7 @@ These hold for every input, in any run that gets as far as an answer. They share
 - Finding the columns and the separator, which ids, stage names and values of `--by` count as the same, which names close a deal, and reading a cell as a date or an amount.
 - That parking a deal changes no bar, that `--ignore` passes over no other names than its own, and that an ignored row's cells are checked.
 - That a stage after a win and a name that can't be ignored are refused, that a row dated tomorrow is accepted, and the refusals' messages, exit codes and speed.
-- The order of a deal's rows within a day, and which order of stages is guessed. Ignored rows aside, the first draws on the whole log and the second on every row up to the last day, so in those two ways a row from after the age compared can still change a bar.
+- The order of a deal's rows within a day, and which order of stages is guessed where the majorities don't settle it. Ignored rows aside, the first draws on the whole log and the second on every row up to the last day, so in those two ways a row from after the age compared can still change a bar.
 - The chances of winning. They're kept to 18 places and rounded up, so the arrow goes by a very close value and not by the exact fraction.
 - The counts of late entries, jumps and deals that fell back, came back or were reopened.
 - That the default age is about a sales cycle, and where the default periods are split.
@@ -169,7 +173,7 @@ These hold for every input, in any run that gets as far as an answer. They share
 - That `--by`, `--stages`, `--won`, `--lost` and `--currency` are used, and that the output never replaces the log.
 - The headline, the drawing, the table and saving them. That includes that the two give the same figures, that widths match counts, and that the arrow is drawn, at the right bar.
 
-Generated logs are compared with a slow model, in src/model.tests, on all of the figures, the groups, the list and the default periods and age. Their rows come in any order, with the stages named or guessed, and with some ignored. The model takes a guessed order as it's given, so the guess is tested by examples, and on generated deals that all move one way. Other generated logs have to give the same answer when they're turned upside down, when a deal's last row is repeated, when deals are parked in an ignored stage, and when the rows after the last day are deleted. Generated punctuation, spaces and digits in the closing words have to leave the table as it was.
+Generated logs are compared with a slow model, in src/model.tests, on all of the figures, the groups, the list and the default periods and age. Their rows come in any order, with the stages named or guessed, and with some ignored. The model takes a guessed order as it's given, so the guess is tested by examples, and on generated deals against every possible order. Other generated logs have to give the same answer when they're turned upside down, when a deal's last row is repeated, when deals are parked in an ignored stage, and when the rows after the last day are deleted. Generated punctuation, spaces and digits in the closing words have to leave the table as it was.
 
 ## What's checked at run time
 The program isn't proved never to crash. An index or a sum that's out of range stops it with exit code 101, and doesn't give a wrong figure. Tests try damaged logs, and the largest amounts and dates.

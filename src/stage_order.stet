@@ -1,4 +1,6 @@
 // Works out the order of the stages from the way that deals move through them.
+part proofs/stage_order
+
 import ./deals { Change, Day, Deal, Pipeline, Place }
 
 const max_stages = 100
@@ -158,9 +160,11 @@ spec fn can_follow_majorities(stages: [Size], deals: [Deal]) -> Bool {
   }
 }
 
-// Takes one stage after another, each time the one with the smallest share of its deals coming
-// from stages still to be placed. A tie goes to the stage where more deals began, and then by name.
+// Takes one stage after another, each time one that no majority puts after a stage still to be
+// placed. If there are several or none, it's the one with the smallest share of its deals coming
+// from such stages. A tie goes to the stage where more deals began, and then by name.
 fn likely_order(pipeline: Pipeline, stages: [Size]) -> List<Size> {
+  proved require are_distinct(stages)
   claim is_permutation(result, stages)
   claim if can_follow_majorities(stages, pipeline.deals) {
     follows_majorities(result, pipeline.deals)
@@ -187,18 +191,104 @@ fn likely_order(pipeline: Pipeline, stages: [Size]) -> List<Size> {
     }
   }
 
+  counts = count_votes(pipeline.deals, stages)
   var order = List<Size>(), unplaced = copy stages
   loop {
     invariant is_permutation(order + unplaced, stages)
+    invariant if can_follow_majorities(stages, pipeline.deals) {
+      follows_majorities(order, pipeline.deals)
+        and every placed in order { can_lead(placed, unplaced, pipeline.deals) }
+    }
 
-    at = unplaced.find_min_by(stage => {
+    proof one_can_lead(unplaced, stages, pipeline.deals)
+    free = unplaced.filter(
+      stage => not unplaced.any(other => has_majority(counts, stages, other, stage))
+    )
+    prove every stage in unplaced { free.has(stage) == can_lead(stage, unplaced, pipeline.deals) }
+    candidates = if free.is_empty() { unplaced } else { free }
+    next = candidates.min_by(stage => {
       share = if inflow[stage] == 0 { 0.0 } else { F64(inflow[stage]) / F64(visits[stage]) }
       (share, -starts[stage], pipeline.stages[stage][..])
     }) else return order
 
-    next = unplaced.swap_remove(at)
+    prove if can_follow_majorities(stages, pipeline.deals) {
+      can_lead(next, unplaced, pipeline.deals)
+    }
+
+    _ = unplaced.swap_remove(unplaced.find(next) else panic("a candidate hasn't been placed"))
     order.push(next)
     for (to, margin) in outflows[next] { inflow[to] -= margin }
+  }
+}
+
+// Whether, of the deals that have been in both, more reached `a` first.
+fn has_majority(counts: [List<Int>], stages: [Size], a: Size, b: Size) -> Bool {
+  (some(i), some(j)) = (stages.find(a), stages.find(b)) else panic("both stages were counted")
+  counts[i][j] > counts[j][i]
+}
+
+// For any two stages, how many deals reached the one and then the other. The table goes by
+// positions in `stages`, since the log may name far more stages than are in use.
+fn count_votes(deals: [Deal], stages: [Size]) -> List<List<Int>> {
+  proved require are_distinct(stages)
+  claim is_square(result, stages.size)
+  claim every i, a in stages {
+    every j, b in stages { result[i][j] == votes(deals, a, b) }
+  }
+
+  var counts = List.filled(stages.size, List.filled(stages.size, 0))
+  for done, deal in deals {
+    invariant is_square(counts, stages.size)
+    invariant every i, a in stages {
+      every j, b in stages { counts[i][j] == votes(deals[..done], a, b) }
+    }
+
+    add_votes(edit counts, deal.changes, stages)
+  }
+
+  counts
+}
+
+fn add_votes(edit counts: [List<Int>], changes: [Change], stages: [Size]) {
+  proved require are_distinct(stages) and is_square(counts, stages.size)
+  claim is_square(counts, stages.size)
+  claim every i, a in stages {
+    every j, b in stages {
+      counts[i][j] == (old counts)[i][j] + Int(reached_first(changes, a, b))
+    }
+  }
+
+  var seen = List<Size>()
+  for done, change in changes {
+    invariant is_square(counts, stages.size)
+    invariant every i in seen { i < stages.size }
+    invariant every i, a in stages {
+      seen.count_of(i) == Int(first_row_in(changes[..done], a) is not none)
+    }
+
+    invariant every i, a in stages {
+      every j, b in stages {
+        counts[i][j] == (old counts)[i][j] + Int(reached_first(changes[..done], a, b))
+      }
+    }
+
+    proof one_more_row(changes, done)
+    :stage(stage) = change.place else continue
+    next = stages.find(stage) else continue
+    if seen.has(next) { continue }
+    spec before = counts
+    for at, earlier in seen {
+      invariant is_square(counts, stages.size)
+      invariant every i in 0..stages.size {
+        every j in 0..stages.size {
+          counts[i][j] == before[i][j] + if j == next { seen[..at].count_of(i) } else { 0 }
+        }
+      }
+
+      counts[earlier][next] += 1
+    }
+
+    seen.push(next)
   }
 }
 

@@ -5,7 +5,7 @@ import ./progress
 // The stages are named for the numbers that they have in the paths.
 fn arranged(paths: Str) -> Pipeline {
   arrange(Pipeline {
-    stages: ["0", "1", "2", "3"],
+    stages: ["0", "1", "2", "3", "4"],
     deals: paths.words().map(path => deal_of(0, path)),
   })
 }
@@ -29,6 +29,16 @@ test "late entries, jumps and slips don't upset it" {
 
 test "a rare last stage isn't put first because a few deals fell back to the first" {
   expect order_of("{"321 ".repeat(9)} 3210 13 13") == "3210"
+}
+
+test "a majority counts even if its deals took other stages in between" {
+  expect order_of("210 01") == "201"
+  expect order_of("{"023 ".repeat(10)} 0123 0123 0123 0231") == "0123"
+}
+
+test "if the majorities go in a circle, the rest of them still count once it's broken" {
+  // One deal goes from 3 to 4, and one from 4 to 0.
+  expect order_of("{"023 ".repeat(10)} 0123 0123 0123 0231 34 40") == "01234"
 }
 
 test "with no moves to go by, busier stages come first" { expect order_of("3 3 1 0 2L") == "3012" }

@@ -1,0 +1,53 @@
+// Why the guessed order follows the majorities.
+part of stage_order
+
+spec fn are_distinct(stages: [Size]) -> Bool {
+  every j in 0..stages.size {
+    every i in 0..j { stages[i] != stages[j] }
+  }
+}
+
+spec fn is_square(counts: [List<Int>], size: Int) -> Bool {
+  counts.size == size and every row in counts { row.size == size }
+}
+
+// No majority puts it after any of the others.
+spec fn can_lead(stage: Int, others: [Size], deals: [Deal]) -> Bool {
+  every other in others { votes(deals, other, stage) <= votes(deals, stage, other) }
+}
+
+// Of some stages, the one that's first in an order that follows the majorities can lead the rest.
+proof fn one_can_lead(rest: [Size], stages: [Size], deals: [Deal]) {
+  require every stage in rest { stages.has(stage) }
+
+  claim if rest.size > 0 and can_follow_majorities(stages, deals) {
+    any stage in rest { can_lead(stage, rest, deals) }
+  }
+
+  prove every order: List<Size> {
+    if rest.size > 0 and is_permutation(order, stages) and follows_majorities(order, deals) {
+      any stage in rest { can_lead(stage, rest, deals) }
+    }
+  } by {
+    prove every stage in rest { order.has(stage) }
+    prove order.has(rest[0])
+    if order.first_where(stage => rest.has(stage)) is some(first) {
+      prove can_lead(first, rest, deals)
+    }
+  }
+}
+
+proof fn one_more_row(changes: [Change], done: Int) {
+  require 0 <= done < changes.size
+
+  claim every stage: Int {
+    first_row_in(changes[..done + 1], stage)
+      == if first_row_in(changes[..done], stage) is some(at) {
+        some(at)
+      } else if changes[done].place is :stage(named) and named == stage {
+        some(done)
+      } else {
+        none
+      }
+  }
+}
