@@ -1356,3 +1356,38 @@ test "one deal that falls back doesn't overturn the order of the stages" with sc
     expect run_command("- {ten_days} --table", input: history) == CommandResult { stdout: expected }
   })
 }
+
+test "an empty row near the top doesn't have a good log refused" with scenarios {
+  products = """
+    deal,date,stage,amount,products
+    \u{20}
+    a,2026-01-01,Lead,10,A;B;C;D;E;F
+    b,2026-01-02,Lead,10,A;B
+    c,2026-02-03,Lead,10,A;C
+    """
+  three_deals = """
+    deal,opened,period,outcome,stage,amount,now,since
+    a,2026-01-01,earlier,waiting,Lead,10.00,Lead,2026-01-01
+    b,2026-01-02,earlier,waiting,Lead,10.00,Lead,2026-01-02
+    c,2026-02-03,later,waiting,Lead,10.00,Lead,2026-02-03
+    """
+  owners = """
+    deal|date|stage|amount|owner
+    a|2026-01-01|Lead|10|Smith, J
+    b|2026-02-02|Lead|10|Smith, J
+    """
+  two_deals = """
+    deal,opened,period,outcome,stage,amount,now,since
+    a,2026-01-01,earlier,waiting,Lead,10.00,Lead,2026-01-01
+    b,2026-02-02,later,waiting,Lead,10.00,Lead,2026-02-02
+    """
+  (history, list) = each(
+    (products[..], three_deals[..]),
+    ("|\n{owners}", two_deals),
+    ("\u{feff} \n{owners}", two_deals),
+  )
+  with_tool(() => {
+    expect run_command("- {ten_days} --deals", input: history)
+      == CommandResult { stdout: "{list}\n" }
+  })
+}
