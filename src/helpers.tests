@@ -43,3 +43,50 @@ pub fn deal_of(opened: Day, path: Str, cents: Cents? = none) -> Deal {
 pub fn pipeline_of(deals: [Deal]) -> Pipeline {
   Pipeline { stages: ["Lead", "Qualified", "Demo", "Proposal"], deals }
 }
+
+type SeparatorPick = Int where 0 <= it <= 3
+
+// One of the ways that a log may be written.
+pub data Style {
+  separator_pick: SeparatorPick,
+  first_column: u8,
+  has_mark: Bool,
+  has_crlf: Bool,
+  quotes_all: Bool,
+  shouts: Bool,
+}
+
+pub fn Style.separator(self) -> Text { ",;\t|"[@separator_pick..@separator_pick + 1] }
+
+pub fn Style.line_end(self) -> Text {
+  if @has_crlf { "\r\n" } else { "\n" }
+}
+
+pub fn Style.cell(self, value: Str) -> Text {
+  needs_quotes = value.contains(@separator()) or value.has('\n') or value.has('"')
+  if @quotes_all or needs_quotes { "\"{value.replace(`"`, `""`)}\"" } else { value }
+}
+
+// Puts cells that are already written in the order of the log's columns.
+pub fn Style.joined(self, cells: [Text]) -> Text {
+  first = Int(@first_column) % cells.size
+  (cells[first..] + cells[..first]).join(@separator())
+}
+
+pub fn Style.row(self, values: [Text]) -> Text {
+  @joined(values.map(value => @cell(value))) + @line_end()
+}
+
+pub fn Style.header(self, names: [Text]) -> Text {
+  line = @row(names.map(name => if @shouts { " {name.upper_ascii()} " } else { name }))
+  if @has_mark { "\u{feff}{line}" } else { line }
+}
+
+const blanks: List<Text> = ["", " ", "\t", "\u{a0}", "\u{feff} ", "\n"]
+
+pub fn Style.empty_row(self, cells: Letters) -> Text { @row(cells.map(at => blanks[at])) }
+
+// Text that's full of what could be taken for separators.
+pub fn note_of(letters: [Letter]) -> Text {
+  letters.map(at => "x{",;\t|\n\""[at..at + 1]}").join("")
+}

@@ -3,6 +3,7 @@ import shlex
 import tasks
 import unicode
 import server/scenarios { CommandResult, read_file, run_command, write_file }
+import ./helpers { Letter, Letters, Style, note_of }
 import ./model
 
 const log = """
@@ -1389,5 +1390,50 @@ test "an empty row near the top doesn't have a good log refused" with scenarios 
   with_tool(() => {
     expect run_command("- {ten_days} --deals", input: history)
       == CommandResult { stdout: "{list}\n" }
+  })
+}
+
+fn without_line_number(result: CommandResult) -> CommandResult {
+  rest = result.stderr.strip_prefix("funnel: line ") else return result
+  CommandResult { ..result, stderr: "funnel:{rest.cut(':').1 else ""}" }
+}
+
+type Flaw = no_amounts | other_names | stray_quote | bad_date | no_rows | nothing
+
+test "empty rows change no answer, apart from line numbers" (
+  style: Style,
+  heading: List<Letter>,
+  notes: List<List<Letter>>,
+  empty_rows: List<(u8, Letters)>,
+  flaw: Flaw?,
+) with scenarios {
+  var rows: List<Text> = [
+    style.header(["deal", "date", "stage", "amount", note_of(heading)]),
+    style.row(["first", "2026-02-01", "Lead", "1", ""]),
+  ]
+  for at, note in notes {
+    rows.push(style.row(["d{at}", "2026-01-05", "Lead", "10", note_of(note)]))
+  }
+
+  match flaw {
+    some(:no_amounts) => rows[0] = style.header(["deal", "date", "stage", "", note_of(heading)])
+    some(:other_names) => rows[0] = style.header(["id", "day", "step", "value", note_of(heading)])
+    some(:stray_quote) => rows[0] = "5\"{rows[0]}"
+    some(:bad_date) => rows[1] = rows[1].replace("02-01", "02-30")
+    some(:no_rows) => rows.truncate(1)
+    some(:nothing) => rows.clear()
+    none => {}
+  }
+
+  plain = rows.join("")
+  for (position, cells) in empty_rows {
+    rows.insert(Int(position) % (rows.size + 1), style.empty_row(cells))
+  }
+
+  with_tool(() => {
+    usual = run_command("- {ten_days} --deals", input: plain)
+    padded = run_command("- {ten_days} --deals", input: rows.join(""))
+    expect without_line_number(padded) == without_line_number(usual)
+    expect usual.stdout.lines().size == if flaw is none { 2 + notes.size } else { 0 }
   })
 }
