@@ -173,7 +173,7 @@ These hold for every input, in any run that gets as far as an answer. They share
 - That `--by`, `--stages`, `--won`, `--lost` and `--currency` are used, and that the output never replaces the log.
 - The headline, the drawing, the table and saving them. That includes that the two give the same figures, that widths match counts, and that the arrow is drawn, at the right bar.
 
-Generated logs are compared with a slow model, in src/model.tests, on all of the figures, the groups, the list and the default periods and age. Their rows come in any order, with the stages named or guessed, and with some ignored. The model takes a guessed order as it's given, so the guess is tested by examples, and on generated deals against every possible order. Other generated logs have to give the same answer when they're turned upside down, when a deal's last row is repeated, when deals are parked in an ignored stage, and when the rows after the last day are deleted. Generated punctuation, spaces and digits in the closing words have to leave the table as it was.
+Generated logs are compared with a slow model, in src/model.tests, on all of the figures, the groups, the list and the default periods and age. Their rows come in any order, with the stages named or guessed, and with some ignored. The model takes a guessed order as it's given, so the guess is tested by examples, and on generated deals against every possible order. Other generated logs have to give the same answer when they're turned upside down, when a deal's last row is repeated, when deals are parked in an ignored stage, when empty rows are added, and when the rows after the last day are deleted. Generated punctuation, spaces and digits in the closing words have to leave the table as it was.
 
 ## What's checked at run time
 The program isn't proved never to crash. An index or a sum that's out of range stops it with exit code 101, and doesn't give a wrong figure. Tests try damaged logs, and the largest amounts and dates.

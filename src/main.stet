@@ -9,6 +9,7 @@ import ./chart
 import ./comparison
 import ./deal_list
 import ./deals { Age }
+import ./log_header
 import ./period { Period }
 import ./snapshot
 import ./stage_log
@@ -118,7 +119,9 @@ fn read_log(options: Options) -> Text {
     fail Failure { trouble: :bad_request, message: "{e}" }
   }
 
-  contents.into_text() else fail Failure { trouble: :bad_log, message: "the log isn't UTF-8" }
+  text = contents.into_text()
+    else fail Failure { trouble: :bad_log, message: "the log isn't UTF-8" }
+  log_header.clear_above(text)
 }
 
 fn run(options: Options) {

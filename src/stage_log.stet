@@ -4,6 +4,7 @@ import time
 import unicode
 import ./deals { Cents, Change, Day, Deal, GroupId, Grouping, Money, PassedOver, Pipeline, Place }
 import ./group_names { GroupNames }
+import ./log_header { separator_of }
 import ./vocabulary { Vocabulary, is_known }
 
 pub data BadLog { line: Int?, problem: Text }
@@ -228,13 +229,6 @@ fn read_histories(
   }
 
   (by_deal, ignored)
-}
-
-const spaces_and_breaks = ascii_set(" \r\n")
-
-// A line of spaces above the header would be taken for a title, which upsets the guess.
-fn separator_of(text: Str) -> csv.Separator {
-  csv.guess_separator(text.trim_chars(spaces_and_breaks))
 }
 
 // Returns false at the end of the text.

@@ -61,6 +61,36 @@ test "a row with nothing in it is skipped, however many cells it has" {
   expect places(read_text(text.replace(",", each(",", ";", "\t", "|")))) == [[:stage(0)]]
 }
 
+test "the header alone shows the separator, and a bad one is refused for what's wrong with it" {
+  separator = each(",", ";", "\t", "|")
+  noisy = "deal#date#stage#amount#\"a,b,c,d,e,f;;;;;;||||||\"\na#2026-01-01#Lead##"
+  expect places(read_text(noisy.replace("#", separator))) == [[:stage(0)]]
+
+  (header, line, problem): (Str, Int?, Str) = each(
+    ("deal#date#stage", none, "the header has no column named amount"),
+    (`"id"#"day"`, none, "the header has no column named deal"),
+    (`"deal"#"date`, 1, "a quote isn't closed"),
+  )
+  expect read_text("{header}\n".replace("#", separator)) fails BadLog { line, problem }
+}
+
+test "a header is found under empty rows of any kind, and lines keep their numbers" {
+  above = each("|\n\n", ",,\r\n;\r\n", "\"\n\"|\n")
+  text = "{above}{each("", "\u{feff}")}\"deal\"|date|stage|amount\na|2026-01-01||"
+  expect read_text(log_header.clear_above(text)) fails BadLog {
+    line: 4,
+    problem: "the stage is blank",
+  }
+}
+
+test "a bad header is refused for the same reason under an empty row" {
+  text = "{each("", ";\n")}5\"\"x\n\";deal;date;stage;amount\n"
+  expect read_text(log_header.clear_above(text)) fails BadLog {
+    problem: "an unquoted cell contains a quote",
+    ..,
+  }
+}
+
 test "a row with too few or too many cells is refused" {
   expect problem_with(each("a,2026-01-01,Lead", "a,2026-01-01,Lead,1,200"))
     == "line 2: a row has a different number of cells than the header"
