@@ -1437,3 +1437,24 @@ test "empty rows change no answer, apart from line numbers" (
     expect usual.stdout.lines().size == if flaw is none { 2 + notes.size } else { 0 }
   })
 }
+
+const owned_log = """
+  deal,date,stage,amount,owner
+  acme,2026-01-05,Lead,1000,Ann
+  acme,2026-01-08,Won,,Ann
+  acme,2026-01-12,Nurture,,Ann
+  bolt,2026-02-02,Lead,2000,Bob
+  bolt,2026-02-04,Lost,,Bob
+  bolt,2026-02-06,Nurture,,Bob
+  core,2026-01-20,Lead,500,Bob
+  """
+
+test "a log isn't overwritten by the output for a part of it" with scenarios {
+  filtered = owned_log.lines().filter(line => not line.contains(",Ann")).join("\n")
+  with_tool(() => {
+    write_file("log.csv", owned_log)
+    expect run_command("- {ten_days} --ignore Nurture -o log.csv", input: filtered)
+      == refusal(2, "--out would overwrite the log")
+    expect read_file("log.csv") == owned_log
+  })
+}
