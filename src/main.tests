@@ -2,7 +2,7 @@
 import shlex
 import tasks
 import unicode
-import server/scenarios { CommandResult, read_file, run_command, write_file }
+import server/scenarios { CommandResult, read_file, read_file_bytes, run_command, write_file }
 import ./helpers { Letter, Letters, Style, note_of }
 import ./model
 
@@ -1456,5 +1456,25 @@ test "a log isn't overwritten by the output for a part of it" with scenarios {
     expect run_command("- {ten_days} --ignore Nurture -o log.csv", input: filtered)
       == refusal(2, "--out would overwrite the log")
     expect read_file("log.csv") == owned_log
+  })
+}
+
+// What's below the header plays no part, even if it couldn't be read.
+test "no file that begins as a log does is overwritten" (
+  style: Style,
+  heading: List<Letter>,
+  above: List<Letters>,
+  is_far_down: Bool,
+  below: List<u8>,
+) with scenarios {
+  empty_rows = above.map(cells => style.empty_row(cells)).join("")
+  gap = if is_far_down { " \n".repeat(5000) } else { "" }
+  header = style.header(["deal", "date", "stage", "amount", note_of(heading)])
+  other_log = concat([empty_rows, gap, header, below])
+  with_tool(() => {
+    write_file("other", other_log)
+    expect run_command("{each("log.csv", "-")} -o other", input: log)
+      == refusal(2, "--out would overwrite the log")
+    expect read_file_bytes("other") == other_log
   })
 }
