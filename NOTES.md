@@ -12,7 +12,7 @@
 6. No deal goes missing. Each is in the bars or in a count of those left out, and a row that can't be read stops the run.
 7. At any stage, a deal is in the bar or counted as having skipped it, never both.
 8. The picture and the table give the same counts.
-9. The output never replaces the log.
+9. The output never replaces a log.
 10. Punctuation, spaces and digits in the usual closing words change no figure.
 11. Without `--as-of`, no deal is aged past tomorrow, in UTC. With it, today's date plays no part.
 12. A refused run prints no chart, table or list, and leaves any output file as it was.
@@ -25,7 +25,7 @@
 19. Adding or removing empty rows changes no answer, apart from line numbers in messages.
 
 ## Other rules
-- `--out` is refused if it's the log's file, or any file with the same bytes, since a log that's piped in has no name.
+- `--out` is refused if it's the log's file or has the same bytes, and if it begins with a header that names the four columns, in any way that a log may write it. What's below that header plays no part. A file that's there but can't be read is refused too, since it may be a log.
 - Stage and column names match whatever their case and padding. Deal ids have to match in case too.
 - A name closes a deal if its letters alone, in any case, spell won, lost, closedwon or closedlost. Letters of every alphabet count, so "Lost contact" and "Lost клиент" are stages. Such a name can't be given the opposite meaning by `--won` or `--lost`. In any other name, including one that those options add, punctuation and digits count.
 - Cells may be separated by commas, semicolons, tabs or bars, and the header alone shows which. Rows with nothing in them are skipped, however many cells they have. Above the header, that's any row of just blanks, quotes and those separators. Any other row has to have as many as the header.

@@ -41,6 +41,7 @@ A refused run prints no chart, table or list, and leaves the output file as it w
 | A `--stages` with an open stage anywhere after a word for a win, as in `Lead,Won,Onboarding` | 2 | Add `--won Onboarding` if a deal there is won, or else list it before the win |
 | An `--ignore` name that's blank, is in `--stages`, or is a word for a win or a loss | 2 | Take it out of one of the options |
 | A `--by` column that's missing, or in the header twice | 1 | Check the name against the header, or rename one of the two |
+| An `-o` file that's the log, or begins as one does, with a UTF-8 header that names deal, date, stage and amount. An earlier picture, table or list is replaced | 2 | Save to another file |
 | `--deals` with `--table` | 2 | Run it once for each |
 
 ## When the order of the stages is guessed
@@ -170,7 +171,7 @@ These hold for every input, in any run that gets as far as an answer. They share
 - That the default age is about a sales cycle, and where the default periods are split.
 - Which groups a stage shows, their order, spelling, conversion and expected loss, and the row for the others. That a run's figures and arrow are the same with `--by` as without it.
 - The list's order, its quoting, its `now`, `since` and `group`, and its rows for deals that are won, too young, outside or lost with no stage.
-- That `--by`, `--stages`, `--won`, `--lost` and `--currency` are used, and that the output never replaces the log.
+- That `--by`, `--stages`, `--won`, `--lost` and `--currency` are used, and that the output never replaces a log.
 - The headline, the drawing, the table and saving them. That includes that the two give the same figures, that widths match counts, and that the arrow is drawn, at the right bar.
 
 Generated logs are compared with a slow model, in src/model.tests, on all of the figures, the groups, the list and the default periods and age. Their rows come in any order, with the stages named or guessed, and with some ignored. The model takes a guessed order as it's given, so the guess is tested by examples, and on generated deals against every possible order. Other generated logs have to give the same answer when they're turned upside down, when a deal's last row is repeated, when deals are parked in an ignored stage, when empty rows are added, and when the rows after the last day are deleted. Generated punctuation, spaces and digits in the closing words have to leave the table as it was.

@@ -33,6 +33,14 @@ pub fn separator_of(text: Str) -> csv.Separator {
   }) else panic("there are separators")
 }
 
+// Whether the start of a file goes on past its header.
+pub fn ends_within(text: Str) -> Bool { bounds_in(text).1 < text.size }
+
+pub fn names_all_columns(text: Str) -> Bool {
+  (start, end) = bounds_in(text)
+  separators.any(separator => columns_named(text[start..end], separator) == column_names.size)
+}
+
 fn columns_named(header: Str, separator: csv.Separator) -> Int {
   var reader = csv.reader(header, separator)
   _ = reader.next() catch _ { return 0 }  // Its quotes don't fit this separator.

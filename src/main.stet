@@ -100,17 +100,29 @@ fn wishes_of(options: Options) -> Wishes {
   wishes
 }
 
-// A log that's piped in has no name to go by, so it's known by its bytes.
-fn is_the_log(out: Path, log: Path?, contents: [u8]) -> Bool {
+// A log that's piped in has no name to go by, and may have been filtered on the way.
+fn is_a_log(out: Path, log: Path?, contents: [u8]) -> Bool {
   if log is some(path) and io.is_same_file(path, out) { return true }
   stat = io.stat(out) else return false
-  stat.kind is :file and 0 < stat.size and stat.size == contents.size and io.read(out) == contents
+  if stat.kind is not :file or stat.size == 0 { return false }
+  begins_as_log(out) or (stat.size == contents.size and io.read(out) == contents)
+}
+
+// The file may be anything, of any size, so it's only read until its first row has ended.
+fn begins_as_log(file: Path) -> Bool {
+  var reader = io.reader(file), wanted = 4096
+  loop {
+    is_whole = reader.fill(wanted) < wanted
+    start = reader.buffered().utf8_lossy()
+    if is_whole or log_header.ends_within(start) { return log_header.names_all_columns(start) }
+    wanted *= 2
+  }
 }
 
 fn read_log(options: Options) -> Text {
   contents = {
     bytes = io.reader_or_stdin(options.log.path()).read_all()
-    if options.out is some(out) and is_the_log(out.path(), options.log.path(), bytes) {
+    if options.out is some(out) and is_a_log(out.path(), options.log.path(), bytes) {
       fail Failure { trouble: :bad_request, message: "--out would overwrite the log" }
     }
 

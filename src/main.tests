@@ -1478,3 +1478,46 @@ test "no file that begins as a log does is overwritten" (
     expect read_file_bytes("other") == other_log
   })
 }
+
+test "an earlier picture, table or list is replaced, and so is a file with another header"
+    with scenarios {
+  // A deal that's parked after it was won or lost stays closed.
+  list = """
+    deal,opened,period,outcome,stage,amount,now,since
+    acme,2026-01-05,earlier,won,Lead,1000.00,Won,2026-01-08
+    core,2026-01-20,earlier,waiting,Lead,500.00,Lead,2026-01-20
+    bolt,2026-02-02,later,lost,Lead,2000.00,Lost,2026-02-04
+
+    """
+  command = "- {ten_days} --ignore Nurture --deals"
+  with_tool(() => {
+    expect run_command(command, input: owned_log) == CommandResult { stdout: list }
+
+    var others: List<Text> = [
+      "", "deal,date,stage\n", "deal,date,stage,amounts", "\"deal,date,stage,amount\"\n",
+    ]
+    for form in ["", "--table", "--deals", "--deals --by date"] {
+      others.push(run_command("log.csv {flags} {form}").stdout)
+    }
+
+    for other in others {
+      write_file("out", other)
+      expect run_command("{command} -o out", input: owned_log) == CommandResult {}
+      expect read_file("out") == list
+    }
+  })
+}
+
+test "a header is known wherever a read of the file ends" with scenarios {
+  // In the last two, the read ends at what would be a log's header, but the row goes on.
+  (header, size_read, exit_code) = each(
+    ("deal,date,stage,amount\n", 20, 2),
+    ("\u{a0}\ndeal,date,stage,amount,Date", 1, 2),
+    ("deal,date,stage,amounts\n", 22, 0),
+    ("deal,date,stage,amount;x\n", 22, 0),
+  )
+  with_tool(() => {
+    write_file("out", "\n".repeat(4096 - size_read) + header)
+    expect run_command("log.csv -o out").exit_code == exit_code
+  })
+}

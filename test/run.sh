@@ -54,6 +54,9 @@ for name in log.csv ./log.csv soft-link hard-link; do
     expect_text err 'would overwrite the log'
   done
 
+  expect_exit 2 sh -c "grep -v Lost log.csv | \"\$PROGRAM\" - -o $name"
+  expect_text err 'would overwrite the log'
+
   cmp "$name" original.csv
 done
 
@@ -63,3 +66,5 @@ expect_exit 0 "$PROGRAM" - -o other < log.csv
 expect_text other '<svg'
 expect_exit 0 "$PROGRAM" - -o /dev/stdout < log.csv
 expect_text out '<svg'
+"$PROGRAM" log.csv --table -o /dev/stdout >> out
+expect_text out 'Expected revenue lost'
