@@ -1521,3 +1521,44 @@ test "a header is known wherever a read of the file ends" with scenarios {
     expect run_command("log.csv -o out").exit_code == exit_code
   })
 }
+
+fn quotes_refusal(line: Int) -> CommandResult {
+  refusal(1, "line {line}: a quoted cell holds what looks like a row. Check its quotes")
+}
+
+test "two ditto marks don't make the deals between them vanish" with scenarios {
+  history = """
+    deal,date,stage,amount,notes
+    acme,2026-01-05,Lead,1000,call back
+    bolt,2026-01-06,Lead,2000,"
+    core,2026-02-02,Lead,3000,
+    core,2026-02-04,Lost,,no budget
+    dune,2026-02-05,Lead,400,"
+    echo,2026-02-06,Lead,500,
+    """
+  with_tool(() => {
+    expect run_command("- {ten_days} --deals", input: history.replace(",", "\t"))
+      == quotes_refusal(3)
+  })
+}
+
+test "other notes of several lines are read" with scenarios {
+  history = """
+    notes,deal,date,stage,amount
+    "Met Ann, Bob, Cy, Di, and Ed
+    Asked for seats, training, support, a discount, and terms
+    Call back",acme,2026-01-05,Lead,1000
+    "Two dates:
+    Demo,2026-02-09",bolt,2026-02-02,Lead,2000
+    ,bolt,2026-02-04,Lost,
+    """
+  list = """
+    deal,opened,period,outcome,stage,amount,now,since
+    acme,2026-01-05,earlier,waiting,Lead,1000.00,Lead,2026-01-05
+    bolt,2026-02-02,later,lost,Lead,2000.00,Lost,2026-02-04
+
+    """
+  with_tool(() => {
+    expect run_command("- {ten_days} --deals", input: history) == CommandResult { stdout: list }
+  })
+}
