@@ -1562,3 +1562,60 @@ test "other notes of several lines are read" with scenarios {
     expect run_command("- {ten_days} --deals", input: history) == CommandResult { stdout: list }
   })
 }
+
+test "stray quotes never swallow a whole row unnoticed" (
+  given: Style,
+  above: model.Small,
+  between: model.Small,
+  columns: (model.Small, model.Small),
+  is_parked: Bool,
+) with scenarios {
+  style = Style { ..given, quotes_all: false, has_mark: false }
+  stage: Text = if is_parked { "Parked" } else { "Lead" }
+  var rows: List<List<Text>> = [["deal", "date", "stage", "amount", "notes", "next step"]]
+  for at in 0..above + between + 3 {
+    rows.push(["d{at}", "2026-01-05 09:30", stage, "10", "", ""])
+  }
+
+  // The first may be in the header, where it leaves the four columns alone if it comes after them.
+  (first, second) = if above == 0 { (5, 5) } else { columns }
+  rows[above][first] = `"`
+  rows[above + between + 2][second] = `"`
+  order = if above == 0 { Style { ..style, first_column: 0 } } else { style }
+  history = rows.map(cells => order.joined(cells) + style.line_end()).join("")
+  with_tool(() => {
+    expect run_command("- {ten_days} --ignore Parked", input: history) == quotes_refusal(above + 1)
+  })
+}
+
+// A line of a note, which is like a row unless it has a flaw.
+type NoteFlaw = too_short | too_long | no_such_day | misplaced_date | other_separator
+
+test "a note is refused just if a line after its first looks like a row" (
+  style: Style,
+  lines: List<NoteFlaw?>,
+) with scenarios {
+  note = lines.map(flaw => {
+    row = style.joined(["", " 2062-01-31 ", "?", "?", "5\" screen"])
+    match flaw {
+      none => row
+      some(:too_short) => row.cut_text(style.separator()).1 else ""
+      some(:too_long) => "{row}{style.separator()}"
+      some(:no_such_day) => row.replace("01-31", "02-31")
+      some(:misplaced_date) => style.joined(["2026-01-31", "?", "?", "?", "?"])
+      some(:other_separator) => row.replace(style.separator(), if row.has(',') { ";" } else { "," })
+    }
+  })
+
+  history = style.header(["deal", "date", "stage", "amount", "notes"])
+    + style.row(["a", "2026-01-05", "Lead", "10", "two\nlines"])
+    + style.row(["b", "2026-02-05", "Lead", "10", note.join(style.line_end())])
+  with_tool(() => {
+    result = run_command("- {ten_days} --deals", input: history)
+    if lines.find_last_where(flaw => flaw is none) is some(at) and at > 0 {
+      expect result == quotes_refusal(4)
+    } else {
+      expect result.stdout.lines().map(line => line.cut(',').0) == ["deal", "a", "b"]
+    }
+  })
+}
