@@ -29,6 +29,7 @@
 - Stage and column names match whatever their case and padding. Deal ids have to match in case too.
 - A name closes a deal if its letters alone, in any case, spell won, lost, closedwon or closedlost. Letters of every alphabet count, so "Lost contact" and "Lost клиент" are stages. Such a name can't be given the opposite meaning by `--won` or `--lost`. In any other name, including one that those options add, punctuation and digits count.
 - Cells may be separated by commas, semicolons, tabs or bars, and the header alone shows which. Rows with nothing in them are skipped, however many cells they have. Above the header, that's any row of just blanks, quotes and those separators. Any other row has to have as many as the header.
+- A quoted cell that holds what looks like a row is refused in any column of any row, even the header, an ignored row or one after the last day. That comes before any other mistake in its row's cells. Its lines are split at every separator, whatever quotes they have.
 - A header that names one of the four columns twice is refused, and so is one that names the column of `--by` twice. Other columns may share a name.
 - A name for `--ignore` is one whole name, even with a comma in it, and may be given twice.
 - A deal opens on its first row that isn't ignored. An ignored row gives no amount, no value of `--by` and no spelling of one, is no move in the list, and has no say in the log's direction.

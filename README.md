@@ -37,12 +37,18 @@ A refused run prints no chart, table or list, and leaves the output file as it w
 | What's refused | Exit code | What to do |
 |-|-|-|
 | A row dated later than tomorrow, in UTC, without `--as-of` | 1 | Correct the line that's named, or give the last day with `--as-of` |
+| A quoted cell that holds what looks like a row, as below | 1 | Check the quotes in the row that begins on the line that's named |
 | More than 100 open stages in the rows up to the last day, without `--stages` | 1 | Check that the stage column is the right one, or name the stages with `--stages` |
 | A `--stages` with an open stage anywhere after a word for a win, as in `Lead,Won,Onboarding` | 2 | Add `--won Onboarding` if a deal there is won, or else list it before the win |
 | An `--ignore` name that's blank, is in `--stages`, or is a word for a win or a loss | 2 | Take it out of one of the options |
 | A `--by` column that's missing, or in the header twice | 1 | Check the name against the header, or rename one of the two |
 | An `-o` file that's the log, or begins as one does, with a UTF-8 header that names deal, date, stage and amount. An earlier picture, table or list is replaced | 2 | Save to another file |
 | `--deals` with `--table` | 2 | Run it once for each |
+
+## Stray quotes
+Two stray quotes, such as ditto marks in a column of notes, make one cell of all the rows between them. So a log is refused if a quoted cell holds what looks like a row: a line of the cell's own text, after its first, that splits at the log's separator into as many cells as the header, with a readable date in the date column. Other notes of several lines are read as notes.
+
+That's the limit of what's noticed. Ditto marks on two neighboring rows, in any column but the last, leave no such line, and the two rows are read as one.
 
 ## When the order of the stages is guessed
 Without `--stages`, for any two stages, the deals that have been in both decide. The stage that more of them reached first comes first, whenever some order satisfies every such majority. Where that leaves a choice, or can't be done, the order is still a guess. A stage that shares no deal with another may land anywhere, so one stray Renewal row can put Renewal in the headline. To mend that, give the order with `--stages`, or leave the stage out with `--ignore`.
@@ -114,7 +120,7 @@ NOTES.md has the finer rules.
 
 ## What's proved
 These hold for every input, in any run that gets as far as an answer. They share three gaps:
-- They start from the rows as they were read. What each cell means, and whether it's readable, is only tested.
+- They start from the rows as they were read. Finding the header, what each cell means, and whether it's readable, are only tested. Rows that stray quotes have joined count as one.
 - They take the order of a deal's rows within a day, the chances of winning and, apart from the rule on majorities, the order of the stages as given. If an order is guessed wrong, the bars and the arrow can be wrong though every rule below holds.
 - They end at the figures. Writing those out as a headline, a picture, a table or CSV is only tested.
 
@@ -162,7 +168,8 @@ These hold for every input, in any run that gets as far as an answer. They share
 - For each period and stage, it has as many lost and waiting deals as the bar, and the lost ones' amounts add up to the bar's lost amount.
 
 ## What's only tested
-- Finding the columns and the separator, which ids, stage names and values of `--by` count as the same, which names close a deal, and reading a cell as a date or an amount.
+- That a quoted cell that holds a row is refused.
+- Finding the header, its columns and the separator, which ids, stage names and values of `--by` count as the same, which names close a deal, and reading a cell as a date or an amount.
 - That parking a deal changes no bar, that `--ignore` passes over no other names than its own, and that an ignored row's cells are checked.
 - That a stage after a win and a name that can't be ignored are refused, that a row dated tomorrow is accepted, and the refusals' messages, exit codes and speed.
 - The order of a deal's rows within a day, and which order of stages is guessed where the majorities don't settle it. Ignored rows aside, the first draws on the whole log and the second on every row up to the last day, so in those two ways a row from after the age compared can still change a bar.

@@ -211,9 +211,11 @@ fn read_histories(
   claim if succeeds { are_known(result.0, vocabulary.stages) }
   claim if succeeds and today is some(day) { end_by(result.0, day + 1) }
 
-  var reader = csv.reader(text, separator_of(text))
+  separator = separator_of(text)
+  var reader = csv.reader(text, separator)
   if not next_filled_row(edit reader) { fail no_column("deal") }
   header = Header.of(reader, by)
+  refuse_swallowed_rows(reader, header, separator)
 
   var by_deal = Histories(), ignored = List<Ignored>()
   while next_filled_row(edit reader) {
@@ -222,6 +224,7 @@ fn read_histories(
         + filled_rows(reader.remaining(), separator_of(text))
       == filled_rows(csv.without_bom(text, true), separator_of(text)) - 1
 
+    refuse_swallowed_rows(reader, header, separator)
     match read_row(reader, header, edit vocabulary, today, edit groups) {
       :kept(entry) => by_deal.get_or_insert(entry.deal, []).push(entry.row)
       :ignored(row) => ignored.push(row)
@@ -352,6 +355,22 @@ fn read_row(
   }
 
   :kept(Entry { deal, row: Row { moment, place, amount, group } })
+}
+
+// Two stray quotes, such as ditto marks, make one well-formed cell of all that's between them.
+fn refuse_swallowed_rows(reader: csv.Reader, header: Header, separator: csv.Separator) {
+  for value in reader.row {
+    (_, some(later_lines)) = value.cut('\n') else continue
+    if later_lines.split('\n').any(line => looks_like_row(line, header, separator)) {
+      problem = "a quoted cell holds what looks like a row. Check its quotes"
+      fail BadLog { line: reader.line, problem }
+    }
+  }
+}
+
+fn looks_like_row(line: Str, header: Header, separator: csv.Separator) -> Bool {
+  cells = line.split(separator).list()
+  cells.size == header.width and parse_moment(unicode.trim(cells[header.date.position])) is not none
 }
 
 fn refuse_if_blank(reader: csv.Reader, column: Column) {
