@@ -1,0 +1,71 @@
+#!/usr/bin/env python3
+"""Opens the built program's pictures in Chromium, and checks where it draws the names."""
+import csv
+import html
+import io
+import json
+import os
+import shutil
+import subprocess
+import sys
+from pathlib import Path
+
+chromium = shutil.which("chromium")
+if not chromium:
+    Path(os.environ["SKIP_FILE"]).write_text("Chromium isn't installed")
+    sys.exit()
+
+# Gives each picture's texts, with the left and right edges of each character.
+MEASURE = """
+const measured = [...document.querySelectorAll("svg")].map(picture =>
+  [...picture.querySelectorAll("text")].map(text => {
+    let at = 0;
+    const edges = [...text.textContent].map(char => {
+      const box = text.getExtentOfChar(at);
+      at += char.length;
+      return [box.x, box.x + box.width];
+    });
+    return {words: text.textContent, y: Number(text.getAttribute("y")), edges};
+  }));
+document.body.textContent = JSON.stringify(measured);
+"""
+
+
+def picture(first, second, groups):
+    """Each group loses a deal at the first stage, so that's the step in the headline."""
+    log = io.StringIO()
+    rows = csv.writer(log)
+    rows.writerow(["deal", "date", "stage", "amount", "team"])
+    for day, stage in enumerate([first, second, "Won"], 1):
+        rows.writerow(["won", f"2026-01-0{day}", stage, 100, groups[0]])
+    for at, group in enumerate(groups):
+        rows.writerows([[at, "2026-02-01", first, 100, group], [at, "2026-02-02", "Lost", "", ""]])
+
+    command = [os.environ["PROGRAM"], "-", "--by", "team", "--as-of", "2026-03-31"]
+    return subprocess.run(command, input=log.getvalue().encode(), stdout=subprocess.PIPE, check=True).stdout.decode()
+
+
+def measure(pictures):
+    page = Path("page.html").resolve()
+    page.write_text(f'<meta charset="utf-8"><body>{"".join(pictures)}<script>{MEASURE}</script>', "utf-8")
+    command = [chromium, "--headless", "--no-sandbox", "--user-data-dir=profile", "--dump-dom", page.as_uri()]
+    dump = subprocess.run(command, capture_output=True, check=True, timeout=120).stdout.decode()
+    return json.loads(html.unescape(dump.partition("<body>")[2].partition("</body>")[0]))
+
+
+def assert_left_to_right(text, *parts):
+    """Each of the parts is drawn wholly to the left of the next."""
+    at, right = 0, float("-inf")
+    for part in parts:
+        at = text["words"].index(part, at)
+        edges = text["edges"][at:at + len(part)]
+        assert right <= min(edge[0] for edge in edges) + 0.5, f"{part} is out of place in {text['words']}"
+        at, right = at + len(part), max(edge[1] for edge in edges)
+
+
+# The earlier stage is at the arrow's tail.
+steps = [("ליד", "הצעה")]
+for (first, second), texts in zip(steps, measure(picture(*step, ["East"]) for step in steps)):
+    headline, title = [text for text in texts if "→" in text["words"]]
+    assert_left_to_right(headline, "lost at", first, "→", second)
+    assert_left_to_right(title, first, "→", second, ", by team")
