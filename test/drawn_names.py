@@ -3,6 +3,7 @@
 import csv
 import html
 import io
+import itertools
 import json
 import os
 import shutil
@@ -15,8 +16,14 @@ if not chromium:
     Path(os.environ["SKIP_FILE"]).write_text("Chromium isn't installed")
     sys.exit()
 
-# Gives each picture's texts, with the left and right edges of each character.
+# Gives each picture's texts, with the left and right edges of each character. A tooltip is laid
+# out as one more text, at a y of 0.
 MEASURE = """
+for (const tooltip of document.querySelectorAll("title")) {
+  const text = document.createElementNS(tooltip.namespaceURI, "text");
+  text.textContent = tooltip.textContent;
+  tooltip.ownerSVGElement.append(text);
+}
 const measured = [...document.querySelectorAll("svg")].map(picture =>
   [...picture.querySelectorAll("text")].map(text => {
     let at = 0;
@@ -63,9 +70,18 @@ def assert_left_to_right(text, *parts):
         at, right = at + len(part), max(edge[1] for edge in edges)
 
 
-# The earlier stage is at the arrow's tail.
-steps = [("ליד", "הצעה")]
-for (first, second), texts in zip(steps, measure(picture(*step, ["East"]) for step in steps)):
+# The earlier stage is at the arrow's tail, and no name changes places with the words beside it.
+# Among these are Arabic digits, which have no letter but run right to left, Syriac, Thaana and Adlam.
+names = ["ליד", "הצעה", "عرض سعر", "١", "۲", "ܫܠܡ", "ދިވެހި", "𞤀𞤣𞤤", "2. שלב", "שלב 3", "(עסקה)", "VIP לקוח",
+         "חוזה B", "4", "Demo", "Сделка", "商談"]
+steps = list(itertools.permutations(names, 2))
+for (first, second), texts in zip(steps, measure(picture(*step, [step[1]]) for step in steps), strict=True):
     headline, title = [text for text in texts if "→" in text["words"]]
     assert_left_to_right(headline, "lost at", first, "→", second)
     assert_left_to_right(title, first, "→", second, ", by team")
+
+    tooltips = [text for text in texts if text["y"] == 0]
+    [bar] = [text for text in tooltips if text["words"].endswith(": 1 lost")]
+    assert_left_to_right(bar, first, ": 1 lost")
+    [group] = [text for text in tooltips if ", 1 Feb 2026: " in text["words"]]
+    assert_left_to_right(group, second, ", 1 Feb 2026")
