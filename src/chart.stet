@@ -130,7 +130,7 @@ fn draw_bar(edit canvas: Canvas, panel: Panel, stage: Size, bar: Bar, name: Str)
   ]
   for line, (span, color, count) in parts {
     label = "{count.with_commas()} {color.name}"
-    canvas.box(span, top, bar_height, color, "{name}: {label}")
+    canvas.box(span, top, bar_height, color, ": {label}", name)
 
     baseline = top + 11.0 + 16.5 * F64(line)
     canvas.box(Span { left: panel.left + 72.0, width: 4.0 }, baseline - 10.0, 11.0, color)

@@ -363,6 +363,22 @@ test "a stage's name can't add markup" {
   expect image.contains("&lt;b&gt;R&amp;D\u{fffd}") and not image.contains("<b>")
 }
 
+test "right-to-left names are marked off in the picture, and not in the table" {
+  (lead, proposal) = ("\u{5dc}\u{5d9}\u{5d3}", "\u{5d4}\u{5e6}\u{5e2}\u{5d4}")
+  compared = comparison_of(Pipeline { stages: [lead, proposal], deals: deals_of("01W", "0L") })
+  image = draw(compared, "$")
+  expect shape(image, "Most expected revenue was lost at {lead}\u{200e} → \u{200e}{proposal}")
+    .starts_with("<text")
+  expect shape(image, "{lead}\u{200e}: 1 lost").starts_with("<rect")
+  expect not text_report.write(compared, "$").contains("\u{200e}")
+}
+
+test "a name's own direction marks can't turn a step around" {
+  mark = each("\u{200f}", "\u{61c}", "\u{202e}", "\u{2067}")
+  expect not picture_of(Pipeline { stages: ["a{mark}", "{mark}b"], deals: deals_of("01W", "0L") })
+    .contains(mark)
+}
+
 test "a period with no deals is drawn empty" {
   image = each(picture("", "01W"), picture("01W", ""))
   expect not image.contains("NaN") and not image.contains("inf")

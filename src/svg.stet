@@ -49,10 +49,19 @@ pub type Canvas { shapes: List<Html> = [] }
 
 pub fn Canvas.new() -> Canvas { Canvas {} }
 
-pub fn Canvas.box(edit self, span: Span, top: F64, height: F64, color: Color, tooltip: Str = "") {
+// If the box stands for a name from the log, its tooltip begins with that.
+pub fn Canvas.box(
+  edit self,
+  span: Span,
+  top: F64,
+  height: F64,
+  color: Color,
+  tooltip: Str = "",
+  name: Str = "",
+) {
   if span.width <= 0.0 { return }
   @shapes.push("""
-    <rect x="{number(span.left)}" y="{number(top)}" width="{number(span.width)}" height="{number(height)}" fill="{color.hex}">{title(tooltip)}</rect>
+    <rect x="{number(span.left)}" y="{number(top)}" width="{number(span.width)}" height="{number(height)}" fill="{color.hex}">{title(tooltip, name)}</rect>
     """)
 }
 
@@ -122,7 +131,7 @@ pub fn Canvas.text(
   anchor: Anchor = :start,
 ) {
   @shapes.push("""
-    <text x="{number(x)}" y="{number(baseline)}" font-size="{number(font.size)}" font-weight="{font.weight}" fill="{color.hex}" text-anchor="{anchor.name}">{printf.replace_control_chars(words)}</text>
+    <text x="{number(x)}" y="{number(baseline)}" font-size="{number(font.size)}" font-weight="{font.weight}" fill="{color.hex}" text-anchor="{anchor.name}">{shown(words)}</text>
     """)
 }
 
@@ -162,7 +171,7 @@ pub fn Canvas.document(self, width: F64, height: F64, description: Str) -> Text 
   lines: List<Html> = @shapes.map(shape => "{shape}\n")
   page: Html = """
     <svg xmlns="http://www.w3.org/2000/svg" width="{number(width)}" height="{number(height)}" viewBox="0 0 {number(width)} {number(height)}" font-family="Helvetica, Arial, sans-serif">
-    <desc>{printf.replace_control_chars(description)}</desc>
+    <desc>{shown(description)}</desc>
     <rect width="100%" height="100%" fill="{Color.paper.hex}"></rect>
     {lines}</svg>
 
@@ -170,8 +179,30 @@ pub fn Canvas.document(self, width: F64, height: F64, description: Str) -> Text 
   page.xml()
 }
 
-fn title(tooltip: Str) -> Html {
-  if tooltip.is_empty() { "" } else { "<title>{printf.replace_control_chars(tooltip)}</title>" }
+fn title(tooltip: Str, name: Str = "") -> Html {
+  if tooltip.is_empty() {
+    ""
+  } else {
+    "<title>{shown(name)}{mark_for(name)}{shown(tooltip)}</title>"
+  }
+}
+
+// Makes the words safe to show, and keeps what's before an arrow at its tail.
+fn shown(words: Str) -> Text {
+  mark = mark_for(words)
+  printf.replace_control_chars(words).replace(" → ", "{mark} → {mark}")
+}
+
+// A viewer lays out the arrows, digits and punctuation beside right-to-left text as part of that
+// text, unless an invisible left-to-right mark comes between them.
+fn mark_for(words: Str) -> Text {
+  if words.chars.any(char => is_right_to_left(char)) { "\u{200e}" } else { "" }
+}
+
+// These are the blocks that Unicode sets aside for such alphabets, and their digits.
+fn is_right_to_left(char: Char) -> Bool {
+  Int(char) is 0x590..=0x8ff | 0xfb1d..=0xfdff | 0xfe70..=0xfefc | 0x10800..=0x10fff
+    | 0x1e800..=0x1efff
 }
 
 fn point(x: F64, y: F64) -> Text { "{number(x)},{number(y)}" }
