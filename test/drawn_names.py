@@ -85,3 +85,25 @@ for (first, second), texts in zip(steps, measure(picture(*step, [step[1]]) for s
     assert_left_to_right(bar, first, ": 1 lost")
     [group] = [text for text in tooltips if ", 1 Feb 2026: " in text["words"]]
     assert_left_to_right(group, second, ", 1 Feb 2026")
+
+
+def left_of(text):
+    return min(edge[0] for edge in text["edges"])
+
+
+def right_of(text):
+    return max(edge[1] for edge in text["edges"])
+
+
+def assert_groups_are_clear(texts, count):
+    [dates] = [text for text in texts if text["words"] == "Opened"]
+    [notes] = [text for text in texts if text["words"].startswith("Conversion is")]
+    names = [text for text in texts if dates["y"] < text["y"] < notes["y"] and left_of(text) < 100]
+    assert len(names) == count, names
+    for name in names:
+        assert right_of(name) < left_of(dates), f"{name['words']} runs into the dates"
+
+
+# A group's name stays clear of the dates beside it.
+[texts] = measure([picture("Lead", "Demo", ["NORTH AMERICA COMMERCIAL AND GOVERNMENT WEST"])])
+assert_groups_are_clear(texts, 1)
