@@ -11,6 +11,8 @@ import subprocess
 import sys
 from pathlib import Path
 
+PAGE_WIDTH = 1660
+
 chromium = shutil.which("chromium")
 if not chromium:
     Path(os.environ["SKIP_FILE"]).write_text("Chromium isn't installed")
@@ -107,3 +109,18 @@ def assert_groups_are_clear(texts, count):
 # A group's name stays clear of the dates beside it.
 [texts] = measure([picture("Lead", "Demo", ["NORTH AMERICA COMMERCIAL AND GOVERNMENT WEST"])])
 assert_groups_are_clear(texts, 1)
+
+# So does any name, wherever it's drawn, even if it's all one wide letter. A control character is
+# drawn as a wide sign.
+blocks = [(0x21, 0x7E), (0xA1, 0x17F), (0x391, 0x3C9), (0x400, 0x45F), (0x5D0, 0x5EA), (0x2010, 0x2026)]
+letters = [chr(code) for first, last in blocks for code in range(first, last + 1)]
+letters += ["E\u0301", "\x01", "\u200f", "確", "Ｗ", "😀", "Խ", "س", "ض", "ط", "مبيعات ", "Mm W"]
+long_names = [f"x{letter * 120}x" for letter in letters]
+for texts in measure(picture(name, name + "2", [name]) for name in long_names):
+    assert_groups_are_clear(texts, 1)
+    [heading] = [text for text in texts if text["words"].startswith("Opened ") and "Jan" in text["words"]]
+    [last_bar, _] = [text for text in texts if text["words"].endswith(" won") and text["y"] > 0]
+    for text in texts:
+        assert text["y"] == 0 or right_of(text) < PAGE_WIDTH, f"{text['words']} runs off the page"
+        if heading["y"] < text["y"] < last_bar["y"] and left_of(text) < 100:
+            assert right_of(text) < left_of(heading), f"{text['words']} runs into the figures"
