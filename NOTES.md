@@ -70,4 +70,4 @@
 - In the list, a row is a move if it puts the deal in another place than the row before. So going from one word for a loss, or for a win, to another isn't one.
 - The list's lines end in LF. Ids and names are written as the log has them, without their padding, even if a spreadsheet would take one for a formula.
 - In the picture, the earlier stage is at the left of "→" in any alphabet. Invisible left-to-right marks keep it there, in just the texts and tooltips that have a right-to-left name. The table and the list have none.
-- In the picture, a word of a stage's name that's too long for a line is broken, after a slash or a hyphen if it has one there. A stage's name is cut short after 37 columns, and a group's after 45.
+- In the picture, a word of a stage's name that's too long for a line is broken, after a slash or a hyphen if it has one there. A stage's name is cut short after 37 columns, and a group's after 45. Capitals and other wide letters are broken or cut sooner, and so is a headline. That goes by the widths of Helvetica and Arial, and is a rougher guess for alphabets other than Latin, Greek, Cyrillic and Hebrew.

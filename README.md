@@ -179,7 +179,7 @@ These hold for every input, in any run that gets as far as an answer. They share
 - Which groups a stage shows, their order, spelling, conversion and expected loss, and the row for the others. That a run's figures and arrow are the same with `--by` as without it.
 - The list's order, its quoting, its `now`, `since` and `group`, and its rows for deals that are won, too young, outside or lost with no stage.
 - That `--by`, `--stages`, `--won`, `--lost` and `--currency` are used, and that the output never replaces a log.
-- The headline, the drawing, the table and saving them. That includes that the two give the same figures, that widths match counts, and that the arrow is drawn, at the right bar.
+- The headline, the drawing, the table and saving them. That includes that the two give the same figures, that widths match counts, and that the arrow is drawn, at the right bar. Where names land on the page is measured in Chromium, if it's installed. A viewer with neither Helvetica nor Arial may draw them wider.
 
 Generated logs are compared with a slow model, in src/model.tests, on all of the figures, the groups, the list and the default periods and age. Their rows come in any order, with the stages named or guessed, and with some ignored. The model takes a guessed order as it's given, so the guess is tested by examples, and on generated deals against every possible order. Other generated logs have to give the same answer when they're turned upside down, when a deal's last row is repeated, when deals are parked in an ignored stage, when empty rows are added, and when the rows after the last day are deleted. Generated punctuation, spaces and digits in the closing words have to leave the table as it was.
 

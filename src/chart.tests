@@ -350,6 +350,15 @@ test "a long word in a stage's name is broken, and not cut short" {
   expect name_lines("契約条件の最終確認中") == ["契約条件の最終", "確認中"]
 }
 
+test "a name in wide letters is cut or broken sooner, and others are as long as ever" {
+  expect Font.name.fit("NORTH AMERICA COMMERCIAL AND GOVERNMENT WEST", 400.0)
+    == "NORTH AMERICA COMMERCIAL AND GOVERNME…"
+  name = "North America Commercial and Government, West"
+  expect Font.name.fit(name, 400.0) == name
+  expect name_lines("COMMERCIALIZATION") == ["COMMERCIALIZ", "ATION"]
+  expect name_lines(each("Переговоры", "QUALIFICATION")).size == 1
+}
+
 test "wrapping loses nothing but spaces, and every line fits" (picks: List<Letters>) {
   parts: List<Text> = ["Review", "/", "-", "é", "確認", "e\u{301}"]
   name = picks.map(word => word.map(at => parts[at]).join("")).join(" ")

@@ -3,6 +3,7 @@ import markup
 import printf
 import unicode
 import unicode/wrapping
+import ./letter_widths
 
 pub table Color | hex: Literal {
   paper         | "#ffffff"
@@ -140,23 +141,37 @@ pub fn Font.width_of(self, words: Str) -> F64 {
   F64(unicode.display_width(words)) * @column_width()
 }
 
+// A name from the log may be all capitals, or other letters that are wider than most.
+fn Font.room_for(self, words: Str) -> F64 {
+  max(@width_of(words), @size * letter_widths.total(words))
+}
+
 // Shortens the words, if they'd be wider than this.
 pub fn Font.fit(self, words: Str, width: F64) -> Text {
-  unicode.truncate(words, @columns_in(width))
+  @cut(printf.replace_control_chars(words), width, "…")
+}
+
+fn Font.cut(self, words: Str, width: F64, ellipsis: Str) -> Text {
+  var columns = @columns_in(width)
+  loop {
+    kept = unicode.truncate(words, columns, ellipsis)
+    if columns == 1 or @room_for(kept) <= width { return kept }
+    columns -= 1
+  }
 }
 
 // Breaks the words into lines at their spaces, and inside any word that's wider than a line.
 pub fn Font.wrap(self, words: Str, width: F64) -> List<Text> {
-  lines = wrapping.at_spaces(words, width, word => @width_of(word))
-  lines.flat_map(line => pieces_of(line, @columns_in(width)))
+  lines = wrapping.at_spaces(words, width, word => @room_for(word))
+  lines.flat_map(line => @pieces_of(line, width))
 }
 
-fn pieces_of(word: Str, columns: Int) -> List<Text> {
-  head = unicode.truncate(word, columns, ellipsis: "")
+fn Font.pieces_of(self, word: Str, width: F64) -> List<Text> {
+  head = @cut(word, width, ellipsis: "")
   if head.size == word.size or head.is_empty() { return [word] }
   end = head.bytes.find_last_where(byte => byte is '/' | '-').map(at => at + 1) else head.size
   first: List<Text> = [word[..end]]
-  first + pieces_of(word[end..], columns)
+  first + @pieces_of(word[end..], width)
 }
 
 fn Font.columns_in(self, width: F64) -> Int {
