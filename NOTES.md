@@ -1,8 +1,5 @@
 # Notes
 
-## Open question
-- What should become of a deal whose rows are all ignored by `--ignore`? It never opens, so passing over its rows would drop it, against rules 6 and 15. For now a footnote counts it, as in "Not shown: 1 deal with only ignored rows.", and it comes at the end of the list, as `outside` with no opening day.
-
 ## Rules that must always hold
 1. At every stage, the deals coming in equal those advanced, lost and waiting.
 2. A deal counts once at each stage that it has been in, however often it returns, and never at a stage that it skipped.
@@ -33,6 +30,7 @@
 - A header that names one of the four columns twice is refused, and so is one that names the column of `--by` twice. Other columns may share a name.
 - A name for `--ignore` is one whole name, even with a comma in it, and may be given twice.
 - A deal opens on its first row that isn't ignored. An ignored row gives no amount, no value of `--by` and no spelling of one, is no move in the list, and has no say in the log's direction.
+- A deal whose rows are all ignored never opens. A footnote counts it, and it comes at the end of the list, as `outside` with no opening day.
 - An ignored row has to be readable, and no later than tomorrow, like any other. Its day can be the log's last. A log with only ignored rows is refused because no deal fits.
 - The footnote for `--ignore` comes after all the others. It counts every ignored row up to the last day, whatever its deal's period or age, and is left out if there are none.
 - Days are in UTC, and so is a time that has no offset. A date alone means midnight. A time with an offset has to have its seconds.
@@ -40,7 +38,7 @@
 - An amount is a plain number that isn't negative, in whole cents. One with three digits after the point is refused, since 1.500 may mean 1500. An exponent, as in 1e+05, is read, unless it makes three characters after the point.
 - A deal's amount is the latest one given by the age compared, but a zero on a Lost row is ignored. A lost deal with no amount adds nothing to the loss, and is counted under the period's heading.
 - A deal that's lost without ever being in a stage is in no bar, and is counted under the period's heading.
-- Reopening takes back a win as well as a loss. Going straight from Lost to Won, or from Won to Lost, isn't counted as reopening. Winning before the last stage is a jump, which is taken back with the win, along with its skips.
+- Reopening takes back a win as well as a loss. Going straight from Lost to Won, or from Won to Lost, isn't counted as reopening. A deal that goes from Lost or Won to an ignored stage stays closed. Winning before the last stage is a jump, which is taken back with the win, along with its skips.
 - A deal that falls back into a stage it had skipped counts there as advanced, and no longer as having skipped it. That clears the skip at that stage alone, and the deal still counts as Jumped where it landed and as Fell back where it returned.
 - A late entry hasn't skipped the stages before the one where it began, even if it falls back past them.
 - A jump's ribbon runs unbroken from where it left to where it landed. Only the part beside a bar is divided into deals that skipped that stage and deals that came back to it. Every label and tooltip that says "skipped" gives the table's figure.

@@ -58,7 +58,7 @@ If reps park deals in stages that aren't steps toward a sale, name each of them,
 
     tmp/funnel log.csv --ignore "On Hold" --ignore Nurture
 
-A parked deal then stays where it was until its next move, in the picture, the table and the list. An ignored row's amount and `--by` value aren't used, and a deal opens on its first row that isn't ignored. The row still has to be readable, and its date can be the log's last day. The last footnote counts these rows, up to the last day. A deal that has no other rows never opens, so it's counted in a footnote of its own, and listed last.
+A parked deal then stays where it was until its next move, in the picture, the table and the list. So one that was won or lost stays closed. An ignored row's amount and `--by` value aren't used, and a deal opens on its first row that isn't ignored. The row still has to be readable, and its date can be the log's last day. The last footnote counts these rows, up to the last day. A deal that has no other rows never opens, so it's counted in a footnote of its own, and listed last.
 
 ## Whose deals, and which
 Don't filter the log by owner, since that cuts apart the history of any deal that changed hands. Give the whole log, and name the column. The sample has owners:
