@@ -238,7 +238,6 @@ fn count_votes(deals: [Deal], stages: [Size]) -> List<List<Int>> {
 
   var counts = List.filled(stages.size, List.filled(stages.size, 0))
   for done, deal in deals {
-    invariant is_square(counts, stages.size)
     invariant every i, a in stages {
       every j, b in stages { counts[i][j] == votes(deals[..done], a, b) }
     }
@@ -258,27 +257,24 @@ fn add_votes(edit counts: [List<Int>], changes: [Change], stages: [Size]) {
     }
   }
 
-  var seen = List<Size>()
+  var seen = List<Size>()  // As positions in `stages`.
   for done, change in changes {
-    invariant is_square(counts, stages.size)
-    invariant every i in seen { i < stages.size }
     invariant every i, a in stages {
       seen.count_of(i) == Int(first_row_in(changes[..done], a) is not none)
     }
 
+    // The table has the deal's votes as far as the rows that are done.
     invariant every i, a in stages {
       every j, b in stages {
         counts[i][j] == (old counts)[i][j] + Int(reached_first(changes[..done], a, b))
       }
     }
 
-    proof one_more_row(changes, done)
     :stage(stage) = change.place else continue
     next = stages.find(stage) else continue
     if seen.has(next) { continue }
     spec before = counts
     for at, earlier in seen {
-      invariant is_square(counts, stages.size)
       invariant every i in 0..stages.size {
         every j in 0..stages.size {
           counts[i][j] == before[i][j] + if j == next { seen[..at].count_of(i) } else { 0 }

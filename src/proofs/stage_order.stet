@@ -29,25 +29,8 @@ proof fn one_can_lead(rest: [Size], stages: [Size], deals: [Deal]) {
       any stage in rest { can_lead(stage, rest, deals) }
     }
   } by {
-    prove every stage in rest { order.has(stage) }
-    prove order.has(rest[0])
     if order.first_where(stage => rest.has(stage)) is some(first) {
       prove can_lead(first, rest, deals)
     }
-  }
-}
-
-proof fn one_more_row(changes: [Change], done: Int) {
-  require 0 <= done < changes.size
-
-  claim every stage: Int {
-    first_row_in(changes[..done + 1], stage)
-      == if first_row_in(changes[..done], stage) is some(at) {
-        some(at)
-      } else if changes[done].place is :stage(named) and named == stage {
-        some(done)
-      } else {
-        none
-      }
   }
 }
