@@ -321,6 +321,14 @@ fn read_row(
     identical(vocabulary, old vocabulary) and identical(groups, old groups)
   }
 
+  claim if succeeds and result is :ignored(row) and today is some(day) { row.day <= day + 1 }
+  claim if succeeds and result is :kept(entry) and today is some(day) {
+    time.epoch_day(time.date(entry.row.moment)) <= day + 1
+  }
+
+  claim if succeeds and result is :kept(entry) { is_known(entry.row.place, vocabulary.stages) }
+  claim vocabulary.stages.size >= (old vocabulary).stages.size
+
   if reader.row.size != header.width {
     fail csv.ParseError { line: reader.line, kind: :wrong_cell_count }
   }
