@@ -50,7 +50,7 @@ fn refusal(exit_code: Int, message: Str) -> CommandResult {
 }
 
 test "a log that was worked through by hand" with scenarios {
-  expected = """
+  figures = """
     Most expected revenue was lost at Proposal → Won.
     Each deal is shown as it stood 30 days after it was opened. The log runs to 20 Mar 2026.
 
@@ -74,13 +74,8 @@ test "a log that was worked through by hand" with scenarios {
     Lead → Demo                  38.9%      $194        $0
     Demo → Proposal              44.4%        $0        $0
     Proposal → Won               66.7%        $0    $6,000
-
-    Conversion is advanced ÷ (advanced + lost), so deals that are waiting don't count against it.
-    A deal counts once at each stage it has been in. One that slips back waits, or is lost, at the furthest stage it reached.
-    Expected revenue lost is the lost deals' amounts × the chance of winning from that stage, which comes from the whole log.
-    Not shown: 1 deal opened at other times.
-
     """
+  expected = table_of(figures, ["Not shown: 1 deal opened at other times."])
   with_tool(() => {
     expect run_command("log.csv {flags} --table") == CommandResult { stdout: expected }
     expect run_command("- {flags} --table -o out", input: log) == CommandResult {}
@@ -89,29 +84,27 @@ test "a log that was worked through by hand" with scenarios {
 }
 
 const two_months = "--earlier 2026-01 --later 2026-02 --age 20"
+const twenty_days = "{two_months} --as-of 2026-03-31"
+const ten_days = "--earlier 2026-01 --later 2026-02 --age 10 --as-of 2026-03-31"
+
+const usual_footnotes = """
+  Conversion is advanced ÷ (advanced + lost), so deals that are waiting don't count against it.
+  A deal counts once at each stage it has been in. One that slips back waits, or is lost, at the furthest stage it reached.
+  Expected revenue lost is the lost deals' amounts × the chance of winning from that stage, which comes from the whole log.
+  """
 
 const guess_note =
   "The stages and their order were worked out from the log. To set them, use --stages."
 
-// Checks the table of January and February at 20 days. `figures` is all that's above the footnotes.
-fn expect_table(
-  options: Str,
-  history: Str,
-  figures: Str,
-  as_of: Str? = "2026-03-31",
-  last_note: Str? = none,
-) {
-  var footnotes = """
-    Conversion is advanced ÷ (advanced + lost), so deals that are waiting don't count against it.
-    A deal counts once at each stage it has been in. One that slips back waits, or is lost, at the furthest stage it reached.
-    Expected revenue lost is the lost deals' amounts × the chance of winning from that stage, which comes from the whole log.
-    """
-  if not options.contains("--stages") { footnotes += "\n{guess_note}" }
-  if last_note is some(note) { footnotes += "\n{note}" }
-  last_day = if as_of is some(date) { "--as-of {date}" } else { "" }
+// `figures` is all that's above the footnotes, and `notes` come after the usual ones.
+fn table_of(figures: Str, notes: [Str] = []) -> Text {
+  "{figures}\n\n{usual_footnotes}\n{notes.map(note => "{note}\n").join("")}"
+}
+
+fn expect_table(options: Str, history: Str, figures: Str, notes: [Str] = []) {
   with_tool(() => {
-    expect run_command("- {options} {two_months} {last_day} --table", input: history)
-      == CommandResult { stdout: "{figures}\n\n{footnotes}\n" }
+    expect run_command("- {options} --table", input: history)
+      == CommandResult { stdout: table_of(figures, notes) }
   })
 }
 
@@ -146,7 +139,7 @@ test "a deal that falls back into a stage hasn't skipped it" with scenarios {
     Demo → Proposal                  –         –         –
     Proposal → Won                   –         –         –
     """
-  expect_table("--stages Lead,Demo,Proposal", history, figures)
+  expect_table("--stages Lead,Demo,Proposal {twenty_days}", history, figures)
 }
 
 test "falling back clears the skip at that stage alone" with scenarios {
@@ -186,7 +179,7 @@ test "falling back clears the skip at that stage alone" with scenarios {
     Demo → Proposal                   –         –         –
     Proposal → Won                    –         –         –
     """
-  expect_table("--stages Lead,Qualified,Demo,Proposal", history, figures)
+  expect_table("--stages Lead,Qualified,Demo,Proposal {twenty_days}", history, figures)
 }
 
 test "a skip stands if the deal only fell back after the age compared" with scenarios {
@@ -223,7 +216,7 @@ test "a skip stands if the deal only fell back after the age compared" with scen
     Demo → Proposal                  –         –         –
     Proposal → Won                   –         –         –
     """
-  expect_table("--stages Lead,Demo,Proposal", history, figures)
+  expect_table("--stages Lead,Demo,Proposal {twenty_days}", history, figures)
 }
 
 test "a skip is cleared once, and a late entry has none to clear" with scenarios {
@@ -266,7 +259,7 @@ test "a skip is cleared once, and a late entry has none to clear" with scenarios
     Demo → Proposal                  –         –         –
     Proposal → Won               50.0%        $0    $1,000
     """
-  expect_table("--stages Lead,Demo,Proposal", history, figures)
+  expect_table("--stages Lead,Demo,Proposal {twenty_days}", history, figures)
 }
 
 test "a reopened deal has skipped only the stages that it never came to" with scenarios {
@@ -313,7 +306,7 @@ test "a reopened deal has skipped only the stages that it never came to" with sc
     Demo → Proposal               50.0%        $0    $2,000
     Proposal → Won               100.0%        $0        $0
     """
-  expect_table("--stages Lead,Qualified,Demo,Proposal", history, figures)
+  expect_table("--stages Lead,Qualified,Demo,Proposal {twenty_days}", history, figures)
 }
 
 test "no step is named if a loss that can't be valued may be the largest" with scenarios {
@@ -352,7 +345,7 @@ test "no step is named if a loss that can't be valued may be the largest" with s
     Demo → Proposal                  –         –         –
     Proposal → Won               50.0%        $0        $3
     """
-  expect_table("--stages Lead,Demo,Proposal", history, figures)
+  expect_table("--stages Lead,Demo,Proposal {twenty_days}", history, figures)
 }
 
 test "the step is named if such a loss is no larger, or was in the earlier period" with scenarios {
@@ -393,7 +386,7 @@ test "the step is named if such a loss is no larger, or was in the earlier perio
     Demo → Proposal                  –         –         –
     Proposal → Won               50.0%        $0        $3
     """
-  expect_table("--stages Lead,Demo,Proposal", history, figures)
+  expect_table("--stages Lead,Demo,Proposal {twenty_days}", history, figures)
 }
 
 test "a team's own words and currency give the same figures" with scenarios {
@@ -448,7 +441,7 @@ test "a closing word is known by its letters, and other names aren't" with scena
     Demo 2 → Lost contact              66.7%        $0    $2,000
     Lost contact → Won                     –         –         –
     """
-  expect_table("", history, figures)
+  expect_table(twenty_days, history, figures, [guess_note])
 }
 
 // Puts each of the extras that isn't a letter somewhere in the word, and quotes it as a cell.
@@ -495,10 +488,8 @@ test "a stage after Won is refused, unless it's a win too" with scenarios {
     acme,2026-02-05,Onboarding,
     """
   with_tool(() => {
-    expect run_command(
-      "- --stages Lead,Won,Onboarding {two_months} --as-of 2026-03-31 --table",
-      input: history,
-    ) == after_win_refusal("Onboarding")
+    expect run_command("- --stages Lead,Won,Onboarding {twenty_days} --table", input: history)
+      == after_win_refusal("Onboarding")
   })
 
   figures = """
@@ -519,7 +510,7 @@ test "a stage after Won is refused, unless it's a win too" with scenarios {
     Step        Chance of winning  Jan 2026  Feb 2026
     Lead → Won             100.0%        $0        $0
     """
-  expect_table("--stages Lead,Won,Onboarding,Lost --won Onboarding", history, figures)
+  expect_table("--stages Lead,Won,Onboarding,Lost --won Onboarding {twenty_days}", history, figures)
 }
 
 test "a deal that follows the listed stages keeps its win" (picks: List<model.Small>)
@@ -602,8 +593,7 @@ test "more than 100 stages aren't guessed, but can be named" with scenarios {
   history = log_with_stages(101)
   names = List.filled_by(101, at => "S{at + 1}").join(",")
   with_tool(() => {
-    expect run_command("- {two_months} --as-of 2026-03-31 --table", input: history)
-      == too_many_refusal(101)
+    expect run_command("- {twenty_days} --table", input: history) == too_many_refusal(101)
     expect run_command("- --age 9999", input: history) == too_many_refusal(101)
     expect run_command("- --stages {names} --table", input: history).stdout.contains("S101 → Won")
   })
@@ -666,7 +656,7 @@ test "a mistyped year is refused, unless the last day is given" with scenarios {
     Step        Chance of winning  Jan 2026  Feb 2026
     Lead → Won              50.0%        $0      $300
     """
-  expect_table("--stages Lead", history, figures)
+  expect_table("--stages Lead {twenty_days}", history, figures)
 }
 
 test "today's date only refuses the first row after tomorrow, and not with --as-of" (
@@ -774,7 +764,7 @@ test "a deal counts for its owner at each stage, by the age compared" with scena
     Bob    1 / 1     1 / 0  0 / 1    0 / 0   100% / 0%    $0 / $1,500
     Ann    1 / 1     1 / 0  0 / 0    0 / 1    100% / –        $0 / $0
     """
-  expect_table("--stages Lead,Demo --by owner", history, figures)
+  expect_table("--stages Lead,Demo --by owner {twenty_days}", history, figures)
 }
 
 test "groups match in any case, and go by lost amount when no chance is known" with scenarios {
@@ -842,10 +832,9 @@ test "groups match in any case, and go by lost amount when no chance is known" w
     Web    1 / 0     0 / 0  0 / 0    1 / 0       – / –          – / –
     """
   expect_table(
-    "--stages Lead,Demo,Proposal,Contract --by Source",
+    "--stages Lead,Demo,Proposal,Contract --by Source {two_months} --as-of 2026-03-10",
     history,
     figures,
-    as_of: "2026-03-10",
   )
 }
 
@@ -907,7 +896,11 @@ test "a blank owner is the one before it in time, and a deal's last visit counts
     Ann    0 / 1     0 / 0  0 / 1    0 / 0      – / 0%      £0 / £600
     Bob    0 / 1     0 / 1  0 / 0    0 / 0    – / 100%        £0 / £0
     """
-  expect_table("--stages Lead,Demo,Proposal --currency £ --by owner", history, figures)
+  expect_table(
+    "--stages Lead,Demo,Proposal --currency £ --by owner {twenty_days}",
+    history,
+    figures,
+  )
 }
 
 test "--by only adds blocks to the table, each with a line for its heading and for each group"
@@ -1063,7 +1056,8 @@ test "a parked deal stays where it was, and keeps its amount" with scenarios {
     Lead → Demo              37.5%        $0      $150
     Demo → Won               50.0%        $0    $1,500
     """
-  expect_table(on_hold, parked_log, figures, last_note: "Passed over by --ignore: 3 rows.")
+  note = "Passed over by --ignore: 3 rows."
+  expect_table("{on_hold} {twenty_days}", parked_log, figures, [note])
 }
 
 test "an ignored name isn't guessed and opens no deal, but can end the log" with scenarios {
@@ -1102,8 +1096,8 @@ test "an ignored name isn't guessed and opens no deal, but can end the log" with
     Lead → Demo              50.0%        $0        $0
     Demo → Won               50.0%        $0    $1,000
     """
-  options = "--ignore ' on hold ' --ignore Nurture"
-  expect_table(options, history, figures, none, "Passed over by --ignore: 4 rows.")
+  options = "--ignore ' on hold ' --ignore Nurture {two_months}"
+  expect_table(options, history, figures, [guess_note, "Passed over by --ignore: 4 rows."])
 }
 
 test "in the list, an ignored row is no move, and gives no amount or group" with scenarios {
@@ -1130,7 +1124,7 @@ test "in the list, an ignored row is no move, and gives no amount or group" with
     dune,2026-02-03,later,waiting,Lead,400.00,Lead,2026-02-03,Bob
     core,2026-02-04,later,lost,Lead,,Lost,2026-02-12,(none)
     """
-  command = "- {on_hold} {two_months} --as-of 2026-03-31 --deals --by owner"
+  command = "- {on_hold} {twenty_days} --deals --by owner"
   with_tool(() => {
     expect run_command(command, input: history) == CommandResult { stdout: "{list}\n" }
   })
@@ -1171,9 +1165,10 @@ test "ignored rows are counted up to the last day, if there are any" with scenar
     """
   if each(true, false) {
     note = "Passed over by --ignore: 1 row."
-    expect_table("{on_hold} --ignore Nurture", history, figures, last_note: note)
+    expect_table("{on_hold} --ignore Nurture {twenty_days}", history, figures, [note])
   } else {
-    expect_table(on_hold, history, figures.replace("31 Mar", "30 Mar"), "2026-03-30")
+    options = "{on_hold} {two_months} --as-of 2026-03-30"
+    expect_table(options, history, figures.replace("31 Mar", "30 Mar"))
   }
 }
 
@@ -1186,7 +1181,7 @@ test "a name that can't be ignored is refused by name" with scenarios {
     ("", "", "is blank"),
     ("", " ", "is blank"),
   )
-  command = "- {options} {two_months} --as-of 2026-03-31 --table --ignore '{name}'"
+  command = "- {options} {twenty_days} --table --ignore '{name}'"
   with_tool(() => {
     expect run_command(command, input: parked_log)
       == refusal(2, "--ignore can't take \"{name}\", which {reason}")
@@ -1194,7 +1189,7 @@ test "a name that can't be ignored is refused by name" with scenarios {
 }
 
 test "an ignored row that can't be read stops the run" with scenarios {
-  command = "- {on_hold} {two_months} --as-of 2026-03-31 --table"
+  command = "- {on_hold} {twenty_days} --table"
   with_tool(() => {
     expect run_command(command, input: parked_log.replace("2026-01-12", "2026-02-30"))
       == refusal(1, `line 8: the date "2026-02-30" isn't like 2026-03-31 or 2026-03-31 14:05`)
@@ -1309,8 +1304,6 @@ fn rows_along(id: Int, path: Str) -> Text {
   rows
 }
 
-const ten_days = "--earlier 2026-01 --later 2026-02 --age 10 --as-of 2026-03-31"
-
 test "one deal that falls back doesn't overturn the order of the stages" with scenarios {
   var history = "deal,date,stage,amount\n"
   for id in 1..=6 { history += rows_along(id, "Lead Proposal Contract Won") }
@@ -1320,7 +1313,7 @@ test "one deal that falls back doesn't overturn the order of the stages" with sc
   }
 
   history += rows_along(14, "Lead Proposal Contract Pilot")
-  expected = """
+  figures = """
     Most expected revenue was lost at Contract → Won.
     Each deal is shown as it stood 10 days after it was opened. The log runs to 31 Mar 2026.
 
@@ -1346,16 +1339,8 @@ test "one deal that falls back doesn't overturn the order of the stages" with sc
     Pilot → Proposal                 69.2%        $0        $0
     Proposal → Contract              69.2%        $0        $0
     Contract → Won                   69.2%    $1,385    $1,385
-
-    Conversion is advanced ÷ (advanced + lost), so deals that are waiting don't count against it.
-    A deal counts once at each stage it has been in. One that slips back waits, or is lost, at the furthest stage it reached.
-    Expected revenue lost is the lost deals' amounts × the chance of winning from that stage, which comes from the whole log.
-    {guess_note}
-
     """
-  with_tool(() => {
-    expect run_command("- {ten_days} --table", input: history) == CommandResult { stdout: expected }
-  })
+  expect_table(ten_days, history, figures, [guess_note])
 }
 
 test "an empty row near the top doesn't have a good log refused" with scenarios {
