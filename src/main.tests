@@ -6,7 +6,7 @@ import server/scenarios { CommandResult, read_file, read_file_bytes, run_command
 import ./helpers { Letter, Letters, Style, note_of }
 import ./model
 
-const log = """
+pub const worked_log = """
   deal,date,stage,amount
   steady,2026-01-05,Lead,1000
   steady,2026-01-12,Demo,
@@ -31,22 +31,68 @@ const log = """
   march,2026-03-02,Lead,
   """
 
-const flags =
+pub const worked_terms =
   "--stages Lead,Demo,Proposal --earlier 2026-01 --later 2026-02 --age 30 --as-of 2026-03-20"
 
-fn with_tool(scene: fn()) {
-  scenarios.run(main, autostart: false, files: [("log.csv", log)], () => {
+pub const two_months = "--earlier 2026-01 --later 2026-02 --age 20"
+pub const twenty_days = "{two_months} --as-of 2026-03-31"
+pub const ten_days = "--earlier 2026-01 --later 2026-02 --age 10 --as-of 2026-03-31"
+
+const usual_footnotes = """
+  Conversion is advanced ÷ (advanced + lost), so deals that are waiting don't count against it.
+  A deal counts once at each stage it has been in. One that slips back waits, or is lost, at the furthest stage it reached.
+  Expected revenue lost is the lost deals' amounts × the chance of winning from that stage, which comes from the whole log.
+  """
+
+pub const guess_note =
+  "The stages and their order were worked out from the log. To set them, use --stages."
+
+// The machine has the worked log in log.csv.
+pub fn with_tool(scene: fn()) {
+  scenarios.run(main, autostart: false, files: [("log.csv", worked_log)], () => {
     set_clock(time.Date { year: 2026, month: 12, day: 30 }.start_of_day())
     scene()
   })
 }
 
-fn set_clock(now: Moment) {
+pub fn set_clock(now: Moment) {
   scenarios.move_clock(now - Moment.from_ms(scenarios.checkpoint().at))
 }
 
-fn refusal(exit_code: Int, message: Str) -> CommandResult {
+// `figures` is all that's above the footnotes, and `notes` come after the usual ones.
+fn table_of(figures: Str, notes: [Str] = []) -> Text {
+  "{figures}\n\n{usual_footnotes}\n{notes.map(note => "{note}\n").join("")}"
+}
+
+pub fn expect_table(options: Str, log: Str, figures: Str, notes: [Str] = []) {
+  with_tool(() => {
+    expect run_command("- {options} --table", input: log)
+      == CommandResult { stdout: table_of(figures, notes) }
+  })
+}
+
+pub fn refusal(exit_code: Int, message: Str) -> CommandResult {
   CommandResult { exit_code, stderr: "funnel: {message}\n" }
+}
+
+pub fn after_win_refusal(name: Str) -> CommandResult {
+  refusal(2, "--stages lists \"{name}\" after a win. If a deal there is won, name it with --won")
+}
+
+pub fn future_refusal(line: Int, date: Str) -> CommandResult {
+  advice = "Correct it, or give the log's last day with --as-of"
+  refusal(1, "line {line}: the date \"{date}\" is later than tomorrow, in UTC. {advice}")
+}
+
+pub fn too_many_refusal(count: Int) -> CommandResult {
+  advice = "Check its stage column, or name them with --stages"
+  refusal(1, "the log has {count} open stages, and at most 100 can be guessed. {advice}")
+}
+
+// A log with one deal in each of this many stages.
+pub fn log_with_stages(count: Int) -> Text {
+  rows = List.filled_by(count, at => "d{at + 1},2026-02-02,S{at + 1},\n")
+  "deal,date,stage,amount\n{rows.join("")}"
 }
 
 test "a log that was worked through by hand" with scenarios {
@@ -77,39 +123,14 @@ test "a log that was worked through by hand" with scenarios {
     """
   expected = table_of(figures, ["Not shown: 1 deal opened at other times."])
   with_tool(() => {
-    expect run_command("log.csv {flags} --table") == CommandResult { stdout: expected }
-    expect run_command("- {flags} --table -o out", input: log) == CommandResult {}
+    expect run_command("log.csv {worked_terms} --table") == CommandResult { stdout: expected }
+    expect run_command("- {worked_terms} --table -o out", input: worked_log) == CommandResult {}
     expect read_file("out") == expected
   })
 }
 
-const two_months = "--earlier 2026-01 --later 2026-02 --age 20"
-const twenty_days = "{two_months} --as-of 2026-03-31"
-const ten_days = "--earlier 2026-01 --later 2026-02 --age 10 --as-of 2026-03-31"
-
-const usual_footnotes = """
-  Conversion is advanced ÷ (advanced + lost), so deals that are waiting don't count against it.
-  A deal counts once at each stage it has been in. One that slips back waits, or is lost, at the furthest stage it reached.
-  Expected revenue lost is the lost deals' amounts × the chance of winning from that stage, which comes from the whole log.
-  """
-
-const guess_note =
-  "The stages and their order were worked out from the log. To set them, use --stages."
-
-// `figures` is all that's above the footnotes, and `notes` come after the usual ones.
-fn table_of(figures: Str, notes: [Str] = []) -> Text {
-  "{figures}\n\n{usual_footnotes}\n{notes.map(note => "{note}\n").join("")}"
-}
-
-fn expect_table(options: Str, history: Str, figures: Str, notes: [Str] = []) {
-  with_tool(() => {
-    expect run_command("- {options} --table", input: history)
-      == CommandResult { stdout: table_of(figures, notes) }
-  })
-}
-
 test "a deal that falls back into a stage hasn't skipped it" with scenarios {
-  history = """
+  log = """
     deal,date,stage,amount
     acme,2026-02-02,Lead,1000
     acme,2026-02-05,Proposal,
@@ -139,11 +160,11 @@ test "a deal that falls back into a stage hasn't skipped it" with scenarios {
     Demo → Proposal                  –         –         –
     Proposal → Won                   –         –         –
     """
-  expect_table("--stages Lead,Demo,Proposal {twenty_days}", history, figures)
+  expect_table("--stages Lead,Demo,Proposal {twenty_days}", log, figures)
 }
 
 test "falling back clears the skip at that stage alone" with scenarios {
-  history = """
+  log = """
     deal,date,stage,amount
     acme,2026-01-05,Lead,1000
     acme,2026-01-07,Proposal,
@@ -179,11 +200,11 @@ test "falling back clears the skip at that stage alone" with scenarios {
     Demo → Proposal                   –         –         –
     Proposal → Won                    –         –         –
     """
-  expect_table("--stages Lead,Qualified,Demo,Proposal {twenty_days}", history, figures)
+  expect_table("--stages Lead,Qualified,Demo,Proposal {twenty_days}", log, figures)
 }
 
 test "a skip stands if the deal only fell back after the age compared" with scenarios {
-  history = """
+  log = """
     deal,date,stage,amount
     acme,2026-01-05,Lead,1000
     acme,2026-01-07,Proposal,
@@ -216,11 +237,11 @@ test "a skip stands if the deal only fell back after the age compared" with scen
     Demo → Proposal                  –         –         –
     Proposal → Won                   –         –         –
     """
-  expect_table("--stages Lead,Demo,Proposal {twenty_days}", history, figures)
+  expect_table("--stages Lead,Demo,Proposal {twenty_days}", log, figures)
 }
 
 test "a skip is cleared once, and a late entry has none to clear" with scenarios {
-  history = """
+  log = """
     deal,date,stage,amount
     acme,2026-02-02,Lead,1000
     acme,2026-02-03,Proposal,
@@ -259,11 +280,11 @@ test "a skip is cleared once, and a late entry has none to clear" with scenarios
     Demo → Proposal                  –         –         –
     Proposal → Won               50.0%        $0    $1,000
     """
-  expect_table("--stages Lead,Demo,Proposal {twenty_days}", history, figures)
+  expect_table("--stages Lead,Demo,Proposal {twenty_days}", log, figures)
 }
 
 test "a reopened deal has skipped only the stages that it never came to" with scenarios {
-  history = """
+  log = """
     deal,date,stage,amount
     acme,2026-01-05,Lead,1000
     acme,2026-01-06,Won,
@@ -306,11 +327,11 @@ test "a reopened deal has skipped only the stages that it never came to" with sc
     Demo → Proposal               50.0%        $0    $2,000
     Proposal → Won               100.0%        $0        $0
     """
-  expect_table("--stages Lead,Qualified,Demo,Proposal {twenty_days}", history, figures)
+  expect_table("--stages Lead,Qualified,Demo,Proposal {twenty_days}", log, figures)
 }
 
 test "no step is named if a loss that can't be valued may be the largest" with scenarios {
-  history = """
+  log = """
     deal,date,stage,amount
     acme,2026-02-01,Lead,500000
     acme,2026-02-03,Lost,
@@ -345,11 +366,11 @@ test "no step is named if a loss that can't be valued may be the largest" with s
     Demo → Proposal                  –         –         –
     Proposal → Won               50.0%        $0        $3
     """
-  expect_table("--stages Lead,Demo,Proposal {twenty_days}", history, figures)
+  expect_table("--stages Lead,Demo,Proposal {twenty_days}", log, figures)
 }
 
 test "the step is named if such a loss is no larger, or was in the earlier period" with scenarios {
-  history = """
+  log = """
     deal,date,stage,amount
     acme,2026-02-01,Lead,3
     acme,2026-02-03,Lost,
@@ -386,24 +407,26 @@ test "the step is named if such a loss is no larger, or was in the earlier perio
     Demo → Proposal                  –         –         –
     Proposal → Won               50.0%        $0        $3
     """
-  expect_table("--stages Lead,Demo,Proposal {twenty_days}", history, figures)
+  expect_table("--stages Lead,Demo,Proposal {twenty_days}", log, figures)
 }
 
 test "a team's own words and currency give the same figures" with scenarios {
-  theirs =
-    log.replace(",Won,", ",Signed,").replace("20,Lost,", "20,No-fit,").replace(",Lost,", ",Gone,")
+  theirs = worked_log
+    .replace(",Won,", ",Signed,")
+    .replace("20,Lost,", "20,No-fit,")
+    .replace(",Lost,", ",Gone,")
   words = "--won Signed --lost No-fit --lost Gone --currency €"
   form = each("", "--table")
   with_tool(() => {
-    usual = run_command("log.csv {flags} {form}").stdout
+    usual = run_command("log.csv {worked_terms} {form}").stdout
     expect usual.contains("$6,000")
-    expect run_command("- {flags} {words} {form}", input: theirs)
+    expect run_command("- {worked_terms} {words} {form}", input: theirs)
       == CommandResult { stdout: usual.replace("$", "€") }
   })
 }
 
 test "a closing word is known by its letters, and other names aren't" with scenarios {
-  history = """
+  log = """
     deal,date,stage,amount
     acme,2026-01-05,Demo 1,1000
     acme,2026-01-07,Demo 2,
@@ -441,7 +464,7 @@ test "a closing word is known by its letters, and other names aren't" with scena
     Demo 2 → Lost contact              66.7%        $0    $2,000
     Lost contact → Won                     –         –         –
     """
-  expect_table(twenty_days, history, figures, [guess_note])
+  expect_table(twenty_days, log, figures, [guess_note])
 }
 
 // Puts each of the extras that isn't a letter somewhere in the word, and quotes it as a cell.
@@ -463,7 +486,7 @@ test "punctuation, spaces and digits in a closing word change no figure" (
 ) with scenarios {
   won = decorated(if is_long { "CLOSEDwon" } else { "Won" }, extras)
   lost = decorated(if is_long { "closedLOST" } else { "Lost" }, extras)
-  theirs = log.replace(",Won,", ",{won},").replace(",Lost,", ",{lost},")
+  theirs = worked_log.replace(",Won,", ",{won},").replace(",Lost,", ",{lost},")
   stages = if is_named { "Lead,Demo,Proposal,{won},{lost}" } else { "" }
   plain = if is_named { "--stages Lead,Demo,Proposal" } else { "" }
   with_tool(() => {
@@ -476,19 +499,15 @@ test "punctuation, spaces and digits in a closing word change no figure" (
   })
 }
 
-fn after_win_refusal(name: Str) -> CommandResult {
-  refusal(2, "--stages lists \"{name}\" after a win. If a deal there is won, name it with --won")
-}
-
 test "a stage after Won is refused, unless it's a win too" with scenarios {
-  history = """
+  log = """
     deal,date,stage,amount
     acme,2026-02-01,Lead,100
     acme,2026-02-03,Won,
     acme,2026-02-05,Onboarding,
     """
   with_tool(() => {
-    expect run_command("- --stages Lead,Won,Onboarding {twenty_days} --table", input: history)
+    expect run_command("- --stages Lead,Won,Onboarding {twenty_days} --table", input: log)
       == after_win_refusal("Onboarding")
   })
 
@@ -510,7 +529,7 @@ test "a stage after Won is refused, unless it's a win too" with scenarios {
     Step        Chance of winning  Jan 2026  Feb 2026
     Lead → Won             100.0%        $0        $0
     """
-  expect_table("--stages Lead,Won,Onboarding,Lost --won Onboarding {twenty_days}", history, figures)
+  expect_table("--stages Lead,Won,Onboarding,Lost --won Onboarding {twenty_days}", log, figures)
 }
 
 test "a deal that follows the listed stages keeps its win" (picks: List<model.Small>)
@@ -539,17 +558,17 @@ test "a deal that follows the listed stages keeps its win" (picks: List<model.Sm
 
 test "the stages needn't be named" with scenarios {
   with_tool(() => {
-    unnamed = flags.replace("--stages Lead,Demo,Proposal", "")
+    unnamed = worked_terms.replace("--stages Lead,Demo,Proposal", "")
     expect run_command("log.csv {unnamed} --table").stdout
-      == run_command("log.csv {flags} --table").stdout + "{guess_note}\n"
+      == run_command("log.csv {worked_terms} --table").stdout + "{guess_note}\n"
     expect run_command("log.csv {unnamed}").stdout.contains(guess_note)
   })
 }
 
 test "a stage that came into use after the last day isn't guessed" with scenarios {
-  newer = "{log}\nnew,2026-06-01,Proposal,\nnew,2026-06-02,Legal,"
+  newer = "{worked_log}\nnew,2026-06-01,Proposal,\nnew,2026-06-02,Legal,"
   with_tool(() => {
-    before = run_command("- --as-of 2026-03-20 --table", input: log).stdout
+    before = run_command("- --as-of 2026-03-20 --table", input: worked_log).stdout
     after = run_command("- --as-of 2026-03-20 --table", input: newer).stdout
     expect after.starts_with("Most expected revenue was lost at Proposal → Won.")
     expect after.replace("Not shown: 1 deal opened at other times.\n", "") == before
@@ -578,29 +597,18 @@ test "rows after the last day might as well not be there" (
   })
 }
 
-// A log with one deal in each of this many stages.
-fn log_with_stages(count: Int) -> Text {
-  rows = List.filled_by(count, at => "d{at + 1},2026-02-02,S{at + 1},\n")
-  "deal,date,stage,amount\n{rows.join("")}"
-}
-
-fn too_many_refusal(count: Int) -> CommandResult {
-  advice = "Check its stage column, or name them with --stages"
-  refusal(1, "the log has {count} open stages, and at most 100 can be guessed. {advice}")
-}
-
 test "more than 100 stages aren't guessed, but can be named" with scenarios {
-  history = log_with_stages(101)
+  log = log_with_stages(101)
   names = List.filled_by(101, at => "S{at + 1}").join(",")
   with_tool(() => {
-    expect run_command("- {twenty_days} --table", input: history) == too_many_refusal(101)
-    expect run_command("- --age 9999", input: history) == too_many_refusal(101)
-    expect run_command("- --stages {names} --table", input: history).stdout.contains("S101 → Won")
+    expect run_command("- {twenty_days} --table", input: log) == too_many_refusal(101)
+    expect run_command("- --age 9999", input: log) == too_many_refusal(101)
+    expect run_command("- --stages {names} --table", input: log).stdout.contains("S101 → Won")
   })
 }
 
 test "closing words, other spellings and later rows don't count toward the 100" with scenarios {
-  history = log_with_stages(100) + """
+  log = log_with_stages(100) + """
     d1,2026-02-03,Closed - Won,
     d2,2026-02-03,Gone,
     d3,2026-02-03, s1 ,
@@ -609,22 +617,17 @@ test "closing words, other spellings and later rows don't count toward the 100" 
     """
   with_tool(() => {
     command = "- --lost Gone --table"
-    accepted = run_command("{command} --as-of 2026-02-03", input: history)
+    accepted = run_command("{command} --as-of 2026-02-03", input: log)
     expect accepted.exit_code == 0
     expect accepted.stdout.lines().count(line => line.starts_with("S") and line.contains("→"))
       == 100
-    expect run_command("{command} --as-of 2026-02-04", input: history) == too_many_refusal(101)
-    expect run_command(command, input: history) == too_many_refusal(102)
+    expect run_command("{command} --as-of 2026-02-04", input: log) == too_many_refusal(101)
+    expect run_command(command, input: log) == too_many_refusal(102)
   })
 }
 
-fn future_refusal(line: Int, date: Str) -> CommandResult {
-  advice = "Correct it, or give the log's last day with --as-of"
-  refusal(1, "line {line}: the date \"{date}\" is later than tomorrow, in UTC. {advice}")
-}
-
 test "a mistyped year is refused, unless the last day is given" with scenarios {
-  history = """
+  log = """
     deal,date,stage,amount
     acme,2026-01-05,Lead,1000
     acme,2026-01-09,Won,
@@ -634,7 +637,7 @@ test "a mistyped year is refused, unless the last day is given" with scenarios {
     core,2026-02-05,Lost,
     """
   with_tool(() => {
-    expect run_command("- --stages Lead {two_months} --table", input: history)
+    expect run_command("- --stages Lead {two_months} --table", input: log)
       == future_refusal(5, "2062-02-04")
   })
 
@@ -656,7 +659,7 @@ test "a mistyped year is refused, unless the last day is given" with scenarios {
     Step        Chance of winning  Jan 2026  Feb 2026
     Lead → Won              50.0%        $0      $300
     """
-  expect_table("--stages Lead {twenty_days}", history, figures)
+  expect_table("--stages Lead {twenty_days}", log, figures)
 }
 
 test "today's date only refuses the first row after tomorrow, and not with --as-of" (
@@ -664,58 +667,59 @@ test "today's date only refuses the first row after tomorrow, and not with --as-
   today: model.Small,
   is_evening: Bool,
 ) with scenarios {
-  history = model.log_of(rows)
+  log = model.log_of(rows)
   with_tool(() => {
-    long_after = run_command("- --table", input: history)
-    dated = run_command("- --table --as-of 1970-01-06", input: history)
+    long_after = run_command("- --table", input: log)
+    dated = run_command("- --table --as-of 1970-01-06", input: log)
 
     set_clock(Moment.from_seconds(86_400 * today + if is_evening { 86_390 } else { 1 }))
-    expect run_command("- --table --as-of 1970-01-06", input: history) == dated
+    expect run_command("- --table --as-of 1970-01-06", input: log) == dated
     expected = if rows.find_where(row => row.day > today + 1) is some(at) {
-      future_refusal(at + 2, history.lines()[at + 1].split(',').list()[1])
+      future_refusal(at + 2, log.lines()[at + 1].split(',').list()[1])
     } else {
       long_after
     }
 
-    expect run_command("- --table", input: history) == expected
+    expect run_command("- --table", input: log) == expected
   })
 }
 
 test "each kind of trouble has its exit code, and leaves the files alone" with scenarios {
   with_tool(() => {
     write_file("out", "old")
-    expect run_command("- {flags} -o out", input: "{log}\n,2026-01-01,Lead,")
+    expect run_command("- {worked_terms} -o out", input: "{worked_log}\n,2026-01-01,Lead,")
       == refusal(1, "line 23: the deal is blank")
-    expect run_command("- -o out", input: "{log}\na,2062-01-01,Lead,")
+    expect run_command("- -o out", input: "{worked_log}\na,2062-01-01,Lead,")
       == future_refusal(23, "2062-01-01")
     expect run_command("- -o out", input: log_with_stages(101)) == too_many_refusal(101)
     expect run_command("log.csv --stages Lead,Won,Demo -o out") == after_win_refusal("Demo")
-    expect run_command("- {flags}", input: [0xff]) == refusal(1, "the log isn't UTF-8")
-    expect run_command("x {flags}") == refusal(2, `"x": no such file or folder`)
-    expect run_command("log.csv {flags} --won lost")
+    expect run_command("- {worked_terms}", input: [0xff]) == refusal(1, "the log isn't UTF-8")
+    expect run_command("x {worked_terms}") == refusal(2, `"x": no such file or folder`)
+    expect run_command("log.csv {worked_terms} --won lost")
       == refusal(2, `"lost" is given two places in the funnel`)
     expect run_command("log.csv --stages Lead,,Demo") == refusal(2, "a stage's name is blank")
-    expect run_command("log.csv {flags} -o ./log.csv")
+    expect run_command("log.csv {worked_terms} -o ./log.csv")
       == refusal(2, "--out would overwrite the log")
-    expect run_command("log.csv {flags} --later 2026-Q1").stderr.contains("has to end before")
+    expect run_command("log.csv {worked_terms} --later 2026-Q1").stderr
+      .contains("has to end before")
     expect run_command("log.csv --stages Lead --later 2026").stderr.contains("go together")
-    expect run_command("log.csv {flags} --as-of 2025-12-31")
+    expect run_command("log.csv {worked_terms} --as-of 2025-12-31")
       == refusal(2, "no deal in the log fits those dates and that age")
-    expect run_command("log.csv {flags} -o nowhere/out").exit_code == 3
-    expect read_file("out") == "old" and read_file("log.csv") == log
+    expect run_command("log.csv {worked_terms} -o nowhere/out").exit_code == 3
+    expect read_file("out") == "old" and read_file("log.csv") == worked_log
   })
 }
 
 test "a log that comes by standard input isn't overwritten" with scenarios {
   with_tool(() => {
-    result = run_command("- -o log.csv", input: log)
-    expect read_file("log.csv") == log
+    result = run_command("- -o log.csv", input: worked_log)
+    expect read_file("log.csv") == worked_log
     expect result == refusal(2, "--out would overwrite the log")
   })
 }
 
 test "a deal counts for its owner at each stage, by the age compared" with scenarios {
-  history = """
+  log = """
     deal,date,stage,amount,owner
     acme,2026-01-05,Lead,1000,Sam
     acme,2026-01-08,Demo,,Ann
@@ -764,11 +768,11 @@ test "a deal counts for its owner at each stage, by the age compared" with scena
     Bob    1 / 1     1 / 0  0 / 1    0 / 0   100% / 0%    $0 / $1,500
     Ann    1 / 1     1 / 0  0 / 0    0 / 1    100% / –        $0 / $0
     """
-  expect_table("--stages Lead,Demo --by owner {twenty_days}", history, figures)
+  expect_table("--stages Lead,Demo --by owner {twenty_days}", log, figures)
 }
 
 test "groups match in any case, and go by lost amount when no chance is known" with scenarios {
-  history = """
+  log = """
     deal,date,stage,amount, SOURCE
     a,2026-01-05,Lead,1000, Web 
     a,2026-01-07,Demo,,
@@ -833,13 +837,13 @@ test "groups match in any case, and go by lost amount when no chance is known" w
     """
   expect_table(
     "--stages Lead,Demo,Proposal,Contract --by Source {two_months} --as-of 2026-03-10",
-    history,
+    log,
     figures,
   )
 }
 
 test "a blank owner is the one before it in time, and a deal's last visit counts" with scenarios {
-  history = """
+  log = """
     deal,date,stage,amount,owner
     dune,2026-02-12,Lost,,Cy
     core,2026-02-11,Won,,
@@ -896,28 +900,24 @@ test "a blank owner is the one before it in time, and a deal's last visit counts
     Ann    0 / 1     0 / 0  0 / 1    0 / 0      – / 0%      £0 / £600
     Bob    0 / 1     0 / 1  0 / 0    0 / 0    – / 100%        £0 / £0
     """
-  expect_table(
-    "--stages Lead,Demo,Proposal --currency £ --by owner {twenty_days}",
-    history,
-    figures,
-  )
+  expect_table("--stages Lead,Demo,Proposal --currency £ --by owner {twenty_days}", log, figures)
 }
 
 test "--by only adds blocks to the table, each with a line for its heading and for each group"
     with scenarios {
-  history = "deal,date,stage,amount,\"a\tb\"\nx,2026-01-05,\"Le\nad\",,\"An\nn\""
+  log = "deal,date,stage,amount,\"a\tb\"\nx,2026-01-05,\"Le\nad\",,\"An\nn\""
   with_tool(() => {
-    var sections = run_command("- --table --by 'a\tb'", input: history).stdout
+    var sections = run_command("- --table --by 'a\tb'", input: log).stdout
       .split_text("\n\n")
       .map(part => "{part}")
     block = sections.remove(4).lines().map(line => "{line}")
     expect block.size == 3 and block[0].starts_with("Le\u{fffd}ad → Won, by a\u{fffd}b (")
-    expect sections.join("\n\n") == run_command("- --table", input: history).stdout
+    expect sections.join("\n\n") == run_command("- --table", input: log).stdout
   })
 }
 
 test "the list has every deal, as it was compared and as it is now" with scenarios {
-  history = """
+  log = """
     deal,date,stage,amount
     old,2025-12-20,Lead,100
     old,2026-01-04,Closed Won,
@@ -953,14 +953,14 @@ test "the list has every deal, as it was compared and as it is now" with scenari
     """
   command = "- --stages Lead,Demo,Proposal {two_months} --as-of 2026-03-10 --deals"
   with_tool(() => {
-    expect run_command(command, input: history) == CommandResult { stdout: list }
-    expect run_command("{command} -o out", input: history) == CommandResult {}
+    expect run_command(command, input: log) == CommandResult { stdout: list }
+    expect run_command("{command} -o out", input: log) == CommandResult {}
     expect read_file("out") == list
   })
 }
 
 test "the list gives each deal's group at its furthest stage" with scenarios {
-  history = """
+  log = """
     deal;date;stage;amount;owner
     Acme, Inc.;2026-01-05;Lead;1000;Sam
     Acme, Inc.;2026-01-08;Demo;;Lee, Ann
@@ -984,7 +984,7 @@ test "the list gives each deal's group at its furthest stage" with scenarios {
     """
   command = "- --stages Lead,Demo {two_months} --as-of 2026-03-10 --deals --by owner"
   with_tool(() => {
-    expect run_command(command, input: history) == CommandResult { stdout: list }
+    expect run_command(command, input: log) == CommandResult { stdout: list }
   })
 }
 
@@ -1011,7 +1011,7 @@ test "a list that's refused leaves the files alone" with scenarios {
     expect run_command("log.csv --deals -o log.csv") == refusal(2, "--out would overwrite the log")
     expect run_command("log.csv --deals --as-of 2025-12-31 -o out")
       == refusal(2, "no deal in the log fits those dates and that age")
-    expect read_file("out") == "old" and read_file("log.csv") == log
+    expect read_file("out") == "old" and read_file("log.csv") == worked_log
   })
 }
 
@@ -1061,7 +1061,7 @@ test "a parked deal stays where it was, and keeps its amount" with scenarios {
 }
 
 test "an ignored name isn't guessed and opens no deal, but can end the log" with scenarios {
-  history = """
+  log = """
     deal,date,stage,amount
     acme,2026-01-05,Lead,1000
     acme,2026-01-07,ON HOLD,
@@ -1097,11 +1097,11 @@ test "an ignored name isn't guessed and opens no deal, but can end the log" with
     Demo → Won               50.0%        $0    $1,000
     """
   options = "--ignore ' on hold ' --ignore Nurture {two_months}"
-  expect_table(options, history, figures, [guess_note, "Passed over by --ignore: 4 rows."])
+  expect_table(options, log, figures, [guess_note, "Passed over by --ignore: 4 rows."])
 }
 
 test "in the list, an ignored row is no move, and gives no amount or group" with scenarios {
-  history = """
+  log = """
     deal,date,stage,amount,owner
     acme,2026-01-05,Lead,1000,Sam
     acme,2026-01-07,On Hold,9000,Pool
@@ -1126,12 +1126,12 @@ test "in the list, an ignored row is no move, and gives no amount or group" with
     """
   command = "- {on_hold} {twenty_days} --deals --by owner"
   with_tool(() => {
-    expect run_command(command, input: history) == CommandResult { stdout: "{list}\n" }
+    expect run_command(command, input: log) == CommandResult { stdout: "{list}\n" }
   })
 }
 
 test "ignored rows are counted up to the last day, if there are any" with scenarios {
-  history = """
+  log = """
     deal,date,stage,amount
     acme,2026-01-05,Lead,1000
     acme,2026-01-10,Demo,
@@ -1165,10 +1165,10 @@ test "ignored rows are counted up to the last day, if there are any" with scenar
     """
   if each(true, false) {
     note = "Passed over by --ignore: 1 row."
-    expect_table("{on_hold} --ignore Nurture {twenty_days}", history, figures, [note])
+    expect_table("{on_hold} --ignore Nurture {twenty_days}", log, figures, [note])
   } else {
     options = "{on_hold} {two_months} --as-of 2026-03-30"
-    expect_table(options, history, figures.replace("31 Mar", "30 Mar"))
+    expect_table(options, log, figures.replace("31 Mar", "30 Mar"))
   }
 }
 
@@ -1199,10 +1199,10 @@ test "an ignored row that can't be read stops the run" with scenarios {
 }
 
 test "a log with only ignored rows has no deal that fits" with scenarios {
-  history = "deal,date,stage,amount\na,2026-01-05,\"Later, maybe\","
+  log = "deal,date,stage,amount\na,2026-01-05,\"Later, maybe\","
   command = "- --ignore 'Later, maybe' {each("", "--as-of 2026-03-31")} {each("", "--deals")}"
   with_tool(() => {
-    expect run_command(command, input: history)
+    expect run_command(command, input: log)
       == refusal(2, "no deal in the log fits those dates and that age")
   })
 }
@@ -1231,8 +1231,8 @@ test "parking deals changes only the last footnote" (
 ) with scenarios {
   // This row fixes the last day, which a park could otherwise move.
   rows = given + [model.Row { deal: 0, day: 5, is_evening: false, place: 0, dollars: 1, owner: 0 }]
-  history = model.log_of(rows)
-  var lines: List<Text> = history.lines().map(line => "{line}")
+  log = model.log_of(rows)
+  var lines: List<Text> = log.lines().map(line => "{line}")
   for park in parks {
     parked = model.Row { ..park.row, deal: rows[Int(park.deal_of) % rows.size].deal, place: 0 }
     line = model.log_of([parked]).lines()[1].replace(",A,", ",On Hold,")
@@ -1242,7 +1242,7 @@ test "parking deals changes only the last footnote" (
   stages = if is_named { "--stages A,B,C,D" } else { "" }
   command = "- --by owner {stages} {each("", "--table", "--deals")}"
   with_tool(() => {
-    plain = run_command(command, input: history)
+    plain = run_command(command, input: log)
     ignoring = run_command("{command} --ignore 'on hold'", input: lines.join("\n"))
     expect (plain.exit_code, ignoring.exit_code) == (0, 0)
     expect without_count(ignoring.stdout) == without_count(plain.stdout)
@@ -1266,7 +1266,7 @@ test "a damaged log is drawn or refused, with no crash or hang" (
   new_byte: u8?,
   is_divided: Bool,
 ) {
-  var damaged = copy log.bytes
+  var damaged = copy worked_log.bytes
   at = Int(position) % damaged.size
   if new_byte is some(byte) { damaged[at] = byte } else { damaged.truncate(at) }
   limits = tasks.Limits { cpu: :total(5s), memory: 1 << 28 }
@@ -1305,14 +1305,12 @@ fn rows_along(id: Int, path: Str) -> Text {
 }
 
 test "one deal that falls back doesn't overturn the order of the stages" with scenarios {
-  var history = "deal,date,stage,amount\n"
-  for id in 1..=6 { history += rows_along(id, "Lead Proposal Contract Won") }
-  for id in 7..=10 { history += rows_along(id, "Lead Proposal Contract Lost") }
-  for id in 11..=13 {
-    history += rows_along(id, "Lead Pilot Proposal Contract Won")
-  }
+  var log = "deal,date,stage,amount\n"
+  for id in 1..=6 { log += rows_along(id, "Lead Proposal Contract Won") }
+  for id in 7..=10 { log += rows_along(id, "Lead Proposal Contract Lost") }
+  for id in 11..=13 { log += rows_along(id, "Lead Pilot Proposal Contract Won") }
 
-  history += rows_along(14, "Lead Proposal Contract Pilot")
+  log += rows_along(14, "Lead Proposal Contract Pilot")
   figures = """
     Most expected revenue was lost at Contract → Won.
     Each deal is shown as it stood 10 days after it was opened. The log runs to 31 Mar 2026.
@@ -1340,7 +1338,7 @@ test "one deal that falls back doesn't overturn the order of the stages" with sc
     Proposal → Contract              69.2%        $0        $0
     Contract → Won                   69.2%    $1,385    $1,385
     """
-  expect_table(ten_days, history, figures, [guess_note])
+  expect_table(ten_days, log, figures, [guess_note])
 }
 
 test "an empty row near the top doesn't have a good log refused" with scenarios {
@@ -1367,14 +1365,13 @@ test "an empty row near the top doesn't have a good log refused" with scenarios 
     a,2026-01-01,earlier,waiting,Lead,10.00,Lead,2026-01-01
     b,2026-02-02,later,waiting,Lead,10.00,Lead,2026-02-02
     """
-  (history, list) = each(
+  (log, list) = each(
     (products[..], three_deals[..]),
     ("|\n{owners}", two_deals),
     ("\u{feff} \n{owners}", two_deals),
   )
   with_tool(() => {
-    expect run_command("- {ten_days} --deals", input: history)
-      == CommandResult { stdout: "{list}\n" }
+    expect run_command("- {ten_days} --deals", input: log) == CommandResult { stdout: "{list}\n" }
   })
 }
 
@@ -1458,7 +1455,7 @@ test "no file that begins as a log does is overwritten" (
   other_log = concat([empty_rows, gap, header, below])
   with_tool(() => {
     write_file("other", other_log)
-    expect run_command("{each("log.csv", "-")} -o other", input: log)
+    expect run_command("{each("log.csv", "-")} -o other", input: worked_log)
       == refusal(2, "--out would overwrite the log")
     expect read_file_bytes("other") == other_log
   })
@@ -1482,7 +1479,7 @@ test "an earlier picture, table or list is replaced, and so is a file with anoth
       "", "deal,date,stage\n", "deal,date,stage,amounts", "\"deal,date,stage,amount\"\n",
     ]
     for form in ["", "--table", "--deals", "--deals --by date"] {
-      others.push(run_command("log.csv {flags} {form}").stdout)
+      others.push(run_command("log.csv {worked_terms} {form}").stdout)
     }
 
     for other in others {
@@ -1512,7 +1509,7 @@ fn quotes_refusal(line: Int) -> CommandResult {
 }
 
 test "two ditto marks don't make the deals between them vanish" with scenarios {
-  history = """
+  log = """
     deal,date,stage,amount,notes
     acme,2026-01-05,Lead,1000,call back
     bolt,2026-01-06,Lead,2000,"
@@ -1522,13 +1519,12 @@ test "two ditto marks don't make the deals between them vanish" with scenarios {
     echo,2026-02-06,Lead,500,
     """
   with_tool(() => {
-    expect run_command("- {ten_days} --deals", input: history.replace(",", "\t"))
-      == quotes_refusal(3)
+    expect run_command("- {ten_days} --deals", input: log.replace(",", "\t")) == quotes_refusal(3)
   })
 }
 
 test "other notes of several lines are read" with scenarios {
-  history = """
+  log = """
     notes,deal,date,stage,amount
     "Met Ann, Bob, Cy, Di, and Ed
     Asked for seats, training, support, a discount, and terms
@@ -1544,7 +1540,7 @@ test "other notes of several lines are read" with scenarios {
 
     """
   with_tool(() => {
-    expect run_command("- {ten_days} --deals", input: history) == CommandResult { stdout: list }
+    expect run_command("- {ten_days} --deals", input: log) == CommandResult { stdout: list }
   })
 }
 
@@ -1567,9 +1563,9 @@ test "stray quotes never swallow a whole row unnoticed" (
   rows[above][first] = `"`
   rows[above + between + 2][second] = `"`
   order = if above == 0 { Style { ..style, first_column: 0 } } else { style }
-  history = rows.map(cells => order.joined(cells) + style.line_end()).join("")
+  log = rows.map(cells => order.joined(cells) + style.line_end()).join("")
   with_tool(() => {
-    expect run_command("- {ten_days} --ignore Parked", input: history) == quotes_refusal(above + 1)
+    expect run_command("- {ten_days} --ignore Parked", input: log) == quotes_refusal(above + 1)
   })
 }
 
@@ -1592,11 +1588,11 @@ test "a note is refused just if a line after its first looks like a row" (
     }
   })
 
-  history = style.header(["deal", "date", "stage", "amount", "notes"])
+  log = style.header(["deal", "date", "stage", "amount", "notes"])
     + style.row(["a", "2026-01-05", "Lead", "10", "two\nlines"])
     + style.row(["b", "2026-02-05", "Lead", "10", note.join(style.line_end())])
   with_tool(() => {
-    result = run_command("- {ten_days} --deals", input: history)
+    result = run_command("- {ten_days} --deals", input: log)
     if lines.find_last_where(flaw => flaw is none) is some(at) and at > 0 {
       expect result == quotes_refusal(4)
     } else {
