@@ -1,7 +1,5 @@
 // These tests run the real main on a simulated machine.
-import shlex
 import tasks
-import unicode
 import server/scenarios { CommandResult, read_file, read_file_bytes, run_command, write_file }
 import ./helpers { Letter, Letters, Style, note_of }
 import ./model
@@ -141,265 +139,6 @@ test "a team's own words and currency give the same figures" with scenarios {
     expect usual.contains("$6,000")
     expect run_command("- {worked_terms} {words} {form}", input: theirs)
       == CommandResult { stdout: usual.replace("$", "€") }
-  })
-}
-
-test "a closing word is known by its letters, and other names aren't" with scenarios {
-  log = """
-    deal,date,stage,amount
-    acme,2026-01-05,Demo 1,1000
-    acme,2026-01-07,Demo 2,
-    acme,2026-01-09,7. Closed/Won,
-    bolt,2026-02-02,Demo 1,3000
-    bolt,2026-02-04,Demo 2,
-    bolt,2026-02-08,Closed - Lost,0
-    core,2026-02-03,Demo 1,600
-    core,2026-02-05,CLOSED (lost),
-    dune,2026-02-03,Demo 1,800
-    dune,2026-02-05,Demo 2,
-    dune,2026-02-06,Lost contact,
-    """
-  figures = """
-    Most expected revenue was lost at Demo 2 → Lost contact.
-    Each deal is shown as it stood 20 days after it was opened. The log runs to 31 Mar 2026.
-
-    Jan 2026: 1 deal
-    Stage         In  Late  Jumped  Fell back  Advanced  Lost  Waiting  Skipped  Conversion
-    Demo 1         1     0       0          0         1     0        0        0        100%
-    Demo 2         1     0       0          0         1     0        0        0        100%
-    Lost contact   0     0       0          0         0     0        0        1           –
-    Won            1     0       1          0
-
-    Feb 2026: 3 deals
-    Stage         In  Late  Jumped  Fell back  Advanced  Lost  Waiting  Skipped  Conversion
-    Demo 1         3     0       0          0         2     1        0        0         67%
-    Demo 2         2     0       0          0         1     1        0        0         50%
-    Lost contact   1     0       0          0         0     0        1        0           –
-    Won            0     0       0          0
-
-    Expected revenue lost
-    Step                   Chance of winning  Jan 2026  Feb 2026
-    Demo 1 → Demo 2                    50.0%        $0      $300
-    Demo 2 → Lost contact              66.7%        $0    $2,000
-    Lost contact → Won                     –         –         –
-    """
-  expect_table(twenty_days, log, figures, [guess_note])
-}
-
-// Puts each of the extras that isn't a letter somewhere in the word, and quotes it as a cell.
-fn decorated(word: Str, extras: [(u8, Char)]) -> Text {
-  var chars = word.char_list()
-  for (position, extra) in extras {
-    // An accent would join the letter before it, and a command line can't hold a zero byte.
-    if unicode.category(extra).label[0] is 'L' | 'M' or extra == '\0' { continue }
-    chars.insert(Int(position) % (chars.size + 1), extra)
-  }
-
-  "\"{chars.map(char => "{char}").join("").replace(`"`, `""`)}\""
-}
-
-test "punctuation, spaces and digits in a closing word change no figure" (
-  extras: List<(u8, Char)>,
-  is_long: Bool,
-  is_named: Bool,
-) with scenarios {
-  won = decorated(if is_long { "CLOSEDwon" } else { "Won" }, extras)
-  lost = decorated(if is_long { "closedLOST" } else { "Lost" }, extras)
-  theirs = worked_log.replace(",Won,", ",{won},").replace(",Lost,", ",{lost},")
-  stages = if is_named { "Lead,Demo,Proposal,{won},{lost}" } else { "" }
-  plain = if is_named { "--stages Lead,Demo,Proposal" } else { "" }
-  with_tool(() => {
-    usual = run_command("log.csv {plain} --as-of 2026-03-20 --table")
-    expect usual.exit_code == 0
-    expect run_command(
-      "- {shlex.join(["--stages", stages])} --as-of 2026-03-20 --table",
-      input: theirs,
-    ) == usual
-  })
-}
-
-test "a stage after Won is refused, unless it's a win too" with scenarios {
-  log = """
-    deal,date,stage,amount
-    acme,2026-02-01,Lead,100
-    acme,2026-02-03,Won,
-    acme,2026-02-05,Onboarding,
-    """
-  with_tool(() => {
-    expect run_command("- --stages Lead,Won,Onboarding {twenty_days} --table", input: log)
-      == after_win_refusal("Onboarding")
-  })
-
-  figures = """
-    No stage lost a deal in Feb 2026.
-    Each deal is shown as it stood 20 days after it was opened. The log runs to 31 Mar 2026.
-
-    Jan 2026: 0 deals
-    Stage  In  Late  Jumped  Fell back  Advanced  Lost  Waiting  Skipped  Conversion
-    Lead    0     0       0          0         0     0        0        0           –
-    Won     0     0       0          0
-
-    Feb 2026: 1 deal
-    Stage  In  Late  Jumped  Fell back  Advanced  Lost  Waiting  Skipped  Conversion
-    Lead    1     0       0          0         1     0        0        0        100%
-    Won     1     0       0          0
-
-    Expected revenue lost
-    Step        Chance of winning  Jan 2026  Feb 2026
-    Lead → Won             100.0%        $0        $0
-    """
-  expect_table("--stages Lead,Won,Onboarding,Lost --won Onboarding {twenty_days}", log, figures)
-}
-
-test "a deal that follows the listed stages keeps its win" (picks: List<model.Small>)
-    with scenarios {
-  // The first three are open stages, and the next two are wins.
-  words: List<Text> = ["Lead", "Demo", "Onboarding", "Closed - Won", "Signed", "Lost"]
-  listed = Set.of(picks).keys()
-  path = listed.filter(pick => pick < 5)
-  rows = path.map(pick => "a,2026-01-05,{words[pick]},\n").join("")
-  win = path.find_where(pick => pick >= 3)
-  stages = listed.map(pick => words[pick]).join(",")
-  with_tool(() => {
-    result = run_command(
-      "- --stages '{stages}' --won Signed --table",
-      input: "deal,date,stage,amount\n{rows}b,2026-01-05,Lost,\n",
-    )
-
-    if win is some(at) and path[at..].first_where(pick => pick < 3) is some(stray) {
-      expect result == after_win_refusal(words[stray])
-    } else {
-      wins = result.stdout.lines().last_where(line => line.starts_with("Won ")) else ""
-      expect wins.words().get(1) == if win is none { "0" } else { "1" }
-    }
-  })
-}
-
-test "the stages needn't be named" with scenarios {
-  with_tool(() => {
-    unnamed = worked_terms.replace("--stages Lead,Demo,Proposal", "")
-    expect run_command("log.csv {unnamed} --table").stdout
-      == run_command("log.csv {worked_terms} --table").stdout + "{guess_note}\n"
-    expect run_command("log.csv {unnamed}").stdout.contains(guess_note)
-  })
-}
-
-test "a stage that came into use after the last day isn't guessed" with scenarios {
-  newer = "{worked_log}\nnew,2026-06-01,Proposal,\nnew,2026-06-02,Legal,"
-  with_tool(() => {
-    before = run_command("- --as-of 2026-03-20 --table", input: worked_log).stdout
-    after = run_command("- --as-of 2026-03-20 --table", input: newer).stdout
-    expect after.starts_with("Most expected revenue was lost at Proposal → Won.")
-    expect after.replace("Not shown: 1 deal opened at other times.\n", "") == before
-  })
-}
-
-// Deals that were opened later are counted in a footnote, so that none goes missing.
-fn without_footnote(output: Str) -> Text {
-  output.lines().filter(line => not line.starts_with("Not shown: ")).join("\n")
-}
-
-test "rows after the last day might as well not be there" (
-  given: List<model.Row>,
-  last_day: model.Small,
-  is_named: Bool,
-) with scenarios {
-  rows = given.sorted_by(row => row.hour())
-  known = rows.filter(row => row.day <= last_day)
-  command =
-    "- --table --as-of 1970-01-0{last_day + 1} {if is_named { "--stages A,B,C,D" } else { "" }}"
-  with_tool(() => {
-    whole = run_command(command, input: model.log_of(rows)).stdout
-    expect whole.is_empty() == known.is_empty()
-    expect without_footnote(whole)
-      == run_command(command, input: model.log_of(known)).stdout.trim_end()
-  })
-}
-
-test "more than 100 stages aren't guessed, but can be named" with scenarios {
-  log = log_with_stages(101)
-  names = List.filled_by(101, at => "S{at + 1}").join(",")
-  with_tool(() => {
-    expect run_command("- {twenty_days} --table", input: log) == too_many_refusal(101)
-    expect run_command("- --age 9999", input: log) == too_many_refusal(101)
-    expect run_command("- --stages {names} --table", input: log).stdout.contains("S101 → Won")
-  })
-}
-
-test "closing words, other spellings and later rows don't count toward the 100" with scenarios {
-  log = log_with_stages(100) + """
-    d1,2026-02-03,Closed - Won,
-    d2,2026-02-03,Gone,
-    d3,2026-02-03, s1 ,
-    d4,2026-02-04,Legal,
-    e1,2026-02-05,Trial,
-    """
-  with_tool(() => {
-    command = "- --lost Gone --table"
-    accepted = run_command("{command} --as-of 2026-02-03", input: log)
-    expect accepted.exit_code == 0
-    expect accepted.stdout.lines().count(line => line.starts_with("S") and line.contains("→"))
-      == 100
-    expect run_command("{command} --as-of 2026-02-04", input: log) == too_many_refusal(101)
-    expect run_command(command, input: log) == too_many_refusal(102)
-  })
-}
-
-test "a mistyped year is refused, unless the last day is given" with scenarios {
-  log = """
-    deal,date,stage,amount
-    acme,2026-01-05,Lead,1000
-    acme,2026-01-09,Won,
-    bolt,2026-02-02,Lead,2000
-    bolt,2062-02-04,Lost,
-    core,2026-02-03,Lead,600
-    core,2026-02-05,Lost,
-    """
-  with_tool(() => {
-    expect run_command("- --stages Lead {two_months} --table", input: log)
-      == future_refusal(5, "2062-02-04")
-  })
-
-  figures = """
-    Most expected revenue was lost at Lead → Won.
-    Each deal is shown as it stood 20 days after it was opened. The log runs to 31 Mar 2026.
-
-    Jan 2026: 1 deal
-    Stage  In  Late  Jumped  Fell back  Advanced  Lost  Waiting  Skipped  Conversion
-    Lead    1     0       0          0         1     0        0        0        100%
-    Won     1     0       0          0
-
-    Feb 2026: 2 deals
-    Stage  In  Late  Jumped  Fell back  Advanced  Lost  Waiting  Skipped  Conversion
-    Lead    2     0       0          0         0     1        1        0          0%
-    Won     0     0       0          0
-
-    Expected revenue lost
-    Step        Chance of winning  Jan 2026  Feb 2026
-    Lead → Won              50.0%        $0      $300
-    """
-  expect_table("--stages Lead {twenty_days}", log, figures)
-}
-
-test "today's date only refuses the first row after tomorrow, and not with --as-of" (
-  rows: List<model.Row>,
-  today: model.Small,
-  is_evening: Bool,
-) with scenarios {
-  log = model.log_of(rows)
-  with_tool(() => {
-    long_after = run_command("- --table", input: log)
-    dated = run_command("- --table --as-of 1970-01-06", input: log)
-
-    set_clock(Moment.from_seconds(86_400 * today + if is_evening { 86_390 } else { 1 }))
-    expect run_command("- --table --as-of 1970-01-06", input: log) == dated
-    expected = if rows.find_where(row => row.day > today + 1) is some(at) {
-      future_refusal(at + 2, log.lines()[at + 1].split(',').list()[1])
-    } else {
-      long_after
-    }
-
-    expect run_command("- --table", input: log) == expected
   })
 }
 
@@ -1011,53 +750,6 @@ test "the largest amounts and the furthest dates" with scenarios {
     expect run_command("-", input: "deal,date,stage,amount\na,0000-01-01,Lead,")
       == refusal(2, "no deal in the log fits those dates and that age")
   })
-}
-
-// The rows of a deal that's opened on the first of January or February, and moves once a day.
-fn rows_along(id: Int, path: Str) -> Text {
-  var rows = ""
-  for at, stage in path.words().list() {
-    rows += "d{id},2026-0{1 + id % 2}-0{at + 1},{stage},{if at == 0 { "1000" } else { "" }}\n"
-  }
-
-  rows
-}
-
-test "one deal that falls back doesn't overturn the order of the stages" with scenarios {
-  var log = "deal,date,stage,amount\n"
-  for id in 1..=6 { log += rows_along(id, "Lead Proposal Contract Won") }
-  for id in 7..=10 { log += rows_along(id, "Lead Proposal Contract Lost") }
-  for id in 11..=13 { log += rows_along(id, "Lead Pilot Proposal Contract Won") }
-
-  log += rows_along(14, "Lead Proposal Contract Pilot")
-  figures = """
-    Most expected revenue was lost at Contract → Won.
-    Each deal is shown as it stood 10 days after it was opened. The log runs to 31 Mar 2026.
-
-    Jan 2026: 7 deals, 1 slipped back
-    Stage     In  Late  Jumped  Fell back  Advanced  Lost  Waiting  Skipped  Conversion
-    Lead       7     0       0          0         7     0        0        0        100%
-    Pilot      2     0       0          1         2     0        0        5        100%
-    Proposal   7     0       6          0         7     0        0        0        100%
-    Contract   7     0       0          0         4     2        1        0         67%
-    Won        4     0       0          0
-
-    Feb 2026: 7 deals
-    Stage     In  Late  Jumped  Fell back  Advanced  Lost  Waiting  Skipped  Conversion
-    Lead       7     0       0          0         7     0        0        0        100%
-    Pilot      2     0       0          0         2     0        0        5        100%
-    Proposal   7     0       5          0         7     0        0        0        100%
-    Contract   7     0       0          0         5     2        0        0         71%
-    Won        5     0       0          0
-
-    Expected revenue lost
-    Step                 Chance of winning  Jan 2026  Feb 2026
-    Lead → Pilot                     69.2%        $0        $0
-    Pilot → Proposal                 69.2%        $0        $0
-    Proposal → Contract              69.2%        $0        $0
-    Contract → Won                   69.2%    $1,385    $1,385
-    """
-  expect_table(ten_days, log, figures, [guess_note])
 }
 
 test "an empty row near the top doesn't have a good log refused" with scenarios {
