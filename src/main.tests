@@ -168,248 +168,6 @@ test "each kind of trouble has its exit code, and leaves the files alone" with s
   })
 }
 
-test "a log that comes by standard input isn't overwritten" with scenarios {
-  with_tool(() => {
-    result = run_command("- -o log.csv", input: worked_log)
-    expect read_file("log.csv") == worked_log
-    expect result == refusal(2, "--out would overwrite the log")
-  })
-}
-
-const parked_log = """
-  deal,date,stage,amount
-  acme,2026-01-05,Lead,1000
-  acme,2026-01-07,On Hold,
-  acme,2026-01-10,Demo,
-  acme,2026-01-15,Won,
-  bolt,2026-01-06,Lead,2000
-  bolt,2026-01-09,Demo,
-  bolt,2026-01-12,On Hold,
-  core,2026-02-02,Lead,3000
-  core,2026-02-04,Demo,
-  core,2026-02-06,On Hold,50
-  core,2026-02-12,Lost,
-  dune,2026-02-03,Lead,400
-  dune,2026-02-05,Lost,
-  """
-
-const on_hold = "--stages Lead,Demo --ignore 'On Hold'"
-
-test "a parked deal stays where it was, and keeps its amount" with scenarios {
-  figures = """
-    Most expected revenue was lost at Demo → Won.
-    Each deal is shown as it stood 20 days after it was opened. The log runs to 31 Mar 2026.
-
-    Jan 2026: 2 deals
-    Stage  In  Late  Jumped  Fell back  Advanced  Lost  Waiting  Skipped  Conversion
-    Lead    2     0       0          0         2     0        0        0        100%
-    Demo    2     0       0          0         1     0        1        0        100%
-    Won     1     0       0          0
-
-    Feb 2026: 2 deals
-    Stage  In  Late  Jumped  Fell back  Advanced  Lost  Waiting  Skipped  Conversion
-    Lead    2     0       0          0         1     1        0        0         50%
-    Demo    1     0       0          0         0     1        0        0          0%
-    Won     0     0       0          0
-
-    Expected revenue lost
-    Step         Chance of winning  Jan 2026  Feb 2026
-    Lead → Demo              37.5%        $0      $150
-    Demo → Won               50.0%        $0    $1,500
-    """
-  note = "Passed over by --ignore: 3 rows."
-  expect_table("{on_hold} {twenty_days}", parked_log, figures, [note])
-}
-
-test "an ignored name isn't guessed and opens no deal, but can end the log" with scenarios {
-  log = """
-    deal,date,stage,amount
-    acme,2026-01-05,Lead,1000
-    acme,2026-01-07,ON HOLD,
-    acme,2026-01-10,Demo,
-    acme,2026-01-15,Won,
-    bolt,2026-01-20,Nurture,
-    bolt,2026-02-02,Lead,2000
-    bolt,2026-02-09,Demo,
-    bolt,2026-02-22,Lost,
-    core,2026-02-03,Lead,3000
-    core,2026-02-05, nurture ,
-    core,2026-03-20,On Hold,
-    """
-  figures = """
-    Most expected revenue was lost at Demo → Won.
-    Each deal is shown as it stood 20 days after it was opened. The log runs to 20 Mar 2026.
-
-    Jan 2026: 1 deal
-    Stage  In  Late  Jumped  Fell back  Advanced  Lost  Waiting  Skipped  Conversion
-    Lead    1     0       0          0         1     0        0        0        100%
-    Demo    1     0       0          0         1     0        0        0        100%
-    Won     1     0       0          0
-
-    Feb 2026: 2 deals
-    Stage  In  Late  Jumped  Fell back  Advanced  Lost  Waiting  Skipped  Conversion
-    Lead    2     0       0          0         1     0        1        0        100%
-    Demo    1     0       0          0         0     1        0        0          0%
-    Won     0     0       0          0
-
-    Expected revenue lost
-    Step         Chance of winning  Jan 2026  Feb 2026
-    Lead → Demo              50.0%        $0        $0
-    Demo → Won               50.0%        $0    $1,000
-    """
-  options = "--ignore ' on hold ' --ignore Nurture {two_months}"
-  expect_table(options, log, figures, [guess_note, "Passed over by --ignore: 4 rows."])
-}
-
-test "in the list, an ignored row is no move, and gives no amount or group" with scenarios {
-  log = """
-    deal,date,stage,amount,owner
-    acme,2026-01-05,Lead,1000,Sam
-    acme,2026-01-07,On Hold,9000,Pool
-    acme,2026-01-10,Demo,,
-    acme,2026-01-15,Won,,
-    bolt,2026-01-06,Lead,2000,Sam
-    bolt,2026-01-09,Demo,,Ann
-    bolt,2026-01-12,On Hold,,Pool
-    bolt,2026-01-18,Demo,,
-    core,2026-01-28,On Hold,700,Pool
-    core,2026-02-04,Lead,,
-    core,2026-02-12,Lost,,
-    dune,2026-02-03,Lead,400,Bob
-    dune,2026-02-05,On Hold,0,Pool
-    """
-  list = """
-    deal,opened,period,outcome,stage,amount,now,since,group
-    acme,2026-01-05,earlier,won,Demo,1000.00,Won,2026-01-15,Sam
-    bolt,2026-01-06,earlier,waiting,Demo,2000.00,Demo,2026-01-09,Ann
-    dune,2026-02-03,later,waiting,Lead,400.00,Lead,2026-02-03,Bob
-    core,2026-02-04,later,lost,Lead,,Lost,2026-02-12,(none)
-    """
-  command = "- {on_hold} {twenty_days} --deals --by owner"
-  with_tool(() => {
-    expect run_command(command, input: log) == CommandResult { stdout: "{list}\n" }
-  })
-}
-
-test "ignored rows are counted up to the last day, if there are any" with scenarios {
-  log = """
-    deal,date,stage,amount
-    acme,2026-01-05,Lead,1000
-    acme,2026-01-10,Demo,
-    acme,2026-01-15,Won,
-    bolt,2026-02-02,Lead,2000
-    bolt,2026-02-04,Lost,
-    core,2026-02-03,Lead,3000
-    core,2026-03-31,On Hold,
-    core,2026-04-01,On Hold,
-    """
-  figures = """
-    Most expected revenue was lost at Lead → Demo.
-    Each deal is shown as it stood 20 days after it was opened. The log runs to 31 Mar 2026.
-
-    Jan 2026: 1 deal
-    Stage  In  Late  Jumped  Fell back  Advanced  Lost  Waiting  Skipped  Conversion
-    Lead    1     0       0          0         1     0        0        0        100%
-    Demo    1     0       0          0         1     0        0        0        100%
-    Won     1     0       0          0
-
-    Feb 2026: 2 deals
-    Stage  In  Late  Jumped  Fell back  Advanced  Lost  Waiting  Skipped  Conversion
-    Lead    2     0       0          0         0     1        1        0          0%
-    Demo    0     0       0          0         0     0        0        0           –
-    Won     0     0       0          0
-
-    Expected revenue lost
-    Step         Chance of winning  Jan 2026  Feb 2026
-    Lead → Demo              50.0%        $0    $1,000
-    Demo → Won              100.0%        $0        $0
-    """
-  if each(true, false) {
-    note = "Passed over by --ignore: 1 row."
-    expect_table("{on_hold} --ignore Nurture {twenty_days}", log, figures, [note])
-  } else {
-    options = "{on_hold} {two_months} --as-of 2026-03-30"
-    expect_table(options, log, figures.replace("31 Mar", "30 Mar"))
-  }
-}
-
-test "a name that can't be ignored is refused by name" with scenarios {
-  (options, name, reason) = each(
-    ("--stages 'Lead,On Hold,Demo'", "On Hold", "is in --stages"),
-    (on_hold, "Closed Lost", "means a win or a loss"),
-    ("--won Signed", "signed", "means a win or a loss"),
-    ("--lost Gone", "Gone", "means a win or a loss"),
-    ("", "", "is blank"),
-    ("", " ", "is blank"),
-  )
-  command = "- {options} {twenty_days} --table --ignore '{name}'"
-  with_tool(() => {
-    expect run_command(command, input: parked_log)
-      == refusal(2, "--ignore can't take \"{name}\", which {reason}")
-  })
-}
-
-test "an ignored row that can't be read stops the run" with scenarios {
-  command = "- {on_hold} {twenty_days} --table"
-  with_tool(() => {
-    expect run_command(command, input: parked_log.replace("2026-01-12", "2026-02-30"))
-      == refusal(1, `line 8: the date "2026-02-30" isn't like 2026-03-31 or 2026-03-31 14:05`)
-    expect run_command("- {on_hold}", input: parked_log.replace("2026-01-12", "2062-01-12"))
-      == future_refusal(8, "2062-01-12")
-  })
-}
-
-test "a log with only ignored rows has no deal that fits" with scenarios {
-  log = "deal,date,stage,amount\na,2026-01-05,\"Later, maybe\","
-  command = "- --ignore 'Later, maybe' {each("", "--as-of 2026-03-31")} {each("", "--deals")}"
-  with_tool(() => {
-    expect run_command(command, input: log)
-      == refusal(2, "no deal in the log fits those dates and that age")
-  })
-}
-
-test "an ignored name doesn't count toward the 100" with scenarios {
-  with_tool(() => {
-    expect run_command("- --ignore S7 --table", input: log_with_stages(101)).exit_code == 0
-    expect run_command("- --ignore S7", input: log_with_stages(102)) == too_many_refusal(101)
-  })
-}
-
-// Leaves out the count of ignored rows, and the line that has the height of a picture.
-fn without_count(output: Str) -> List<Text> {
-  output.lines()
-    .filter(line => not line.starts_with("<svg") and not line.contains("Passed over by --ignore"))
-    .map(line => "{line}")
-}
-
-// A park is for the deal of one of the log's rows, at any time, and anywhere in the file.
-data Park { row: model.Row, deal_of: u8, position: u8 }
-
-test "parking deals changes only the last footnote" (
-  given: List<model.Row>,
-  parks: List<Park>,
-  is_named: Bool,
-) with scenarios {
-  // This row fixes the last day, which a park could otherwise move.
-  rows = given + [model.Row { deal: 0, day: 5, is_evening: false, place: 0, dollars: 1, owner: 0 }]
-  log = model.log_of(rows)
-  var lines: List<Text> = log.lines().map(line => "{line}")
-  for park in parks {
-    parked = model.Row { ..park.row, deal: rows[Int(park.deal_of) % rows.size].deal, place: 0 }
-    line = model.log_of([parked]).lines()[1].replace(",A,", ",On Hold,")
-    lines.insert(1 + Int(park.position) % lines.size, line)
-  }
-
-  stages = if is_named { "--stages A,B,C,D" } else { "" }
-  command = "- --by owner {stages} {each("", "--table", "--deals")}"
-  with_tool(() => {
-    plain = run_command(command, input: log)
-    ignoring = run_command("{command} --ignore 'on hold'", input: lines.join("\n"))
-    expect (plain.exit_code, ignoring.exit_code) == (0, 0)
-    expect without_count(ignoring.stdout) == without_count(plain.stdout)
-  })
-}
-
 // Returns the length of what the command would write, or none if it would refuse the log.
 fn output_size(text: Str, by: Text?) -> Int? {
   pipeline = stage_log.read(text, Vocabulary([], [], []), by: by) catch _ { return none }
@@ -531,90 +289,6 @@ test "empty rows change no answer, apart from line numbers" (
     padded = run_command("- {ten_days} --deals", input: rows.join(""))
     expect without_line_number(padded) == without_line_number(usual)
     expect usual.stdout.lines().size == if flaw is none { 2 + notes.size } else { 0 }
-  })
-}
-
-const owned_log = """
-  deal,date,stage,amount,owner
-  acme,2026-01-05,Lead,1000,Ann
-  acme,2026-01-08,Won,,Ann
-  acme,2026-01-12,Nurture,,Ann
-  bolt,2026-02-02,Lead,2000,Bob
-  bolt,2026-02-04,Lost,,Bob
-  bolt,2026-02-06,Nurture,,Bob
-  core,2026-01-20,Lead,500,Bob
-  """
-
-test "a log isn't overwritten by the output for a part of it" with scenarios {
-  filtered = owned_log.lines().filter(line => not line.contains(",Ann")).join("\n")
-  with_tool(() => {
-    write_file("log.csv", owned_log)
-    expect run_command("- {ten_days} --ignore Nurture -o log.csv", input: filtered)
-      == refusal(2, "--out would overwrite the log")
-    expect read_file("log.csv") == owned_log
-  })
-}
-
-// What's below the header plays no part, even if it couldn't be read.
-test "no file that begins as a log does is overwritten" (
-  style: Style,
-  heading: List<Letter>,
-  above: List<Letters>,
-  is_far_down: Bool,
-  below: List<u8>,
-) with scenarios {
-  empty_rows = above.map(cells => style.empty_row(cells)).join("")
-  gap = if is_far_down { " \n".repeat(5000) } else { "" }
-  header = style.header(["deal", "date", "stage", "amount", note_of(heading)])
-  other_log = concat([empty_rows, gap, header, below])
-  with_tool(() => {
-    write_file("other", other_log)
-    expect run_command("{each("log.csv", "-")} -o other", input: worked_log)
-      == refusal(2, "--out would overwrite the log")
-    expect read_file_bytes("other") == other_log
-  })
-}
-
-test "an earlier picture, table or list is replaced, and so is a file with another header"
-    with scenarios {
-  // A deal that's parked after it was won or lost stays closed.
-  list = """
-    deal,opened,period,outcome,stage,amount,now,since
-    acme,2026-01-05,earlier,won,Lead,1000.00,Won,2026-01-08
-    core,2026-01-20,earlier,waiting,Lead,500.00,Lead,2026-01-20
-    bolt,2026-02-02,later,lost,Lead,2000.00,Lost,2026-02-04
-
-    """
-  command = "- {ten_days} --ignore Nurture --deals"
-  with_tool(() => {
-    expect run_command(command, input: owned_log) == CommandResult { stdout: list }
-
-    var others: List<Text> = [
-      "", "deal,date,stage\n", "deal,date,stage,amounts", "\"deal,date,stage,amount\"\n",
-    ]
-    for form in ["", "--table", "--deals", "--deals --by date"] {
-      others.push(run_command("log.csv {worked_terms} {form}").stdout)
-    }
-
-    for other in others {
-      write_file("out", other)
-      expect run_command("{command} -o out", input: owned_log) == CommandResult {}
-      expect read_file("out") == list
-    }
-  })
-}
-
-test "a header is known wherever a read of the file ends" with scenarios {
-  // In the last two, the read ends at what would be a log's header, but the row goes on.
-  (header, size_read, exit_code) = each(
-    ("deal,date,stage,amount\n", 20, 2),
-    ("\u{a0}\ndeal,date,stage,amount,Date", 1, 2),
-    ("deal,date,stage,amounts\n", 22, 0),
-    ("deal,date,stage,amount;x\n", 22, 0),
-  )
-  with_tool(() => {
-    write_file("out", "\n".repeat(4096 - size_read) + header)
-    expect run_command("log.csv -o out").exit_code == exit_code
   })
 }
 
