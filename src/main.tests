@@ -1,8 +1,6 @@
-// These tests run the real main on a simulated machine.
-import tasks
-import server/scenarios { CommandResult, read_file, read_file_bytes, run_command, write_file }
-import ./helpers { Letter, Letters, Style, note_of }
-import ./model
+// Runs the real main on a simulated machine. The tests of each subject are in command/, and share
+// what's public here.
+import server/scenarios { CommandResult, read_file, run_command, write_file }
 
 pub const worked_log = """
   deal,date,stage,amount
@@ -165,226 +163,5 @@ test "each kind of trouble has its exit code, and leaves the files alone" with s
       == refusal(2, "no deal in the log fits those dates and that age")
     expect run_command("log.csv {worked_terms} -o nowhere/out").exit_code == 3
     expect read_file("out") == "old" and read_file("log.csv") == worked_log
-  })
-}
-
-// Returns the length of what the command would write, or none if it would refuse the log.
-fn output_size(text: Str, by: Text?) -> Int? {
-  pipeline = stage_log.read(text, Vocabulary([], [], []), by: by) catch _ { return none }
-  terms = choose(pipeline, Wishes {}) catch _ { return none }
-  known = snapshot.on_day(pipeline, terms.as_of)
-  compared = comparison.compare(known, terms)
-  chart.draw(compared, "$").size
-    + text_report.write(compared, "$").size
-    + deal_list.write(known, terms).size
-}
-
-// Changes one byte of the log, or cuts it off there.
-test "a damaged log is drawn or refused, with no crash or hang" (
-  position: u16,
-  new_byte: u8?,
-  is_divided: Bool,
-) {
-  var damaged = copy worked_log.bytes
-  at = Int(position) % damaged.size
-  if new_byte is some(byte) { damaged[at] = byte } else { damaged.truncate(at) }
-  limits = tasks.Limits { cpu: :total(5s), memory: 1 << 28 }
-  by: Text? = if is_divided { "amount" } else { none }
-  _ = tasks.isolated(limits: limits, () => output_size(damaged.utf8_lossy(), by))
-}
-
-test "the largest amounts and the furthest dates" with scenarios {
-  extremes = """
-    deal,date,stage,amount
-    a,0000-01-01,Lead,
-    a,9999-12-31,Won,
-    b,9999-12-31,Lead,92233720368547758.07
-    b,9999-12-31,Lost,
-    c,9999-12-31,Lead,92233720368547758.07
-    c,9999-12-31,Lost,
-    d,9999-12-31,Lead,
-    d,9999-12-31,Won,
-    """
-  with_tool(() => {
-    expect run_command("- --as-of 9999-12-31", input: extremes).stdout
-      .contains("that&#39;s $92,233,720,368,547,758,")
-    expect run_command("-", input: "deal,date,stage,amount\na,0000-01-01,Lead,")
-      == refusal(2, "no deal in the log fits those dates and that age")
-  })
-}
-
-test "an empty row near the top doesn't have a good log refused" with scenarios {
-  products = """
-    deal,date,stage,amount,products
-    \u{20}
-    a,2026-01-01,Lead,10,A;B;C;D;E;F
-    b,2026-01-02,Lead,10,A;B
-    c,2026-02-03,Lead,10,A;C
-    """
-  three_deals = """
-    deal,opened,period,outcome,stage,amount,now,since
-    a,2026-01-01,earlier,waiting,Lead,10.00,Lead,2026-01-01
-    b,2026-01-02,earlier,waiting,Lead,10.00,Lead,2026-01-02
-    c,2026-02-03,later,waiting,Lead,10.00,Lead,2026-02-03
-    """
-  owners = """
-    deal|date|stage|amount|owner
-    a|2026-01-01|Lead|10|Smith, J
-    b|2026-02-02|Lead|10|Smith, J
-    """
-  two_deals = """
-    deal,opened,period,outcome,stage,amount,now,since
-    a,2026-01-01,earlier,waiting,Lead,10.00,Lead,2026-01-01
-    b,2026-02-02,later,waiting,Lead,10.00,Lead,2026-02-02
-    """
-  (log, list) = each(
-    (products[..], three_deals[..]),
-    ("|\n{owners}", two_deals),
-    ("\u{feff} \n{owners}", two_deals),
-  )
-  with_tool(() => {
-    expect run_command("- {ten_days} --deals", input: log) == CommandResult { stdout: "{list}\n" }
-  })
-}
-
-fn without_line_number(result: CommandResult) -> CommandResult {
-  rest = result.stderr.strip_prefix("funnel: line ") else return result
-  CommandResult { ..result, stderr: "funnel:{rest.cut(':').1 else ""}" }
-}
-
-type Flaw = no_amounts | other_names | stray_quote | bad_date | no_rows | nothing
-
-test "empty rows change no answer, apart from line numbers" (
-  style: Style,
-  heading: List<Letter>,
-  notes: List<List<Letter>>,
-  empty_rows: List<(u8, Letters)>,
-  flaw: Flaw?,
-) with scenarios {
-  var rows: List<Text> = [
-    style.header(["deal", "date", "stage", "amount", note_of(heading)]),
-    style.row(["first", "2026-02-01", "Lead", "1", ""]),
-  ]
-  for at, note in notes {
-    rows.push(style.row(["d{at}", "2026-01-05", "Lead", "10", note_of(note)]))
-  }
-
-  match flaw {
-    some(:no_amounts) => rows[0] = style.header(["deal", "date", "stage", "", note_of(heading)])
-    some(:other_names) => rows[0] = style.header(["id", "day", "step", "value", note_of(heading)])
-    some(:stray_quote) => rows[0] = "5\"{rows[0]}"
-    some(:bad_date) => rows[1] = rows[1].replace("02-01", "02-30")
-    some(:no_rows) => rows.truncate(1)
-    some(:nothing) => rows.clear()
-    none => {}
-  }
-
-  plain = rows.join("")
-  for (position, cells) in empty_rows {
-    rows.insert(Int(position) % (rows.size + 1), style.empty_row(cells))
-  }
-
-  with_tool(() => {
-    usual = run_command("- {ten_days} --deals", input: plain)
-    padded = run_command("- {ten_days} --deals", input: rows.join(""))
-    expect without_line_number(padded) == without_line_number(usual)
-    expect usual.stdout.lines().size == if flaw is none { 2 + notes.size } else { 0 }
-  })
-}
-
-fn quotes_refusal(line: Int) -> CommandResult {
-  refusal(1, "line {line}: a quoted cell holds what looks like a row. Check its quotes")
-}
-
-test "two ditto marks don't make the deals between them vanish" with scenarios {
-  log = """
-    deal,date,stage,amount,notes
-    acme,2026-01-05,Lead,1000,call back
-    bolt,2026-01-06,Lead,2000,"
-    core,2026-02-02,Lead,3000,
-    core,2026-02-04,Lost,,no budget
-    dune,2026-02-05,Lead,400,"
-    echo,2026-02-06,Lead,500,
-    """
-  with_tool(() => {
-    expect run_command("- {ten_days} --deals", input: log.replace(",", "\t")) == quotes_refusal(3)
-  })
-}
-
-test "other notes of several lines are read" with scenarios {
-  log = """
-    notes,deal,date,stage,amount
-    "Met Ann, Bob, Cy, Di, and Ed
-    Asked for seats, training, support, a discount, and terms
-    Call back",acme,2026-01-05,Lead,1000
-    "Two dates:
-    Demo,2026-02-09",bolt,2026-02-02,Lead,2000
-    ,bolt,2026-02-04,Lost,
-    """
-  list = """
-    deal,opened,period,outcome,stage,amount,now,since
-    acme,2026-01-05,earlier,waiting,Lead,1000.00,Lead,2026-01-05
-    bolt,2026-02-02,later,lost,Lead,2000.00,Lost,2026-02-04
-
-    """
-  with_tool(() => {
-    expect run_command("- {ten_days} --deals", input: log) == CommandResult { stdout: list }
-  })
-}
-
-test "stray quotes never swallow a whole row unnoticed" (
-  given: Style,
-  above: model.Small,
-  between: model.Small,
-  columns: (model.Small, model.Small),
-  is_parked: Bool,
-) with scenarios {
-  style = Style { ..given, quotes_all: false, has_mark: false }
-  stage: Text = if is_parked { "Parked" } else { "Lead" }
-  var rows: List<List<Text>> = [["deal", "date", "stage", "amount", "notes", "next step"]]
-  for at in 0..above + between + 3 {
-    rows.push(["d{at}", "2026-01-05 09:30", stage, "10", "", ""])
-  }
-
-  // The first may be in the header, where it leaves the four columns alone if it comes after them.
-  (first, second) = if above == 0 { (5, 5) } else { columns }
-  rows[above][first] = `"`
-  rows[above + between + 2][second] = `"`
-  order = if above == 0 { Style { ..style, first_column: 0 } } else { style }
-  log = rows.map(cells => order.joined(cells) + style.line_end()).join("")
-  with_tool(() => {
-    expect run_command("- {ten_days} --ignore Parked", input: log) == quotes_refusal(above + 1)
-  })
-}
-
-// A line of a note, which is like a row unless it has a flaw.
-type NoteFlaw = too_short | too_long | no_such_day | misplaced_date | other_separator
-
-test "a note is refused just if a line after its first looks like a row" (
-  style: Style,
-  lines: List<NoteFlaw?>,
-) with scenarios {
-  note = lines.map(flaw => {
-    row = style.joined(["", " 2062-01-31 ", "?", "?", "5\" screen"])
-    match flaw {
-      none => row
-      some(:too_short) => row.cut_text(style.separator()).1 else ""
-      some(:too_long) => "{row}{style.separator()}"
-      some(:no_such_day) => row.replace("01-31", "02-31")
-      some(:misplaced_date) => style.joined(["2026-01-31", "?", "?", "?", "?"])
-      some(:other_separator) => row.replace(style.separator(), if row.has(',') { ";" } else { "," })
-    }
-  })
-
-  log = style.header(["deal", "date", "stage", "amount", "notes"])
-    + style.row(["a", "2026-01-05", "Lead", "10", "two\nlines"])
-    + style.row(["b", "2026-02-05", "Lead", "10", note.join(style.line_end())])
-  with_tool(() => {
-    result = run_command("- {ten_days} --deals", input: log)
-    if lines.find_last_where(flaw => flaw is none) is some(at) and at > 0 {
-      expect result == quotes_refusal(4)
-    } else {
-      expect result.stdout.lines().map(line => line.cut(',').0) == ["deal", "a", "b"]
-    }
   })
 }
