@@ -1,11 +1,10 @@
 // Checks the whole calculation, from the log's text on, against the slow model.
 import ./model { Days, Row, Seen, Small, seen_deals }
+import ./model_runs { Request, Rows, open_stages, read_log }
 import ./period { Period }
 import ./snapshot
-import ./stage_log
 import ./terms { Wishes }
 import ./text_report
-import ./vocabulary { Vocabulary }
 import ./wording
 
 fn expect_funnel(drawn: Funnel, deals: [Seen]) {
@@ -97,7 +96,6 @@ fn expect_comparison(compared: Comparison, rows: [Row]) {
   }
 }
 
-type Rows = List<Row> where it.size > 0
 type Order = shuffled | oldest_first | newest_first
 
 fn in_order(rows: Rows, order: Order) -> List<Row> {
@@ -108,18 +106,10 @@ fn in_order(rows: Rows, order: Order) -> List<Row> {
   }
 }
 
-fn open_stages(ignored: [Text]) -> List<Text> {
-  model.stage_names.filter(name => not ignored.has(name))
-}
-
-fn read_log(rows: [Row], is_named: Bool, ignored: [Text] = []) -> Pipeline {
-  named: List<Text> = if is_named { open_stages(ignored) } else { [] }
-  stage_log.read(model.log_of(rows), Vocabulary(named, [], [], ignored))
-}
-
 // The model takes a guessed order as it's given, as long as each stage in use is in it once.
 fn compare_log(rows: [Row], is_named: Bool, chosen: Terms, ignored: [Text] = []) -> Comparison {
-  compared = compare(snapshot.on_day(read_log(rows, is_named, ignored), chosen.as_of), chosen)
+  log = read_log(model.log_of(rows), is_named, ignored: ignored)
+  compared = compare(snapshot.on_day(log, chosen.as_of), chosen)
   known = rows.filter(row => row.day <= chosen.as_of)
   used = open_stages(ignored).filter(name => known.any(row => row.name() == name))
   expect if is_named {
@@ -132,10 +122,8 @@ fn compare_log(rows: [Row], is_named: Bool, chosen: Terms, ignored: [Text] = [])
   compared
 }
 
-data Request { order: Order, is_named: Bool, age: Small, as_of: Small }
-
-test "the figures match the model's" (given: Rows, request: Request) {
-  rows = in_order(given, request.order)
+test "the figures match the model's" (given: Rows, order: Order, request: Request) {
+  rows = in_order(given, order)
   earlier = Period { first: 0, last: 0 }
   later = Period { first: 1, last: 3 }
   wanted = Terms { earlier, later, age: request.age, as_of: request.as_of }
@@ -147,7 +135,7 @@ test "the figures match the model's" (given: Rows, request: Request) {
 fn days_of(period: Period) -> Days { Days { first: period.first, last: period.last } }
 
 fn expect_run(rows: [Row], is_named: Bool, wishes: Wishes, ignored: [Text] = []) {
-  pipeline = read_log(rows, is_named, ignored)
+  pipeline = read_log(model.log_of(rows), is_named, ignored: ignored)
   sifted = model.sift(rows, ignored)
   as_of = wishes.as_of else rows.map(row => row.day).max() else panic("the log has rows")
   periods = wishes.periods.map(((earlier, later)) => (days_of(earlier), days_of(later)))
@@ -193,7 +181,8 @@ test "a run with --ignore matches the model's" (given: Rows, order: Order, optio
 
 // The table of a run that gives only the last day, or none if it's refused.
 fn table_on(as_of: Day, rows: [Row], is_named: Bool) -> Text? {
-  chosen = terms.choose(read_log(rows, is_named), Wishes { as_of }) catch _ { return none }
+  log = read_log(model.log_of(rows), is_named)
+  chosen = terms.choose(log, Wishes { as_of }) catch _ { return none }
   text_report.write(compare_log(rows, is_named, chosen), "$")
 }
 

@@ -1,38 +1,21 @@
 import csv
 import ./comparison
-import ./model { Days, Row, Small }
-import ./period { Period }
-import ./snapshot
-import ./stage_log
-import ./vocabulary { Vocabulary }
-
-type Rows = List<Row> where it.size > 0
-data Request { is_named: Bool, age: Small, as_of: Small }
-
-// Day 2 is in neither period.
-fn terms_of(request: Request) -> Terms {
-  earlier = Period { first: 0, last: 1 }
-  Terms { earlier, later: Period { first: 3, last: 5 }, age: request.age, as_of: request.as_of }
-}
-
-fn snapshot_of(text: Str, request: Request, by: Text? = none, ignored: [Text] = []) -> Pipeline {
-  named = model.stage_names.filter(name => request.is_named and not ignored.has(name))
-  snapshot.on_day(stage_log.read(text, Vocabulary(named, [], [], ignored), by: by), request.as_of)
-}
+import ./model { Days }
+import ./model_runs { Request, Rows }
 
 test "the list matches the model's" (rows: Rows, request: Request, is_by_owner: Bool) {
-  pipeline = snapshot_of(model.log_of(rows), request, if is_by_owner { "owner" } else { none })
+  pipeline = request.snapshot_of(model.log_of(rows), if is_by_owner { "owner" } else { none })
   periods = (Days { first: 0, last: 1 }, Days { first: 3, last: 5 })
-  expect csv.rows(write(pipeline, terms_of(request)), ',')[1..]
+  expect csv.rows(write(pipeline, request.terms()), ',')[1..]
     == model.listed(rows, pipeline.stages, periods, request.age, request.as_of)
       .map(cells => if is_by_owner { cells } else { copy cells[..8] })
 }
 
 test "with --ignore, the list matches the model's" (rows: Rows, request: Request) {
   ignored: List<Text> = each(["B"], ["A", "D"])
-  pipeline = snapshot_of(model.log_of(rows), request, "owner", ignored)
+  pipeline = request.snapshot_of(model.log_of(rows), "owner", ignored)
   periods = (Days { first: 0, last: 1 }, Days { first: 3, last: 5 })
-  expect csv.rows(write(pipeline, terms_of(request)), ',')[1..]
+  expect csv.rows(write(pipeline, request.terms()), ',')[1..]
     == model.listed(rows, pipeline.stages, periods, request.age, request.as_of, ignored)
 }
 
@@ -40,9 +23,9 @@ test "each deal is listed once, and the lost and waiting are the bars'" (
   rows: Rows,
   request: Request,
 ) {
-  pipeline = snapshot_of(model.log_of(rows), request)
-  compared = comparison.compare(pipeline, terms_of(request))
-  listed = csv.rows(write(pipeline, terms_of(request)), ',')
+  pipeline = request.snapshot_of(model.log_of(rows))
+  compared = comparison.compare(pipeline, request.terms())
+  listed = csv.rows(write(pipeline, request.terms()), ',')
   expect listed[1..].map(cells => cells[0]).sorted()
     == Set.of(rows.map(row => "{row.deal}")).keys().sorted()
   expect listed.count(cells => cells[3] == "outside") == compared.outside
@@ -61,7 +44,7 @@ test "each deal is listed once, and the lost and waiting are the bars'" (
 // The list of a log with these rows, without its header.
 fn list_of(rows: Str) -> Text {
   request = Request { is_named: false, age: 1, as_of: 5 }
-  text = write(snapshot_of("deal,date,stage,amount\n{rows}", request), terms_of(request))
+  text = write(request.snapshot_of("deal,date,stage,amount\n{rows}"), request.terms())
   text.cut('\n').1 else panic("the header ends")
 }
 
@@ -93,7 +76,7 @@ test "a deal with only ignored rows comes last, with no opening day" {
     d,1970-01-01,A,,
     """
   request = Request { is_named: each(false, true), age: 1, as_of: 5 }
-  expect write(snapshot_of(text, request, "owner", ["Idle"]), terms_of(request)) == """
+  expect write(request.snapshot_of(text, "owner", ["Idle"]), request.terms()) == """
     deal,opened,period,outcome,stage,amount,now,since,group
     d,1970-01-01,earlier,waiting,A,,A,1970-01-01,(none)
     c,1970-01-09,,outside,,,,,

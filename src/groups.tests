@@ -1,20 +1,9 @@
 import ./comparison { Comparison }
-import ./model { Row, Seen, Small }
-import ./snapshot
-import ./stage_log
-import ./vocabulary { Vocabulary }
+import ./model { Seen }
+import ./model_runs { Request, Rows }
 
-type Rows = List<Row> where it.size > 0
-data Request { is_named: Bool, age: Small, as_of: Small }
-
-// Day 2 is in neither period.
 fn compare_log(text: Str, request: Request, by: Text?) -> Comparison {
-  named: List<Text> = if request.is_named { model.stage_names } else { [] }
-  log = stage_log.read(text, Vocabulary(named, [], []), by: by)
-  earlier = Period { first: 0, last: 1 }
-  later = Period { first: 3, last: 5 }
-  terms = Terms { earlier, later, age: request.age, as_of: request.as_of }
-  comparison.compare(snapshot.on_day(log, request.as_of), terms)
+  comparison.compare(request.snapshot_of(text, by), request.terms())
 }
 
 fn breakdown_of(compared: Comparison) -> Breakdown {
