@@ -91,6 +91,34 @@ pub fn log_with_stages(count: Int) -> Text {
   "deal,date,stage,amount\n{rows.join("")}"
 }
 
+const example_log: Str = embed "../examples/deals.csv"
+
+test "README.md's example, which gives no periods, age or stages" with scenarios {
+  figures = """
+    Most expected revenue was lost at Demo → Won.
+    Each deal is shown as it stood 20 days after it was opened. The log runs to 10 Mar 2026.
+
+    5 Jan 2026 – 1 Feb 2026: 2 deals
+    Stage  In  Late  Jumped  Fell back  Advanced  Lost  Waiting  Skipped  Conversion
+    Lead    2     0       0          0         1     1        0        0         50%
+    Demo    1     0       0          0         1     0        0        0        100%
+    Won     1     0       0          0
+
+    2 Feb 2026 – 1 Mar 2026: 2 deals
+    Too young to compare: 1 more opened after 18 Feb 2026, 1 still open
+    Stage  In  Late  Jumped  Fell back  Advanced  Lost  Waiting  Skipped  Conversion
+    Lead    2     0       0          0         2     0        0        0        100%
+    Demo    2     0       0          0         1     1        0        0         50%
+    Won     1     0       0          0
+
+    Expected revenue lost
+    Step         Chance of winning  5 Jan 2026 – 1 Feb 2026  2 Feb 2026 – 1 Mar 2026
+    Lead → Demo              53.3%                   $1,067                       $0
+    Demo → Won               66.7%                       $0                   $2,667
+    """
+  expect_table("", example_log, figures, [guess_note])
+}
+
 test "a log that was worked through by hand" with scenarios {
   figures = """
     Most expected revenue was lost at Proposal → Won.
@@ -163,5 +191,15 @@ test "each kind of trouble has its exit code, and leaves the files alone" with s
       == refusal(2, "no deal in the log fits those dates and that age")
     expect run_command("log.csv {worked_terms} -o nowhere/out").exit_code == 3
     expect read_file("out") == "old" and read_file("log.csv") == worked_log
+  })
+}
+
+test "an amount that may be 1500, or a missing folder, prints nothing but the reason"
+    with scenarios {
+  with_tool(() => {
+    expect run_command("- --table", input: example_log.replace("2000", "1.500"))
+      == refusal(1, `line 5: the amount "1.500" isn't a plain number like 1200 or 1200.50`)
+    expect run_command("- -o missing/funnel.svg", input: example_log)
+      == refusal(3, `"missing/funnel.svg": no such file or folder`)
   })
 }

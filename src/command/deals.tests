@@ -74,6 +74,28 @@ test "the list gives each deal's group at its furthest stage" with scenarios {
   })
 }
 
+test "a deal's opening day and its period go by UTC" with scenarios {
+  log = """
+    deal,date,stage,amount
+    cove,2026-04-20,Disqualified,0
+    cove,2026-04-20,Demo,1e+05
+    cove,2026-03-31T17:00:00-08:00,Lead,900
+    acme,2026-01-09,Won,
+    acme,2026-01-09,Demo,
+    acme,2026-01-05 14:30,Lead,1200.5
+    """
+  list = """
+    deal,opened,period,outcome,stage,amount,now,since
+    acme,2026-01-05,earlier,won,Demo,1200.50,Won,2026-01-09
+    cove,2026-04-01,later,lost,Demo,100000.00,Lost,2026-04-20
+    """
+  quarters = "--earlier 2026-Q1 --later 2026-Q2 --age 30 --as-of 2026-06-30"
+  with_tool(() => {
+    expect run_command("- {quarters} --lost Disqualified --deals", input: log)
+      == CommandResult { stdout: "{list}\n" }
+  })
+}
+
 test "a list that's refused leaves the files alone" with scenarios {
   with_tool(() => {
     write_file("out", "old")

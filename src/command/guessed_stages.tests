@@ -61,6 +61,57 @@ test "one deal that falls back doesn't overturn the order of the stages" with sc
   expect_table(ten_days, log, figures, [guess_note])
 }
 
+test "if the majorities go in a circle, the deals' straight moves break it" with scenarios {
+  log = """
+    deal,date,stage,amount
+    d1,2026-01-01,Audit,1000
+    d1,2026-01-02,Lead,
+    d2,2026-01-01,Quote,1000
+    d2,2026-01-02,Audit,
+    d2,2026-01-03,Won,
+    d3,2026-02-01,Quote,1000
+    d3,2026-02-02,Audit,
+    d3,2026-02-03,Lost,
+    d4,2026-01-01,Lead,1000
+    d4,2026-01-02,Demo,
+    d4,2026-01-03,Quote,
+    d5,2026-02-01,Lead,1000
+    d5,2026-02-02,Demo,
+    d5,2026-02-03,Quote,
+    d6,2026-02-01,Lead,1000
+    d6,2026-02-02,Demo,
+    d6,2026-02-03,Quote,
+    """
+  figures = """
+    Most expected revenue was lost at Audit → Won.
+    Each deal is shown as it stood 10 days after it was opened. The log runs to 31 Mar 2026.
+
+    Jan 2026: 3 deals, 1 slipped back
+    Stage  In  Late  Jumped  Fell back  Advanced  Lost  Waiting  Skipped  Conversion
+    Lead    2     0       0          1         2     0        0        0        100%
+    Demo    1     0       0          0         1     0        0        0        100%
+    Quote   2     1       0          0         1     0        1        0        100%
+    Audit   2     1       0          0         1     0        1        0        100%
+    Won     1     0       0          0
+
+    Feb 2026: 3 deals
+    Stage  In  Late  Jumped  Fell back  Advanced  Lost  Waiting  Skipped  Conversion
+    Lead    2     0       0          0         2     0        0        0        100%
+    Demo    2     0       0          0         2     0        0        0        100%
+    Quote   3     1       0          0         1     0        2        0        100%
+    Audit   1     0       0          0         0     1        0        0          0%
+    Won     0     0       0          0
+
+    Expected revenue lost
+    Step           Chance of winning  Jan 2026  Feb 2026
+    Lead → Demo                50.0%        $0        $0
+    Demo → Quote               50.0%        $0        $0
+    Quote → Audit              50.0%        $0        $0
+    Audit → Won                50.0%        $0      $500
+    """
+  expect_table(ten_days, log, figures, [guess_note])
+}
+
 test "a stage that came into use after the last day isn't guessed" with scenarios {
   newer = "{worked_log}\nnew,2026-06-01,Proposal,\nnew,2026-06-02,Legal,"
   with_tool(() => {

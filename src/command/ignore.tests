@@ -1,8 +1,8 @@
 // Passing over rows with --ignore.
 import server/scenarios { CommandResult, run_command }
 import ../main {
-  expect_table, future_refusal, guess_note, log_with_stages, refusal, too_many_refusal, twenty_days,
-  two_months, with_tool,
+  expect_table, future_refusal, guess_note, log_with_stages, refusal, ten_days, too_many_refusal,
+  twenty_days, two_months, with_tool,
 }
 import ../model
 
@@ -196,6 +196,56 @@ test "an ignored row that can't be read stops the run" with scenarios {
       == refusal(1, `line 8: the date "2026-02-30" isn't like 2026-03-31 or 2026-03-31 14:05`)
     expect run_command("- {on_hold}", input: parked_log.replace("2026-01-12", "2062-01-12"))
       == future_refusal(8, "2062-01-12")
+  })
+}
+
+test "a deal with only ignored rows has its own footnote, and is listed last" with scenarios {
+  log = """
+    deal,date,stage,amount,owner
+    idle,2026-01-02,Nurture,700,Ann
+    old,2025-12-20,Lead,100,Ann
+    acme,2026-01-05,Lead,1000,Ann
+    acme,2026-01-07,Nurture,,Ann
+    bolt,2026-02-02,Lead,2000,Bob
+    bolt,2026-02-04,Lost,,Bob
+    core,2026-02-03,Lost,50,Bob
+    """
+  figures = """
+    Too few wins or amounts to put a value on the losses.
+    Each deal is shown as it stood 10 days after it was opened. The log runs to 31 Mar 2026.
+
+    Jan 2026: 1 deal
+    Stage  In  Late  Jumped  Fell back  Advanced  Lost  Waiting  Skipped  Conversion
+    Lead    1     0       0          0         0     0        1        0           –
+    Won     0     0       0          0
+
+    Feb 2026: 2 deals, 1 lost with no stage
+    Stage  In  Late  Jumped  Fell back  Advanced  Lost  Waiting  Skipped  Conversion
+    Lead    1     0       0          0         0     1        0        0          0%
+    Won     0     0       0          0
+
+    Expected revenue lost
+    Step        Chance of winning  Jan 2026  Feb 2026
+    Lead → Won               0.0%        $0        $0
+    """
+  expect_table("{ten_days} --ignore Nurture", log, figures, [
+    "Not shown: 1 deal opened at other times.",
+    "Not shown: 1 deal with only ignored rows.",
+    guess_note,
+    "Passed over by --ignore: 2 rows.",
+  ])
+
+  list = """
+    deal,opened,period,outcome,stage,amount,now,since,group
+    old,2025-12-20,,outside,,,Lead,2025-12-20,
+    acme,2026-01-05,earlier,waiting,Lead,1000.00,Lead,2026-01-05,Ann
+    bolt,2026-02-02,later,lost,Lead,2000.00,Lost,2026-02-04,Bob
+    core,2026-02-03,later,lost,,50.00,Lost,2026-02-03,
+    idle,,,outside,,,,,
+    """
+  with_tool(() => {
+    expect run_command("- {ten_days} --ignore Nurture --deals --by owner", input: log)
+      == CommandResult { stdout: "{list}\n" }
   })
 }
 
