@@ -131,9 +131,7 @@ fn read_log(options: Options) -> Text {
     fail Failure { trouble: :bad_request, message: "{e}" }
   }
 
-  text = contents.into_text()
-    else fail Failure { trouble: :bad_log, message: "the log isn't UTF-8" }
-  log_header.clear_above(text)
+  contents.into_text() else fail Failure { trouble: :bad_log, message: "the log isn't UTF-8" }
 }
 
 fn run(options: Options) {

@@ -36,7 +36,7 @@ type Reading = kept(Entry) | ignored(Ignored)
 // If `today` is given, a row that's later than tomorrow is taken for a mistake. `by` names the
 // column that has the deals' groups.
 pub fn read(
-  text: Str,
+  take text: Text,
   take vocabulary: Vocabulary,
   today: Day? = none,
   by: Text? = none,
@@ -44,7 +44,7 @@ pub fn read(
   // Each row below the header that has something in it is a change, or is counted as passed over.
   claim if succeeds {
     result.deals.sum(deal => deal.changes.size) + result.passed_over.days.size
-      == filled_rows(csv.without_bom(text, true), separator_of(text)) - 1
+      == rows_below_header(log_header.clear_above(old text))
   }
 
   // Each id has a deal, which is made of the rows that have that id.
@@ -78,7 +78,7 @@ pub fn read(
 
   var groups = GroupNames()
   (histories, ignored) = read_histories(
-    text,
+    log_header.clear_above(text),
     edit vocabulary,
     today,
     by,
@@ -171,6 +171,10 @@ spec fn filled_rows(text: [u8], separator: u8) -> Int {
   csv.table_of(text, separator).count(cells => is_filled(cells))
 }
 
+spec fn rows_below_header(text: Str) -> Int {
+  filled_rows(csv.without_bom(text, true), separator_of(text)) - 1
+}
+
 spec fn entries_read() -> [Entry] {
   read_row.calls.filter_map(call => if call.result is some(:kept(entry)) { entry } else { none })
 }
@@ -183,6 +187,7 @@ spec fn rows_of(deal: Text, entries: [Entry]) -> [Row] {
   entries.filter(entry => entry.deal == deal).map(entry => entry.row)
 }
 
+// The empty rows above the text's header have been cleared.
 fn read_histories(
   text: Str,
   edit vocabulary: Vocabulary,
@@ -198,8 +203,7 @@ fn read_histories(
   }
 
   claim if succeeds {
-    result.0.values().sum(rows => rows.size) + result.1.size
-      == filled_rows(csv.without_bom(text, true), separator_of(text)) - 1
+    result.0.values().sum(rows => rows.size) + result.1.size == rows_below_header(text)
   }
 
   claim if succeeds { result.1 == ignored_read() }
@@ -222,7 +226,7 @@ fn read_histories(
     invariant by_deal.values().sum(rows => rows.size)
         + ignored.size
         + filled_rows(reader.remaining(), separator_of(text))
-      == filled_rows(csv.without_bom(text, true), separator_of(text)) - 1
+      == rows_below_header(text)
 
     refuse_swallowed_rows(reader, header, separator)
     match read_row(reader, header, edit vocabulary, today, edit groups) {

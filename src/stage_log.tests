@@ -77,18 +77,12 @@ test "the header alone shows the separator, and a bad one is refused for what's 
 test "a header is found under empty rows of any kind, and lines keep their numbers" {
   above = each("|\n\n", ",,\r\n;\r\n", "\"\n\"|\n")
   text = "{above}{each("", "\u{feff}")}\"deal\"|date|stage|amount\na|2026-01-01||"
-  expect read_text(log_header.clear_above(text)) fails BadLog {
-    line: 4,
-    problem: "the stage is blank",
-  }
+  expect read_text(text) fails BadLog { line: 4, problem: "the stage is blank" }
 }
 
 test "a bad header is refused for the same reason under an empty row" {
   text = "{each("", ";\n")}5\"\"x\n\";deal;date;stage;amount\n"
-  expect read_text(log_header.clear_above(text)) fails BadLog {
-    problem: "an unquoted cell contains a quote",
-    ..,
-  }
+  expect read_text(text) fails BadLog { problem: "an unquoted cell contains a quote", .. }
 }
 
 test "a row with too few or too many cells is refused" {
