@@ -5,6 +5,7 @@ import io
 import system
 import time
 import unicode
+import ./bad_log { BadLog }
 import ./chart
 import ./comparison
 import ./deal_list
@@ -200,12 +201,7 @@ fn run(options: Options) {
 
   words = vocabulary_of(options)
   today = if options.as_of is none { time.date(Clock.now()).day_number() } else { none }
-  whole_log = stage_log.read(
-    read_log(options),
-    words,
-    today,
-    options.by,
-  ) catch stage_log.BadLog(e) {
+  whole_log = stage_log.read(read_log(options), words, today, options.by) catch BadLog(e) {
     fail Failure { trouble: :bad_log, message: "{e}" }
   }
 

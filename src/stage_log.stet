@@ -2,18 +2,11 @@
 import csv
 import time
 import unicode
+import ./bad_log { BadLog }
 import ./deals { Cents, Change, Day, Deal, GroupId, Grouping, Money, PassedOver, Pipeline, Place }
 import ./group_names { GroupNames }
-import ./log_header { separator_of }
+import ./log_header { Column, Header, separator_of }
 import ./vocabulary { Vocabulary, is_known }
-
-pub data BadLog { line: Int?, problem: Text }
-
-BadLog is Shown {
-  fn text(self) -> Text {
-    if @line is some(line) { "line {line}: {@problem}" } else { @problem }
-  }
-}
 
 data Row { moment: Moment, place: Place, amount: Cents?, group: GroupId? }
 
@@ -217,7 +210,7 @@ fn read_histories(
 
   separator = separator_of(text)
   var reader = csv.reader(text, separator)
-  if not next_filled_row(edit reader) { fail no_column("deal") }
+  if not next_filled_row(edit reader) { fail log_header.no_header() }
   header = Header.of(reader, by)
   refuse_swallowed_rows(reader, header, separator)
 
@@ -257,49 +250,6 @@ fn next_filled_row(edit reader: csv.Reader) -> Bool {
   }
 
   false
-}
-
-data Column { name: Text, position: Size }
-
-data Header {
-  width: Size,
-  deal: Column,
-  date: Column,
-  stage: Column,
-  amount: Column,
-  group: Column?,
-}
-
-fn Header.of(reader: csv.Reader, by: Text?) -> Header {
-  Header {
-    width: reader.row.size,
-    group: by.map(name => find_group_column(reader, name)),
-    deal: find_column(reader, "deal"),
-    date: find_column(reader, "date"),
-    stage: find_column(reader, "stage"),
-    amount: find_column(reader, "amount"),
-  }
-}
-
-fn find_column(reader: csv.Reader, name: Str) -> Column {
-  key = unicode.name_key(name)
-  names = reader.row.map(heading => unicode.name_key(heading))
-  if names.count(other => other == key) > 1 {
-    fail csv.ParseError { line: reader.line, kind: :duplicate_column }
-  }
-
-  position = names.find(key) else fail no_column(name)
-  Column { name, position }
-}
-
-fn find_group_column(reader: csv.Reader, name: Str) -> Column {
-  find_column(reader, name) catch csv.ParseError(e) {
-    fail BadLog { line: e.line, problem: "the header has more than one column named {name}" }
-  }
-}
-
-fn no_column(name: Str) -> BadLog {
-  BadLog { line: none, problem: "the header has no column named {name}" }
 }
 
 fn cell(reader: csv.Reader, column: Column) -> Str {
