@@ -5,26 +5,10 @@ import unicode
 import ./bad_log { BadLog }
 import ./deals { Cents, Change, Day, Deal, GroupId, Grouping, Money, PassedOver, Pipeline, Place }
 import ./group_names { GroupNames }
-import ./log_header { Column, Header, separator_of }
+import ./log_header { Header, separator_of }
+import ./log_row { Entry, Ignored, Row, read_row }
+import ./stray_quotes { refuse_swallowed_rows }
 import ./vocabulary { Vocabulary, is_known }
-
-data Row { moment: Moment, place: Place, amount: Cents?, group: GroupId? }
-
-fn Row.change(self) -> Change {
-  // The claims about the log are written with this function, so it needs one of its own.
-  claim result.place == @place and result.amount == @amount and result.group == @group
-  claim result.day == time.epoch_day(time.date(@moment))
-
-  Change { day: day_of(@moment), place: @place, amount: @amount, group: @group }
-}
-
-fn day_of(moment: Moment) -> Day { time.date(moment).day_number() }
-
-data Entry { deal: Text, row: Row }
-data Ignored { deal: Text, day: Day }
-
-// What's read from a row of the log.
-type Reading = kept(Entry) | ignored(Ignored)
 
 // If `today` is given, a row that's later than tomorrow is taken for a mistake. `by` names the
 // column that has the deals' groups.
@@ -250,119 +234,6 @@ fn next_filled_row(edit reader: csv.Reader) -> Bool {
   }
 
   false
-}
-
-fn cell(reader: csv.Reader, column: Column) -> Str {
-  from reader
-
-  unicode.trim(reader.row[column.position])
-}
-
-fn read_row(
-  reader: csv.Reader,
-  header: Header,
-  edit vocabulary: Vocabulary,
-  today: Day?,
-  edit groups: GroupNames,
-) -> Reading {
-  // A row is passed over just when its stage is ignored, and it then teaches nothing.
-  claim if succeeds {
-    (result is :ignored(_))
-      == (old vocabulary).ignored.has(unicode.name_key(cell(reader, header.stage)))
-  }
-
-  claim if succeeds and result is :ignored(_) {
-    identical(vocabulary, old vocabulary) and identical(groups, old groups)
-  }
-
-  claim if succeeds and result is :ignored(row) and today is some(day) { row.day <= day + 1 }
-  claim if succeeds and result is :kept(entry) and today is some(day) {
-    time.epoch_day(time.date(entry.row.moment)) <= day + 1
-  }
-
-  claim if succeeds and result is :kept(entry) { is_known(entry.row.place, vocabulary.stages) }
-  claim vocabulary.stages.size >= (old vocabulary).stages.size
-
-  if reader.row.size != header.width {
-    fail csv.ParseError { line: reader.line, kind: :wrong_cell_count }
-  }
-
-  refuse_if_blank(reader, header.deal)
-  refuse_if_blank(reader, header.date)
-  refuse_if_blank(reader, header.stage)
-
-  moment = parse_moment(cell(reader, header.date))
-    else fail bad_cell(reader, header.date, "like 2026-03-31 or 2026-03-31 14:05")
-  var meaning: Place? = none
-  if not vocabulary.ignores(cell(reader, header.stage)) {
-    meaning = vocabulary.find_or_learn(cell(reader, header.stage))
-      else fail bad_cell(reader, header.stage, "named by --stages, --won or --lost")
-  }
-
-  var amount: Cents? = none
-  if not cell(reader, header.amount).is_empty() {
-    amount = parse_cents(cell(reader, header.amount))
-      else fail bad_cell(reader, header.amount, "a plain number like 1200 or 1200.50")
-  }
-
-  if today is some(day) and day_of(moment) > day + 1 { fail future_date(reader, header.date) }
-
-  // An ignored row has been checked like any other, but mustn't give a group its spelling.
-  deal = cell(reader, header.deal)
-  place = meaning else return :ignored(Ignored { deal, day: day_of(moment) })
-  group = if header.group is some(column) {
-    groups.find_or_learn(cell(reader, column))
-  } else {
-    none
-  }
-
-  :kept(Entry { deal, row: Row { moment, place, amount, group } })
-}
-
-// Two stray quotes, such as ditto marks, make one well-formed cell of all that's between them.
-fn refuse_swallowed_rows(reader: csv.Reader, header: Header, separator: csv.Separator) {
-  for value in reader.row {
-    (_, some(later_lines)) = value.cut('\n') else continue
-    if later_lines.split('\n').any(line => looks_like_row(line, header, separator)) {
-      problem = "a quoted cell holds what looks like a row. Check its quotes"
-      fail BadLog { line: reader.line, problem }
-    }
-  }
-}
-
-fn looks_like_row(line: Str, header: Header, separator: csv.Separator) -> Bool {
-  cells = line.split(separator).list()
-  cells.size == header.width and parse_moment(unicode.trim(cells[header.date.position])) is not none
-}
-
-fn refuse_if_blank(reader: csv.Reader, column: Column) {
-  if cell(reader, column).is_empty() {
-    fail BadLog { line: reader.line, problem: "the {column.name} is blank" }
-  }
-}
-
-fn bad_cell(reader: csv.Reader, column: Column, expected: Str) -> BadLog {
-  shown = unicode.truncate(cell(reader, column), 60)
-  BadLog { line: reader.line, problem: "the {column.name} \"{shown}\" isn't {expected}" }
-}
-
-fn future_date(reader: csv.Reader, column: Column) -> BadLog {
-  advice = "Correct it, or give the log's last day with --as-of"
-  problem = "the date \"{cell(reader, column)}\" is later than tomorrow, in UTC. {advice}"
-  BadLog { line: reader.line, problem }
-}
-
-// Takes a date, with or without a time. A time that has no offset is in UTC.
-fn parse_moment(text: Str) -> Moment? {
-  if time.Date.parse(text) is some(date) { return date.start_of_day() }
-  stamp = text.replace(" ", "T")
-  time.parse(stamp) else time.parse("{stamp}Z") else time.parse("{stamp}:00Z")
-}
-
-fn parse_cents(text: Str) -> Cents? {
-  // 1.500 means 1500 in much of the world, so it mustn't be read as 1.50.
-  if text.cut('.') is (_, some(places)) and places.size == 3 { return none }
-  Cents.of((try Money.read(text)).units)
 }
 
 // Goes by most of the deals that show a direction, so that a stray row can't turn the log around.
