@@ -3,8 +3,9 @@ import csv
 import time
 import unicode
 import ./bad_log { BadLog }
-import ./deals { Cents, Change, Day, Deal, GroupId, Grouping, Money, PassedOver, Pipeline, Place }
+import ./deals { Day, Grouping, Pipeline }
 import ./group_names { GroupNames }
+import ./log_deals { Histories, is_made_of, is_rest_of, passed_over, pipeline_of }
 import ./log_header { Header, separator_of }
 import ./log_row { Entry, Ignored, Row, read_row }
 import ./stray_quotes { refuse_swallowed_rows }
@@ -74,38 +75,6 @@ pub fn read(
   pipeline
 }
 
-// It has each ignored row's day, and once each, the ids that are on no other row.
-spec fn is_rest_of(rest: PassedOver, ignored: [Ignored], histories: Histories) -> Bool {
-  rest.days == ignored.map(row => row.day) and every id: Text {
-    rest.never_opened.count(other => other == id)
-      == Int(ignored.any(row => row.deal == id) and not histories.has(id))
-  }
-}
-
-fn passed_over(ignored: [Ignored], histories: Histories) -> PassedOver {
-  claim is_rest_of(result, ignored, histories)
-
-  var never_opened = Set<Text>()
-  for at, row in ignored {
-    invariant every id: Text {
-      never_opened.has(id) == (ignored[..at].any(done => done.deal == id) and not histories.has(id))
-    }
-
-    if not histories.has(row.deal) { _ = never_opened.add(row.deal) }
-  }
-
-  PassedOver { days: ignored.map(row => row.day), never_opened: never_opened.keys() }
-}
-
-type Histories = Map<Text, List<Row>>
-
-spec fn is_made_of(deals: [Deal], histories: Histories) -> Bool {
-  deals.size == histories.size and every at, rows in histories.values() {
-    deals[at].id == histories.keys()[at]
-      and is_permutation(deals[at].changes, rows.map(row => row.change()))
-  }
-}
-
 spec fn are_known(histories: Histories, stages: [Text]) -> Bool {
   every _, rows in histories {
     every row in rows { is_known(row.place, stages) }
@@ -116,26 +85,6 @@ spec fn end_by(histories: Histories, day: Int) -> Bool {
   every _, rows in histories {
     every row in rows { time.epoch_day(time.date(row.moment)) <= day }
   }
-}
-
-fn pipeline_of(histories: Histories, vocabulary: Vocabulary) -> Pipeline {
-  claim result.stages == vocabulary.stages and is_made_of(result.deals, histories)
-
-  // Rows with the same time keep the file's order, so its direction matters.
-  is_reversed = is_newest_first(histories)
-  var deals = List<Deal>()
-  deals.reserve(histories.size)
-  for id, rows in histories { deals.push(deal_of(id, rows, is_reversed)) }
-  Pipeline { stages: vocabulary.stages, deals, is_order_guessed: vocabulary.is_learning }
-}
-
-fn deal_of(id: Str, take rows: List<Row>, is_reversed: Bool) -> Deal {
-  claim result.id == id
-  claim is_permutation(result.changes, (old rows).map(row => row.change()))
-
-  if is_reversed { rows.reverse() }
-  rows.sort_by(row => row.moment)
-  Deal(id, rows.map(row => row.change()))
 }
 
 spec fn is_filled(cells: [List<u8>]) -> Bool {
@@ -234,14 +183,4 @@ fn next_filled_row(edit reader: csv.Reader) -> Bool {
   }
 
   false
-}
-
-// Goes by most of the deals that show a direction, so that a stray row can't turn the log around.
-fn is_newest_first(histories: Histories) -> Bool {
-  showing = histories.count((_, rows) => rows.any(row => row.moment != rows[0].moment))
-  2 * histories.count((_, rows) => runs_backward(rows)) > showing
-}
-
-fn runs_backward(rows: [Row]) -> Bool {
-  rows[0].moment > rows[rows.size - 1].moment and rows.reversed().map(row => row.moment).is_sorted()
 }

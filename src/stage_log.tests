@@ -1,4 +1,4 @@
-import ./deals { Place }
+import ./deals { Change, Deal, PassedOver, Place }
 import ./model
 
 fn read_text(text: Str) -> Pipeline { read(text, Vocabulary(["Lead", "Demo"], [], [])) }
