@@ -1,7 +1,7 @@
 // Works out the order of the stages from the way that deals move through them.
-part proofs/stage_order
-
 import ./deals { Change, Day, Deal, Pipeline, Place }
+import ./majorities { can_follow_majorities, can_lead, follows_majorities }
+import ./straight_moves { StraightMoves }
 
 const max_stages = 100
 
@@ -135,63 +135,19 @@ fn renumbered(change: Change, positions: [Int]) -> Change {
   Change { ..change, place: Place.stage(positions[stage]) }
 }
 
-spec fn first_row_in(changes: [Change], stage: Int) -> Int? {
-  changes.find_where(change => change.place is :stage(named) and named == stage)
-}
-
-// The deal has been in both stages, and reached `a` first.
-spec fn reached_first(changes: [Change], a: Int, b: Int) -> Bool {
-  first_row_in(changes, a) is some(at) and first_row_in(changes, b) is some(other) and at < other
-}
-
-spec fn votes(deals: [Deal], a: Int, b: Int) -> Int {
-  deals.count(deal => reached_first(deal.changes, a, b))
-}
-
-spec fn follows_majorities(order: [Size], deals: [Deal]) -> Bool {
-  every at, later in order {
-    every earlier in order[..at] { votes(deals, later, earlier) <= votes(deals, earlier, later) }
-  }
-}
-
-spec fn can_follow_majorities(stages: [Size], deals: [Deal]) -> Bool {
-  any order: List<Size> {
-    is_permutation(order, stages) and follows_majorities(order, deals)
-  }
-}
-
 // Takes one stage after another, each time one that no majority puts after a stage still to be
-// placed. If there are several or none, it's the one with the smallest share of its deals coming
-// from such stages. A tie goes to the stage where more deals began, and then by name.
+// placed. If there are several, or none because the majorities go in a circle, the straight moves
+// decide.
 fn likely_order(pipeline: Pipeline, stages: [Size]) -> List<Size> {
-  proved require are_distinct(stages)
+  proved require majorities.are_distinct(stages)
   claim is_permutation(result, stages)
   claim if can_follow_majorities(stages, pipeline.deals) {
     follows_majorities(result, pipeline.deals)
   }
 
-  stage_count = pipeline.stages.size
-  var starts = List.filled(stage_count, 0), visits = List.filled(stage_count, 0)
-  var moves = Map<(Size, Size), Int>()
-  for deal in pipeline.deals {
-    path = first_visits(deal)
-    if path.first() is some(start) { starts[start] += 1 }
-    for stage in path { visits[stage] += 1 }
-    for at in 1..path.size { moves.increment((path[at - 1], path[at])) }
-  }
-
-  // Between two stages, only the majority's margin counts.
-  var inflow = List.filled(stage_count, 0)
-  var outflows = List.filled(stage_count, List<(Size, Int)>())
-  for (from, to), count in moves {
-    margin = count - (moves.get((to, from)) else 0)
-    if margin > 0 {
-      inflow[to] += margin
-      outflows[from].push((to, margin))
-    }
-  }
-
-  counts = count_votes(pipeline.deals, stages)
+  visits = majorities.first_visits_of(pipeline.deals)
+  votes = majorities.count_votes(visits, stages)
+  var moves = StraightMoves.of(visits, pipeline.stages.size)
   var order = List<Size>(), unplaced = copy stages
   loop {
     invariant is_permutation(order + unplaced, stages)
@@ -200,16 +156,14 @@ fn likely_order(pipeline: Pipeline, stages: [Size]) -> List<Size> {
         and every placed in order { can_lead(placed, unplaced, pipeline.deals) }
     }
 
-    proof one_can_lead(unplaced, stages, pipeline.deals)
-    free = unplaced.filter(
-      stage => not unplaced.any(other => has_majority(counts, stages, other, stage))
-    )
-    prove every stage in unplaced { free.has(stage) == can_lead(stage, unplaced, pipeline.deals) }
-    candidates = if free.is_empty() { unplaced } else { free }
-    next = candidates.min_by(stage => {
-      share = if inflow[stage] == 0 { 0.0 } else { F64(inflow[stage]) / F64(visits[stage]) }
-      (share, -starts[stage], pipeline.stages[stage][..])
-    }) else return order
+    proof majorities.one_can_lead(unplaced, stages, pipeline.deals)
+    leaders = votes.leaders_among(unplaced)
+    prove every stage in unplaced {
+      leaders.has(stage) == can_lead(stage, unplaced, pipeline.deals)
+    }
+
+    candidates = if leaders.is_empty() { unplaced } else { leaders }
+    next = moves.likeliest_next(candidates, pipeline.stages) else return order
 
     prove if can_follow_majorities(stages, pipeline.deals) {
       can_lead(next, unplaced, pipeline.deals)
@@ -217,83 +171,6 @@ fn likely_order(pipeline: Pipeline, stages: [Size]) -> List<Size> {
 
     _ = unplaced.swap_remove(unplaced.find(next) else panic("a candidate hasn't been placed"))
     order.push(next)
-    for (to, margin) in outflows[next] { inflow[to] -= margin }
+    moves.mark_placed(next)
   }
-}
-
-// Whether, of the deals that have been in both, more reached `a` first.
-fn has_majority(counts: [List<Int>], stages: [Size], a: Size, b: Size) -> Bool {
-  (some(i), some(j)) = (stages.find(a), stages.find(b)) else panic("both stages were counted")
-  counts[i][j] > counts[j][i]
-}
-
-// For any two stages, how many deals reached the one and then the other. The table goes by
-// positions in `stages`, since the log may name far more stages than are in use.
-fn count_votes(deals: [Deal], stages: [Size]) -> List<List<Int>> {
-  proved require are_distinct(stages)
-  claim is_square(result, stages.size)
-  claim every i, a in stages {
-    every j, b in stages { result[i][j] == votes(deals, a, b) }
-  }
-
-  var counts = List.filled(stages.size, List.filled(stages.size, 0))
-  for done, deal in deals {
-    invariant every i, a in stages {
-      every j, b in stages { counts[i][j] == votes(deals[..done], a, b) }
-    }
-
-    add_votes(edit counts, deal.changes, stages)
-  }
-
-  counts
-}
-
-fn add_votes(edit counts: [List<Int>], changes: [Change], stages: [Size]) {
-  proved require are_distinct(stages) and is_square(counts, stages.size)
-  claim is_square(counts, stages.size)
-  claim every i, a in stages {
-    every j, b in stages {
-      counts[i][j] == (old counts)[i][j] + Int(reached_first(changes, a, b))
-    }
-  }
-
-  var seen = List<Size>()  // As positions in `stages`.
-  for done, change in changes {
-    invariant every i, a in stages {
-      seen.count_of(i) == Int(first_row_in(changes[..done], a) is not none)
-    }
-
-    // The table has the deal's votes as far as the rows that are done.
-    invariant every i, a in stages {
-      every j, b in stages {
-        counts[i][j] == (old counts)[i][j] + Int(reached_first(changes[..done], a, b))
-      }
-    }
-
-    :stage(stage) = change.place else continue
-    next = stages.find(stage) else continue
-    if seen.has(next) { continue }
-    spec before = counts
-    for at, earlier in seen {
-      invariant every i in 0..stages.size {
-        every j in 0..stages.size {
-          counts[i][j] == before[i][j] + if j == next { seen[..at].count_of(i) } else { 0 }
-        }
-      }
-
-      counts[earlier][next] += 1
-    }
-
-    seen.push(next)
-  }
-}
-
-// Returns are left out, since they say nothing of which way is forward.
-fn first_visits(deal: Deal) -> List<Size> {
-  var seen = Set<Size>()
-  for change in deal.changes {
-    if change.place is :stage(stage) { _ = seen.add(stage) }
-  }
-
-  seen.keys()
 }

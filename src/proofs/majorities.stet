@@ -1,7 +1,7 @@
-// Why the guessed order follows the majorities.
-part of stage_order
+// Why taking a stage that can lead, each time, follows the majorities.
+part of majorities
 
-spec fn are_distinct(stages: [Size]) -> Bool {
+pub spec fn are_distinct(stages: [Size]) -> Bool {
   every j in 0..stages.size {
     every i in 0..j { stages[i] != stages[j] }
   }
@@ -12,12 +12,12 @@ spec fn is_square(counts: [List<Int>], size: Int) -> Bool {
 }
 
 // No majority puts it after any of the others.
-spec fn can_lead(stage: Int, others: [Size], deals: [Deal]) -> Bool {
+pub spec fn can_lead(stage: Int, others: [Size], deals: [Deal]) -> Bool {
   every other in others { votes(deals, other, stage) <= votes(deals, stage, other) }
 }
 
 // Of some stages, the one that's first in an order that follows the majorities can lead the rest.
-proof fn one_can_lead(rest: [Size], stages: [Size], deals: [Deal]) {
+pub proof fn one_can_lead(rest: [Size], stages: [Size], deals: [Deal]) {
   require every stage in rest { stages.has(stage) }
 
   claim if rest.size > 0 and can_follow_majorities(stages, deals) {
