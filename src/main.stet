@@ -9,13 +9,13 @@ import ./bad_log { BadLog }
 import ./chart
 import ./comparison
 import ./deal_list
-import ./deals { Age }
+import ./deals { Age, Pipeline }
 import ./log_header
 import ./period { Period }
 import ./snapshot
 import ./stage_log
 import ./stage_order
-import ./terms { Wishes, choose }
+import ./terms { Terms, Wishes, choose }
 import ./text_report
 import ./vocabulary { Vocabulary }
 
@@ -135,69 +135,31 @@ fn read_log(options: Options) -> Text {
   contents.into_text() else fail Failure { trouble: :bad_log, message: "the log isn't UTF-8" }
 }
 
-fn run(options: Options) {
-  // What's written is the comparison of the log that was read, on the terms that were asked for.
+// Reads the log and chooses the terms. Returns those, with the log as it stood on the last day.
+fn prepare(options: Options) -> (Pipeline, Terms) {
+  // They're the log that was read, and the terms that were asked for.
   claim before choose(pipeline, wishes) {
     last stage_log.read returned log and pipeline == log and asks_for(options, wishes)
   }
 
-  claim before comparison.compare(pipeline, terms) {
+  claim if succeeds {
     last stage_log.read returned log
       and last choose returned chosen
-      and terms == chosen
-      and snapshot.is_snapshot(pipeline, log, terms.as_of)
+      and result.1 == chosen
+      and snapshot.is_snapshot(result.0, log, chosen.as_of)
   }
 
   // No deal is aged by days that haven't come yet, unless the user gives the last day. It's already
   // tomorrow in some time zones.
-  claim before comparison.compare(_, terms) {
-    options.as_of is not none
-      or (last Clock.now returned now and terms.as_of <= time.epoch_day(time.date(now)) + 1)
+  claim if succeeds and options.as_of is none {
+    last Clock.now returned now and result.1.as_of <= time.epoch_day(time.date(now)) + 1
   }
-
-  claim if options.as_of is not none { Clock.now never called }
 
   // Time and memory grow with deals times stages, so a log can't ask for any number of them.
-  claim before comparison.compare(pipeline, _) {
-    not pipeline.is_order_guessed or pipeline.stages.size <= 100
-  }
+  claim if succeeds and result.0.is_order_guessed { result.0.stages.size <= 100 }
 
   // A name that's ignored is no stage, so it has no bar, and no deal can have skipped it.
-  claim before comparison.compare(pipeline, _) { are_apart(pipeline.stages, options.ignore) }
-  claim before deal_list.write(pipeline, _) { are_apart(pipeline.stages, options.ignore) }
-
-  // The list is made from what would have been compared, within the same limits.
-  claim before deal_list.write(pipeline, terms) {
-    last stage_log.read returned log
-      and last choose returned chosen
-      and terms == chosen
-      and snapshot.is_snapshot(pipeline, log, terms.as_of)
-  }
-
-  claim before deal_list.write(_, terms) {
-    options.as_of is not none
-      or (last Clock.now returned now and terms.as_of <= time.epoch_day(time.date(now)) + 1)
-  }
-
-  claim before deal_list.write(pipeline, _) {
-    not pipeline.is_order_guessed or pipeline.stages.size <= 100
-  }
-
-  claim before chart.draw(shown, _) {
-    last comparison.compare returned made and identical(shown, made)
-  }
-
-  claim before text_report.write(shown, _) {
-    last comparison.compare returned made and identical(shown, made)
-  }
-
-  // A log with a row that can't be read gives no output at all.
-  claim before io.save_or_print(_, _) { stage_log.read returned _ }
-
-  // A run that's refused writes nothing, to a file or to standard output.
-  claim if fails Failure { trouble: :bad_log | :bad_request, .. } { io.save_or_print never called }
-  claim never uses Stdout except [io.save_or_print]
-  claim never uses files except [files.read, io.save_or_print]
+  claim if succeeds { are_apart(result.0.stages, options.ignore) }
 
   words = vocabulary_of(options)
   today = if options.as_of is none { time.date(Clock.now()).day_number() } else { none }
@@ -217,15 +179,57 @@ fn run(options: Options) {
     }
   }
 
-  pipeline = snapshot.on_day(whole_log, terms.as_of)
-  output = if options.deals {
+  (snapshot.on_day(whole_log, terms.as_of), terms)
+}
+
+fn render(pipeline: Pipeline, terms: Terms, options: Options) -> Text {
+  // The list, the table and the picture are each made from just what this is given.
+  claim before deal_list.write(listed, used) { identical(listed, pipeline) and used == terms }
+  claim before comparison.compare(compared, used) {
+    identical(compared, pipeline) and used == terms
+  }
+
+  claim before text_report.write(shown, _) {
+    last comparison.compare returned made and identical(shown, made)
+  }
+
+  claim before chart.draw(shown, _) {
+    last comparison.compare returned made and identical(shown, made)
+  }
+
+  if options.deals {
     deal_list.write(pipeline, terms)
   } else if options.table {
     text_report.write(comparison.compare(pipeline, terms), options.currency)
   } else {
     chart.draw(comparison.compare(pipeline, terms), options.currency)
   }
+}
 
+fn run(options: Options) {
+  // All output is rendered from what was prepared, so prepare's claims hold of every kind.
+  claim before prepare(given) { identical(given, options) }
+  claim before render(pipeline, terms, _) {
+    last prepare returned prepared and identical((pipeline, terms), prepared)
+  }
+
+  claim never uses choose except [prepare]
+  claim never uses comparison.compare except [render]
+  claim never uses deal_list.write except [render]
+  claim never uses text_report.write except [render]
+  claim never uses chart.draw except [render]
+  claim if options.as_of is not none { Clock.now never called }
+
+  // A log with a row that can't be read gives no output at all.
+  claim before io.save_or_print(_, _) { stage_log.read returned _ }
+
+  // A run that's refused writes nothing, to a file or to standard output.
+  claim if fails Failure { trouble: :bad_log | :bad_request, .. } { io.save_or_print never called }
+  claim never uses Stdout except [io.save_or_print]
+  claim never uses files except [files.read, io.save_or_print]
+
+  (pipeline, terms) = prepare(options)
+  output = render(pipeline, terms, options)
   io.save_or_print(options.out?.path(), add => add(output)) catch e {
     fail Failure { trouble: :lost_output, message: "{e}" }
   }
