@@ -66,7 +66,7 @@ pub fn gather(pipeline: Pipeline, period: Period, age: Age, as_of: Day) -> Cohor
     }
   }
 
-  drawn = funnel.tally(compared, stage_count)
+  drawn = Funnel.of(compared, stage_count)
   proof funnel.shows_histories(drawn, compared, histories_at(pipeline.deals, period, age, as_of))
   proof funnel.each_deal_ends_once(drawn, compared)
   Cohort { period, funnel: drawn, too_young, young_and_open }

@@ -71,7 +71,7 @@ pub fn compare(pipeline: Pipeline, terms: Terms) -> Comparison {
 fn whole_funnel(pipeline: Pipeline, as_of: Day) -> Funnel {
   stage_count = pipeline.stages.size
   deals = pipeline.deals.map(deal => progress.replay(deal.until(as_of), stage_count))
-  funnel.tally(deals, stage_count)
+  Funnel.of(deals, stage_count)
 }
 
 pub fn Comparison.expected_losses(self, cohort: Cohort) -> List<i128?> {

@@ -19,6 +19,34 @@ fn Arrivals.add(edit self, door: Door) {
   }
 }
 
+// What became of some deals at one stage: those of a whole bar, or one group's share of them.
+pub data Tally { advanced: Size = 0, lost: Size = 0, waiting: Size = 0, lost_cents: i128 = 0 }
+
+pub fn Tally.total(self) -> Int { @advanced + @lost + @waiting }
+
+pub fn Tally.conversion(self) -> Int? { conversion(@advanced, @lost) }
+
+// The deal has been in the stage.
+pub fn Tally.add(edit self, deal: Progress, stage: Size) {
+  match deal.outcome(stage) {
+    :advanced => @advanced += 1
+    :waiting => @waiting += 1
+    :lost => {
+      @lost += 1
+      if deal.amount is some(cents) { @lost_cents += cents }
+    }
+  }
+}
+
+pub fn Tally.sum_of(tallies: [Tally]) -> Tally {
+  Tally {
+    advanced: tallies.sum(tally => tally.advanced),
+    lost: tallies.sum(tally => tally.lost),
+    waiting: tallies.sum(tally => tally.waiting),
+    lost_cents: tallies.sum(tally => tally.lost_cents),
+  }
+}
+
 pub type Bar {
   pub readonly arrivals: Arrivals = Arrivals {},
   pub readonly advanced: Size = 0,
@@ -45,7 +73,7 @@ pub fn Bar.conversion(self) -> Int? {
   conversion(@advanced, @lost)
 }
 
-pub fn conversion(advanced: Size, lost: Size) -> Int? {
+fn conversion(advanced: Size, lost: Size) -> Int? {
   decided = advanced + lost
   if decided == 0 { none } else { (200 * advanced + decided) / (2 * decided) }
 }
@@ -63,22 +91,16 @@ pub spec fn Bar.adds_up(self, stage: Size, deals: [Progress]) -> Bool {
 fn bar_at(stage: Size, deals: [Progress]) -> Bar {
   claim result.adds_up(stage, deals)
 
-  var bar = Bar {}
+  var arrivals = Arrivals {}, tally = Tally {}, skipped = 0
   for deal in deals {
-    if deal.has_skipped(stage) { bar.skipped += 1 }
+    if deal.has_skipped(stage) { skipped += 1 }
     door = deal.doors[stage] else continue
-    bar.arrivals.add(door)
-    match deal.outcome(stage) {
-      :advanced => bar.advanced += 1
-      :waiting => bar.waiting += 1
-      :lost => {
-        bar.lost += 1
-        if deal.amount is some(cents) { bar.lost_cents += cents }
-      }
-    }
+    arrivals.add(door)
+    tally.add(deal, stage)
   }
 
-  bar
+  Tally { advanced, lost, waiting, lost_cents } = tally
+  Bar { arrivals, advanced, lost, waiting, lost_cents, skipped }
 }
 
 // Stage numbers, where the one after the last stage stands for a win.
@@ -104,7 +126,7 @@ pub spec fn Funnel.adds_up(self, deals: [Progress]) -> Bool {
     and every stage, bar in @bars { bar.adds_up(stage, deals) }
 }
 
-pub fn tally(deals: [Progress], stage_count: Size) -> Funnel {
+pub fn Funnel.of(deals: [Progress], stage_count: Size) -> Funnel {
   claim result.bars.size == stage_count
   claim result.adds_up(deals)
 

@@ -1,6 +1,7 @@
 // Draws the groups at the arrow's step, under the funnels. Each has a line for either period.
 import ./comparison { Comparison }
-import ./groups { Breakdown, Tally }
+import ./funnel { Tally }
+import ./groups { Breakdown }
 import ./layout { margin, page_width }
 import ./revenue
 import ./svg { Canvas, Color, Font, Span }
@@ -37,8 +38,8 @@ fn rows_at(stage: Size, breakdown: Breakdown) -> List<Row> {
   if not others.is_empty() {
     rows.push(Row {
       name: wording.counted(others.size, "other"),
-      earlier: groups.combined(others.map(group => group.earlier)),
-      later: groups.combined(others.map(group => group.later)),
+      earlier: Tally.sum_of(others.map(group => group.earlier)),
+      later: Tally.sum_of(others.map(group => group.later)),
     })
   }
 

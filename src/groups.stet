@@ -4,52 +4,25 @@ part proofs/groups
 import unicode
 import ./cohort
 import ./deals { Change, GroupId, Grouping, Pipeline }
-import ./funnel { Bar }
+import ./funnel { Bar, Tally }
 import ./history { Figure }
 import ./period { Period }
 import ./progress { Progress }
 import ./terms { Side, Terms }
 
-// One group's share of a bar.
-pub data Tally { advanced: Size = 0, lost: Size = 0, waiting: Size = 0, lost_cents: i128 = 0 }
-
-pub fn Tally.total(self) -> Int { @advanced + @lost + @waiting }
-
-pub fn Tally.conversion(self) -> Int? { funnel.conversion(@advanced, @lost) }
-
-fn Tally.add(edit self, deal: Progress, stage: Size) {
-  match deal.outcome(stage) {
-    :advanced => @advanced += 1
-    :waiting => @waiting += 1
-    :lost => {
-      @lost += 1
-      if deal.amount is some(cents) { @lost_cents += cents }
-    }
-  }
-}
-
-pub fn combined(tallies: [Tally]) -> Tally {
-  Tally {
-    advanced: tallies.sum(tally => tally.advanced),
-    lost: tallies.sum(tally => tally.lost),
-    waiting: tallies.sum(tally => tally.waiting),
-    lost_cents: tallies.sum(tally => tally.lost_cents),
-  }
-}
-
 pub data Group { id: GroupId, earlier: Tally = Tally {}, later: Tally = Tally {} }
 
-spec fn Tally.figure(self, figure: Figure) -> Int {
+spec fn figure_in(tally: Tally, figure: Figure) -> Int {
   match figure {
-    :deals => @advanced + @lost + @waiting
-    :lost => @lost
-    :waiting => @waiting
-    :lost_cents => @lost_cents
+    :deals => tally.advanced + tally.lost + tally.waiting
+    :lost => tally.lost
+    :waiting => tally.waiting
+    :lost_cents => tally.lost_cents
   }
 }
 
 pub spec fn Group.figure(self, side: Side, figure: Figure) -> Int {
-  if side is :earlier { @earlier.figure(figure) } else { @later.figure(figure) }
+  if side is :earlier { figure_in(@earlier, figure) } else { figure_in(@later, figure) }
 }
 
 pub spec fn add_up_to(bar: Bar, groups: [Group], side: Side) -> Bool {

@@ -1,5 +1,5 @@
 import ./deals { Cents, Change, Day, Deal, Pipeline, Place }
-import ./funnel
+import ./funnel { Funnel }
 import ./progress
 
 // Turns "02L" into the first stage, the third stage and lost, on days 0, 1 and 2. W is won.
@@ -27,8 +27,8 @@ pub fn paths_of(deals: [Letters]) -> Text {
 }
 
 // A funnel of four stages, with a deal for each of the paths, which are separated by spaces.
-pub fn funnel_of(paths: Str) -> funnel.Funnel {
-  funnel.tally(paths.words().map(path => progress.replay(changes_of(path), 4)), 4)
+pub fn funnel_of(paths: Str) -> Funnel {
+  Funnel.of(paths.words().map(path => progress.replay(changes_of(path), 4)), 4)
 }
 
 // A deal that's opened on this day, and takes a day for each step of its path.

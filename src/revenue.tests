@@ -1,4 +1,3 @@
-import ./funnel
 import ./helpers { deal_of, funnel_of }
 import ./progress
 
@@ -23,7 +22,7 @@ test "open deals don't lower a chance" {
 
 test "a large loss early can matter less than a small one late" {
   deals = [deal_of(0, "0L", 1000), deal_of(0, "0123L", 400), deal_of(0, "0123", 9000)]
-  lost = funnel.tally(deals.map(deal => progress.replay(deal.changes, 4)), 4)
+  lost = Funnel.of(deals.map(deal => progress.replay(deal.changes, 4)), 4)
   losses = expected_losses(lost, [certain / 10, none, certain / 10 * 3, certain / 2])
   expect losses == [100, none, 0, 200]
   expect worst_stage(losses) == 3
@@ -33,7 +32,7 @@ test "a tie goes to the earlier step, even if its chance is a third" {
   // The first stage loses 3 at a chance of a third, and the second loses 2 at a half.
   unit = each(1, 10_000, 1_000_000_000, 100_000_000_000_000)
   deals = [deal_of(0, "0L", 3 * unit), deal_of(0, "01L", 2 * unit), deal_of(0, "01W")]
-  history = funnel.tally(deals.map(deal => progress.replay(deal.changes, 2)), 2)
+  history = Funnel.of(deals.map(deal => progress.replay(deal.changes, 2)), 2)
   losses = expected_losses(history, win_chances(history))
   expect losses == [unit, unit]
   expect worst_stage(losses) == 0
@@ -41,6 +40,6 @@ test "a tie goes to the earlier step, even if its chance is a third" {
 
 test "a loss can be far more than the largest amount" {
   deals = List.filled(100, deal_of(0, "0L", Int.max_value()))
-  lost = funnel.tally(deals.map(deal => progress.replay(deal.changes, 1)), 1)
+  lost = Funnel.of(deals.map(deal => progress.replay(deal.changes, 1)), 1)
   expect expected_losses(lost, [certain / 2]) == [50 * i128(Int.max_value())]
 }
