@@ -5,7 +5,7 @@ import ./deals { Age, Change, Day, Deal, Pipeline }
 import ./funnel { Funnel }
 import ./history
 import ./period { Period }
-import ./progress
+import ./progress { Progress }
 
 pub data Cohort {
   period: Period,
@@ -27,7 +27,25 @@ pub spec fn Cohort.shows(self, pipeline: Pipeline, period: Period, age: Int, as_
     and @funnel.shows(histories_at(pipeline.deals, period, age, as_of))
 }
 
+// A deal that's compared, as it stood at the age compared.
+pub type Member { pub readonly changes: List<Change>, pub readonly progress: Progress }
+  claim @progress.follows(@changes)
+
+pub type Admission = outside | too_young | compared(Member)
+
 // `as_of` is the last day that the log covers.
+pub fn is_opened_in(deal: Deal, period: Period, as_of: Day) -> Bool {
+  period.has(deal.opened()) and deal.opened() <= as_of
+}
+
+// Whether a deal is compared in this period. The bars, their groups and the list all go by this.
+pub fn admit(deal: Deal, period: Period, age: Age, as_of: Day, stage_count: Size) -> Admission {
+  if not is_opened_in(deal, period, as_of) { return :outside }
+  if as_of - deal.opened() < age { return :too_young }
+  changes = deal.at_age(age)
+  :compared(Member { progress: progress.replay(changes, stage_count), changes })
+}
+
 pub fn gather(pipeline: Pipeline, period: Period, age: Age, as_of: Day) -> Cohort {
   claim result.shows(pipeline, period, age, as_of)
   claim result.funnel.ended() == result.funnel.deal_count
@@ -48,7 +66,7 @@ pub fn gather(pipeline: Pipeline, period: Period, age: Age, as_of: Day) -> Cohor
   })
 
   stage_count = pipeline.stages.size
-  var compared = List<progress.Progress>(), too_young = 0, young_and_open = 0
+  var compared = List<Progress>(), too_young = 0, young_and_open = 0
   for at, deal in pipeline.deals {
     invariant funnel.all_follow(
       compared,
@@ -57,12 +75,13 @@ pub fn gather(pipeline: Pipeline, period: Period, age: Age, as_of: Day) -> Cohor
     )
     invariant every done in compared { done.furthest is not none or done.standing is not :open }
 
-    if not period.has(deal.opened()) or deal.opened() > as_of { continue }
-    if has_reached(deal, age, as_of) {
-      compared.push(progress.replay(deal.at_age(age), stage_count))
-    } else {
-      too_young += 1
-      if progress.replay(deal.until(as_of), stage_count).standing is :open { young_and_open += 1 }
+    match admit(deal, period, age, as_of, stage_count) {
+      :outside => {}
+      :compared(member) => compared.push(member.progress)
+      :too_young => {
+        too_young += 1
+        if progress.replay(deal.until(as_of), stage_count).standing is :open { young_and_open += 1 }
+      }
     }
   }
 
@@ -71,5 +90,3 @@ pub fn gather(pipeline: Pipeline, period: Period, age: Age, as_of: Day) -> Cohor
   proof funnel.each_deal_ends_once(drawn, compared)
   Cohort { period, funnel: drawn, too_young, young_and_open }
 }
-
-pub fn has_reached(deal: Deal, age: Age, as_of: Day) -> Bool { as_of - deal.opened() >= age }

@@ -48,8 +48,8 @@ pub fn compare(pipeline: Pipeline, terms: Terms) -> Comparison {
   claim result.later.funnel.ended() == result.later.funnel.deal_count
 
   outside = pipeline.opened_later.size + pipeline.deals.count(deal => {
-    day = deal.opened()
-    day > terms.as_of or not (terms.earlier.has(day) or terms.later.has(day))
+    not cohort.is_opened_in(deal, terms.earlier, terms.as_of)
+      and not cohort.is_opened_in(deal, terms.later, terms.as_of)
   })
 
   Comparison {

@@ -91,28 +91,25 @@ fn entry_of(deal: Deal, stage_count: Size, terms: Terms) -> Entry {
     == result.stage.map(stage => history.group_at(deal.known_on(deal.opened() + terms.age), stage))
 
   var entry = Entry { id: deal.id, opened: deal.opened(), now: position_after(deal.changes) }
-  entry.period = side_of(deal.opened(), terms) else return entry
-  if not cohort.has_reached(deal, terms.age, terms.as_of) {
+  (side, period) = terms.possible_period(deal.opened())
+  admission = cohort.admit(deal, period, terms.age, terms.as_of, stage_count)
+  if admission is :outside { return entry }
+  entry.period = side
+  :compared(member) = admission else {
     entry.outcome = :too_young
     return entry
   }
 
-  changes = deal.at_age(terms.age)
-  seen = progress.replay(changes, stage_count)
-  entry.stage = seen.furthest
-  entry.group = seen.furthest.map(stage => progress.group_at(changes, stage))
-  entry.amount = seen.amount
-  entry.outcome = match seen.standing {
+  entry.stage = member.progress.furthest
+  entry.group = entry.stage.map(stage => progress.group_at(member.changes, stage))
+  entry.amount = member.progress.amount
+  entry.outcome = match member.progress.standing {
     :lost => :lost
     :open => :waiting
     :won => :won
   }
 
   entry
-}
-
-fn side_of(opened: Day, terms: Terms) -> Side? {
-  if terms.earlier.has(opened) { :earlier } else if terms.later.has(opened) { :later } else { none }
 }
 
 // A row that repeats the place before it is no move.

@@ -2,12 +2,12 @@
 part proofs/groups
 
 import unicode
-import ./cohort
+import ./cohort { Member }
 import ./deals { Change, GroupId, Grouping, Pipeline }
 import ./funnel { Bar, Tally }
 import ./history { Figure }
 import ./period { Period }
-import ./progress { Progress }
+import ./progress
 import ./terms { Side, Terms }
 
 pub data Group { id: GroupId, earlier: Tally = Tally {}, later: Tally = Tally {} }
@@ -79,10 +79,6 @@ pub fn divide(pipeline: Pipeline, terms: Terms) -> Breakdown? {
   Breakdown { grouping, stages }
 }
 
-// A deal of a period, at the age compared.
-type Member { changes: List<Change>, progress: Progress }
-  claim @progress.follows(@changes)
-
 spec fn histories_of(members: [Member]) -> [List<Change>] { members.map(member => member.changes) }
 
 fn members_of(pipeline: Pipeline, period: Period, terms: Terms) -> List<Member> {
@@ -90,10 +86,8 @@ fn members_of(pipeline: Pipeline, period: Period, terms: Terms) -> List<Member> 
 
   var members = List<Member>()
   for deal in pipeline.deals {
-    if period.has(deal.opened()) and cohort.has_reached(deal, terms.age, terms.as_of) {
-      changes = deal.at_age(terms.age)
-      members.push(Member { progress: progress.replay(changes, pipeline.stages.size), changes })
-    }
+    admission = cohort.admit(deal, period, terms.age, terms.as_of, pipeline.stages.size)
+    if admission is :compared(member) { members.push(member) }
   }
 
   members

@@ -9,6 +9,11 @@ pub data Terms { earlier: Period, later: Period, age: Age, as_of: Day }
 
 pub type Side = earlier | later
 
+// The only one of the two periods that could have this day.
+pub fn Terms.possible_period(self, day: Day) -> (Side, Period) {
+  if day < @later.first { (:earlier, @earlier) } else { (:later, @later) }
+}
+
 // Deals opened after this day haven't reached the age compared.
 pub fn Terms.last_opening(self) -> Day { @as_of - @age }
 
