@@ -1,13 +1,14 @@
 // Draws a comparison as an SVG picture.
 import ./cohort { Cohort }
 import ./comparison { Comparison }
+import ./fonts { Font }
 import ./funnel { Bar }
 import ./group_panel
 import ./layout { Panel, bar_height, bar_middle, bar_top, margin, page_width }
 import ./loss_column
 import ./revenue
 import ./side_doors
-import ./svg { Canvas, Color, Font, Span }
+import ./svg { Canvas, Color, Span }
 import ./wording
 
 const legend: [(Color, Str); 8] = [
@@ -75,7 +76,7 @@ fn draw_header(edit canvas: Canvas, comparison: Comparison, currency: Str) {
   for (color, label) in legend {
     canvas.box(Span { left: x, width: 14.0 }, 124.0, 14.0, color)
     canvas.text(x + 20.0, 135.5, label, :small)
-    x += Font.small.width_of(label) + 40.0
+    x += Font.small.usual_width(label) + 40.0
   }
 
   canvas.text(x, 135.5, "The large percentages are conversion rates.", :small, :muted)

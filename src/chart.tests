@@ -359,14 +359,6 @@ test "a name in wide letters is cut or broken sooner, and others are as long as 
   expect name_lines(each("Переговоры", "QUALIFICATION")).size == 1
 }
 
-test "wrapping loses nothing but spaces, and every line fits" (picks: List<Letters>) {
-  parts: List<Text> = ["Review", "/", "-", "é", "確認", "e\u{301}"]
-  name = picks.map(word => word.map(at => parts[at]).join("")).join(" ")
-  lines = Font.name.wrap(name, 130.0)
-  expect lines.join("").replace(" ", "") == name.replace(" ", "")
-  expect lines.all(line => Font.name.width_of(line) <= 130.0)
-}
-
 test "a stage's name can't add markup" {
   image = picture_of(Pipeline { stages: ["<b>R&D\u{1}"], deals: deals_of("0", "0L") })
   expect image.contains("&lt;b&gt;R&amp;D\u{fffd}") and not image.contains("<b>")

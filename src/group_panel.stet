@@ -1,10 +1,11 @@
 // Draws the groups at the arrow's step, under the funnels. Each has a line for either period.
 import ./comparison { Comparison }
+import ./fonts { Font }
 import ./funnel { Tally }
 import ./groups { Breakdown }
 import ./layout { margin, page_width }
 import ./revenue
-import ./svg { Canvas, Color, Font, Span }
+import ./svg { Canvas, Color, Span }
 import ./wording
 
 const max_named_groups = 8
@@ -58,7 +59,7 @@ pub fn draw(edit canvas: Canvas, comparison: Comparison, top: F64, currency: Str
   largest = revenue.expected_loss(most_lost, chance) else panic("the arrow's step has a chance")
 
   // The longest bar leaves room for its amount.
-  reach = max(loss_width - Font.small_bold.width_of(wording.money(largest, currency)) - 6.0, 0.0)
+  reach = max(loss_width - Font.small_bold.usual_width(wording.money(largest, currency)) - 6.0, 0.0)
   var row_top = top + 102.0
   for row in rows {
     canvas.text(margin, row_top + 21.0, Font.name.fit(row.name, name_width), :name)

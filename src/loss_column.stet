@@ -1,8 +1,9 @@
 // Draws the expected revenue lost at each step, and points to the step that lost the most.
 import ./cohort { Cohort }
 import ./comparison { Comparison }
+import ./fonts { Font }
 import ./layout { Panel, bar_height, bar_middle, bar_top, loss_left, loss_width }
-import ./svg { Canvas, Color, Font, Span }
+import ./svg { Canvas, Color, Span }
 import ./wording
 
 // This goes behind everything else.
@@ -25,7 +26,7 @@ pub fn draw(edit canvas: Canvas, comparison: Comparison, later: Panel, currency:
   largest = amounts.max() else 0
 
   // The longest bar leaves room for its amount.
-  reach = max(loss_width - Font.small_bold.width_of(wording.money(largest, currency)) - 6.0, 0.0)
+  reach = max(loss_width - Font.small_bold.usual_width(wording.money(largest, currency)) - 6.0, 0.0)
   for line, one in series {
     offset = 17.0 * F64(line)
     canvas.box(Span { left: loss_left, width: 10.0 }, baseline + 16.5 + offset, 10.0, one.color)

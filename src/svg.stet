@@ -1,9 +1,7 @@
 // The few SVG shapes that the chart is made of.
 import markup
-import printf
-import unicode
-import unicode/wrapping
-import ./letter_widths
+import ./fonts { Font }
+import ./text_direction { mark_for, shown }
 
 pub table Color | hex: Literal {
   paper         | "#ffffff"
@@ -21,16 +19,6 @@ pub table Color | hex: Literal {
   late          | "#12877a"
   highlight     | "#fdeff0"
   alarm         | "#8f1d2c"
-}
-
-pub table Font | size: F64 | weight: Int {
-  title        | 26.0      | 700
-  figure       | 22.0      | 700
-  heading      | 18.0      | 700
-  name         | 15.0      | 700
-  body         | 15.0      | 400
-  small        | 12.5      | 400
-  small_bold   | 12.5      | 700
 }
 
 pub type Anchor = start | middle | end
@@ -136,52 +124,6 @@ pub fn Canvas.text(
     """)
 }
 
-// An estimate on the wide side, since the viewer chooses the typeface.
-pub fn Font.width_of(self, words: Str) -> F64 {
-  F64(unicode.display_width(words)) * @column_width()
-}
-
-// A name from the log may be all capitals, or other letters that are wider than most.
-fn Font.room_for(self, words: Str) -> F64 {
-  max(@width_of(words), @size * letter_widths.total(words))
-}
-
-// Shortens the words, if they'd be wider than this.
-pub fn Font.fit(self, words: Str, width: F64) -> Text {
-  @cut(printf.replace_control_chars(words), width, "…")
-}
-
-fn Font.cut(self, words: Str, width: F64, ellipsis: Str) -> Text {
-  var columns = @columns_in(width)
-  loop {
-    kept = unicode.truncate(words, columns, ellipsis)
-    if columns == 1 or @room_for(kept) <= width { return kept }
-    columns -= 1
-  }
-}
-
-// Breaks the words into lines at their spaces, and inside any word that's wider than a line.
-pub fn Font.wrap(self, words: Str, width: F64) -> List<Text> {
-  lines = wrapping.at_spaces(words, width, word => @room_for(word))
-  lines.flat_map(line => @pieces_of(line, width))
-}
-
-fn Font.pieces_of(self, word: Str, width: F64) -> List<Text> {
-  head = @cut(word, width, ellipsis: "")
-  if head.size == word.size or head.is_empty() { return [word] }
-  end = head.bytes.find_last_where(byte => byte is '/' | '-').map(at => at + 1) else head.size
-  first: List<Text> = [word[..end]]
-  first + @pieces_of(word[end..], width)
-}
-
-fn Font.columns_in(self, width: F64) -> Int {
-  (width / @column_width()).to_int_clamped(1, Int.max_value())
-}
-
-fn Font.column_width(self) -> F64 {
-  @size * if @weight > 400 { 0.58 } else { 0.52 }
-}
-
 pub fn Canvas.document(self, width: F64, height: F64, description: Str) -> Text {
   lines: List<Html> = @shapes.map(shape => "{shape}\n")
   page: Html = """
@@ -200,24 +142,6 @@ fn title(tooltip: Str, name: Str = "") -> Html {
   } else {
     "<title>{shown(name)}{mark_for(name)}{shown(tooltip)}</title>"
   }
-}
-
-// Makes the words safe to show, and keeps what's before an arrow at its tail.
-fn shown(words: Str) -> Text {
-  mark = mark_for(words)
-  printf.replace_control_chars(words).replace(" → ", "{mark} → {mark}")
-}
-
-// A viewer lays out the arrows, digits and punctuation beside right-to-left text as part of that
-// text, unless an invisible left-to-right mark comes between them.
-fn mark_for(words: Str) -> Text {
-  if words.chars.any(char => is_right_to_left(char)) { "\u{200e}" } else { "" }
-}
-
-// These are the blocks that Unicode sets aside for such alphabets, and their digits.
-fn is_right_to_left(char: Char) -> Bool {
-  Int(char) is 0x590..=0x8ff | 0xfb1d..=0xfdff | 0xfe70..=0xfefc | 0x10800..=0x10fff
-    | 0x1e800..=0x1efff
 }
 
 fn point(x: F64, y: F64) -> Text { "{number(x)},{number(y)}" }
