@@ -8,7 +8,7 @@ import ./layout { Panel, bar_height, bar_middle, bar_top, margin, page_width }
 import ./loss_column
 import ./revenue
 import ./side_doors
-import ./svg { Canvas, Color, Span }
+import ./svg { Canvas, Color, Span, Tooltip }
 import ./wording
 
 const legend: [(Color, Str); 8] = [
@@ -112,7 +112,7 @@ fn draw_panel(edit canvas: Canvas, comparison: Comparison, cohort: Cohort, panel
 
   last = comparison.stages.size
   wins = panel.funnel.won.total().with_commas()
-  canvas.box(panel.bar(last), bar_top(last), bar_height, :won, "{wins} won")
+  canvas.box(panel.bar(last), bar_top(last), bar_height, :won, Tooltip("{wins} won"))
   canvas.text(panel.left, bar_middle(last) + 8.0, "{wins} won", :figure)
 }
 
@@ -131,7 +131,7 @@ fn draw_bar(edit canvas: Canvas, panel: Panel, stage: Size, bar: Bar, name: Str)
   ]
   for line, (span, color, count) in parts {
     label = "{count.with_commas()} {color.name}"
-    canvas.box(span, top, bar_height, color, ": {label}", name)
+    canvas.box(span, top, bar_height, color, Tooltip.about([name], label))
 
     baseline = top + 11.0 + 16.5 * F64(line)
     canvas.box(Span { left: panel.left + 72.0, width: 4.0 }, baseline - 10.0, 11.0, color)

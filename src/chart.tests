@@ -374,6 +374,13 @@ test "right-to-left names are marked off in the picture, and not in the table" {
   expect not text_report.write(compared, "$").contains("\u{200e}")
 }
 
+test "in a tooltip, the mark follows just the right-to-left name" {
+  dana = "\u{5d3}\u{5e0}\u{5d4}"
+  var pipeline = owned(deals_of("0W", "0L"), 1)
+  pipeline.grouping = Grouping { column: "owner", names: ["(none)", dana] }
+  expect shape(picture_of(pipeline), "{dana}\u{200e}, 2 Jan 1970: $500").starts_with("<rect")
+}
+
 test "a name's own direction marks can't turn a step around" {
   mark = each("\u{200f}", "\u{61c}", "\u{202e}", "\u{2067}")
   expect not picture_of(Pipeline { stages: ["a{mark}", "{mark}b"], deals: deals_of("01W", "0L") })

@@ -5,7 +5,7 @@ import ./funnel { Tally }
 import ./groups { Breakdown }
 import ./layout { margin, page_width }
 import ./revenue
-import ./svg { Canvas, Color, Span }
+import ./svg { Canvas, Color, Span, Tooltip }
 import ./wording
 
 const max_named_groups = 8
@@ -75,7 +75,7 @@ pub fn draw(edit canvas: Canvas, comparison: Comparison, top: F64, currency: Str
       share = if loss is some(cents) and cents > 0 { F64(cents) / F64(largest) } else { 0.0 }
       bar = Span { left: loss_left, width: reach * share }
       amount = wording.money(loss, currency)
-      canvas.box(bar, line_top, 14.0, color, ", {period}: {amount}", row.name)
+      canvas.box(bar, line_top, 14.0, color, Tooltip.about([row.name, period], amount))
       canvas.text(
         bar.right() + if share > 0.0 { 6.0 } else { 0.0 },
         line_top + 11.5,

@@ -3,7 +3,7 @@ import ./cohort { Cohort }
 import ./comparison { Comparison }
 import ./fonts { Font }
 import ./layout { Panel, bar_height, bar_middle, bar_top, loss_left, loss_width }
-import ./svg { Canvas, Color, Span }
+import ./svg { Canvas, Color, Span, Tooltip }
 import ./wording
 
 // This goes behind everything else.
@@ -37,7 +37,7 @@ pub fn draw(edit canvas: Canvas, comparison: Comparison, later: Panel, currency:
       bar = Span { left: loss_left, width: reach * share }
       top = bar_top(stage) + offset
       amount = wording.money(loss, currency)
-      canvas.box(bar, top, 14.0, one.color, "{one.label}: {amount}")
+      canvas.box(bar, top, 14.0, one.color, Tooltip.about([one.label], amount))
       canvas.text(bar.right() + if share > 0.0 { 6.0 } else { 0.0 }, top + 11.5, amount, :small)
     }
   }
@@ -65,6 +65,6 @@ fn Series.of(comparison: Comparison, cohort: Cohort, color: Color) -> Series {
 fn draw_pointer(edit canvas: Canvas, later: Panel, stage: Size) {
   tip = later.segments(stage).lost.right() + 6.0
   arrow = Span { left: tip, width: loss_left - 8.0 - tip }
-  canvas.left_arrow(arrow, bar_middle(stage), :alarm, "Most expected revenue lost")
+  canvas.left_arrow(arrow, bar_middle(stage), :alarm, Tooltip("Most expected revenue lost"))
   canvas.text(arrow.right(), bar_middle(stage) - 11.0, "Biggest loss", :small_bold, :alarm, :end)
 }

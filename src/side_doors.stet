@@ -1,6 +1,6 @@
 // Draws how deals get from bar to bar: straight down, around a stage, or in from the side.
 import ./layout { Panel, bar_bottom, bar_height, bar_middle, bar_top }
-import ./svg { Canvas, Color, Span }
+import ./svg { Canvas, Color, Span, Tooltip }
 import ./wording
 
 pub fn draw(edit canvas: Canvas, panel: Panel) {
@@ -101,4 +101,4 @@ fn draw_entries(edit canvas: Canvas, panel: Panel, stage: Size) {
   }
 }
 
-fn tooltip(count: Int, what: Str) -> Text { "{wording.counted(count, "deal")} {what}" }
+fn tooltip(count: Int, what: Str) -> Tooltip { Tooltip("{wording.counted(count, "deal")} {what}") }

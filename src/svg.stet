@@ -33,24 +33,33 @@ pub fn Span.right(self) -> F64 { @left + @width }
 // The span of this width that begins where this one ends.
 pub fn Span.followed_by(self, width: F64) -> Span { Span { left: @right(), width } }
 
+// Its text is safe to show.
+pub type Tooltip { text: Text }
+
+pub fn Tooltip.new(words: Str) -> Tooltip { Tooltip { text: shown(words) } }
+
+// Such as "Dana, Q2 2026: $500". A subject may be a name from the log, in any alphabet.
+pub fn Tooltip.about(subjects: [Str], figure: Str) -> Tooltip {
+  names = subjects.map(subject => shown(subject) + mark_for(subject))
+  Tooltip { text: names.join(", ") + shown(": {figure}") }
+}
+
 // Shapes are painted in the order that they're added.
 pub type Canvas { shapes: List<Html> = [] }
 
 pub fn Canvas.new() -> Canvas { Canvas {} }
 
-// If the box stands for a name from the log, its tooltip begins with that.
 pub fn Canvas.box(
   edit self,
   span: Span,
   top: F64,
   height: F64,
   color: Color,
-  tooltip: Str = "",
-  name: Str = "",
+  tooltip: Tooltip? = none,
 ) {
   if span.width <= 0.0 { return }
   @shapes.push("""
-    <rect x="{number(span.left)}" y="{number(top)}" width="{number(span.width)}" height="{number(height)}" fill="{color.hex}">{title(tooltip, name)}</rect>
+    <rect x="{number(span.left)}" y="{number(top)}" width="{number(span.width)}" height="{number(height)}" fill="{color.hex}">{title(tooltip)}</rect>
     """)
 }
 
@@ -62,7 +71,7 @@ pub fn Canvas.band(
   to: Span,
   bottom: F64,
   color: Color,
-  tooltip: Str,
+  tooltip: Tooltip,
 ) {
   if from.width <= 0.0 { return }
   middle = (top + bottom) / 2.0
@@ -83,7 +92,7 @@ pub fn Canvas.wedge(
   tip_x: F64,
   tip_y: F64,
   color: Color,
-  tooltip: Str,
+  tooltip: Tooltip,
 ) {
   outline = [
     "M{point(base.left, bottom)}",
@@ -93,7 +102,7 @@ pub fn Canvas.wedge(
   @fill(outline, color, tooltip)
 }
 
-pub fn Canvas.left_arrow(edit self, span: Span, middle: F64, color: Color, tooltip: Str) {
+pub fn Canvas.left_arrow(edit self, span: Span, middle: F64, color: Color, tooltip: Tooltip) {
   neck = span.left + 16.0
   outline = [
     "M{point(span.left, middle)}",
@@ -104,7 +113,7 @@ pub fn Canvas.left_arrow(edit self, span: Span, middle: F64, color: Color, toolt
 }
 
 // The stroke keeps a shape for very few deals from vanishing.
-fn Canvas.fill(edit self, outline: [Text], color: Color, tooltip: Str) {
+fn Canvas.fill(edit self, outline: [Text], color: Color, tooltip: Tooltip) {
   @shapes.push("""
     <path d="{outline.join(" ")} Z" fill="{color.hex}" stroke="{color.hex}" stroke-width="0.4">{title(tooltip)}</path>
     """)
@@ -136,12 +145,8 @@ pub fn Canvas.document(self, width: F64, height: F64, description: Str) -> Text 
   page.xml()
 }
 
-fn title(tooltip: Str, name: Str = "") -> Html {
-  if tooltip.is_empty() {
-    ""
-  } else {
-    "<title>{shown(name)}{mark_for(name)}{shown(tooltip)}</title>"
-  }
+fn title(tooltip: Tooltip?) -> Html {
+  if tooltip is some(given) { "<title>{given.text}</title>" } else { "" }
 }
 
 fn point(x: F64, y: F64) -> Text { "{number(x)},{number(y)}" }
