@@ -4,8 +4,9 @@ import ./fonts { Font }
 import ./funnel { Tally }
 import ./groups { Breakdown }
 import ./layout { margin, page_width }
+import ./loss_bars { LossBars }
 import ./revenue
-import ./svg { Canvas, Color, Span, Tooltip }
+import ./svg { Canvas, Color, Span }
 import ./wording
 
 const max_named_groups = 8
@@ -57,9 +58,8 @@ pub fn draw(edit canvas: Canvas, comparison: Comparison, top: F64, currency: Str
   chance = comparison.chances[stage]
   most_lost = rows.map(row => max(row.earlier.lost_cents, row.later.lost_cents)).max() else 0
   largest = revenue.expected_loss(most_lost, chance) else panic("the arrow's step has a chance")
+  bars = LossBars(Span { left: loss_left, width: loss_width }, largest, currency)
 
-  // The longest bar leaves room for its amount.
-  reach = max(loss_width - Font.small_bold.usual_width(wording.money(largest, currency)) - 6.0, 0.0)
   var row_top = top + 102.0
   for row in rows {
     canvas.text(margin, row_top + 21.0, Font.name.fit(row.name, name_width), :name)
@@ -72,16 +72,7 @@ pub fn draw(edit canvas: Canvas, comparison: Comparison, top: F64, currency: Str
       draw_figures(edit canvas, period, tally, line_top + 11.5)
 
       loss = revenue.expected_loss(tally.lost_cents, chance)
-      share = if loss is some(cents) and cents > 0 { F64(cents) / F64(largest) } else { 0.0 }
-      bar = Span { left: loss_left, width: reach * share }
-      amount = wording.money(loss, currency)
-      canvas.box(bar, line_top, 14.0, color, Tooltip.about([row.name, period], amount))
-      canvas.text(
-        bar.right() + if share > 0.0 { 6.0 } else { 0.0 },
-        line_top + 11.5,
-        amount,
-        :small,
-      )
+      bars.draw(edit canvas, loss, line_top, color, [row.name, period])
     }
 
     canvas.box(full_width, row_top + 39.0, 1.0, :flow)

@@ -1,10 +1,12 @@
 // Draws the expected revenue lost at each step, and points to the step that lost the most.
 import ./cohort { Cohort }
 import ./comparison { Comparison }
-import ./fonts { Font }
 import ./layout { Panel, bar_height, bar_middle, bar_top, loss_left, loss_width }
+import ./loss_bars { LossBars }
 import ./svg { Canvas, Color, Span, Tooltip }
 import ./wording
+
+const column = Span { left: loss_left, width: loss_width }
 
 // This goes behind everything else.
 pub fn highlight(edit canvas: Canvas, comparison: Comparison) {
@@ -16,29 +18,21 @@ pub fn highlight(edit canvas: Canvas, comparison: Comparison) {
 pub fn draw(edit canvas: Canvas, comparison: Comparison, later: Panel, currency: Str) {
   baseline = layout.heading_baseline
   canvas.text(loss_left, baseline, "Expected revenue lost", :heading)
-  canvas.box(Span { left: loss_left, width: loss_width }, baseline + 8.0, 1.0, :faint)
+  canvas.box(column, baseline + 8.0, 1.0, :faint)
 
   series = [
     Series.of(comparison, comparison.earlier, :faint),
     Series.of(comparison, comparison.later, :lost),
   ]
   amounts = series.flat_map(one => one.losses.filter_map(loss => loss))
-  largest = amounts.max() else 0
-
-  // The longest bar leaves room for its amount.
-  reach = max(loss_width - Font.small_bold.usual_width(wording.money(largest, currency)) - 6.0, 0.0)
+  bars = LossBars(column, amounts.max() else 0, currency)
   for line, one in series {
     offset = 17.0 * F64(line)
     canvas.box(Span { left: loss_left, width: 10.0 }, baseline + 16.5 + offset, 10.0, one.color)
     canvas.text(loss_left + 16.0, baseline + 26.0 + offset, one.label, :small, :muted)
 
     for stage, loss in one.losses {
-      share = if loss is some(cents) and cents > 0 { F64(cents) / F64(largest) } else { 0.0 }
-      bar = Span { left: loss_left, width: reach * share }
-      top = bar_top(stage) + offset
-      amount = wording.money(loss, currency)
-      canvas.box(bar, top, 14.0, one.color, Tooltip.about([one.label], amount))
-      canvas.text(bar.right() + if share > 0.0 { 6.0 } else { 0.0 }, top + 11.5, amount, :small)
+      bars.draw(edit canvas, loss, bar_top(stage) + offset, one.color, [one.label])
     }
   }
 
