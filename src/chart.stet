@@ -50,15 +50,8 @@ pub fn draw(comparison: Comparison, currency: Str) -> Text {
   bottom =
     group_panel.draw(edit canvas, comparison, layout.bar_bottom(comparison.stages.size), currency)
 
-  var no_panel: Text? = none
-  if comparison.breakdown is some(breakdown) and comparison.worst_stage() is none {
-    column = breakdown.grouping.column
-    no_panel =
-      "There's no step to divide by {column}. To see the groups at every stage, use --table."
-  }
-
   var baseline = bottom + 44.0
-  for note in wording.footnotes(comparison, no_panel) {
+  for note in wording.picture_footnotes(comparison) {
     canvas.text(margin, baseline, note, :small, :muted)
     baseline += 19.0
   }

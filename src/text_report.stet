@@ -31,7 +31,7 @@ pub fn write(comparison: Comparison, currency: Str) -> Text {
     }
   }
 
-  sections.push(wording.footnotes(comparison).map(note => "{note}\n").join(""))
+  sections.push(wording.table_footnotes(comparison).map(note => "{note}\n").join(""))
   sections.join("\n")
 }
 

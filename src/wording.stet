@@ -83,8 +83,15 @@ fn add_count(edit parts: List<Text>, count: Int, what: Str) {
   if count > 0 { parts.push("{count.with_commas()} {what}") }
 }
 
-// `own` is a note that only the caller has. The count of ignored rows still comes last.
-pub fn footnotes(comparison: Comparison, own: Text? = none) -> List<Text> {
+pub fn table_footnotes(comparison: Comparison) -> List<Text> {
+  general_notes(comparison) + ignored_rows_note(comparison)
+}
+
+pub fn picture_footnotes(comparison: Comparison) -> List<Text> {
+  general_notes(comparison) + no_panel_note(comparison) + ignored_rows_note(comparison)
+}
+
+fn general_notes(comparison: Comparison) -> List<Text> {
   var notes: List<Text> = [
     "Conversion is advanced ÷ (advanced + lost), so deals that are waiting don't count against it.",
     "A deal counts once at each stage it has been in. One that slips back waits, or is lost, at the furthest stage it reached.",
@@ -104,10 +111,18 @@ pub fn footnotes(comparison: Comparison, own: Text? = none) -> List<Text> {
     )
   }
 
-  if own is some(note) { notes.push(note) }
-  if comparison.ignored_rows > 0 {
-    notes.push("Passed over by --ignore: {counted(comparison.ignored_rows, "row")}.")
-  }
-
   notes
+}
+
+// The picture only shows the groups at the arrow's step.
+fn no_panel_note(comparison: Comparison) -> List<Text> {
+  breakdown = comparison.breakdown else return []
+  if comparison.worst_stage() is not none { return [] }
+  column = breakdown.grouping.column
+  ["There's no step to divide by {column}. To see the groups at every stage, use --table."]
+}
+
+fn ignored_rows_note(comparison: Comparison) -> List<Text> {
+  if comparison.ignored_rows == 0 { return [] }
+  ["Passed over by --ignore: {counted(comparison.ignored_rows, "row")}."]
 }
