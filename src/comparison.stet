@@ -84,7 +84,7 @@ pub fn Comparison.worst_stage(self) -> Size? {
   claim revenue.is_worst(result, @later.funnel.bars.map(bar => bar.lost_cents), @chances)
 
   losses = @expected_losses(@later)
-  worst = try revenue.worst_stage(losses)
+  worst = try revenue.first_largest(losses)
   most = losses[worst] else panic("the worst stage has a loss")
   for stage, bar in @later.funnel.bars {
     if @chances[stage] is none and bar.lost_cents > most { return none }

@@ -10,16 +10,17 @@ import ./period { Period }
 import ./progress
 import ./terms { Side, Terms }
 
-type Outcome = lost | waiting | won | too_young | outside
+// What the `outcome` column says of a whole deal, and not of its visit to one stage.
+type Status = lost | waiting | won | too_young | outside
 
 // Where a deal sits, and the day that it last moved there.
 data Position { place: Place, since: Day }
 
-data Entry {
+data Listing {
   id: Text,
   opened: Day?,  // It's none if all of the deal's rows are ignored.
   period: Side? = none,
-  outcome: Outcome = :outside,
+  status: Status = :outside,
   stage: Size? = none,
   amount: Cents? = none,
   now: Position? = none,
@@ -30,18 +31,18 @@ data Entry {
 pub fn write(pipeline: Pipeline, terms: Terms) -> Text {
   var text = "deal,opened,period,outcome,stage,amount,now,since"
   text.add(if pipeline.grouping is none { "\n" } else { ",group\n" })
-  for entry in entries_of(pipeline, terms) {
-    text.add(cells_of(entry, pipeline).map(cell => quoted(cell)).join(","))
+  for listing in listings_of(pipeline, terms) {
+    text.add(cells_of(listing, pipeline).map(cell => quoted(cell)).join(","))
     text.push('\n')
   }
 
   text
 }
 
-fn entries_of(pipeline: Pipeline, terms: Terms) -> List<Entry> {
+fn listings_of(pipeline: Pipeline, terms: Terms) -> List<Listing> {
   // Every deal is listed once.
   claim every id: Text {
-    result.count(entry => entry.id == id)
+    result.count(listing => listing.id == id)
       == pipeline.deals.count(deal => deal.id == id)
         + pipeline.opened_later.count(deal => deal.id == id)
         + pipeline.passed_over.never_opened.count(other => other == id)
@@ -49,33 +50,34 @@ fn entries_of(pipeline: Pipeline, terms: Terms) -> List<Entry> {
 
   claim are_listed(result, pipeline.deals, pipeline.stages.size, terms)
 
-  var entries = List<Entry>()
+  var listings = List<Listing>()
   for at, deal in pipeline.deals {
-    invariant are_listed(entries, pipeline.deals[..at], pipeline.stages.size, terms)
+    invariant are_listed(listings, pipeline.deals[..at], pipeline.stages.size, terms)
 
-    entries.push(entry_of(deal, pipeline.stages.size, terms))
+    listings.push(listing_of(deal, pipeline.stages.size, terms))
   }
 
   for at, deal in pipeline.opened_later {
     invariant every id: Text {
-      entries.count(entry => entry.id == id)
+      listings.count(listing => listing.id == id)
         == pipeline.deals.count(done => done.id == id)
           + pipeline.opened_later[..at].count(done => done.id == id)
     }
 
-    entries.push(Entry { id: deal.id, opened: deal.opened })
+    listings.push(Listing { id: deal.id, opened: deal.opened })
   }
 
-  entries += pipeline.passed_over.never_opened.map(id => Entry { id, opened: none })
+  listings += pipeline.passed_over.never_opened.map(id => Listing { id, opened: none })
 
   // Those with no opening day go last.
-  entries.sort_by(
-    entry => (if entry.opened is some(day) { Int(day) } else { Int.max_value() }, entry.id[..])
-  )
-  entries
+  listings.sort_by(listing => {
+    (if listing.opened is some(day) { Int(day) } else { Int.max_value() }, listing.id[..])
+  })
+
+  listings
 }
 
-fn entry_of(deal: Deal, stage_count: Size, terms: Terms) -> Entry {
+fn listing_of(deal: Deal, stage_count: Size, terms: Terms) -> Listing {
   claim result.id == deal.id and result.opened == deal.opened()
   claim every stage in 0..stage_count {
     every side: Side {
@@ -90,26 +92,26 @@ fn entry_of(deal: Deal, stage_count: Size, terms: Terms) -> Entry {
   claim result.group
     == result.stage.map(stage => history.group_at(deal.known_on(deal.opened() + terms.age), stage))
 
-  var entry = Entry { id: deal.id, opened: deal.opened(), now: position_after(deal.changes) }
+  var listing = Listing { id: deal.id, opened: deal.opened(), now: position_after(deal.changes) }
   (side, period) = terms.possible_period(deal.opened())
   admission = cohort.admit(deal, period, terms.age, terms.as_of, stage_count)
-  if admission is :outside { return entry }
-  entry.period = side
+  if admission is :outside { return listing }
+  listing.period = side
   :compared(member) = admission else {
-    entry.outcome = :too_young
-    return entry
+    listing.status = :too_young
+    return listing
   }
 
-  entry.stage = member.progress.furthest
-  entry.group = entry.stage.map(stage => progress.group_at(member.changes, stage))
-  entry.amount = member.progress.amount
-  entry.outcome = match member.progress.standing {
+  listing.stage = member.progress.furthest
+  listing.group = listing.stage.map(stage => progress.group_at(member.changes, stage))
+  listing.amount = member.progress.amount
+  listing.status = match member.progress.standing {
     :lost => :lost
     :open => :waiting
     :won => :won
   }
 
-  entry
+  listing
 }
 
 // A row that repeats the place before it is no move.
@@ -126,19 +128,19 @@ fn position_after(changes: [Change]) -> Position {
   Position { place, since: changes[elsewhere + 1].day }
 }
 
-fn cells_of(entry: Entry, pipeline: Pipeline) -> List<Text> {
+fn cells_of(listing: Listing, pipeline: Pipeline) -> List<Text> {
   var cells: List<Text> = [
-    entry.id,
-    if entry.opened is some(day) { "{date_of(day)}" } else { "" },
-    if entry.period is some(side) { side.name } else { "" },
-    if entry.outcome is :too_young { "too young" } else { entry.outcome.name },
-    if entry.stage is some(stage) { pipeline.stages[stage] } else { "" },
-    if entry.amount is some(cents) { Money.units(cents).text() } else { "" },
-    if entry.now is some(now) { name_of(now.place, pipeline.stages) } else { "" },
-    if entry.now is some(now) { "{date_of(now.since)}" } else { "" },
+    listing.id,
+    if listing.opened is some(day) { "{date_of(day)}" } else { "" },
+    if listing.period is some(side) { side.name } else { "" },
+    if listing.status is :too_young { "too young" } else { listing.status.name },
+    if listing.stage is some(stage) { pipeline.stages[stage] } else { "" },
+    if listing.amount is some(cents) { Money.units(cents).text() } else { "" },
+    if listing.now is some(now) { name_of(now.place, pipeline.stages) } else { "" },
+    if listing.now is some(now) { "{date_of(now.since)}" } else { "" },
   ]
   if pipeline.grouping is some(grouping) {
-    cells.push(if entry.group is some(group) { grouping.names[group] } else { "" })
+    cells.push(if listing.group is some(group) { grouping.names[group] } else { "" })
   }
 
   cells

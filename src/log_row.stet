@@ -21,11 +21,11 @@ pub fn Row.change(self) -> Change {
 
 fn day_of(moment: Moment) -> Day { time.date(moment).day_number() }
 
-pub data Entry { deal: Text, row: Row }
+pub data Kept { deal: Text, row: Row }
 pub data Ignored { deal: Text, day: Day }
 
 // What's read from a row of the log.
-pub type Reading = kept(Entry) | ignored(Ignored)
+pub type Reading = kept(Kept) | ignored(Ignored)
 
 pub fn read_row(
   reader: csv.Reader,
@@ -45,11 +45,11 @@ pub fn read_row(
   }
 
   claim if succeeds and result is :ignored(row) and today is some(day) { row.day <= day + 1 }
-  claim if succeeds and result is :kept(entry) and today is some(day) {
-    time.epoch_day(time.date(entry.row.moment)) <= day + 1
+  claim if succeeds and result is :kept(kept) and today is some(day) {
+    time.epoch_day(time.date(kept.row.moment)) <= day + 1
   }
 
-  claim if succeeds and result is :kept(entry) { is_known(entry.row.place, vocabulary.stages) }
+  claim if succeeds and result is :kept(kept) { is_known(kept.row.place, vocabulary.stages) }
   claim vocabulary.stages.size >= (old vocabulary).stages.size
 
   if reader.row.size != header.width {
@@ -85,7 +85,7 @@ pub fn read_row(
     none
   }
 
-  :kept(Entry { deal, row: Row { moment, place, amount, group } })
+  :kept(Kept { deal, row: Row { moment, place, amount, group } })
 }
 
 fn cell(reader: csv.Reader, column: Column) -> Str {

@@ -218,16 +218,16 @@ pub fn openings(rows: [Row], as_of: Int) -> List<Opening> {
 // A period's first and last days.
 pub data Days { first: Int, last: Int }
 
-fn default_age(deals: [Opening], groups: [List<Opening>], as_of: Int) -> Int {
+fn default_age(deals: [Opening], by_period: [List<Opening>], as_of: Int) -> Int {
   wins = deals.filter_map(deal => deal.days_to_win)
   var age = 0
   loop {
     is_a_cycle = wins.size > 0 and 10 * wins.count(days => days <= age) >= 9 * wins.size
-    most_are_older = groups.all(group => {
-      group.is_empty() or 2 * group.count(deal => as_of - deal.day > age) > group.size
+    most_are_older = by_period.all(in_period => {
+      in_period.is_empty() or 2 * in_period.count(deal => as_of - deal.day > age) > in_period.size
     })
 
-    all_are_older = groups.all(group => group.all(deal => as_of - deal.day > age))
+    all_are_older = by_period.all(in_period => in_period.all(deal => as_of - deal.day > age))
     if not all_are_older and (is_a_cycle or not most_are_older) { return age }
     age += 1
   }
@@ -249,16 +249,18 @@ pub fn terms_for(
   wished_age: Int?,
   as_of: Int,
 ) -> (Days, Days, Int)? {
-  groups: List<List<Opening>> = if wished_periods is some((earlier, later)) {
+  by_period: List<List<Opening>> = if wished_periods is some((earlier, later)) {
     [earlier, later].map(days => deals.filter(deal => days.first <= deal.day <= days.last))
   } else {
     [deals]
   }
 
-  if groups.all(group => group.is_empty()) { return none }
-  age = wished_age else default_age(deals, groups, as_of)
-  old_enough =
-    groups.flat_map(group => group).map(deal => deal.day).filter(day => day + age <= as_of)
+  if by_period.all(in_period => in_period.is_empty()) { return none }
+  age = wished_age else default_age(deals, by_period, as_of)
+  old_enough = by_period
+    .flat_map(in_period => in_period)
+    .map(deal => deal.day)
+    .filter(day => day + age <= as_of)
   split = try default_split(old_enough)
   if wished_periods is some((earlier, later)) { return (earlier, later, age) }
 

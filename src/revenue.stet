@@ -10,19 +10,19 @@ pub type Chance = Int where 0 <= it <= certain
 //
 // It's built up a step at a time from the last stage. Dividing wins by closed deals would be too
 // low, since recent deals have had time to be lost but not to be won.
-pub fn win_chances(history: Funnel) -> List<Chance?> {
-  stage_count = history.bars.size
+pub fn win_chances(funnel: Funnel) -> List<Chance?> {
+  stage_count = funnel.bars.size
   var chances: List<Chance?> = List.filled_by(stage_count, _ => none)
   chances.push(certain)
   for stage in reverse 0..stage_count {
     var routes: List<Route> = [
-      Route { deals: history.arrivals(stage + 1).stepped, chance: chances[stage + 1] },
+      Route { deals: funnel.arrivals(stage + 1).stepped, chance: chances[stage + 1] },
     ]
-    for jump, deals in history.jumps {
+    for jump, deals in funnel.jumps {
       if jump.from == stage { routes.push(Route { deals, chance: chances[jump.to] }) }
     }
 
-    chances[stage] = chance_by(routes, history.bars[stage].lost)
+    chances[stage] = chance_by(routes, funnel.bars[stage].lost)
   }
 
   chances.truncate(stage_count)
@@ -110,8 +110,9 @@ pub spec fn is_beyond_doubt(worst: Size, lost_cents: [Int], chances: [Chance?]) 
   }
 }
 
-// The first of the stages with the greatest loss, or none if nothing was lost.
-pub fn worst_stage(losses: [i128?]) -> Size? {
+// The first of the stages with the greatest known loss, or none if nothing was lost. It isn't
+// always the arrow's, which `Comparison.worst_stage` gives.
+pub fn first_largest(losses: [i128?]) -> Size? {
   claim (result is none) == every loss in losses { (loss else 0) <= 0 }
   claim if result is some(worst) {
     worst < losses.size and losses[worst] is some(most) and every stage, loss in losses {

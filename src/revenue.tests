@@ -25,17 +25,17 @@ test "a large loss early can matter less than a small one late" {
   lost = Funnel.of(deals.map(deal => progress.replay(deal.changes, 4)), 4)
   losses = expected_losses(lost, [certain / 10, none, certain / 10 * 3, certain / 2])
   expect losses == [100, none, 0, 200]
-  expect worst_stage(losses) == 3
+  expect first_largest(losses) == 3
 }
 
 test "a tie goes to the earlier step, even if its chance is a third" {
   // The first stage loses 3 at a chance of a third, and the second loses 2 at a half.
   unit = each(1, 10_000, 1_000_000_000, 100_000_000_000_000)
   deals = [deal_of(0, "0L", 3 * unit), deal_of(0, "01L", 2 * unit), deal_of(0, "01W")]
-  history = Funnel.of(deals.map(deal => progress.replay(deal.changes, 2)), 2)
-  losses = expected_losses(history, win_chances(history))
+  funnel = Funnel.of(deals.map(deal => progress.replay(deal.changes, 2)), 2)
+  losses = expected_losses(funnel, win_chances(funnel))
   expect losses == [unit, unit]
-  expect worst_stage(losses) == 0
+  expect first_largest(losses) == 0
 }
 
 test "a loss can be far more than the largest amount" {

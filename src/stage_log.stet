@@ -7,7 +7,7 @@ import ./deals { Day, Grouping, Pipeline }
 import ./group_names { GroupNames }
 import ./log_deals { Histories, is_made_of, is_rest_of, passed_over, pipeline_of }
 import ./log_header { Header, separator_of }
-import ./log_row { Entry, Ignored, Row, read_row }
+import ./log_row { Ignored, Kept, Row, read_row }
 import ./stray_quotes { refuse_swallowed_rows }
 import ./vocabulary { Vocabulary, is_known }
 
@@ -101,16 +101,16 @@ spec fn rows_below_header(text: Str) -> Int {
   filled_rows(csv.without_bom(text, true), separator_of(text)) - 1
 }
 
-spec fn entries_read() -> [Entry] {
-  read_row.calls.filter_map(call => if call.result is some(:kept(entry)) { entry } else { none })
+spec fn kept_read() -> [Kept] {
+  read_row.calls.filter_map(call => if call.result is some(:kept(kept)) { kept } else { none })
 }
 
 spec fn ignored_read() -> [Ignored] {
   read_row.calls.filter_map(call => if call.result is some(:ignored(row)) { row } else { none })
 }
 
-spec fn rows_of(deal: Text, entries: [Entry]) -> [Row] {
-  entries.filter(entry => entry.deal == deal).map(entry => entry.row)
+spec fn rows_of(deal: Text, all_kept: [Kept]) -> [Row] {
+  all_kept.filter(kept => kept.deal == deal).map(kept => kept.row)
 }
 
 // The empty rows above the text's header have been cleared.
@@ -123,9 +123,7 @@ fn read_histories(
 ) -> (Histories, List<Ignored>) {
   // Each deal has the rows that were read with its id, in the file's order.
   claim if succeeds {
-    every deal: Text {
-      (result.0.get(deal) else []) == rows_of(deal, entries_read())
-    }
+    every deal: Text { (result.0.get(deal) else []) == rows_of(deal, kept_read()) }
   }
 
   claim if succeeds {
@@ -156,7 +154,7 @@ fn read_histories(
 
     refuse_swallowed_rows(reader, header, separator)
     match read_row(reader, header, edit vocabulary, today, edit groups) {
-      :kept(entry) => by_deal.get_or_insert(entry.deal, []).push(entry.row)
+      :kept(kept) => by_deal.get_or_insert(kept.deal, []).push(kept.row)
       :ignored(row) => ignored.push(row)
     }
   }

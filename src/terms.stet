@@ -93,14 +93,14 @@ pub fn choose(pipeline: Pipeline, wishes: Wishes) -> Terms {
 
   cycle = sales_cycle(pipeline, as_of)
   if wishes.periods is some((earlier, later)) {
-    groups = [earlier, later].map(period => openings.filter(day => period.has(day)))
-    if groups.all(group => group.is_empty()) { fail NothingToCompare {} }
-    age = wishes.age else fair_age(groups, cycle, as_of)
-    if not groups.any(group => group.any(day => as_of - day >= age)) { fail NothingToCompare {} }
+    by_period = [earlier, later].map(period => openings.filter(day => period.has(day)))
+    if by_period.all(days => days.is_empty()) { fail NothingToCompare {} }
+    age = wishes.age else fair_age(by_period, cycle, as_of)
+    if not by_period.any(days => days.any(day => as_of - day >= age)) { fail NothingToCompare {} }
     prove any day in openings { (earlier.has(day) or later.has(day)) and day + age <= as_of }
     spec opened = opened_by(as_of, pipeline.deals)
     prove if wishes.age is none {
-      keeps_most(groups[0], age, as_of) and keeps_most(groups[1], age, as_of)
+      keeps_most(by_period[0], age, as_of) and keeps_most(by_period[1], age, as_of)
     }
 
     prove if wishes.age is none { keeps_most(within(earlier, opened), age, as_of) } by {
@@ -157,30 +157,31 @@ fn days_to_win(deal: Deal, as_of: Day) -> Int? {
   changes.get(before_win + 1).map(win => win.day - deal.opened())
 }
 
-// A whole sales cycle, unless that would leave out half of a group's deals, and longer if it leaves
-// out none. Each group is a sorted list of opening days.
-fn fair_age(groups: [List<Day>], cycle: Int?, as_of: Day) -> Age {
-  proved require every group in groups { group.is_sorted() }
+// A whole sales cycle, unless that would leave out half of a period's deals, and longer if it
+// leaves out none. Each period is given as the sorted days on which its deals opened. If no periods
+// were asked for, the whole log counts as one.
+fn fair_age(by_period: [List<Day>], cycle: Int?, as_of: Day) -> Age {
+  proved require every days in by_period { days.is_sorted() }
 
-  // The default age never leaves out half of a group.
-  claim every group in groups {
-    group.is_empty() or 2 * group.count(day => day + result <= as_of) > group.size
+  // The default age never leaves out half of a period.
+  claim every days in by_period {
+    days.is_empty() or 2 * days.count(day => day + result <= as_of) > days.size
   }
 
-  filled = groups.filter(group => not group.is_empty())
-  reached_by_all = as_of - latest(filled.map(group => group[group.size - 1]))
-  reached_by_most = as_of - latest(filled.map(group => group[group.size / 2]))
+  filled = by_period.filter(days => not days.is_empty())
+  reached_by_all = as_of - latest(filled.map(days => days[days.size - 1]))
+  reached_by_most = as_of - latest(filled.map(days => days[days.size / 2]))
   age = max(reached_by_all, min(cycle else reached_by_most, reached_by_most))
-  prove every group in groups {
-    group.is_empty() or 2 * group.count(day => day + age <= as_of) > group.size
+  prove every days in by_period {
+    days.is_empty() or 2 * days.count(day => day + age <= as_of) > days.size
   } by {
-    most_are_by_the_middle(group, age, as_of)
+    most_are_by_the_middle(days, age, as_of)
   }
 
   age
 }
 
-fn latest(days: [Day]) -> Day { days.max() else panic("some group has deals") }
+fn latest(days: [Day]) -> Day { days.max() else panic("some period has deals") }
 
 // The day on which the later half of these sorted days begins. It leaves something for the earlier
 // half unless they're all the same day.

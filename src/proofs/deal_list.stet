@@ -1,33 +1,33 @@
 // Why the list's lost and waiting deals are those of the bars.
 part of deal_list
 
-spec fn Entry.is_at(self, side: Side, stage: Int, outcome: Outcome) -> Bool {
-  @period == side and @outcome == outcome and @stage is some(furthest) and furthest == stage
+spec fn Listing.is_at(self, side: Side, stage: Int, status: Status) -> Bool {
+  @period == side and @status == status and @stage is some(furthest) and furthest == stage
 }
 
-spec fn match_bar(entries: [Entry], bar: Bar, side: Side, stage: Int) -> Bool {
-  entries.sum(entry => entry.share(side, stage, :lost)) == bar.lost
-    and entries.sum(entry => entry.share(side, stage, :waiting)) == bar.waiting
-    and entries.sum(entry => entry.share(side, stage, :lost_cents)) == bar.lost_cents
+spec fn match_bar(listings: [Listing], bar: Bar, side: Side, stage: Int) -> Bool {
+  listings.sum(listing => listing.share(side, stage, :lost)) == bar.lost
+    and listings.sum(listing => listing.share(side, stage, :waiting)) == bar.waiting
+    and listings.sum(listing => listing.share(side, stage, :lost_cents)) == bar.lost_cents
 }
 
 pub proof fn list_matches_the_bars(pipeline: Pipeline, terms: Terms, stage: Size) {
   require stage < pipeline.stages.size
   claim if comparison.compare(pipeline, terms) returns compared
-      and entries_of(pipeline, terms) returns entries {
-    match_bar(entries, compared.earlier.funnel.bars[stage], :earlier, stage)
-      and match_bar(entries, compared.later.funnel.bars[stage], :later, stage)
+      and listings_of(pipeline, terms) returns listings {
+    match_bar(listings, compared.earlier.funnel.bars[stage], :earlier, stage)
+      and match_bar(listings, compared.later.funnel.bars[stage], :later, stage)
   }
 
   if comparison.compare(pipeline, terms) returns compared
-      and entries_of(pipeline, terms) returns entries {
-    matches_one_bar(entries, compared.earlier.funnel.bars[stage], pipeline, terms, :earlier, stage)
-    matches_one_bar(entries, compared.later.funnel.bars[stage], pipeline, terms, :later, stage)
+      and listings_of(pipeline, terms) returns listings {
+    matches_one_bar(listings, compared.earlier.funnel.bars[stage], pipeline, terms, :earlier, stage)
+    matches_one_bar(listings, compared.later.funnel.bars[stage], pipeline, terms, :later, stage)
   }
 }
 
-// What a reader who adds up the list counts this entry as.
-spec fn Entry.share(self, side: Side, stage: Int, figure: Figure) -> Int {
+// What a reader who adds up the list counts this listing as.
+spec fn Listing.share(self, side: Side, stage: Int, figure: Figure) -> Int {
   match figure {
     :deals => 0
     :lost => Int(@is_at(side, stage, :lost))
@@ -50,12 +50,12 @@ spec fn share_of(deal: Deal, terms: Terms, side: Side, stage: Int, figure: Figur
   }
 }
 
-spec fn are_listed(entries: [Entry], deals: [Deal], stage_count: Int, terms: Terms) -> Bool {
+spec fn are_listed(listings: [Listing], deals: [Deal], stage_count: Int, terms: Terms) -> Bool {
   every stage in 0..stage_count {
     every side: Side {
       every figure: Figure {
         figure is :deals
-          or entries.sum(entry => entry.share(side, stage, figure))
+          or listings.sum(listing => listing.share(side, stage, figure))
             == deals.sum(deal => share_of(deal, terms, side, stage, figure))
       }
     }
@@ -63,7 +63,7 @@ spec fn are_listed(entries: [Entry], deals: [Deal], stage_count: Int, terms: Ter
 }
 
 proof fn matches_one_bar(
-  entries: [Entry],
+  listings: [Listing],
   bar: Bar,
   pipeline: Pipeline,
   terms: Terms,
@@ -73,10 +73,10 @@ proof fn matches_one_bar(
   spec deals = pipeline.deals
   spec histories = cohort.histories_at(deals, period_of(terms, side), terms.age, terms.as_of)
 
-  require stage < pipeline.stages.size, are_listed(entries, deals, pipeline.stages.size, terms)
+  require stage < pipeline.stages.size, are_listed(listings, deals, pipeline.stages.size, terms)
   require bar.shows(stage, histories)
 
-  claim match_bar(entries, bar, side, stage)
+  claim match_bar(listings, bar, side, stage)
 
   funnel.is_made_of_shares(bar, stage, histories)
   prove bar.lost == deals.sum(deal => share_of(deal, terms, side, stage, :lost))
@@ -84,7 +84,7 @@ proof fn matches_one_bar(
   prove bar.lost_cents == deals.sum(deal => share_of(deal, terms, side, stage, :lost_cents))
   prove every figure: Figure {
     figure is :deals
-      or entries.sum(entry => entry.share(side, stage, figure))
+      or listings.sum(listing => listing.share(side, stage, figure))
         == deals.sum(deal => share_of(deal, terms, side, stage, figure))
   }
 }

@@ -1,4 +1,4 @@
-// Why the default age keeps most of a group's deals.
+// Why the default age keeps most of a period's deals.
 part of terms
 
 proof fn most_are_by_the_middle(days: [Day], age: Int, as_of: Int) {
@@ -17,8 +17,8 @@ proof fn most_are_by_the_middle(days: [Day], age: Int, as_of: Int) {
 proof fn sorting_keeps_counts(days: [Day], sorted: [Day], period: Period, age: Int, as_of: Int) {
   require is_permutation(sorted, days)
 
-  spec group = sorted.filter(day => period.has(day))
-  claim group.size == within(period, days).size
-  claim group.count(day => day + age <= as_of)
+  spec in_period = sorted.filter(day => period.has(day))
+  claim in_period.size == within(period, days).size
+  claim in_period.count(day => day + age <= as_of)
     == within(period, days).count(day => day + age <= as_of)
 }
