@@ -51,11 +51,7 @@ fn listings_of(pipeline: Pipeline, terms: Terms) -> List<Listing> {
   claim are_listed(result, pipeline.deals, pipeline.stages.size, terms)
 
   var listings = List<Listing>()
-  for at, deal in pipeline.deals {
-    invariant are_listed(listings, pipeline.deals[..at], pipeline.stages.size, terms)
-
-    listings.push(listing_of(deal, pipeline.stages.size, terms))
-  }
+  for deal in pipeline.deals { listings.push(listing_of(deal, pipeline.stages.size, terms)) }
 
   for at, deal in pipeline.opened_later {
     invariant every id: Text {

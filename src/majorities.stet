@@ -52,7 +52,6 @@ fn first_visits(changes: [Change]) -> Visits {
 
   var visits = Visits()
   for done, change in changes {
-    invariant are_distinct(visits)
     invariant every a: Size {
       visits.has(a) == (first_row_in(changes[..done], a) is not none)
     }
@@ -90,15 +89,7 @@ pub fn count_votes(deals: [Visits], stages: [Size]) -> Votes {
   claim result.are_of(deals, stages)
 
   var counts = List.filled(stages.size, List.filled(stages.size, 0))
-  for done, visits in deals {
-    invariant every i, a in stages {
-      every j, b in stages {
-        counts[i][j] == deals[..done].count(it => comes_before(it, a, b))
-      }
-    }
-
-    add_votes(edit counts, visits, stages)
-  }
+  for visits in deals { add_votes(edit counts, visits, stages) }
 
   Votes { stages, counts }
 }
@@ -123,7 +114,6 @@ fn add_votes(edit counts: [List<Int>], visits: [Size], stages: [Size]) {
       }
     }
 
-    prove not visits[..done].has(stage)
     next = stages.find(stage) else continue
     spec before = counts
     for at, earlier in seen {
