@@ -1,187 +1,128 @@
 # Sales funnel with side doors
 
-`funnel` turns a sales team's stage-change log into an SVG chart of two periods, with every deal seen at the same age. Each stage has a bar, divided into advanced, lost and still waiting. Wedges on the right bring in the deals that entered late, and ribbons on the left carry those that jumped a stage. An arrow points to the step where the later period lost the most expected revenue.
+Real deals skip stages, slip backward and reopen, so an ordinary funnel chart misleads. `funnel` reads a sales team's stage-change log and draws an SVG chart that shows all of that. It compares the deals opened in two periods, with every deal seen at the same age, and points to the step where the later period lost the most expected revenue.
 
 ## Running it
-
-    stet build && cp tmp/main tmp/funnel
-    python3 examples/sample_log.py > tmp/deals.csv
-    tmp/funnel tmp/deals.csv -o tmp/funnel.svg
-    tmp/funnel tmp/deals.csv --earlier 2026-Q1 --later 2026-Q2 --age 60 --table
-
-The log is a CSV file, or `-` for standard input, with a row for each time that a deal moved. Other columns aren't used, unless `--by` names one.
+The log is a CSV file, or `-` for standard input, with a row for each time that a deal moved. It needs the four columns of examples/deals.csv, which begins:
 
     deal,date,stage,amount
-    acme,2026-01-05,Lead,12000
-    acme,2026-01-19 14:30,Proposal,
-    acme,2026-02-02,Won,11500.50
+    acme,2026-01-05,Lead,1000
+    acme,2026-01-10,Demo,
+    acme,2026-01-15,Won,
 
+These commands build the program, save the chart, and print the same figures as text:
+
+    stet build && cp tmp/main tmp/funnel
+    tmp/funnel examples/deals.csv -o tmp/funnel.svg
+    tmp/funnel examples/deals.csv --table
+
+    Most expected revenue was lost at Demo → Won.
+    Each deal is shown as it stood 20 days after it was opened. The log runs to 10 Mar 2026.
+
+    5 Jan 2026 – 1 Feb 2026: 2 deals
+    Stage  In  Late  Jumped  Fell back  Advanced  Lost  Waiting  Skipped  Conversion
+    Lead    2     0       0          0         1     1        0        0         50%
+    Demo    1     0       0          0         1     0        0        0        100%
+    Won     1     0       0          0
+
+    2 Feb 2026 – 1 Mar 2026: 2 deals
+    Too young to compare: 1 more opened after 18 Feb 2026, 1 still open
+    Stage  In  Late  Jumped  Fell back  Advanced  Lost  Waiting  Skipped  Conversion
+    Lead    2     0       0          0         2     0        0        0        100%
+    Demo    2     0       0          0         1     1        0        0         50%
+    Won     1     0       0          0
+
+    Expected revenue lost
+    Step         Chance of winning  5 Jan 2026 – 1 Feb 2026  2 Feb 2026 – 1 Mar 2026
+    Lead → Demo              53.3%                   $1,067                       $0
+    Demo → Won               66.7%                       $0                   $2,667
+
+    Conversion is advanced ÷ (advanced + lost), so deals that are waiting don't count against it.
+    A deal counts once at each stage it has been in. One that slips back waits, or is lost, at the furthest stage it reached.
+    Expected revenue lost is the lost deals' amounts × the chance of winning from that stage, which comes from the whole log.
+    The stages and their order were worked out from the log. To set them, use --stages.
+
+## Reading the chart
+Each stage has a bar, divided into the deals that advanced, were lost and are still waiting. Wedges on the right bring in deals that entered late or **fell back in**, which first came to the stage by slipping backward. Ribbons on the left carry deals that jumped over it. Those that **skipped** it had never been in it by the age compared, and those that **came back** later fell back into it, so they're in its bar too.
+
+The losses are totals, so a busier period has more to lose. Both periods use the same chances of winning. There's no arrow if the later period's lost amounts at any one stage with an unknown chance, shown as "–", come to more than its largest expected loss.
+
+## Options
 | Option | What it does | Without it |
 |-|-|-|
 | `-o FILE` | Saves the output | Prints it |
-| `--table` | Writes the figures as text | Writes SVG |
-| `--by COLUMN` | Divides each bar by a column, such as owner or source | Shows whole bars |
-| `--deals` | Lists every deal as CSV | Writes SVG |
-| `--stages Lead,Demo,…` | Names the stages in order, and refuses any other | Guesses the order from the deals, as below, for up to 100 stages |
-| `--won NAME`, `--lost NAME` | Adds a word for a closed deal, such as `Disqualified`. Can be repeated | Knows Won, Lost, Closed Won and Closed Lost by their letters alone, so `7. Closed/Won` is a win |
-| `--ignore NAME` | Passes over the rows with a stage that's no step toward a sale, such as `On Hold`. Can be repeated | Gives that stage a bar, or refuses it if `--stages` doesn't list it |
-| `--earlier P --later P` | Compares the deals opened in two periods, such as `2026`, `2026-Q1`, `2026-03` or `2026-01-15..2026-02-14` | Halves the deals that are old enough |
-| `--age DAYS` | Shows each deal as it stood at this age. Younger deals are counted beside the bars | About one sales cycle |
-| `--as-of DATE` | Gives the last day that the log covers, and ignores later rows | The latest date in the log, which can't be later than tomorrow |
-| `--currency SIGN` | Goes before each amount | `$` |
+| `--table` or `--deals` | Writes the figures as text, or lists every deal as CSV | Writes SVG |
+| `--stages Lead,Demo,…` | Names the stages in order, and refuses any other | Guesses up to 100 stages, and their order |
+| `--won NAME`, `--lost NAME` | Adds a word for a closed deal | Knows Won, Lost, Closed Won and Closed Lost by their letters alone, so `7. Closed/Won` is a win |
+| `--ignore NAME` | Passes over the rows with a stage such as `On Hold`, so a parked deal stays where it was | Treats the name as a stage |
+| `--by COLUMN` | Divides each bar by a column, such as owner | Shows whole bars |
+| `--earlier P --later P` | Compares two periods, such as `2026`, `2026-Q1`, `2026-03` or `2026-01-15..2026-02-14` | Halves the deals that are old enough |
+| `--age DAYS` | Shows each deal as it stood at this age, and counts younger ones beside the bars | Uses about one sales cycle |
+| `--as-of DATE` | Gives the log's last day, and leaves out later rows | Uses the log's latest date |
+| `--currency SIGN` | Goes before each amount | Uses `$` |
 
-It exits with 1 for a mistake in the log, 2 for a wrong option or a file that can't be read, and 3 if the output can't be written. A million deals take about 3 seconds and 600 MB, or 6 seconds and 700 MB if `--by` gives each its own group.
+`--won`, `--lost` and `--ignore` each take one name, even if it has commas, so repeat the option for more. This parks the last deal in On Hold, and lists the deals with that row passed over:
 
-A refused run prints no chart, table or list, and leaves the output file as it was. Besides a row that can't be read, these are refused:
+    printf 'echo,2026-03-10,On Hold,\n' | cat examples/deals.csv - | tmp/funnel - --ignore "On Hold" --deals
 
-| What's refused | Exit code | What to do |
-|-|-|-|
-| A row dated later than tomorrow, in UTC, without `--as-of` | 1 | Correct the line that's named, or give the last day with `--as-of` |
-| A quoted cell that holds what looks like a row, as below | 1 | Check the quotes in the row that begins on the line that's named |
-| More than 100 open stages in the rows up to the last day, without `--stages` | 1 | Check that the stage column is the right one, or name the stages with `--stages` |
-| A `--stages` with an open stage anywhere after a word for a win, as in `Lead,Won,Onboarding` | 2 | Add `--won Onboarding` if a deal there is won, or else list it before the win |
-| An `--ignore` name that's blank, is in `--stages`, or is a word for a win or a loss | 2 | Take it out of one of the options |
-| A `--by` column that's missing, or in the header twice | 1 | Check the name against the header, or rename one of the two |
-| An `-o` file that's the log, or begins as one does, with a UTF-8 header that names deal, date, stage and amount. An earlier picture, table or list is replaced | 2 | Save to another file |
-| `--deals` with `--table` | 2 | Run it once for each |
+    deal,opened,period,outcome,stage,amount,now,since
+    acme,2026-01-05,earlier,won,Demo,1000.00,Won,2026-01-15
+    bolt,2026-01-12,earlier,lost,Lead,2000.00,Lost,2026-01-20
+    core,2026-02-02,later,won,Demo,3000.00,Won,2026-02-22
+    dune,2026-02-09,later,lost,Demo,4000.00,Lost,2026-02-19
+    echo,2026-03-01,later,too young,,,Demo,2026-03-10
 
-## Stray quotes
-Two stray quotes, such as ditto marks in a column of notes, make one cell of all the rows between them. So a log is refused if a quoted cell holds what looks like a row: a line of the cell's own text, after its first, that splits at the log's separator into as many cells as the header, with a readable date in the date column. Other notes of several lines are read as notes.
+A deal's `outcome`, furthest `stage` and `amount` are those at the age compared. `now` is where it sits on the last day, and `since` is the day that it moved there.
 
-That's the limit of what's noticed. Ditto marks on two neighboring rows, in any column but the last, leave no such line, and the two rows are read as one.
+With `--by`, the picture gains a panel for the arrow's step, and the table a block for each stage. At each stage, a deal counts for the owner on its last row there, by the age compared. This draws a larger log that has owners:
 
-## When the order of the stages is guessed
-Without `--stages`, for any two stages, the deals that have been in both decide. The stage that more of them reached first comes first, whenever some order satisfies every such majority. Where that leaves a choice, or can't be done, the order is still a guess. A stage that shares no deal with another may land anywhere, so one stray Renewal row can put Renewal in the headline. To mend that, give the order with `--stages`, or leave the stage out with `--ignore`.
+    python3 examples/sample_log.py | tmp/funnel - --by owner -o tmp/owners.svg
 
-## Parked deals
-If reps park deals in stages that aren't steps toward a sale, name each of them, and leave them out of `--stages`:
+## Limits
+- **Give it whole histories.** One that's cut off looks like a late entry. Filtering the log by owner cuts apart the deals that changed hands, so use `--by`.
+- **"Closed Lost - No budget" is an open stage** until `--lost` names it.
+- **A stage after Won reopens the deal** if you don't give `--stages`. Name such a stage with `--won`.
+- **The order of the stages is a guess** without `--stages`. Of two stages, the one that more of their shared deals reached first comes first, if some order satisfies every such majority. A stage that shares no deal with another may land anywhere, so one stray Renewal row can put Renewal in the headline.
+- **The arrow can rest on little.** Lost deals with no amount count for nothing, which can move it, and a chance can rest on one deal.
+- **Days are in UTC,** for the periods too. A deal opened at `2026-03-31T17:00:00-08:00` counts in April.
+- **One day's rows can be read in the wrong order,** with no warning, so that a closed deal shows as reopened. Rows with the same time keep the file's order, or its reverse if most deals' rows run newest first. That can go wrong if exports were joined, if only the days were sorted newest first, or if no deal has two different times to show the direction. A date alone means midnight, so it goes before that day's other rows. To be safe, give each of a deal's rows its own time, or use one export of dates that's oldest first throughout.
+- **Two stray quotes make one cell of the rows between them.** That's refused if the cell holds a whole row. Ditto marks on two neighboring rows, in any column but the last, aren't noticed, and the rows are read as one.
+- **The list has ids and names as the log does.** A spreadsheet would run one that begins with `=` as a formula, so import them as text if you don't trust the log.
+- **A viewer with neither Helvetica nor Arial** may draw names wider than their room.
 
-    tmp/funnel log.csv --ignore "On Hold" --ignore Nurture
+A million deals take about 3 seconds and 500 MB, or 6 seconds and 700 MB if `--by` gives each its own group.
 
-A parked deal then stays where it was until its next move, in the picture, the table and the list. So one that was won or lost stays closed. An ignored row's amount and `--by` value aren't used, and a deal opens on its first row that isn't ignored. The row still has to be readable, and its date can be the log's last day. The last footnote counts these rows, up to the last day. A deal that has no other rows never opens, so it's counted in a footnote of its own, and listed last.
+## When a run is refused
+A refused run says why, prints no chart, table or list, and leaves the output file as it was.
 
-## Whose deals, and which
-Don't filter the log by owner, since that cuts apart the history of any deal that changed hands. Give the whole log, and name the column. The sample has owners:
+- It exits with 1 for a mistake in the log. That includes a row that can't be read, a date after tomorrow without `--as-of`, over 100 open stages without `--stages`, and a `--by` column that's missing or there twice.
+- It exits with 2 for a wrong option or a file that can't be read. That includes an open stage after a win in `--stages`, an `--ignore` name that's blank, closes a deal or is in `--stages`, and `--deals` with `--table`. `-o` won't replace the log or a file that begins with a log's header, though it only knows one in UTF-8.
 
-    tmp/funnel tmp/deals.csv --by owner -o tmp/owners.svg
-    tmp/funnel tmp/deals.csv --earlier 2026-Q1 --later 2026-Q2 --age 60 --by owner --table
-
-The picture gains a panel for the arrow's step, with the first eight groups and a row for the rest. If there's no arrow, a footnote points to `--table`. The table gains a block for each stage, with all of its groups:
-
-    Proposal → Negotiation, by owner (Q1 2026 / Q2 2026)
-    Group       In  Advanced    Lost  Waiting  Conversion       Expected loss
-    Dana   23 / 34   16 / 10  3 / 19    4 / 5   84% / 34%  $26,449 / $150,615
-    Lee    37 / 33   22 / 17   1 / 9   14 / 7   96% / 65%   $2,956 / $126,384
-    Omar   31 / 25    17 / 7  7 / 15    7 / 3   71% / 32%  $54,323 / $115,984
-    Priya  16 / 32    5 / 20   6 / 7    5 / 5   45% / 74%   $61,819 / $65,726
-
-At each stage, a deal counts for the owner on its last row in that stage, by the age compared. So it can be Ann's at Lead and Dana's at Proposal, and it doesn't matter who is on its Lost row. A blank cell keeps the deal's previous owner, and until it has one it's in `(none)`. The periods, age, stages and chances stay the whole log's. The group that lost the largest amount in the later period comes first.
-
-`--deals` lists the deals behind the same figures, by opening day and then by id:
-
-    tmp/funnel tmp/deals.csv --earlier 2026-Q1 --later 2026-Q2 --age 60 --by owner --deals
-
-    deal,opened,period,outcome,stage,amount,now,since,group
-    D349,2026-01-01,earlier,lost,Demo,38900.00,Lost,2026-01-22,Omar
-    D791,2026-01-01,earlier,lost,Lead,14900.00,Lost,2026-01-04,Bob
-    D592,2026-01-02,earlier,lost,Lead,8900.00,Lost,2026-01-04,Ann
-    D650,2026-01-02,earlier,waiting,Demo,6500.00,Negotiation,2026-03-07,Priya
-    …
-
-| Column | What it holds |
-|-|-|
-| `opened` | The day of its first row that isn't ignored, or nothing if they all are |
-| `period` | `earlier` or `later`, or nothing for a deal opened at other times or never |
-| `outcome` | `lost`, `waiting` or `won` at the age compared, or else `too young` or `outside` |
-| `stage`, `amount` | The furthest open stage that it had reached by that age, and its amount then. They're empty if it had none, or is too young or outside |
-| `now`, `since` | Where it sits on the last day, and the day that it last moved there, which tells a live deal from a forgotten one. They're empty if it hadn't opened by the last day |
-| `group` | With `--by`, its group at `stage` |
-
-So Dana's 19 losses above are the rows with `later`, `lost`, `Proposal` and `Dana`. Ids and names are written as the log has them. If you don't trust the log, import those columns into a spreadsheet as text, since one that begins with `=` would be run as a formula.
-
-## When a day's rows can be read in the wrong order
-A deal's rows are put in order of time. Those with the same time keep the file's order, or its reverse if most deals' rows run newest first. That's a guess, and the chart doesn't mention it. One day's rows can come out in the wrong order if:
-- A spreadsheet sorted the days newest first, but left each day's rows oldest first.
-- The log is newest first, and no deal has two different times to show it.
-- A row has a date alone, while that day's other rows have times. It's taken as midnight, so it goes first.
-
-A deal that closed on the day of its last move can then show as reopened and waiting, and not as won or lost. To avoid that, give every row a date and a time, with no two of a deal's the same. If you only have dates, export the log oldest first, within each day too, and don't sort it again or add times to just some rows.
-
-## Reading the chart
-- **Conversion** is advanced ÷ (advanced + lost). Deals that are waiting don't count against it.
-- **Expected revenue lost** is the amounts of the deals lost at a stage, times the chance of winning from there. The chances come from the whole log, and are the same for both periods. The figures are totals, so a busier period has more to lose.
-- **There's no arrow** if the later period's lost amounts at any one stage with an unknown chance, shown as "–", come to more than its largest expected loss. The headline then says "Too few wins or amounts to put a value on the losses".
-- **Fell back in**, a grey wedge, marks deals that first came to a stage by slipping backward into it.
-- **Skipped** counts the deals that, by the age compared, had jumped over a stage and had never been in it.
-- **Came back** is the bright blue share of a ribbon: deals that jumped over the stage and later fell back into it. They're in its bar, among those that fell back in.
-- A deal's age counts from its first row that isn't ignored, so export whole histories. One that's cut off looks like a late entry.
-
-NOTES.md has the finer rules.
+If the output can't be written, the exit code is 3. NOTES.md has the finer rules.
 
 ## What's proved
-These hold for every input, in any run that gets as far as an answer. They share three gaps:
-- They start from the rows as they were read. Finding the header, what each cell means, and whether it's readable, are only tested. Rows that stray quotes have joined count as one.
-- They take the order of a deal's rows within a day, the chances of winning and, apart from the rule on majorities, the order of the stages as given. If an order is guessed wrong, the bars and the arrow can be wrong though every rule below holds.
-- They end at the figures. Writing those out as a headline, a picture, a table or CSV is only tested.
+These hold for every input, in any run that gets as far as an answer or a refusal. They start from the rows as they were read, and end at the figures. They take the order of a day's rows, the chances of winning and the order of the stages as given, so a wrong guess can make the chart wrong though they all hold.
 
-**From the log to the histories**
-- No row goes missing. The rows in the deals' histories and the ignored rows add up to all the rows below the header, apart from empty ones.
-- Each id has one history, made of its rows that aren't ignored, oldest day first. An id whose rows are all ignored counts once, as a deal that never opened.
-- A name that's given to `--ignore` is never a stage, so it has no bar and no deal skips it. Its rows are in no history, and add no group.
-- The comparison and the list are made from just the rows up to the last day. Guessing the order of the stages changes no deal's id, and no row's day, amount, group or stage name.
-- The order that's picked for guessed stages goes against no majority, if some order satisfies them all. That the bars are then put in that order is only tested.
-- At most 100 guessed stages are compared. A log has too many only if its stages are guessed and its rows up to the last day name more than 100.
-- Once its command line has been parsed, a run that's refused writes no file, and nothing to standard output.
+- **No row goes missing.** Each one below the header is empty, is ignored, or is in the one history of its deal, which runs oldest day first. An ignored name is never a stage, and its rows add no group. "Passed over" counts just those up to the last day.
+- **No deal goes missing.** Those that are lost, waiting, won, lost with no stage, too young, opened at other times or never opened add up to all the deals. The counts of those won, too young, young and still open, and lost with no stage or no amount agree with the histories.
+- **The periods, age and last day that you ask for are used.** If you give them all, they're only turned down for lack of deals when none fits. The default last day is the log's latest, and is never after tomorrow. With `--as-of`, the clock isn't read. The default periods hold every deal opened by the last day, and most deals of each period that you give, or else of the log, have reached the default age.
+- **Both periods show their deals at one age,** from just the rows up to the last day. Nothing after that age changes a bar's advanced, lost, waiting, Skipped or lost amount, except through the guessed stages or the order of a day's rows.
+- **In every bar, the deals coming in equal those advanced, lost and waiting.** A bar counts a deal once if its history names the stage, and otherwise not at all. Skipped counts just the deals that began before the stage and got past it, or were won, without being in it. Conversion is the nearest percent.
+- **A deal is lost or waiting only at its furthest stage.** It's lost if its latest row by that age is a loss, and is valued at its latest amount, apart from a zero on a Lost row.
+- **The arrow's stage is the first with the later period's largest expected loss,** which is the lost amount times the chance, rounded down to a cent. That period did lose a deal there, and no stage with an unknown chance could have lost more. A stage is always picked, unless no expected loss comes to a cent, or a stage with an unknown chance lost amounts that come to more than the largest.
+- **A guess at the stages changes no deal's history,** and gives at most 100 stages. A log is only refused for too many if it names more by the last day. The order that's picked goes against no majority, if some order satisfies them all.
+- **Each period's groups add up to its bar,** in advanced, lost, waiting and lost amount. A deal counts for the group on its last row in the stage, and a blank keeps the one before.
+- **The list has each deal once.** Its lost and waiting deals, and the amounts lost, add up to each bar's.
+- **A refused run writes nothing,** to a file or to standard output, once its command line has been parsed.
 
-**The periods and the age**
-- The periods, age and last day that you ask for are the ones used. If you give them all, they're only turned down for lack of deals when no deal fits them.
-- The default last day is the latest in the log, ignored rows included, and the default periods hold every deal opened by the last day.
-- The default last day is never later than tomorrow, in UTC. With `--as-of`, the clock isn't asked for the date.
-- The default age is one that most of the deals in each of your periods have reached, or most of the log's if you give no periods.
-
-**The bars**
-- Each period counts just the deals that were opened in it and have reached the age. Both show their deals as they stood at that one age.
-- What happened to a deal after that age can't change a bar's advanced, lost, waiting, Skipped or lost amount, except by changing the guessed stages or the order of a day's rows.
-- In every bar, the deals coming in equal those advanced, lost and waiting.
-- A bar counts a deal once if its history names the stage, and otherwise not at all.
-- A deal is lost or waiting only at the furthest stage that it reached. It's lost if its latest row by that age is a loss, and waiting if it's still open.
-- A lost deal is valued at its latest amount by that age, apart from a zero on a Lost row.
-- A stage's Skipped counts just the deals that began before it, have got past it or been won, and have never been in it. So no deal is both in a bar and counted as having skipped it.
-- The counts of deals that are won, too young, too young and still open, lost with no stage and lost with no amount agree with the histories.
-- The deals that are lost, waiting, won, lost with no stage, too young, opened at other times or never opened add up to all the deals.
-- "Passed over" counts just the ignored rows up to the last day.
-- A conversion rate is the nearest percent to advanced ÷ (advanced + lost).
-
-**The arrow**
-- Each stage's expected loss is its lost amount times its chance, rounded down to a cent.
-- The stage that's picked for the arrow is the first with the later period's largest expected loss, and that period did lose a deal there.
-- No other stage's expected loss could be larger, whatever its unknown chance turns out to be. A deal with no amount counts as worth nothing.
-- A stage is always picked, unless no expected loss comes to a cent, or a stage with an unknown chance lost amounts that come to more than the largest expected loss.
-
-**The groups**
-- At each stage, a deal counts for the group on its last row in that stage, by the age compared. A row with no value keeps the one before it.
-- At every stage, each period's groups add up to its bar, in advanced, lost, waiting and lost amount.
-- All that's proved of the bars and the arrow holds with `--by` too.
-
-**The list**
-- It has an entry for each deal, once, including those opened after the last day, or never.
-- For each period and stage, it has as many lost and waiting deals as the bar, and the lost ones' amounts add up to the bar's lost amount.
+The program isn't proved never to crash. An index or a sum that's out of range stops it with exit code 101, and doesn't give a wrong figure.
 
 ## What's only tested
-- That a quoted cell that holds a row is refused.
-- Finding the header, its columns and the separator, which ids, stage names and values of `--by` count as the same, which names close a deal, and reading a cell as a date or an amount.
-- That parking a deal changes no bar, that `--ignore` passes over no other names than its own, and that an ignored row's cells are checked.
-- That a stage after a win and a name that can't be ignored are refused, that a row dated tomorrow is accepted, and the refusals' messages, exit codes and speed.
-- The order of a deal's rows within a day, and which order of stages is guessed where the majorities don't settle it. Ignored rows aside, the first draws on the whole log and the second on every row up to the last day, so in those two ways a row from after the age compared can still change a bar.
-- The chances of winning. They're kept to 18 places and rounded up, so the arrow goes by a very close value and not by the exact fraction.
-- The counts of late entries, jumps and deals that fell back, came back or were reopened.
-- That the default age is about a sales cycle, and where the default periods are split.
-- Which groups a stage shows, their order, spelling, conversion and expected loss, and the row for the others. That a run's figures and arrow are the same with `--by` as without it.
-- The list's order, its quoting, its `now`, `since` and `group`, and its rows for deals that are won, too young, outside or lost with no stage.
-- That `--by`, `--stages`, `--won`, `--lost` and `--currency` are used, and that the output never replaces a log.
-- The headline, the drawing, the table and saving them. That includes that the two give the same figures, that widths match counts, and that the arrow is drawn, at the right bar. Where names land on the page is measured in Chromium, if it's installed. A viewer with neither Helvetica nor Arial may draw them wider.
+- Reading the log is only tested: finding the header and the separator, what a cell means, which names match or close a deal, stray quotes, and the order of a day's rows.
+- So are the chances of winning, which are kept to 18 places and rounded up, and the counts of late entries, jumps and deals that fell back, came back or were reopened.
+- So are the guesses: the order of the stages where the majorities don't settle it, that the bars follow the order that's picked, that the default age is about a sales cycle, and where the default periods are split.
+- So is the rest of what the options do. That includes that parking a deal changes no bar, that `--by` changes no figure, the groups' order, spelling, conversion and expected loss, and the list's order, quoting and other rows and columns.
+- So are the refusals, their messages and exit codes, and that the output never replaces a log.
+- So is all the writing and drawing: the headline, that the picture and the table agree, that widths match counts, and that the arrow is at the right bar.
 
-Generated logs are compared with a slow model, in src/model.tests, on all of the figures, the groups, the list and the default periods and age. Their rows come in any order, with the stages named or guessed, and with some ignored. The model takes a guessed order as it's given, so the guess is tested by examples, and on generated deals against every possible order. Other generated logs have to give the same answer when they're turned upside down, when a deal's last row is repeated, when deals are parked in an ignored stage, when empty rows are added, and when the rows after the last day are deleted. Generated punctuation, spaces and digits in the closing words have to leave the table as it was.
-
-## What's checked at run time
-The program isn't proved never to crash. An index or a sum that's out of range stops it with exit code 101, and doesn't give a wrong figure. Tests try damaged logs, and the largest amounts and dates.
+`stet prove` checks the proofs, and `stet test --scripts` runs the tests. Those in src/command/ run the whole command, with a file for each subject. Generated logs are compared with a slow model in src/model.tests, which takes a guessed order as given. The scripts in test/ try large logs, and measure where names land in Chromium, if it's installed.
