@@ -22,50 +22,31 @@
 19. Adding or removing empty rows changes no answer, apart from line numbers in messages.
 
 ## Other rules
-- `--out` is refused if it's the log's file or has the same bytes, and if it begins with a header that names the four columns, in any way that a log may write it. What's below that header plays no part. A file that's there but can't be read is refused too, since it may be a log.
-- Stage and column names match whatever their case and padding. Deal ids have to match in case too.
-- A name closes a deal if its letters alone, in any case, spell won, lost, closedwon or closedlost. Letters of every alphabet count, so "Lost contact" and "Lost клиент" are stages. Such a name can't be given the opposite meaning by `--won` or `--lost`. In any other name, including one that those options add, punctuation and digits count.
-- Cells may be separated by commas, semicolons, tabs or bars, and the header alone shows which. Rows with nothing in them are skipped, however many cells they have. Above the header, that's any row of just blanks, quotes and those separators. Any other row has to have as many as the header.
-- A quoted cell that holds what looks like a row is refused in any column of any row, even the header, an ignored row or one after the last day. That comes before any other mistake in its row's cells. Its lines are split at every separator, whatever quotes they have.
-- A header that names one of the four columns twice is refused, and so is one that names the column of `--by` twice. Other columns may share a name.
-- A name for `--ignore` is one whole name, even with a comma in it, and may be given twice.
-- A deal opens on its first row that isn't ignored. An ignored row gives no amount, no value of `--by` and no spelling of one, is no move in the list, and has no say in the log's direction.
-- A deal whose rows are all ignored never opens. A footnote counts it, and it comes at the end of the list, as `outside` with no opening day.
-- An ignored row has to be readable, and no later than tomorrow, like any other. Its day can be the log's last. A log with only ignored rows is refused because no deal fits.
-- The footnote for `--ignore` comes after all the others. It counts every ignored row up to the last day, whatever its deal's period or age, and is left out if there are none.
-- Days are in UTC, and so is a time that has no offset. A date alone means midnight. A time with an offset has to have its seconds.
-- A deal's rows are put in order of time. Ties keep the file's order, or its reverse if most deals' rows run newest first. A deal whose rows all have one time has no say. That draws on all the rows that aren't ignored, whatever `--age` and `--as-of` say.
-- An amount is a plain number that isn't negative, in whole cents. One with three digits after the point is refused, since 1.500 may mean 1500. An exponent, as in 1e+05, is read, unless it makes three characters after the point.
-- A deal's amount is the latest one given by the age compared, but a zero on a Lost row is ignored. A lost deal with no amount adds nothing to the loss, and is counted under the period's heading.
-- A deal that's lost without ever being in a stage is in no bar, and is counted under the period's heading.
-- Reopening takes back a win as well as a loss. Going straight from Lost to Won, or from Won to Lost, isn't counted as reopening. A deal that goes from Lost or Won to an ignored stage stays closed. Winning before the last stage is a jump, which is taken back with the win, along with its skips.
-- A deal that falls back into a stage it had skipped counts there as advanced, and no longer as having skipped it. That clears the skip at that stage alone, and the deal still counts as Jumped where it landed and as Fell back where it returned.
-- A late entry hasn't skipped the stages before the one where it began, even if it falls back past them.
-- A jump's ribbon runs unbroken from where it left to where it landed. Only the part beside a bar is divided into deals that skipped that stage and deals that came back to it. Every label and tooltip that says "skipped" gives the table's figure.
-- A deal that slips back waits, or is lost, at the furthest stage that it reached. It counts as advanced at the earlier stages that it has been in, even the one where it now sits.
-- A deal that's younger than the age compared stays out of the bars, and is counted in a line beside them.
-- The chance of winning from a stage is the share of its decided deals that moved on, times their average chance where they landed. Deals that fell back into the stage are left out of that share. If there's nothing to go by, the chance is unknown and the stage can't be pointed to.
-- The arrow goes by the later period's own losses, and not by the shortfall against the earlier period. The chart shows both periods' figures at every stage.
-- Expected losses are compared in whole cents, rounded down. If two steps lost the same, the arrow points to the earlier one. If none lost any, there's no arrow.
-- A stage with an unknown chance is weighed at the full amounts that the later period lost there, each stage by itself. The arrow stays if they equal the largest expected loss. The known chances are taken as they stand.
-- The default age is the time within which nine in ten wins came. A repeated Won row doesn't move a win, and one that was taken back doesn't count. It's shortened so that most of each period's deals have reached it, or most of the log's if no periods are given, and lengthened to the age of the youngest of those deals.
-- The default periods hold every deal opened by the last day. They're split between two days, so that the earlier has as near to half of the deals that are old enough as it can without having more. If that would leave it empty, it gets the first day's deals, unless those are all of them.
-- The periods can't overlap. One with no deals is drawn empty, and the run is refused if both have none to compare.
-- Guessed stages and their order draw on every row up to the last day that isn't ignored, whatever `--age` says. The chart says when they were guessed. Each is spelled as it first is in the file.
-- Where the majorities leave a choice, or go in a circle, the next guessed stage is the one with the smallest share of its deals coming straight from stages still to be placed. A tie goes to the one where more deals began, and then by name.
-- The words for a win that no open stage may follow in `--stages` include those of `--won`. Without `--stages` there's no such refusal, and a deal that goes from Won to an open stage is reopened.
-- A row is later than tomorrow if its day in UTC is. The message quotes the date as the log has it.
-- Closing words and ignored names don't count toward the 100 guessed stages, and names that match count once. A log with too many is refused for that, even if no deal fits the dates and the age.
-- Rows after the last day have to be readable too, and deals that begin after it are counted as opened at other times.
-- `--by` can name any column, even one of the four. Its name and its values match whatever their case and padding. A value is spelled as on the first row in the file that has it and isn't ignored, even if that row is after the last day.
-- At each stage, a deal counts for its value on its last row in that stage, by the age compared. A blank cell keeps the value before it in time, even one from a Won or Lost row.
-- Until a deal has a value, it's in `(none)`. A cell that says `(none)`, in any case, puts it back in that group, which keeps that spelling.
-- A stage's groups are those with a deal in its bar in either period. They go by the later period's lost amount, largest first, and then by the code points of their names in lower case.
-- A group's expected loss is its lost amounts times the whole log's chance at that stage. Each is rounded by itself, so they needn't add up to the stage's.
-- The picture's panel has the first eight groups at the arrow's step, and one row for the rest, even if that's "1 other". That row's conversion and expected loss come from its own totals.
-- `--deals` is refused whenever the chart would be, so it needs a deal that fits the dates and the age.
-- In the list, a deal that opened after the last day is `outside` and has no period, even if its day is in one.
-- In the list, a row is a move if it puts the deal in another place than the row before. So going from one word for a loss, or for a win, to another isn't one.
-- The list's lines end in LF. Ids and names are written as the log has them, without their padding, even if a spreadsheet would take one for a formula.
-- In the picture, the earlier stage is at the left of "→" in any alphabet. Invisible left-to-right marks keep it there, in just the texts and tooltips that have a right-to-left name. The table and the list have none.
-- In the picture, a word of a stage's name that's too long for a line is broken, after a slash or a hyphen if it has one there. A stage's name is cut short after 37 columns, and a group's after 45. Capitals and other wide letters are broken or cut sooner, and so is a headline. That goes by the widths of Helvetica and Arial, and is a rougher guess for alphabets other than Latin, Greek, Cyrillic and Hebrew.
+These are the rules that neither SPEC.md nor README.md gives.
+
+### Reading the log
+- **Rows.** Cells may be separated by commas, semicolons, tabs or bars, and the header alone shows which. Rows with nothing in them are skipped, however many cells they have. Above the header, that's any row of just blanks, quotes and those separators. Any other row has to have as many cells as the header, and has to be readable even if it's ignored or after the last day. Only the columns that are used need names of their own.
+- **Names.** Stages, columns and the values of `--by` match whatever their case and padding, but deal ids have to match in case too. A guessed stage or a value is spelled as on the first row that has it and isn't ignored, even one after the last day.
+- **Closing words.** Letters of every alphabet count in the usual ones, so "Lost клиент" is a stage. `--won` and `--lost` can't give one of those the opposite meaning. In any other name, including one that they add, punctuation and digits count. A name from `--won` is a win in `--stages` too, so no open stage may follow it there.
+- **Stray quotes.** A quoted cell holds a row if one of its lines, after the first, splits into as many cells as the header, with a readable date in the date column. It's split at every separator, whatever quotes it has. Such a cell is refused in any column of any row, even the header, and before any other mistake in that row's cells.
+- **Dates.** A time with no offset is in UTC, and one with an offset has to have its seconds. The message for a row after tomorrow quotes its date as the log has it. The log's direction draws on all the rows that aren't ignored, whatever `--age` and `--as-of` say, and a deal whose rows all have one time has no say in it.
+- **Amounts.** An amount is a plain number that isn't negative, in whole cents. One with three digits after the point is refused, since 1.500 may mean 1500. An exponent, as in 1e+05, is read, unless it makes three characters after the point.
+- **Ignored rows.** They give no amount or value of `--by`, are no move, and don't reopen a closed deal, but one can be the log's last day. They're counted in the last footnote, whatever their deal's period or age, unless there are none. A deal opens on its first row that isn't ignored. One with no such row has a footnote of its own, and a log with only such deals is refused because no deal fits. A name may be given to `--ignore` twice.
+
+### The figures
+- **Reopening** takes back a win as well as a loss. Going straight from Lost to Won, or from Won to Lost, isn't reopening. Winning before the last stage is a jump, which is taken back with the win, along with its skips.
+- **Falling back.** A deal counts as advanced at each stage that it has been in before its furthest, even the one where it now sits. Falling back into a skipped stage clears the skip there alone, and the deal still counts as Jumped where it landed. A late entry hasn't skipped the stages before the one where it began, even if it falls back past them.
+- **Counts beside the bars.** Deals that were lost with no amount, or without ever being in a stage, are counted under the period's heading. Deals that begin after the last day are counted as opened at other times, even if that day is in a period.
+- **The chance of winning** from a stage is the share of its decided deals that moved on, times their average chance where they landed. Deals that fell back into the stage are left out of that share. If there's nothing to go by, the chance is unknown and the stage can't be pointed to.
+- **The default age** is the time within which nine in ten wins came. A repeated Won row doesn't move a win, and one that was taken back doesn't count. It's shortened so that most of each period's deals have reached it, or most of the log's if no periods are given, and lengthened to the age of the youngest of those deals.
+- **The periods** can't overlap. One with no deals is drawn empty, and the run is refused if both have none to compare, even with `--deals`. The default ones are split between two days, so that the earlier has as near to half of the deals that are old enough as it can without having more. If that would leave it empty, it gets the first day's deals, unless those are all of them.
+- **Guessed stages** draw on every row up to the last day that isn't ignored, whatever `--age` says. Where the majorities leave a choice, or go in a circle, the next stage is the one with the smallest share of its deals coming straight from stages still to be placed. A tie goes to the one where more deals began, and then by name. Closing words don't count toward the 100, and a log with more is refused for that, even if no deal fits the dates and the age.
+- **Groups.** `--by` can name any column, even one of the four. A blank cell keeps the value before it in time, even one from a Won or Lost row. A deal is in `(none)` until it has a value, and a cell that says `(none)`, in any case, puts it back there under that spelling. A stage's groups are those with a deal in its bar in either period. They go by the later period's lost amount, largest first, and then by the code points of their names in lower case. Each one's expected loss uses the whole log's chance and is rounded by itself, so they needn't add up to the stage's.
+
+### The output
+- **Saving.** `-o` also refuses a file that has the log's bytes, and one that's there but can't be read, since it may be a log. A header is known in any way that a log may write it, whatever is below it. Any other file is replaced.
+- **The list** goes by opening day and then by id, and its lines end in LF. A deal's `outcome` may also be `too young` or `outside`, with no `stage` or `amount`. One that's `outside` has no `period`. If it opened after the last day, it has no `now` or `since` either, and if it never opened, it comes last with no opening day. A row is a move only if it puts the deal in another place, so going from one word for a loss or a win to another isn't one. Ids and names lose their padding. `--by` adds the deal's `group` at its `stage`.
+- **Ribbons** run unbroken from where a jump left to where it landed. Only the part beside a bar is divided into the deals that skipped that stage and those that came back to it. Every label and tooltip that says "skipped" gives the table's figure.
+- **The panel of `--by`** has the first eight groups, and one row for the rest, even if that's "1 other". That row's conversion and expected loss come from its own totals. If there's no arrow, a footnote points to `--table` in its place.
+- **Right-to-left names.** In the picture, the earlier stage is at the left of "→" in any alphabet. Invisible left-to-right marks keep it there, in just the texts and tooltips that have such a name. The table and the list have none.
+- **Long names.** In the picture, a word of a stage's name that's too long for a line is broken, after a slash or a hyphen if it has one there. A stage's name is cut short after 37 columns, and a group's after 45. Capitals and other wide letters are broken or cut sooner, and so is a headline. The widths are a rougher guess for alphabets other than Latin, Greek, Cyrillic and Hebrew.

@@ -1,4 +1,4 @@
-// What a deal's history says about it, in the terms of NOTES.md. Only claims use these, so that
+// What a deal's history says about it, in the terms of README.md. Only claims use these, so that
 // they share nothing with the code that they judge. A history's changes are oldest first.
 import ./deals { Cents, Change, GroupId }
 

@@ -1,4 +1,4 @@
-// A slow model of NOTES.md's rules, which shares no code with the program.
+// A slow model of the rules in README.md and NOTES.md, which shares no code with the program.
 
 pub type Small = Int where 0 <= it <= 5
 
